@@ -1,7 +1,7 @@
 // Divides one receipt among the pictures that it paid for.
 import decimal
 import sql { Row }
-import ./money { Cents, Payment }
+import ./money { Cents, Payment, is_fair_part }
 
 // Who is credited with a picture: the photographer who took it, at the match that it's from.
 pub data Credit is Row { match_id: Int, photographer_id: Int }
@@ -36,9 +36,7 @@ pub fn divide(receipt: Receipt) -> List<Allocation> {
 
   // Each is less than a cent from its exact part.
   claim every allocation in result {
-    (allocation.cents - 1) * total_weight
-      < receipt.cents * allocation.usage.weight
-      < (allocation.cents + 1) * total_weight
+    is_fair_part(allocation.cents, receipt.cents, allocation.usage.weight, total_weight)
   }
 
   if receipt.used.is_empty() { return [] }
