@@ -1,0 +1,180 @@
+// Works out a whole settlement, from its receipts to each photographer's payout at each match.
+import ./division { Allocation, Credit, Receipt, divide }
+import ./money { BasisPoints, Cents, is_fair_part }
+import ./sharing { Earner, Line, Member, share }
+
+// `unused_cents` is the fees of clients who used no picture, which go to the cooperative.
+pub data Reckoning { allocations: List<Allocation>, lines: List<Line>, unused_cents: Cents }
+
+// `members` has to list the whole team of each match that has a picture in `receipts`.
+pub fn reckon(receipts: [Receipt], members: [Member], rate: BasisPoints) -> Reckoning {
+  // Payouts, recovered advances and the cooperative's share equal receipts.
+  claim result.lines.sum(line => line.total()) + result.unused_cents
+    == receipts.sum(receipt => receipt.cents)
+
+  // A fee goes to the cooperative only if its client used nothing.
+  claim result.unused_cents
+    == receipts.sum(receipt => if receipt.used.is_empty() { receipt.cents } else { 0 })
+
+  // Otherwise it goes only to pictures that its client used, by their weights.
+  claim every allocation in result.allocations {
+    any receipt in receipts {
+      allocation.receipt_id == receipt.id
+        and receipt.used.has(allocation.usage)
+        and is_fair_part(
+          allocation.cents,
+          receipt.cents,
+          allocation.usage.weight,
+          receipt.used.sum(usage => usage.weight),
+        )
+    }
+  }
+
+  // All that's paid or recovered for a match was earned by that match's pictures.
+  claim every match_id: Int {
+    total_at(result.lines, match_id) == allocated_at(result.allocations, match_id)
+  }
+
+  // Each photographer is credited with just what their own pictures earned.
+  claim every credit: Credit {
+    earned_by(result.lines, credit) == allocated_to(result.allocations, credit)
+  }
+
+  claim every line in result.lines {
+    any member in members { line.is_right_for(member, rate) }
+  }
+
+  var allocations = List<Allocation>(), unused_cents = 0
+  for receipt in receipts {
+    if receipt.used.is_empty() { unused_cents += receipt.cents }
+    allocations.append(divide(receipt))
+  }
+
+  lines = share_by_match(allocations, members, rate)
+  Reckoning { allocations, lines, unused_cents }
+}
+
+fn share_by_match(allocations: [Allocation], members: [Member], rate: BasisPoints) -> List<Line> {
+  claim result.sum(line => line.total()) == allocations.sum(allocation => allocation.cents)
+  claim every match_id: Int {
+    total_at(result, match_id) == allocated_at(allocations, match_id)
+  }
+
+  claim every credit: Credit {
+    earned_by(result, credit) == allocated_to(allocations, credit)
+  }
+
+  claim every line in result {
+    any member in members { line.is_right_for(member, rate) }
+  }
+
+  teams = members.group_by(member => member.credit.match_id)
+  by_match = allocations.group_by(match_of)
+  groups = by_match.entry_list()
+  var lines = List<Line>()
+  for at, group in groups {
+    invariant lines.sum(line => line.total())
+      == groups[..at].sum(done => done.value.sum(allocation => allocation.cents))
+    invariant every match_id: Int {
+      total_at(lines, match_id) == groups[..at].sum(done => allocated_at(done.value, match_id))
+    }
+
+    invariant every credit: Credit {
+      earned_by(lines, credit) == groups[..at].sum(done => allocated_to(done.value, credit))
+    }
+
+    team = teams.get(group.key) else panic("a match with a picture has a team")
+    lines.append(share_match(group.key, group.value, team, rate))
+  }
+
+  proof sum_by_groups(allocations, match_of, by_match, allocation => allocation.cents)
+  prove every match_id: Int {
+    total_at(lines, match_id) == allocated_at(allocations, match_id)
+  } by {
+    sum_by_groups(allocations, match_of, by_match, part => cents_at(part, match_id))
+  }
+
+  prove every credit: Credit {
+    earned_by(lines, credit) == allocated_to(allocations, credit)
+  } by {
+    sum_by_groups(allocations, match_of, by_match, part => cents_to(part, credit))
+  }
+
+  lines
+}
+
+fn match_of(allocation: Allocation) -> Int { allocation.usage.credit.match_id }
+
+// Someone who got nothing from the match has no line.
+fn share_match(
+  match_id: Int,
+  earnings: [Allocation],
+  team: [Member],
+  rate: BasisPoints,
+) -> List<Line> {
+  proved require every member in team { member.credit.match_id == match_id }
+  proved require every allocation in earnings { match_of(allocation) == match_id }
+  claim result.sum(line => line.total()) == earnings.sum(allocation => allocation.cents)
+  claim every id: Int { total_at(result, id) == allocated_at(earnings, id) }
+  claim every credit: Credit { earned_by(result, credit) == allocated_to(earnings, credit) }
+  claim every line in result {
+    any member in team { line.is_right_for(member, rate) }
+  }
+
+  earners = add_up(earnings, team)
+  lines = share(earners, rate)
+  prove every credit: Credit { earned_by(lines, credit) == credited_to(earners, credit) }
+  lines.filter(line => line.earned_cents > 0 or line.from_pool_cents > 0)
+}
+
+// Adds up what each member's own pictures earned.
+fn add_up(earnings: [Allocation], team: [Member]) -> List<Earner> {
+  claim result.size == team.size and every at, earner in result { earner.member == team[at] }
+  claim result.sum(earner => earner.cents) == earnings.sum(allocation => allocation.cents)
+  claim every credit: Credit {
+    credited_to(result, credit) == allocated_to(earnings, credit)
+  }
+
+  var earners = team.map(member => Earner { member, cents: 0 })
+  for done, allocation in earnings {
+    invariant every credit: Credit {
+      credited_to(earners, credit) == allocated_to(earnings[..done], credit)
+    }
+
+    at = team.find_where(member => member.credit == allocation.usage.credit)
+      else panic("a picture's photographer is assigned to its match")
+    earners[at].cents += allocation.cents
+  }
+
+  earners
+}
+
+// ## Terms for the claims
+
+spec fn total_at(lines: [Line], match_id: Int) -> Int {
+  lines.sum(line => if line.credit.match_id == match_id { line.total() } else { 0 })
+}
+
+spec fn earned_by(lines: [Line], credit: Credit) -> Int {
+  lines.sum(line => if line.credit == credit { line.earned_cents } else { 0 })
+}
+
+spec fn credited_to(earners: [Earner], credit: Credit) -> Int {
+  earners.sum(earner => if earner.member.credit == credit { earner.cents } else { 0 })
+}
+
+spec fn allocated_at(allocations: [Allocation], match_id: Int) -> Int {
+  allocations.sum(part => cents_at(part, match_id))
+}
+
+spec fn allocated_to(allocations: [Allocation], credit: Credit) -> Int {
+  allocations.sum(part => cents_to(part, credit))
+}
+
+spec fn cents_at(part: Allocation, match_id: Int) -> Int {
+  if part.usage.credit.match_id == match_id { part.cents } else { 0 }
+}
+
+spec fn cents_to(part: Allocation, credit: Credit) -> Int {
+  if part.usage.credit == credit { part.cents } else { 0 }
+}
