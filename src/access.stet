@@ -5,7 +5,7 @@ import json { Json }
 import keys
 import sql { Row }
 import server/auth
-import server/http { Staff }
+import server/http { SignedIn, Staff }
 import server/tables
 
 // ## Callers
@@ -16,7 +16,14 @@ pub type Role = client | photographer | editor | treasurer
 pub Role is Json
 pub Role is Row
 
+pub type User = SignedIn<Text>
 pub type Treasurer = Staff<Text>
+
+fn role_of(user: User) -> Role { Role.all[user.role] }
+
+fn id_of(user: User) -> Int {
+  user.id.to_int() else panic("sign_in gives an account's number")
+}
 
 // The first migration adds this account, which is a treasurer's.
 const admin_id: Str = "1"
@@ -49,3 +56,13 @@ Accounts is tables.Shared {
 }
 
 pub fn accounts_to_change(_: Treasurer) -> sql.Writable<Accounts, sql.Everyone> { Accounts.rows() }
+
+// An editor needs the photographers' ids, to assign them.
+pub fn visible_accounts(user: User) -> sql.Rows<Accounts> {
+  accounts = Accounts.rows().read_only()
+  match role_of(user) {
+    :treasurer => accounts
+    :editor => accounts.where("role = 'photographer' or id = {id_of(user)}")
+    :photographer | :client => accounts.where("id = {id_of(user)}")
+  }
+}

@@ -1,13 +1,22 @@
-// The treasurer adds accounts.
+// The treasurer adds accounts, and hands out their tokens.
 import json { Json }
-import server/db { Tx }
+import sql { Row }
+import server/auth
+import server/db { Page, Tx }
 import server/http { Created }
 import server/row
 import server/verbs { Verbs }
-import ./access { Role, Treasurer }
-import ./wire { Added, Name }
+import ./access { Role, Treasurer, User }
+import ./wire { Added, Name, Paging }
 
-pub fn add_routes(edit router: http.Router<Text>) { router.change("POST /accounts", add_account) }
+pub fn add_routes(edit router: http.Router<Text>) {
+  router.change("POST /accounts", add_account)
+  router.read("GET /accounts", list_accounts)
+
+  // A token is never stored, so a retry can't be sent the same one. It gets a new one.
+  router.change("POST /accounts/:id/token", replace_token, key: :ignored)
+  router.change("DELETE /accounts/:id/token", revoke_token)
+}
 
 data NewAccount is Json { name: Name, role: Role }
 
@@ -16,4 +25,24 @@ fn add_account(treasurer: Treasurer, edit tx: Tx, new: NewAccount) -> Created<Ad
     insert into {access.accounts_to_change(treasurer)} (name, role) values ({new.name}, {new.role})
     returning id
     """)))
+}
+
+data Account is Json, Row { id: Int, name: Text, role: Role }
+
+fn list_accounts(user: User, paging: Paging) -> Page<Account> {
+  db.page<Account>(access.visible_accounts(user), "id", paging.page())
+}
+
+// The account's last token stops working.
+fn replace_token(treasurer: Treasurer, edit tx: Tx, id: Int) -> http.Response {
+  token = auth.new_token()
+  accounts = access.accounts_to_change(treasurer)
+  tx.must_change("update {accounts} set token_hash = {token.hash} where id = {id}")
+  http.json_with_token(201, "token", token)
+}
+
+// Someone who leaves keeps their account, since their pictures go on earning.
+fn revoke_token(treasurer: Treasurer, edit tx: Tx, id: Int) {
+  accounts = access.accounts_to_change(treasurer)
+  tx.must_change("update {accounts} set token_hash = null where id = {id}")
 }

@@ -1,9 +1,11 @@
 // Helpers for the tests that run the real server beside an empty database, on a simulated network
 // and clock. A scene begins on 2027-03-01.
+import json
 import keys { FakeKeys }
 import server/db { Schema }
-import server/scenarios { TestClient, as_user }
+import server/scenarios { Reply, TestClient, as_user }
 import server/test_db
+import ./access { Role }
 import ./database
 import ./main
 
@@ -21,3 +23,21 @@ pub fn with_token(name: Str, token: Str) -> TestClient {
 }
 
 pub fn treasurer() -> TestClient { with_token("treasurer", admin_token) }
+
+// Returns the id of the row that a request added.
+pub fn added(reply: Reply) -> Int {
+  expect reply.status() == 201
+  reply.int_at("id")
+}
+
+pub data Person { id: Int, api: TestClient }
+
+pub fn add_person(name: Str, role: Role) -> Person {
+  id = added(
+    treasurer().post("/accounts", json.object().put("name", name).put("role", role).finish())
+  )
+  Person {
+    id,
+    api: with_token(name, treasurer().post("/accounts/{id}/token", "").text_at("token")),
+  }
+}

@@ -1,8 +1,12 @@
 // Types that the requests and replies of several routes share.
 import json { Json }
 import sql { Row }
+import server/owned
 
 pub type Name = Text where 1 <= it.char_count() <= 200 and not it.is_blank()
 
 // The reply to a request that adds a row.
 pub data Added is Json, Row { id: Int }
+
+// A list's `after` and `limit`, from the query string.
+pub type Paging = owned.Wanted<100>
