@@ -1,12 +1,15 @@
 // Who is calling, and which rows they may reach. A statement takes each table from one of these
 // functions, so a handler can't forget whose rows it's reading.
 
+import error
 import json { Json }
 import keys
 import sql { Row }
 import server/auth
+import server/db { Tx }
 import server/http { SignedIn, Staff }
 import server/tables
+import server/verbs
 
 // ## Callers
 
@@ -23,6 +26,16 @@ fn role_of(user: User) -> Role { Role.all[user.role] }
 
 fn id_of(user: User) -> Int {
   user.id.to_int() else panic("sign_in gives an account's number")
+}
+
+pub check Editor {}
+
+pub Editor is verbs.Caller<Text> {
+  checks = ["editor"]
+  fn admit(take by: User, _: (), edit _tx: verbs.NoDatabase) -> Editor {
+    if role_of(by) != :editor { fail error.forbidden("only an editor may do that") }
+    Editor {}
+  }
 }
 
 // The first migration adds this account, which is a treasurer's.
@@ -64,5 +77,40 @@ pub fn visible_accounts(user: User) -> sql.Rows<Accounts> {
     :treasurer => accounts
     :editor => accounts.where("role = 'photographer' or id = {id_of(user)}")
     :photographer | :client => accounts.where("id = {id_of(user)}")
+  }
+}
+
+pub fn has_role(edit tx: Tx, account_id: Int, role: Role) -> Bool {
+  tx.one<Role>("select role from {Accounts.rows()} where id = {account_id}") == role
+}
+
+// ## Matches
+
+pub type Matches {}
+Matches is tables.Shared { name = "match" }
+
+pub fn matches() -> sql.Rows<Matches> { Matches.rows().read_only() }
+pub fn matches_to_change(_: Editor) -> sql.Writable<Matches, sql.Everyone> { Matches.rows() }
+
+pub type Assignments {}
+
+Assignments is tables.Shared {
+  name = "assignment"
+  fixed = ["match_id", "photographer_id"]
+}
+
+pub fn assignments_to_change(_: Editor) -> sql.Writable<Assignments, sql.Everyone> {
+  Assignments.rows()
+}
+
+// A photographer sees the whole team of each match that they're assigned to.
+pub fn visible_assignments(user: User) -> sql.Rows<Assignments> {
+  all = Assignments.rows().read_only()
+  match role_of(user) {
+    :treasurer | :editor => all
+    :photographer => all.where(
+      "match_id in (select own.match_id from {all} own where own.photographer_id = {id_of(user)})"
+    )
+    :client => fail error.forbidden("assignments are for the cooperative's members")
   }
 }

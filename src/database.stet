@@ -21,5 +21,19 @@ pub Migrations is db.Schema {
         insert into account (name, role) values ('admin', 'treasurer')
         """,
     ),
+    db.step(
+      "create_match",
+      """
+        create table match (
+          id bigserial primary key,
+          name text not null,
+          played_on date not null);
+        create table assignment (
+          match_id bigint not null references match,
+          photographer_id bigint not null references account,
+          primary key (match_id, photographer_id));
+        create index assignment_by_photographer on assignment (photographer_id, match_id)
+        """,
+    ),
   ]
 }

@@ -41,3 +41,24 @@ pub fn add_person(name: Str, role: Role) -> Person {
     api: with_token(name, treasurer().post("/accounts/{id}/token", "").text_at("token")),
   }
 }
+
+// An editor, and two photographers who are both assigned to the derby. Only Ann covers the final.
+pub data Coop { editor: TestClient, ann: Person, bo: Person, derby: Int, final: Int }
+
+pub fn add_coop() -> Coop {
+  editor = add_person("eve", :editor).api
+  (ann, bo) = (add_person("ann", :photographer), add_person("bo", :photographer))
+  derby = add_match(editor, "Derby", [ann.id, bo.id])
+  final = add_match(editor, "Final", [ann.id])
+  Coop { editor, ann, bo, derby, final }
+}
+
+pub fn add_match(editor: TestClient, name: Str, team: [Int]) -> Int {
+  body = json.object().put("name", name).put("played_on", "2027-01-09").finish()
+  id = added(editor.post("/matches", body))
+  for member in team {
+    expect editor.put("/matches/{id}/photographers/{member}", "").status() == 204
+  }
+
+  id
+}

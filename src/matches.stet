@@ -1,0 +1,69 @@
+// Editors record matches, and assign photographers to them.
+import error
+import json { Json }
+import sql { Row }
+import time { Date }
+import server/db { Page, Tx }
+import server/http { Created }
+import server/row
+import server/verbs { Verbs }
+import ./access { Editor, User }
+import ./wire { Added, Name, Paging }
+
+pub fn add_routes(edit router: http.Router<Text>) {
+  router.change("POST /matches", add_match)
+  router.change("PUT /matches/:id", correct_match)
+  router.read("GET /matches", list_matches)
+  router.change("PUT /matches/:id/photographers/:photographer_id", assign)
+  router.change("DELETE /matches/:id/photographers/:photographer_id", unassign)
+  router.read("GET /assignments", list_assignments)
+}
+
+data MatchDetails is Json { name: Name, played_on: Date }
+data Match is Json, Row { id: Int, name: Text, played_on: Date }
+
+fn add_match(editor: Editor, edit tx: Tx, new: MatchDetails) -> Created<Added> {
+  Created(row.required(tx.execute_one<Added>("""
+    insert into {access.matches_to_change(editor)} (name, played_on)
+    values ({new.name}, {new.played_on}) returning id
+    """)))
+}
+
+fn correct_match(editor: Editor, edit tx: Tx, id: Int, details: MatchDetails) {
+  tx.must_change("""
+    update {access.matches_to_change(editor)}
+    set name = {details.name}, played_on = {details.played_on} where id = {id}
+    """)
+}
+
+fn list_matches(_: User, paging: Paging) -> Page<Match> {
+  db.page<Match>(access.matches(), "id", paging.page())
+}
+
+fn assign(editor: Editor, edit tx: Tx, id: Int, photographer_id: Int) {
+  _ = error.found(tx.find<Match>(access.matches(), id))
+  if not access.has_role(edit tx, photographer_id, :photographer) {
+    fail error.not_found("there's no such photographer")
+  }
+
+  tx.execute("""
+    insert into {access.assignments_to_change(editor)} (match_id, photographer_id)
+    values ({id}, {photographer_id}) on conflict (match_id, photographer_id) do nothing
+    """)
+}
+
+fn unassign(editor: Editor, edit tx: Tx, id: Int, photographer_id: Int) {
+  tx.must_change("""
+    delete from {access.assignments_to_change(editor)}
+    where match_id = {id} and photographer_id = {photographer_id}
+    """)
+}
+
+data Assignment is Json, Row { match_id: Int, photographer_id: Int }
+
+fn list_assignments(user: User, filter: wire.CreditFilter, paging: Paging) -> Page<Assignment> {
+  var rows = access.visible_assignments(user)
+  if filter.match_id is some(id) { rows = rows.where("match_id = {id}") }
+  if filter.photographer_id is some(id) { rows = rows.where("photographer_id = {id}") }
+  db.page<Assignment>(rows, "match_id, photographer_id", paging.page())
+}
