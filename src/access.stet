@@ -10,6 +10,7 @@ import server/db { Tx }
 import server/http { SignedIn, Staff }
 import server/tables
 import server/verbs
+import ./division { Credit }
 
 // ## Callers
 
@@ -114,3 +115,19 @@ pub fn visible_assignments(user: User) -> sql.Rows<Assignments> {
     :client => fail error.forbidden("assignments are for the cooperative's members")
   }
 }
+
+pub fn is_assigned(edit tx: Tx, credit: Credit) -> Bool {
+  tx.one<Int>("""
+    select match_id from {Assignments.rows()}
+    where match_id = {credit.match_id} and photographer_id = {credit.photographer_id}
+    """)
+    is not none
+}
+
+// ## Pictures
+
+pub type Pictures {}
+Pictures is tables.Shared { name = "picture" }
+
+pub fn pictures() -> sql.Rows<Pictures> { Pictures.rows().read_only() }
+pub fn pictures_to_change(_: Editor) -> sql.Writable<Pictures, sql.Everyone> { Pictures.rows() }

@@ -35,5 +35,18 @@ pub Migrations is db.Schema {
         create index assignment_by_photographer on assignment (photographer_id, match_id)
         """,
     ),
+    db.step(
+      "create_picture",
+      """
+        create table picture (
+          id bigserial primary key,
+          match_id bigint not null,
+          photographer_id bigint not null,
+          caption text not null,
+          foreign key (match_id, photographer_id) references assignment);
+        create index picture_by_match on picture (match_id, id);
+        create index picture_by_photographer on picture (photographer_id, id)
+        """,
+    ),
   ]
 }

@@ -12,10 +12,12 @@ import ./access { Role }
 import ./accounts
 import ./database
 import ./matches
+import ./pictures
 
 fn add_routes(edit router: http.Router<Text>) {
   accounts.add_routes(edit router)
   matches.add_routes(edit router)
+  pictures.add_routes(edit router)
   router.health("/healthz", () => true)
 }
 

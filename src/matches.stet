@@ -8,6 +8,7 @@ import server/http { Created }
 import server/row
 import server/verbs { Verbs }
 import ./access { Editor, User }
+import ./division { Credit }
 import ./wire { Added, Name, Paging }
 
 pub fn add_routes(edit router: http.Router<Text>) {
@@ -52,6 +53,13 @@ fn assign(editor: Editor, edit tx: Tx, id: Int, photographer_id: Int) {
     """)
 }
 
+pub fn check_assigned(edit tx: Tx, credit: Credit) {
+  if not access.is_assigned(edit tx, credit) {
+    fail error.bad_request("that photographer isn't assigned to that match", code: "not_assigned")
+  }
+}
+
+// Foreign keys refuse this, with 409, while anything is recorded under the assignment.
 fn unassign(editor: Editor, edit tx: Tx, id: Int, photographer_id: Int) {
   tx.must_change("""
     delete from {access.assignments_to_change(editor)}

@@ -62,3 +62,15 @@ pub fn add_match(editor: TestClient, name: Str, team: [Int]) -> Int {
 
   id
 }
+
+pub fn picture_json(match_id: Int, photographer_id: Int, caption: Str = "A goal") -> Text {
+  json.object()
+    .put("match_id", match_id)
+    .put("photographer_id", photographer_id)
+    .put("caption", caption)
+    .finish()
+}
+
+pub fn Coop.add_picture(self, match_id: Int, by: Person) -> Int {
+  added(@editor.post("/pictures", picture_json(match_id, by.id)))
+}
