@@ -124,6 +124,21 @@ pub fn is_assigned(edit tx: Tx, credit: Credit) -> Bool {
     is not none
 }
 
+// ## Pools
+
+pub type PoolMembers {}
+PoolMembers is tables.Shared { name = "pool_member" }
+
+pub fn pool_members_to_change(_: Editor) -> sql.Writable<PoolMembers, sql.Everyone> {
+  PoolMembers.rows()
+}
+
+// Whoever sees a match's team sees its agreement.
+pub fn visible_pool_members(user: User) -> sql.Rows<PoolMembers> {
+  teams = visible_assignments(user)
+  PoolMembers.rows().read_only().where("match_id in (select team.match_id from {teams} team)")
+}
+
 // ## Pictures
 
 pub type Pictures {}

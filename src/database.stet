@@ -48,5 +48,16 @@ pub Migrations is db.Schema {
         create index picture_by_photographer on picture (photographer_id, id)
         """,
     ),
+    db.step(
+      "create_pool_member",
+      """
+        create table pool_member (
+          match_id bigint not null,
+          photographer_id bigint not null,
+          shares bigint not null check (shares > 0),
+          primary key (match_id, photographer_id),
+          foreign key (match_id, photographer_id) references assignment)
+        """,
+    ),
   ]
 }

@@ -13,11 +13,13 @@ import ./accounts
 import ./database
 import ./matches
 import ./pictures
+import ./pools
 
 fn add_routes(edit router: http.Router<Text>) {
   accounts.add_routes(edit router)
   matches.add_routes(edit router)
   pictures.add_routes(edit router)
+  pools.add_routes(edit router)
   router.health("/healthz", () => true)
 }
 

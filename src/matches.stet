@@ -41,8 +41,10 @@ fn list_matches(_: User, paging: Paging) -> Page<Match> {
   db.page<Match>(access.matches(), "id", paging.page())
 }
 
+pub fn check_exists(edit tx: Tx, id: Int) { _ = error.found(tx.find<Match>(access.matches(), id)) }
+
 fn assign(editor: Editor, edit tx: Tx, id: Int, photographer_id: Int) {
-  _ = error.found(tx.find<Match>(access.matches(), id))
+  check_exists(edit tx, id)
   if not access.has_role(edit tx, photographer_id, :photographer) {
     fail error.not_found("there's no such photographer")
   }

@@ -74,3 +74,11 @@ pub fn picture_json(match_id: Int, photographer_id: Int, caption: Str = "A goal"
 pub fn Coop.add_picture(self, match_id: Int, by: Person) -> Int {
   added(@editor.post("/pictures", picture_json(match_id, by.id)))
 }
+
+// Each member is a photographer's id and their shares.
+pub fn Coop.set_pool(self, match_id: Int, members: [(Int, Int)]) -> Reply {
+  listed = members.map(
+    ((id, shares)) => json.object().put("photographer_id", id).put("shares", shares).finish()
+  )
+  @editor.put("/matches/{match_id}/pool", `{"members":[` + listed.join(",") + "]}")
+}
