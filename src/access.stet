@@ -7,7 +7,7 @@ import keys
 import sql { Row }
 import server/auth
 import server/db { Tx }
-import server/http { SignedIn, Staff }
+import server/http { MaybeStaff, SignedIn, Staff }
 import server/tables
 import server/verbs
 import ./division { Credit }
@@ -22,6 +22,9 @@ pub Role is Row
 
 pub type User = SignedIn<Text>
 pub type Treasurer = Staff<Text>
+
+// Someone who looks at money. The treasurer sees everyone's, and anyone else only their own.
+pub type Viewer = MaybeStaff<Text>
 
 fn role_of(user: User) -> Role { Role.all[user.role] }
 
@@ -146,3 +149,21 @@ Pictures is tables.Shared { name = "picture" }
 
 pub fn pictures() -> sql.Rows<Pictures> { Pictures.rows().read_only() }
 pub fn pictures_to_change(_: Editor) -> sql.Writable<Pictures, sql.Everyone> { Pictures.rows() }
+
+// ## Advances
+
+pub type Advances {}
+
+Advances is tables.OfMember {
+  name = "advance"
+  member_column = "photographer_id"
+}
+
+pub fn all_advances(treasurer: Treasurer) -> sql.Writable<Advances, sql.Everyone> {
+  Advances.whole().for_staff(treasurer)
+}
+
+pub fn visible_advances(viewer: Viewer) -> sql.Rows<Advances> {
+  if viewer.staff is some(treasurer) { return all_advances(treasurer).read_only() }
+  Advances.readable(viewer.caller.owner())
+}

@@ -59,5 +59,18 @@ pub Migrations is db.Schema {
           foreign key (match_id, photographer_id) references assignment)
         """,
     ),
+    db.step(
+      "create_advance",
+      """
+        create table advance (
+          id bigserial primary key,
+          match_id bigint not null,
+          photographer_id bigint not null,
+          cents bigint not null check (cents > 0),
+          foreign key (match_id, photographer_id) references assignment);
+        create index advance_by_match on advance (match_id, photographer_id);
+        create index advance_by_photographer on advance (photographer_id, id)
+        """,
+    ),
   ]
 }

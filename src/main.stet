@@ -10,6 +10,7 @@ import server/db { Db }
 import server/http
 import ./access { Role }
 import ./accounts
+import ./advances
 import ./database
 import ./matches
 import ./pictures
@@ -20,6 +21,7 @@ fn add_routes(edit router: http.Router<Text>) {
   matches.add_routes(edit router)
   pictures.add_routes(edit router)
   pools.add_routes(edit router)
+  advances.add_routes(edit router)
   router.health("/healthz", () => true)
 }
 

@@ -2,6 +2,7 @@
 // and clock. A scene begins on 2027-03-01.
 import json
 import keys { FakeKeys }
+import uuid
 import server/db { Schema }
 import server/scenarios { Reply, TestClient, as_user }
 import server/test_db
@@ -81,4 +82,20 @@ pub fn Coop.set_pool(self, match_id: Int, members: [(Int, Int)]) -> Reply {
     ((id, shares)) => json.object().put("photographer_id", id).put("shares", shares).finish()
   )
   @editor.put("/matches/{match_id}/pool", `{"members":[` + listed.join(",") + "]}")
+}
+
+pub fn with_new_key(client: TestClient) -> TestClient {
+  client.with_header("idempotency-key", "{uuid.v4(Random.bytes(16))}")
+}
+
+pub fn advance_json(match_id: Int, photographer_id: Int, cents: Int) -> Text {
+  json.object()
+    .put("match_id", match_id)
+    .put("photographer_id", photographer_id)
+    .put("cents", cents)
+    .finish()
+}
+
+pub fn advance(match_id: Int, to: Person, cents: Int) -> Reply {
+  with_new_key(treasurer()).post("/advances", advance_json(match_id, to.id, cents))
 }

@@ -1,0 +1,44 @@
+import keys
+import server/scenarios
+import ./scene { add_coop, added, advance, advance_json, treasurer, with_new_key, with_server }
+
+with scenarios, Keys, keys.KeyChecks = scene.fake_keys()
+
+test "only the treasurer records an advance, of a real amount, for someone who covers the match" {
+  with_server(() => {
+    coop = add_coop()
+    body = advance_json(coop.derby, coop.bo.id, 5000)
+    expect with_new_key(coop.editor).post("/advances", body).status() == 403
+    expect advance(coop.final, coop.bo, 5000).text_at("code") == "not_assigned"
+    for cents in [-1, 0, 10_000_000_001] {
+      expect advance(coop.derby, coop.bo, cents).status() == 400
+    }
+
+    expect advance(coop.derby, coop.bo, 10_000_000_000).status() == 201
+  })
+}
+
+test "a photographer sees only their own advances, and can't remove one" {
+  with_server(() => {
+    coop = add_coop()
+    id = added(advance(coop.derby, coop.ann, 5000))
+    _ = added(advance(coop.final, coop.ann, 700))
+    expect coop.ann.api.get("/advances?match_id={coop.final}").int_at("items.0.cents") == 700
+    expect coop.bo.api.get("/advances?photographer_id={coop.ann.id}").int_at("items.size") == 0
+    expect coop.editor.get("/advances").int_at("items.size") == 0
+    expect coop.ann.api.delete("/advances/{id}").status() == 403
+    expect treasurer().delete("/advances/{id}").status() == 204
+    expect treasurer().get("/advances").int_at("items.size") == 1
+  })
+}
+
+test "a retry doesn't record an advance twice, even if a reply is lost" {
+  with_server(() => {
+    coop = add_coop()
+    (keyed, body) = (with_new_key(treasurer()), advance_json(coop.derby, coop.bo.id, 5000))
+    expect treasurer().post("/advances", body).status() == 400
+    _ = simulate(only: [:lost_reply], () => keyed.post("/advances", body))
+    expect keyed.post("/advances", body).status() == 201
+    expect treasurer().get("/advances").int_at("items.size") == 1
+  })
+}
