@@ -167,3 +167,21 @@ pub fn visible_advances(viewer: Viewer) -> sql.Rows<Advances> {
   if viewer.staff is some(treasurer) { return all_advances(treasurer).read_only() }
   Advances.readable(viewer.caller.owner())
 }
+
+// ## Receipts
+
+pub type Receipts {}
+
+Receipts is tables.OfMember {
+  name = "receipt"
+  member_column = "client_id"
+}
+
+pub fn all_receipts(treasurer: Treasurer) -> sql.Writable<Receipts, sql.Everyone> {
+  Receipts.whole().for_staff(treasurer)
+}
+
+pub fn visible_receipts(viewer: Viewer) -> sql.Rows<Receipts> {
+  if viewer.staff is some(treasurer) { return all_receipts(treasurer).read_only() }
+  Receipts.readable(viewer.caller.owner())
+}

@@ -72,5 +72,20 @@ pub Migrations is db.Schema {
         create index advance_by_photographer on advance (photographer_id, id)
         """,
     ),
+    // A month is text, such as 2027-01, which sorts by time. A receipt with a picture is a sale,
+    // and one without is a subscription's fee.
+    db.step(
+      "create_receipt",
+      """
+        create table receipt (
+          id bigserial primary key,
+          client_id bigint not null references account,
+          month text not null,
+          picture_id bigint references picture,
+          cents bigint not null check (cents > 0));
+        create unique index one_fee_a_month on receipt (client_id, month) where picture_id is null;
+        create index receipt_by_client on receipt (client_id, id)
+        """,
+    ),
   ]
 }

@@ -15,6 +15,7 @@ import ./database
 import ./matches
 import ./pictures
 import ./pools
+import ./receipts
 
 fn add_routes(edit router: http.Router<Text>) {
   accounts.add_routes(edit router)
@@ -22,6 +23,7 @@ fn add_routes(edit router: http.Router<Text>) {
   pictures.add_routes(edit router)
   pools.add_routes(edit router)
   advances.add_routes(edit router)
+  receipts.add_routes(edit router)
   router.health("/healthz", () => true)
 }
 

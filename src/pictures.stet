@@ -45,6 +45,12 @@ fn correct_picture(editor: Editor, edit tx: Tx, id: Int, details: PictureDetails
     """)
 }
 
+pub fn check_known(edit tx: Tx, id: Int) {
+  if tx.find<Picture>(access.pictures(), id) is none {
+    fail error.bad_request("there's no such picture", code: "unknown_picture")
+  }
+}
+
 fn list_pictures(_: User, filter: CreditFilter, paging: Paging) -> Page<Picture> {
   var rows = access.pictures()
   if filter.match_id is some(id) { rows = rows.where("match_id = {id}") }

@@ -99,3 +99,16 @@ pub fn advance_json(match_id: Int, photographer_id: Int, cents: Int) -> Text {
 pub fn advance(match_id: Int, to: Person, cents: Int) -> Reply {
   with_new_key(treasurer()).post("/advances", advance_json(match_id, to.id, cents))
 }
+
+fn receipt_json(client: Person, month: Str, cents: Int) -> json.Writer {
+  json.object().put("client_id", client.id).put("month", month).put("cents", cents)
+}
+
+pub fn pay_fee(client: Person, month: Str, cents: Int) -> Reply {
+  treasurer().post("/fees", receipt_json(client, month, cents).finish())
+}
+
+pub fn buy(client: Person, picture_id: Int, month: Str, cents: Int) -> Reply {
+  body = receipt_json(client, month, cents).put("picture_id", picture_id).finish()
+  with_new_key(treasurer()).post("/sales", body)
+}

@@ -1,0 +1,65 @@
+// The treasurer records the money that clients have paid: subscription fees, and single sales.
+import error
+import json { Json }
+import sql { Row }
+import time { YearMonth }
+import server/db { Page, Tx }
+import server/http { Created }
+import server/row
+import server/verbs { Verbs }
+import ./access { Treasurer, Viewer }
+import ./money { Payment }
+import ./pictures
+import ./wire { Added, ClientFilter, Paging }
+
+pub fn add_routes(edit router: http.Router<Text>) {
+  router.change("POST /fees", add_fee)
+
+  // A client may buy a picture again, so only a key tells a retry from a second sale.
+  router.change("POST /sales", add_sale, key: :required)
+  router.change("DELETE /receipts/:id", remove_receipt)
+  router.read("GET /receipts", list_receipts)
+}
+
+data NewFee is Json { client_id: Int, month: YearMonth, cents: Payment }
+data NewSale is Json { client_id: Int, month: YearMonth, picture_id: Int, cents: Payment }
+
+data Receipt is Row { id: Int, client_id: Int, month: YearMonth, picture_id: Int?, cents: Int }
+Receipt is Json { writes_null = true }
+
+fn check_client(edit tx: Tx, id: Int) {
+  if not access.has_role(edit tx, id, :client) {
+    fail error.bad_request("there's no such client", code: "unknown_client")
+  }
+}
+
+fn add_fee(treasurer: Treasurer, edit tx: Tx, new: NewFee) -> Created<Added> {
+  check_client(edit tx, new.client_id)
+  added = tx.execute_one<Added>("""
+    insert into {access.all_receipts(treasurer)} (client_id, month, cents)
+    values ({new.client_id}, {new.month}, {new.cents})
+    on conflict do nothing returning id
+    """)
+    else fail error.conflict("that client's fee for that month is recorded", code: "fee_recorded")
+  Created(added)
+}
+
+fn add_sale(treasurer: Treasurer, edit tx: Tx, new: NewSale) -> Created<Added> {
+  check_client(edit tx, new.client_id)
+  pictures.check_known(edit tx, new.picture_id)
+  Created(row.required(tx.execute_one<Added>("""
+    insert into {access.all_receipts(treasurer)} (client_id, month, picture_id, cents)
+    values ({new.client_id}, {new.month}, {new.picture_id}, {new.cents}) returning id
+    """)))
+}
+
+fn remove_receipt(treasurer: Treasurer, edit tx: Tx, id: Int) {
+  tx.must_change("delete from {access.all_receipts(treasurer)} where id = {id}")
+}
+
+fn list_receipts(viewer: Viewer, filter: ClientFilter, paging: Paging) -> Page<Receipt> {
+  var rows = access.visible_receipts(viewer)
+  if filter.client_id is some(id) { rows = rows.where("client_id = {id}") }
+  if filter.month is some(month) { rows = rows.where("month = {month}") }
+  db.page<Receipt>(rows, "id", paging.page())
+}
