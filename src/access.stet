@@ -8,6 +8,7 @@ import sql { Row }
 import server/auth
 import server/db { Tx }
 import server/http { MaybeStaff, SignedIn, Staff }
+import server/rate
 import server/tables
 import server/verbs
 import ./division { Credit }
@@ -39,6 +40,22 @@ pub Editor is verbs.Caller<Text> {
   fn admit(take by: User, _: (), edit _tx: verbs.NoDatabase) -> Editor {
     if role_of(by) != :editor { fail error.forbidden("only an editor may do that") }
     Editor {}
+  }
+}
+
+// A client that reports or withdraws a use.
+pub check Client { user: User }
+
+// Clients are outsiders, so there's a limit on how much they can store.
+const reports = rate.Rate { name: "reports", n: 20_000, per: 24h, burst: 20_000 }
+
+pub Client is verbs.Caller<Text> {
+  checks = ["client"]
+  fn enter(by: User, _: http.Request) { rate.enforce(reports, by.id) }
+
+  fn admit(take by: User, _: (), edit _tx: verbs.NoDatabase) -> Client {
+    if role_of(by) != :client { fail error.forbidden("only a client may do that") }
+    Client { user: by }
   }
 }
 
@@ -184,4 +201,24 @@ pub fn all_receipts(treasurer: Treasurer) -> sql.Writable<Receipts, sql.Everyone
 pub fn visible_receipts(viewer: Viewer) -> sql.Rows<Receipts> {
   if viewer.staff is some(treasurer) { return all_receipts(treasurer).read_only() }
   Receipts.readable(viewer.caller.owner())
+}
+
+// ## Uses
+
+pub type Uses {}
+
+Uses is tables.OfMember {
+  name = "picture_use"
+  member_column = "client_id"
+}
+
+pub fn own_uses(client: Client) -> sql.Writable<Uses> { Uses.writable(client.user.owner()) }
+
+pub fn all_uses(treasurer: Treasurer) -> sql.Rows<Uses> {
+  Uses.whole().for_staff(treasurer).read_only()
+}
+
+pub fn visible_uses(viewer: Viewer) -> sql.Rows<Uses> {
+  if viewer.staff is some(treasurer) { return all_uses(treasurer) }
+  Uses.readable(viewer.caller.owner())
 }

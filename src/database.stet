@@ -87,5 +87,20 @@ pub Migrations is db.Schema {
         create index receipt_by_client on receipt (client_id, id)
         """,
     ),
+    db.step(
+      "create_picture_use",
+      """
+        create table picture_use (
+          id bigserial primary key,
+          client_id bigint not null references account,
+          picture_id bigint not null references picture,
+          kind text not null,
+          weight bigint not null check (weight > 0),
+          used_on date not null,
+          month text not null check (month = to_char(used_on, 'YYYY-MM')));
+        create index use_by_month on picture_use (client_id, month, picture_id);
+        create index use_by_client on picture_use (client_id, id)
+        """,
+    ),
   ]
 }

@@ -13,6 +13,7 @@ import ./accounts
 import ./advances
 import ./database
 import ./matches
+import ./picture_uses
 import ./pictures
 import ./pools
 import ./receipts
@@ -24,6 +25,7 @@ fn add_routes(edit router: http.Router<Text>) {
   pools.add_routes(edit router)
   advances.add_routes(edit router)
   receipts.add_routes(edit router)
+  picture_uses.add_routes(edit router)
   router.health("/healthz", () => true)
 }
 

@@ -112,3 +112,8 @@ pub fn buy(client: Person, picture_id: Int, month: Str, cents: Int) -> Reply {
   body = receipt_json(client, month, cents).put("picture_id", picture_id).finish()
   with_new_key(treasurer()).post("/sales", body)
 }
+
+pub fn report(client: Person, picture_id: Int, kind: Str, used_on: Str = "2027-01-10") -> Reply {
+  body = json.object().put("picture_id", picture_id).put("kind", kind).put("used_on", used_on)
+  with_new_key(client.api).post("/uses", body.finish())
+}
