@@ -124,6 +124,8 @@ pub fn assignments_to_change(_: Editor) -> sql.Writable<Assignments, sql.Everyon
   Assignments.rows()
 }
 
+pub fn all_assignments(_: Treasurer) -> sql.Rows<Assignments> { Assignments.rows().read_only() }
+
 // A photographer sees the whole team of each match that they're assigned to.
 pub fn visible_assignments(user: User) -> sql.Rows<Assignments> {
   all = Assignments.rows().read_only()
@@ -152,6 +154,8 @@ PoolMembers is tables.Shared { name = "pool_member" }
 pub fn pool_members_to_change(_: Editor) -> sql.Writable<PoolMembers, sql.Everyone> {
   PoolMembers.rows()
 }
+
+pub fn all_pool_members(_: Treasurer) -> sql.Rows<PoolMembers> { PoolMembers.rows().read_only() }
 
 // Whoever sees a match's team sees its agreement.
 pub fn visible_pool_members(user: User) -> sql.Rows<PoolMembers> {
@@ -221,4 +225,31 @@ pub fn all_uses(treasurer: Treasurer) -> sql.Rows<Uses> {
 pub fn visible_uses(viewer: Viewer) -> sql.Rows<Uses> {
   if viewer.staff is some(treasurer) { return all_uses(treasurer) }
   Uses.readable(viewer.caller.owner())
+}
+
+// ## Settlements
+
+pub type Settlements {}
+Settlements is tables.Shared { name = "settlement" }
+
+pub fn all_settlements(_: Treasurer) -> sql.Writable<Settlements, sql.Everyone> {
+  Settlements.rows()
+}
+
+pub type Allocations {}
+Allocations is tables.Shared { name = "allocation" }
+
+pub fn all_allocations(_: Treasurer) -> sql.Writable<Allocations, sql.Everyone> {
+  Allocations.rows()
+}
+
+pub type Lines {}
+
+Lines is tables.OfMember {
+  name = "line"
+  member_column = "photographer_id"
+}
+
+pub fn all_lines(treasurer: Treasurer) -> sql.Writable<Lines, sql.Everyone> {
+  Lines.whole().for_staff(treasurer)
 }

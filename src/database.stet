@@ -102,5 +102,52 @@ pub Migrations is db.Schema {
         create index use_by_client on picture_use (client_id, id)
         """,
     ),
+    // An allocation keeps its picture's credit, which an editor may correct later.
+    db.step(
+      "create_settlement",
+      """
+        create table settlement (
+          month text primary key,
+          commission_basis_points bigint not null,
+          receipts_cents bigint not null,
+          payout_cents bigint not null,
+          recovered_cents bigint not null,
+          commission_cents bigint not null,
+          unused_cents bigint not null,
+          settled_at timestamptz not null default now(),
+          check (receipts_cents = payout_cents + recovered_cents + commission_cents + unused_cents));
+
+        alter table receipt add column settled_in text references settlement;
+        create index receipt_by_settlement on receipt (settled_in, month);
+
+        create table allocation (
+          receipt_id bigint not null references receipt,
+          picture_id bigint not null references picture,
+          settled_in text not null references settlement,
+          match_id bigint not null,
+          photographer_id bigint not null,
+          weight bigint not null,
+          cents bigint not null check (cents >= 0),
+          primary key (receipt_id, picture_id));
+        create index allocation_by_photographer on allocation (photographer_id, settled_in, match_id);
+
+        create table line (
+          settled_in text not null references settlement,
+          match_id bigint not null,
+          photographer_id bigint not null,
+          earned_cents bigint not null,
+          commission_cents bigint not null,
+          to_pool_cents bigint not null,
+          from_pool_cents bigint not null,
+          recovered_cents bigint not null check (recovered_cents >= 0),
+          payout_cents bigint not null check (payout_cents >= 0),
+          primary key (settled_in, match_id, photographer_id),
+          foreign key (match_id, photographer_id) references assignment,
+          check (payout_cents
+            = earned_cents - commission_cents - to_pool_cents + from_pool_cents - recovered_cents));
+        create index line_by_match on line (match_id, photographer_id);
+        create index line_by_photographer on line (photographer_id, settled_in)
+        """,
+    ),
   ]
 }

@@ -17,6 +17,7 @@ import ./picture_uses
 import ./pictures
 import ./pools
 import ./receipts
+import ./settlements
 
 fn add_routes(edit router: http.Router<Text>) {
   accounts.add_routes(edit router)
@@ -26,6 +27,7 @@ fn add_routes(edit router: http.Router<Text>) {
   advances.add_routes(edit router)
   receipts.add_routes(edit router)
   picture_uses.add_routes(edit router)
+  settlements.add_routes(edit router)
   router.health("/healthz", () => true)
 }
 

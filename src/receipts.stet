@@ -24,7 +24,15 @@ pub fn add_routes(edit router: http.Router<Text>) {
 data NewFee is Json { client_id: Int, month: YearMonth, cents: Payment }
 data NewSale is Json { client_id: Int, month: YearMonth, picture_id: Int, cents: Payment }
 
-data Receipt is Row { id: Int, client_id: Int, month: YearMonth, picture_id: Int?, cents: Int }
+data Receipt is Row {
+  id: Int,
+  client_id: Int,
+  month: YearMonth,
+  picture_id: Int?,
+  cents: Int,
+  settled_in: YearMonth?,
+}
+
 Receipt is Json { writes_null = true }
 
 fn check_client(edit tx: Tx, id: Int) {

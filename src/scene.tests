@@ -117,3 +117,20 @@ pub fn report(client: Person, picture_id: Int, kind: Str, used_on: Str = "2027-0
   body = json.object().put("picture_id", picture_id).put("kind", kind).put("used_on", used_on)
   with_new_key(client.api).post("/uses", body.finish())
 }
+
+pub fn settle(month: Str, commission_basis_points: Int = 0) -> Reply {
+  body = json.object().put("month", month).put("commission_basis_points", commission_basis_points)
+  treasurer().post("/settlements", body.finish())
+}
+
+// Each photographer's id, what was recovered from them, and their payout.
+pub fn payouts(month: Str) -> List<(Int, Int, Int)> {
+  page = treasurer().get("/settlements/{month}/payouts")
+  List.filled_by(page.int_at("items.size"), at => {
+    (
+      page.int_at("items.{at}.photographer_id"),
+      page.int_at("items.{at}.recovered_cents"),
+      page.int_at("items.{at}.payout_cents"),
+    )
+  })
+}

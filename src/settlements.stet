@@ -1,0 +1,164 @@
+// The treasurer settles a month. That takes every receipt for it, and any that came in late for an
+// earlier one. reckoning.stet does the sums, and this module loads and saves them.
+import error
+import json { Json }
+import sql { Row }
+import time { YearMonth }
+import server/db { Page, Tx }
+import server/http { Created }
+import server/verbs { Verbs }
+import ./access { Treasurer }
+import ./division { Allocation, Receipt, Usage }
+import ./money { BasisPoints, Payment }
+import ./reckoning { Reckoning, reckon }
+import ./sharing { Line, Member }
+import ./wire { Paging }
+
+pub fn add_routes(edit router: http.Router<Text>) {
+  router.change("POST /settlements", add_settlement)
+  router.read("GET /settlements", list_settlements)
+  router.query("GET /settlements/:month/payouts", list_payouts)
+}
+
+data NewSettlement is Json { month: YearMonth, commission_basis_points: BasisPoints }
+
+// The cooperative's share is `commission_cents` and `unused_cents`.
+data Settlement is Json, Row {
+  month: YearMonth,
+  commission_basis_points: Int,
+  receipts_cents: Int,
+  payout_cents: Int,
+  recovered_cents: Int,
+  commission_cents: Int,
+  unused_cents: Int,
+}
+
+// The month in the time zone that's furthest behind.
+fn earliest_month(now: Moment) -> YearMonth { time.date(now - 12h).year_month() }
+
+fn add_settlement(treasurer: Treasurer, edit tx: Tx, new: NewSettlement) -> Created<Settlement> {
+  if new.month >= earliest_month(Clock.now()) {
+    fail error.conflict("that month hasn't ended", code: "month_not_over")
+  }
+
+  settlements = access.all_settlements(treasurer)
+  if tx.one<Text>("select month from {settlements} where month >= {new.month} limit 1")
+      is not none {
+    fail error.conflict("that month, or a later one, has been settled", code: "already_settled")
+  }
+
+  receipts = load_receipts(treasurer, edit tx, new.month)
+  members = load_members(treasurer, edit tx, receipts)
+  Created(
+    save(treasurer, edit tx, new, receipts, reckon(receipts, members, new.commission_basis_points))
+  )
+}
+
+data DueReceipt is Row { id: Int, cents: Payment }
+data ReceiptUsage is Row { receipt_id: Int, usage: Usage }
+
+fn load_receipts(treasurer: Treasurer, edit tx: Tx, month: YearMonth) -> List<Receipt> {
+  due = access.all_receipts(treasurer).where("settled_in is null and month <= {month}")
+  reported = tx.all<ReceiptUsage>("""
+    select fee.id as receipt_id, picture.id as picture_id, picture.match_id,
+      picture.photographer_id, sum(used.weight)::bigint as weight
+    from {due} fee
+    join {access.all_uses(treasurer)} used
+      on used.client_id = fee.client_id and used.month = fee.month
+    join {access.pictures()} picture on picture.id = used.picture_id
+    where fee.picture_id is null
+    group by fee.id, picture.id, picture.match_id, picture.photographer_id
+    order by fee.id, picture.id
+    """)
+  bought = tx.all<ReceiptUsage>("""
+    select sale.id as receipt_id, picture.id as picture_id, picture.match_id,
+      picture.photographer_id, 1::bigint as weight
+    from {due} sale join {access.pictures()} picture on picture.id = sale.picture_id
+    """)
+
+  var used = Map<Int, List<Usage>>()
+  for found in reported + bought { used.get_or_insert(found.receipt_id, []).push(found.usage) }
+
+  tx.all<DueReceipt>("select id, cents from {due} order by id").map(receipt => {
+    Receipt { id: receipt.id, cents: receipt.cents, used: used.get(receipt.id) else [] }
+  })
+}
+
+// Returns the whole team of each match that the receipts paid for a picture of.
+fn load_members(treasurer: Treasurer, edit tx: Tx, receipts: [Receipt]) -> List<Member> {
+  match_ids = Set.of(receipts.flat_map(receipt => receipt.used.map(usage => usage.credit.match_id)))
+  tx.all<Member>("""
+    select team.match_id, team.photographer_id, coalesce(pooled.shares, 0) as pool_shares,
+      ((select coalesce(sum(advance.cents), 0) from {access.all_advances(treasurer)}
+          where advance.match_id = team.match_id and advance.photographer_id = team.photographer_id)
+        - (select coalesce(sum(line.recovered_cents), 0) from {access.all_lines(treasurer)}
+          where line.match_id = team.match_id and line.photographer_id = team.photographer_id)
+      )::bigint as owed
+    from {access.all_assignments(treasurer)} team
+    left join {access.all_pool_members(treasurer)} pooled
+      on pooled.match_id = team.match_id and pooled.photographer_id = team.photographer_id
+    where team.match_id = any({match_ids.keys()})
+    order by team.match_id, team.photographer_id
+    """)
+}
+
+data SettledAllocation is Row { settled_in: YearMonth, allocation: Allocation }
+data SettledLine is Row { settled_in: YearMonth, line: Line }
+
+fn save(
+  treasurer: Treasurer,
+  edit tx: Tx,
+  new: NewSettlement,
+  receipts: [Receipt],
+  reckoning: Reckoning,
+) -> Settlement {
+  settled_in = new.month
+  settlement = Settlement {
+    month: new.month,
+    commission_basis_points: new.commission_basis_points,
+    receipts_cents: receipts.sum(receipt => Int(receipt.cents)),
+    payout_cents: reckoning.lines.sum(line => Int(line.payout_cents)),
+    recovered_cents: reckoning.lines.sum(line => Int(line.recovered_cents)),
+    commission_cents: reckoning.lines.sum(line => Int(line.commission_cents)),
+    unused_cents: reckoning.unused_cents,
+  }
+
+  tx.insert(access.all_settlements(treasurer), settlement)
+  tx.execute("""
+    update {access.all_receipts(treasurer)} set settled_in = {settled_in}
+    where id = any({receipts.map(receipt => receipt.id)})
+    """)
+  _ = tx.insert_all(
+    access.all_allocations(treasurer),
+    reckoning.allocations.map(allocation => SettledAllocation { settled_in, allocation }),
+  )
+  _ = tx.insert_all(
+    access.all_lines(treasurer),
+    reckoning.lines.map(line => SettledLine { settled_in, line }),
+  )
+  settlement
+}
+
+fn list_settlements(treasurer: Treasurer, paging: Paging) -> Page<Settlement> {
+  db.page<Settlement>(access.all_settlements(treasurer), "month", paging.page())
+}
+
+data Payout is Json, Row { photographer_id: Int, recovered_cents: Int, payout_cents: Int }
+
+// What the treasurer has to pay each photographer.
+fn list_payouts(
+  treasurer: Treasurer,
+  edit tx: Tx,
+  month: YearMonth,
+  paging: Paging,
+) -> Page<Payout> {
+  _ = error.found(
+    tx.one<Text>("select month from {access.all_settlements(treasurer)} where month = {month}")
+  )
+  payouts: sql.Rows<Payout> = """
+    select photographer_id, sum(recovered_cents)::bigint as recovered_cents,
+      sum(payout_cents)::bigint as payout_cents
+    from {access.all_lines(treasurer)} where settled_in = {month} group by photographer_id
+    """
+  tx.page<Payout>(payouts, "photographer_id", paging.page())
+}

@@ -1,0 +1,93 @@
+import keys
+import server/scenarios { wait }
+import ./scene {
+  add_coop, add_person, added, advance, buy, pay_fee, payouts, report, settle, treasurer,
+  with_server,
+}
+
+with scenarios, Keys, keys.KeyChecks = scene.fake_keys()
+
+test "a fee goes to the pictures that its own client used in its own month" {
+  with_server(() => {
+    coop = add_coop()
+    (post, echo, idle) =
+      (add_person("post", :client), add_person("echo", :client), add_person("idle", :client))
+    (anns, bos) = (coop.add_picture(coop.derby, coop.ann), coop.add_picture(coop.derby, coop.bo))
+    for kind in ["front_page", "web_article"] { _ = added(report(post, anns, kind)) }
+    _ = added(report(post, bos, "inside_page"))
+    _ = added(report(echo, bos, "web_thumbnail"))
+    _ = added(report(idle, anns, "front_page", "2027-02-01"))
+    for client in [post, echo, idle] { _ = added(pay_fee(client, "2027-01", 3000)) }
+
+    settled = settle("2027-01")
+    expect settled.int_at("receipts_cents") == 9000 and settled.int_at("unused_cents") == 3000
+    expect payouts("2027-01") == [(coop.ann.id, 0, 2400), (coop.bo.id, 0, 3600)]
+    expect treasurer().get("/settlements").json_at("items.0") == settled.body
+  })
+}
+
+test "a sale goes whole to its picture, whatever else its buyer used" {
+  with_server(() => {
+    (coop, club) = (add_coop(), add_person("club", :client))
+    (anns, bos) = (coop.add_picture(coop.derby, coop.ann), coop.add_picture(coop.derby, coop.bo))
+    _ = added(report(club, anns, "front_page"))
+    _ = added(buy(club, bos, "2027-01", 1000))
+    expect settle("2027-01", 1500).int_at("commission_cents") == 150
+    expect payouts("2027-01") == [(coop.bo.id, 0, 850)]
+  })
+}
+
+test "an advance is recovered over the months, from its own match's pooled earnings" {
+  with_server(() => {
+    (coop, club) = (add_coop(), add_person("club", :client))
+    (ann, bo) = (coop.ann.id, coop.bo.id)
+    (derby, final) = (coop.add_picture(coop.derby, coop.bo), coop.add_picture(coop.final, coop.ann))
+    expect coop.set_pool(coop.derby, [(ann, 1), (bo, 3)]).status() == 204
+    for cents in [300, 100] { _ = added(advance(coop.derby, coop.ann, cents)) }
+    for month in ["2026-11", "2026-12", "2027-01"] {
+      _ = added(buy(club, derby, month, 1000))
+      _ = added(buy(club, final, month, 5000))
+      expect settle(month).status() == 201
+    }
+
+    expect payouts("2026-11") == [(ann, 250, 5000), (bo, 0, 750)]
+    expect payouts("2026-12") == [(ann, 150, 5100), (bo, 0, 750)]
+    expect payouts("2027-01") == [(ann, 0, 5250), (bo, 0, 750)]
+  })
+}
+
+test "a late fee is divided by its own month's uses, and an early one waits" {
+  with_server(() => {
+    (coop, post) = (add_coop(), add_person("post", :client))
+    _ = added(report(post, coop.add_picture(coop.derby, coop.ann), "front_page", "2026-12-31"))
+    _ = added(report(post, coop.add_picture(coop.derby, coop.bo), "front_page", "2027-01-01"))
+    _ = added(pay_fee(post, "2027-01", 700))
+    _ = added(pay_fee(post, "2027-02", 10))
+    expect settle("2026-12").int_at("receipts_cents") == 0
+
+    _ = added(pay_fee(post, "2026-12", 500))
+    expect settle("2027-01").int_at("receipts_cents") == 1200
+    expect payouts("2027-01") == [(coop.ann.id, 0, 500), (coop.bo.id, 0, 700)]
+    receipts = post.api.get("/receipts")
+    expect receipts.json_at("items.1.settled_in") == "null"
+    expect receipts.text_at("items.2.settled_in") == "2027-01"
+  })
+}
+
+test "the treasurer settles months in order, once each, when they've ended everywhere" {
+  with_server(() => {
+    body = `{"month":"2027-01","commission_basis_points":0}`
+    expect add_person("eve", :editor).api.post("/settlements", body).status() == 403
+    expect treasurer().post("/settlements", `{"month":"2027-01"}`).status() == 400
+    expect settle("2027-01", 10_001).status() == 400
+    expect treasurer().get("/settlements/2027-01/payouts").status() == 404
+    expect settle("2027-01").status() == 201
+    for month in ["2027-01", "2026-12"] {
+      expect settle(month).text_at("code") == "already_settled"
+    }
+
+    for month in ["2027-02", "9999-12"] { expect settle(month).text_at("code") == "month_not_over" }
+    wait(3h)
+    expect settle("2027-02").status() == 201
+  })
+}
