@@ -33,6 +33,7 @@ fn add_advance(treasurer: Treasurer, edit tx: Tx, new: NewAdvance) -> Created<Ad
     """)))
 }
 
+// The database refuses this if more has been recovered than the other advances come to.
 fn remove_advance(treasurer: Treasurer, edit tx: Tx, id: Int) {
   tx.must_change("delete from {access.all_advances(treasurer)} where id = {id}")
 }

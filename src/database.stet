@@ -1,5 +1,6 @@
 // The tables, and the rules that the database keeps whichever program writes to it.
 import server/db
+import server/db_rules
 import server/idempotency_sql
 
 pub type Migrations {}
@@ -148,6 +149,53 @@ pub Migrations is db.Schema {
         create index line_by_match on line (match_id, photographer_id);
         create index line_by_photographer on line (photographer_id, settled_in)
         """,
+    ),
+
+    // What has been settled is final.
+    db_rules.on_update("settlement_is_final", "settlement", "false"),
+    db_rules.on_delete("settlement_is_kept", "settlement", "false"),
+    db_rules.on_update("allocation_is_final", "allocation", "false"),
+    db_rules.on_delete("allocation_is_kept", "allocation", "false"),
+    db_rules.on_update("line_is_final", "line", "false"),
+    db_rules.on_delete("line_is_kept", "line", "false"),
+    db_rules.on_update("settled_receipt_is_final", "receipt", "old.settled_in is null"),
+    db_rules.on_delete(
+      "settled_receipt_is_kept",
+      "receipt",
+      "old.settled_in is null",
+      message: "That receipt has been settled.",
+    ),
+    db_rules.on_update("use_is_final", "picture_use", "false"),
+    db_rules.on_insert(
+      "use_comes_before_settlement",
+      "picture_use",
+      """
+        not exists (select 1 from receipt fee where fee.client_id = new.client_id
+          and fee.month = new.month and fee.picture_id is null and fee.settled_in is not null)
+        """,
+      message: "Your fee for that month has been divided.",
+    ),
+    db_rules.on_delete(
+      "settled_use_is_kept",
+      "picture_use",
+      """
+        not exists (select 1 from receipt fee where fee.client_id = old.client_id
+          and fee.month = old.month and fee.picture_id is null and fee.settled_in is not null)
+        """,
+      message: "Your fee for that month has been divided.",
+    ),
+    db_rules.always(
+      "recovered_was_advanced",
+      "assignment",
+      """
+        (select coalesce(sum(recovered_cents), 0) from line
+          where line.match_id = assignment.match_id
+            and line.photographer_id = assignment.photographer_id)
+        <= (select coalesce(sum(cents), 0) from advance
+          where advance.match_id = assignment.match_id
+            and advance.photographer_id = assignment.photographer_id)
+        """,
+      message: "More would have been recovered than was advanced.",
     ),
   ]
 }

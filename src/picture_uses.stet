@@ -1,4 +1,5 @@
-// Clients report where they used pictures, which decides how their fee is divided.
+// Clients report where they used pictures, which decides how their fee is divided. Once a month's
+// fee has been divided, the database refuses any change to that client's uses in that month.
 import error
 import json { Json }
 import sql { Row }

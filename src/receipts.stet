@@ -61,6 +61,7 @@ fn add_sale(treasurer: Treasurer, edit tx: Tx, new: NewSale) -> Created<Added> {
     """)))
 }
 
+// The database refuses this once the receipt has been settled.
 fn remove_receipt(treasurer: Treasurer, edit tx: Tx, id: Int) {
   tx.must_change("delete from {access.all_receipts(treasurer)} where id = {id}")
 }

@@ -1,4 +1,5 @@
 import keys
+import tasks
 import server/scenarios { wait }
 import ./scene {
   add_coop, add_person, added, advance, buy, pay_fee, payouts, report, settle, treasurer,
@@ -89,5 +90,75 @@ test "the treasurer settles months in order, once each, when they've ended every
     for month in ["2027-02", "9999-12"] { expect settle(month).text_at("code") == "month_not_over" }
     wait(3h)
     expect settle("2027-02").status() == 201
+  })
+}
+
+test "once a fee is divided, it and its uses are fixed, but an unpaid month's aren't" {
+  with_server(() => {
+    (coop, post, late) = (add_coop(), add_person("post", :client), add_person("late", :client))
+    picture = coop.add_picture(coop.derby, coop.ann)
+    use = added(report(post, picture, "front_page"))
+    fee = added(pay_fee(post, "2027-01", 500))
+    _ = added(buy(late, picture, "2027-01", 100))
+    expect settle("2027-01").status() == 201
+
+    refused = report(post, picture, "front_page")
+    expect refused.status() == 409 and refused.contains("has been divided")
+    expect post.api.delete("/uses/{use}").status() == 409
+    expect treasurer().delete("/receipts/{fee}").status() == 409
+    expect report(post, picture, "front_page", "2027-02-01").status() == 201
+    expect late.api.delete("/uses/{added(report(late, picture, "front_page"))}").status() == 204
+  })
+}
+
+test "an advance can't be removed if it was needed for what has been recovered" {
+  with_server(() => {
+    (coop, club) = (add_coop(), add_person("club", :client))
+    (large, small) =
+      (added(advance(coop.derby, coop.ann, 500)), added(advance(coop.derby, coop.ann, 50)))
+    _ = added(buy(club, coop.add_picture(coop.derby, coop.ann), "2027-01", 100))
+    expect settle("2027-01").int_at("recovered_cents") == 100
+    expect treasurer().delete("/advances/{large}").status() == 409
+    expect treasurer().delete("/advances/{small}").status() == 204
+  })
+}
+
+test "two settlements at once pay a receipt once" {
+  with_server(() => {
+    (coop, club) = (add_coop(), add_person("club", :client))
+    _ = added(buy(club, coop.add_picture(coop.derby, coop.ann), "2026-12", 1000))
+    months = ["2026-12", each("2026-12", "2027-01")]
+    replies = simulate(only: [], () => tasks.map_index(2, at => settle(months[at])))
+    expect replies.all(reply => reply.status() is 201 | 409)
+    expect replies.filter(reply => reply.status() == 201).sum(reply => reply.int_at("payout_cents"))
+      == 1000
+  })
+}
+
+test "a use that races a settlement is either paid for or refused" {
+  with_server(() => {
+    (coop, post) = (add_coop(), add_person("post", :client))
+    picture = coop.add_picture(coop.derby, coop.ann)
+    _ = added(pay_fee(post, "2027-01", 1000))
+    delay = Duration.from_ms(each(0..8))
+    replies = tasks.map_index(2, at => {
+      if at == 0 { return settle("2027-01") }
+      wait(delay)
+      report(post, picture, "front_page")
+    })
+
+    expect (replies[1].status(), replies[0].int_at("payout_cents")) is (201, 1000) | (409, 0)
+  })
+}
+
+test "a settlement is saved whole and once, whatever fails while it's made" {
+  with_server(() => {
+    (coop, club) = (add_coop(), add_person("club", :client))
+    _ = added(advance(coop.derby, coop.ann, 300))
+    _ = added(buy(club, coop.add_picture(coop.derby, coop.ann), "2027-01", 1000))
+    first = simulate(() => settle("2027-01"))
+    again = settle("2027-01").status()
+    expect again == 409 or (again == 201 and first.end is not :status(201))
+    expect payouts("2027-01") == [(coop.ann.id, 300, 700)]
   })
 }
