@@ -197,5 +197,42 @@ pub Migrations is db.Schema {
         """,
       message: "More would have been recovered than was advanced.",
     ),
+    // The sums are proved, but loading and saving them isn't. So the database checks what's saved.
+    db_rules.always(
+      "settlement_adds_up",
+      "settlement",
+      """
+        receipts_cents = (select coalesce(sum(cents), 0) from receipt
+            where receipt.settled_in = settlement.month)
+          and payout_cents = (select coalesce(sum(line.payout_cents), 0) from line
+            where line.settled_in = settlement.month)
+          and recovered_cents = (select coalesce(sum(line.recovered_cents), 0) from line
+            where line.settled_in = settlement.month)
+          and commission_cents = (select coalesce(sum(line.commission_cents), 0) from line
+            where line.settled_in = settlement.month)
+        """,
+    ),
+    db_rules.on_insert(
+      "allocation_was_used",
+      "allocation",
+      """
+        exists (select 1 from receipt where receipt.id = new.receipt_id
+          and receipt.settled_in = new.settled_in
+          and (receipt.picture_id = new.picture_id or receipt.picture_id is null and exists (
+            select 1 from picture_use used where used.client_id = receipt.client_id
+              and used.month = receipt.month and used.picture_id = new.picture_id)))
+        """,
+    ),
+    db_rules.always(
+      "receipt_is_allocated",
+      "receipt",
+      """
+        settled_in is null
+          or cents = (select coalesce(sum(allocation.cents), 0) from allocation
+            where allocation.receipt_id = receipt.id)
+          or picture_id is null and not exists (select 1 from picture_use used
+            where used.client_id = receipt.client_id and used.month = receipt.month)
+        """,
+    ),
   ]
 }
