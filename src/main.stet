@@ -19,6 +19,8 @@ import ./pools
 import ./receipts
 import ./settlements
 
+const longest_settlement = 2m
+
 fn add_routes(edit router: http.Router<Text>) {
   accounts.add_routes(edit router)
   matches.add_routes(edit router)
@@ -41,7 +43,12 @@ fn main() {
     fail config.invalid("ADMIN_TOKEN", "it's under 16 bytes, so it could be guessed")
   }
 
-  http_config = http.Config { max_body: 65_536, staff_role: Int(Role.treasurer) }
+  // A write spends at most half of its time waiting for a settlement.
+  http_config = http.Config {
+    max_body: 65_536,
+    staff_role: Int(Role.treasurer),
+    time_limit: longest_settlement * 2,
+  }
 
   // Check the settings first, since a migration can't be undone.
   http_config.validate(host)
@@ -49,6 +56,11 @@ fn main() {
   // Transactions behave as if they ran one at a time, across all copies of the server. So what a
   // handler has checked is still true when it commits.
   var opened = db.open_from_settings(db.all_serializable())
+
+  // A settlement conflicts with clients' reports, so they have to wait until it's done. It also
+  // sends nothing to the database while it does its sums.
+  opened.max_write_pause = longest_settlement
+  opened.idle_transaction_timeout = 30s
   opened.migrate<database.Migrations>()
 
   cores.each(config.core_count(port), _ => {

@@ -15,7 +15,8 @@ import ./sharing { Line, Member }
 import ./wire { Paging }
 
 pub fn add_routes(edit router: http.Router<Text>) {
-  router.change("POST /settlements", add_settlement)
+  whole_month = http.Options { time_limit: 10m, cpu: 30s, memory: 2 << 30 }
+  router.with(whole_month, group => group.change("POST /settlements", add_settlement))
   router.read("GET /settlements", list_settlements)
   router.query("GET /settlements/:month/payouts", list_payouts)
 }

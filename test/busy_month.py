@@ -1,0 +1,142 @@
+#!/usr/bin/env python3
+"""Settles a large month on the built server while clients go on reporting, and checks the money.
+
+The month is loaded by SQL, since that many requests would take minutes. CLIENTS sets its size.
+"""
+import http.client, json, os, subprocess, threading, time, uuid
+
+CLIENTS = int(os.environ.get("CLIENTS", 50))
+PHOTOGRAPHERS, MATCHES, PICTURES, USES_PER_CLIENT = 300, 2000, 60_000, 2000
+LARGEST_PAYMENT = 10_000_000_000
+ADMIN_TOKEN = "a token for this script alone"
+
+
+class Caller:
+    def __init__(self, token):
+        self.token = token
+        self.connection = http.client.HTTPConnection("127.0.0.1", os.environ["PORT"], timeout=600)
+
+    def send(self, method, path, body=None):
+        headers = {
+            "authorization": f"Bearer {self.token}",
+            "content-type": "application/json",
+            "idempotency-key": str(uuid.uuid4()),
+        }
+        self.connection.request(method, path, body and json.dumps(body), headers)
+        reply = self.connection.getresponse()
+        return reply.status, json.loads(reply.read() or "null")
+
+    def ok(self, method, path, body=None):
+        status, reply = self.send(method, path, body)
+        assert status < 300, (method, path, status, reply)
+        return reply
+
+    def every_item(self, path):
+        page = self.ok("GET", path)
+        while True:
+            yield from page["items"]
+            if not page.get("next"):
+                return
+            page = self.ok("GET", f"{path}?after={page['next']}")
+
+
+def wait_for_server():
+    for _ in range(300):
+        try:
+            if Caller(ADMIN_TOKEN).send("GET", "/accounts")[0] == 200:
+                return
+        except OSError:
+            pass
+        time.sleep(0.1)
+    raise SystemExit("the server didn't start")
+
+
+# Account 1 is the admin's. The photographers come next, and then the clients.
+FIRST_CLIENT = PHOTOGRAPHERS + 2
+
+
+def load_month():
+    statements = f"""
+        insert into account (name, role)
+          select 'P' || n, 'photographer' from generate_series(1, {PHOTOGRAPHERS}) n;
+        insert into account (name, role) select 'C' || n, 'client' from generate_series(1, {CLIENTS}) n;
+        insert into match (name, played_on)
+          select 'M' || n, '2026-01-01' from generate_series(1, {MATCHES}) n;
+        insert into assignment
+          select id, 2 + (id * 3 + n) % {PHOTOGRAPHERS} from match, generate_series(0, 2) n;
+        insert into pool_member
+          select match_id, photographer_id, 1 + photographer_id % 3 from assignment where match_id % 2 = 0;
+        insert into advance (match_id, photographer_id, cents)
+          select match_id, photographer_id, match_id * 100 from assignment where match_id % 3 = 0;
+        insert into picture (match_id, photographer_id, caption)
+          select match_id, photographer_id, repeat('x', 2000)
+          from assignment, generate_series(1, {PICTURES // MATCHES // 3});
+        insert into receipt (client_id, month, cents)
+          select id, '2026-01', case when id = {FIRST_CLIENT} then {LARGEST_PAYMENT} else id * 1009 end
+          from account where role = 'client';
+        insert into picture_use (client_id, picture_id, kind, weight, used_on, month)
+          select id, 1 + (id * 7919 + n / 2 * 53) % {PICTURES}, 'inside_page', 6, '2026-01-15', '2026-01'
+          from account, generate_series(1, {USES_PER_CLIENT}) n where role = 'client';
+        analyze account, match, assignment, pool_member, advance, picture, receipt, picture_use;
+    """
+    command = ["psql", "-q", "-v", "ON_ERROR_STOP=1", os.environ["DATABASE_URL"]]
+    subprocess.run(command, input=statements, text=True, check=True)
+
+
+def keep_reporting(client, until, statuses):
+    while not until.is_set():
+        use = {"picture_id": 1, "kind": "front_page", "used_on": "2026-02-01"}
+        statuses.append(client.send("POST", "/uses", use)[0])
+        time.sleep(0.02)
+
+
+def settle_while_clients_report(treasurer):
+    tokens = [treasurer.ok("POST", f"/accounts/{FIRST_CLIENT + n}/token")["token"] for n in range(4)]
+    settled, statuses = threading.Event(), []
+    reporters = [
+        threading.Thread(target=keep_reporting, args=(Caller(token), settled, statuses))
+        for token in tokens
+    ]
+    for reporter in reporters:
+        reporter.start()
+    began = time.time()
+    try:
+        month = {"month": "2026-01", "commission_basis_points": 1250}
+        settlement = treasurer.ok("POST", "/settlements", month)
+    finally:
+        settled.set()
+        for reporter in reporters:
+            reporter.join()
+    print(f"settled in {time.time() - began:.1f} s, beside {len(statuses)} reports")
+    assert set(statuses) == {201}, set(statuses)
+    return settlement
+
+
+def check_money(treasurer, settlement):
+    def total(items, field):
+        return sum(item[field] for item in items)
+
+    received = total(treasurer.every_item("/receipts"), "cents")
+    payouts = list(treasurer.every_item("/settlements/2026-01/payouts"))
+    recovered = total(payouts, "recovered_cents")
+    assert settlement["receipts_cents"] == received and settlement["unused_cents"] == 0
+    assert total(payouts, "payout_cents") + recovered + settlement["commission_cents"] == received
+    assert recovered > 0
+
+
+server = subprocess.Popen(
+    [os.environ["PROGRAM"]],
+    env={**os.environ, "ADMIN_TOKEN": ADMIN_TOKEN},
+    stderr=open("server.log", "w"),
+)
+try:
+    wait_for_server()
+    load_month()
+    treasurer = Caller(ADMIN_TOKEN)
+    check_money(treasurer, settle_while_clients_report(treasurer))
+except BaseException:
+    print("".join(line for line in open("server.log") if "audit:" not in line)[-3000:])
+    raise
+finally:
+    server.terminate()
+    server.wait()
