@@ -243,6 +243,12 @@ pub fn all_allocations(_: Treasurer) -> sql.Writable<Allocations, sql.Everyone> 
   Allocations.rows()
 }
 
+// What each of the viewer's own pictures earned.
+pub fn visible_earnings(viewer: Viewer) -> sql.Rows<Allocations> {
+  all = Allocations.rows().read_only()
+  if viewer.staff is not none { all } else { all.where("photographer_id = {id_of(viewer.caller)}") }
+}
+
 pub type Lines {}
 
 Lines is tables.OfMember {
@@ -252,4 +258,9 @@ Lines is tables.OfMember {
 
 pub fn all_lines(treasurer: Treasurer) -> sql.Writable<Lines, sql.Everyone> {
   Lines.whole().for_staff(treasurer)
+}
+
+pub fn visible_lines(viewer: Viewer) -> sql.Rows<Lines> {
+  if viewer.staff is some(treasurer) { return all_lines(treasurer).read_only() }
+  Lines.readable(viewer.caller.owner())
 }

@@ -142,6 +142,7 @@ pub Migrations is db.Schema {
           from_pool_cents bigint not null,
           recovered_cents bigint not null check (recovered_cents >= 0),
           payout_cents bigint not null check (payout_cents >= 0),
+          still_owed_cents bigint not null,
           primary key (settled_in, match_id, photographer_id),
           foreign key (match_id, photographer_id) references assignment,
           check (payout_cents

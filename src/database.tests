@@ -55,7 +55,7 @@ test "the database refuses money that doesn't add up, or that goes to an unused 
     )
     expect_refused(
       "settlement_adds_up",
-      "insert into line values ('2027-01', 1, 4, 1, 0, 0, 0, 0, 1)",
+      "insert into line values ('2027-01', 1, 4, 1, 0, 0, 0, 0, 1, 0)",
     )
     expect_refused(
       "allocation_was_used",

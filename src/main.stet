@@ -18,6 +18,7 @@ import ./pictures
 import ./pools
 import ./receipts
 import ./settlements
+import ./statements
 
 const longest_settlement = 2m
 
@@ -30,6 +31,7 @@ fn add_routes(edit router: http.Router<Text>) {
   receipts.add_routes(edit router)
   picture_uses.add_routes(edit router)
   settlements.add_routes(edit router)
+  statements.add_routes(edit router)
   router.health("/healthz", () => true)
 }
 

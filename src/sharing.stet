@@ -23,6 +23,7 @@ pub data Line is Row {
   from_pool_cents: Cents,
   recovered_cents: Cents,
   payout_cents: Cents,
+  still_owed_cents: Cents,
 }
 
 // The money that a line accounts for, whoever ends up with it.
@@ -38,6 +39,7 @@ pub spec fn Line.is_right_for(self, member: Member, rate: Int) -> Bool {
     and (member.pool_shares > 0 or @from_pool_cents == 0)
     and @recovered_cents == min(due, member.owed)
     and @payout_cents == due - @recovered_cents
+    and @still_owed_cents == member.owed - @recovered_cents
 }
 
 // Returns a line for each of the team.
@@ -121,5 +123,6 @@ fn Earner.line(self, rate: BasisPoints, from_pool: Cents) -> Line {
     from_pool_cents: from_pool,
     recovered_cents: recovered,
     payout_cents: due - recovered,
+    still_owed_cents: @member.owed - recovered,
   }
 }

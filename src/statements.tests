@@ -1,0 +1,72 @@
+import keys
+import server/scenarios
+import ./scene {
+  Coop, add_coop, add_person, added, advance, buy, pay_fee, picture_json, report, settle, treasurer,
+  with_server,
+}
+
+with scenarios, Keys, keys.KeyChecks = scene.fake_keys()
+
+// Ann took picture 1 at the derby, which she pools with Bo, and picture 2 at the final.
+fn settle_january(coop: Coop) {
+  post = add_person("post", :client)
+  (derby, final) = (coop.add_picture(coop.derby, coop.ann), coop.add_picture(coop.final, coop.ann))
+  expect coop.set_pool(coop.derby, [(coop.ann.id, 2), (coop.bo.id, 1)]).status() == 204
+  _ = added(advance(coop.derby, coop.ann, 5000))
+  _ = added(report(post, derby, "front_page"))
+  _ = added(report(post, final, "web_thumbnail"))
+  _ = added(pay_fee(post, "2027-01", 2100))
+  _ = added(buy(post, derby, "2027-01", 1000))
+  expect settle("2027-01", 1000).status() == 201
+}
+
+test "a statement shows how each match's and picture's earnings became the payout" {
+  with_server(() => {
+    coop = add_coop()
+    settle_january(coop)
+    statement = coop.ann.api.get("/photographers/{coop.ann.id}/statements/2027-01")
+    expect statement.int_at("recovered_cents") == 1800 and statement.int_at("payout_cents") == 90
+    expect statement.json_at("matches.0")
+      == `{"match_id":1,"name":"Derby","played_on":"2027-01-09","earned_cents":3000,`
+        + `"commission_cents":300,"to_pool_cents":2700,"from_pool_cents":1800,`
+        + `"recovered_cents":1800,"payout_cents":0,"still_owed_cents":3200,`
+        + `"pictures":[{"picture_id":1,"caption":"A goal","earned_cents":3000}]}`
+    expect statement.int_at("matches.1.pictures.0.earned_cents") == 100
+
+    teammates = coop.bo.api.get("/photographers/{coop.bo.id}/statements/2027-01")
+    expect teammates.int_at("matches.0.from_pool_cents") == 900
+    expect teammates.json_at("matches.0.pictures") == "[]"
+  })
+}
+
+test "only its photographer and the treasurer see a statement" {
+  with_server(() => {
+    coop = add_coop()
+    settle_january(coop)
+    path = "/photographers/{coop.ann.id}/statements"
+    for viewer in [coop.ann.api, treasurer()] {
+      expect viewer.get(path).json_at("items")
+        == `[{"month":"2027-01","recovered_cents":1800,"payout_cents":90}]`
+      expect viewer.get("{path}/2027-01").status() == 200
+      expect viewer.get("{path}/2027-02").status() == 404
+    }
+
+    for viewer in [coop.bo.api, coop.editor] {
+      expect viewer.get(path).json_at("items") == "[]"
+      expect viewer.get("{path}/2027-01").status() == 404
+    }
+  })
+}
+
+test "a later credit, agreement or advance leaves a statement as it was" {
+  with_server(() => {
+    coop = add_coop()
+    settle_january(coop)
+    path = "/photographers/{coop.ann.id}/statements/2027-01"
+    before = coop.ann.api.get(path).body
+    expect coop.editor.put("/pictures/2", picture_json(coop.derby, coop.bo.id)).status() == 204
+    expect coop.editor.delete("/matches/{coop.derby}/pool").status() == 204
+    _ = added(advance(coop.final, coop.ann, 5000))
+    expect coop.ann.api.get(path).body == before
+  })
+}
