@@ -243,6 +243,12 @@ pub fn all_allocations(_: Treasurer) -> sql.Writable<Allocations, sql.Everyone> 
   Allocations.rows()
 }
 
+// How each of the viewer's own receipts was divided.
+pub fn visible_divisions(viewer: Viewer) -> sql.Rows<Allocations> {
+  receipts = visible_receipts(viewer)
+  Allocations.rows().read_only().where("receipt_id in (select paid.id from {receipts} paid)")
+}
+
 // What each of the viewer's own pictures earned.
 pub fn visible_earnings(viewer: Viewer) -> sql.Rows<Allocations> {
   all = Allocations.rows().read_only()

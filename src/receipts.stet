@@ -19,6 +19,7 @@ pub fn add_routes(edit router: http.Router<Text>) {
   router.change("POST /sales", add_sale, key: :required)
   router.change("DELETE /receipts/:id", remove_receipt)
   router.read("GET /receipts", list_receipts)
+  router.query("GET /receipts/:id/allocations", list_allocations)
 }
 
 data NewFee is Json { client_id: Int, month: YearMonth, cents: Payment }
@@ -71,4 +72,13 @@ fn list_receipts(viewer: Viewer, filter: ClientFilter, paging: Paging) -> Page<R
   if filter.client_id is some(id) { rows = rows.where("client_id = {id}") }
   if filter.month is some(month) { rows = rows.where("month = {month}") }
   db.page<Receipt>(rows, "id", paging.page())
+}
+
+data Allocation is Json, Row { picture_id: Int, weight: Int, cents: Int }
+
+// A receipt has none until it's settled, or if it went to the cooperative.
+fn list_allocations(viewer: Viewer, edit tx: Tx, id: Int, paging: Paging) -> Page<Allocation> {
+  _ = error.found(tx.find<Receipt>(access.visible_receipts(viewer), id))
+  rows = access.visible_divisions(viewer).where("receipt_id = {id}")
+  tx.page<Allocation>(rows, "picture_id", paging.page())
 }

@@ -45,3 +45,22 @@ test "a client sees only its own receipts, and only the treasurer removes one" {
     expect treasurer().get("/receipts").int_at("items.size") == 3
   })
 }
+
+test "a client sees how its fee was divided, and no other client or photographer does" {
+  with_server(() => {
+    (coop, post, echo) = (add_coop(), add_person("post", :client), add_person("echo", :client))
+    for by in [coop.ann, coop.bo] {
+      _ = added(scene.report(post, coop.add_picture(coop.derby, by), "web_article"))
+    }
+
+    path = "/receipts/{added(pay_fee(post, "2027-01", 101))}/allocations"
+    expect post.api.get(path).json_at("items") == "[]"
+    expect scene.settle("2027-01").status() == 201
+    for viewer in [post.api, treasurer()] {
+      expect viewer.get(path).json_at("items")
+        == `[{"picture_id":1,"weight":4,"cents":51},{"picture_id":2,"weight":4,"cents":50}]`
+    }
+
+    expect echo.api.get(path).status() == 404 and coop.ann.api.get(path).status() == 404
+  })
+}
