@@ -11,6 +11,7 @@ import server/http
 import ./access { Role }
 import ./accounts
 import ./advances
+import ./coverage
 import ./database
 import ./matches
 import ./picture_uses
@@ -32,6 +33,7 @@ fn add_routes(edit router: http.Router<Text>) {
   picture_uses.add_routes(edit router)
   settlements.add_routes(edit router)
   statements.add_routes(edit router)
+  coverage.add_routes(edit router)
   router.health("/healthz", () => true)
 }
 

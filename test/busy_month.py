@@ -123,6 +123,15 @@ def check_money(treasurer, settlement):
     assert total(payouts, "payout_cents") + recovered + settlement["commission_cents"] == received
     assert recovered > 0
 
+    coverage = list(treasurer.every_item("/coverage"))
+    assert len(coverage) == MATCHES and total(coverage, "earned_cents") == received
+    assert total(coverage, "recovered_cents") == recovered
+    for payout in payouts:
+        statement = treasurer.ok("GET", f"/photographers/{payout['photographer_id']}/statements/2026-01")
+        assert statement["payout_cents"] == payout["payout_cents"]
+        for match in statement["matches"]:
+            assert total(match["pictures"], "earned_cents") == match["earned_cents"]
+
 
 server = subprocess.Popen(
     [os.environ["PROGRAM"]],
