@@ -16,12 +16,13 @@ fn set_up(name: Str) -> Customer {
   picture = added(editor.post("/pictures", scene.picture_json(match_id, photographer.id)))
   coop = scene.Coop { editor, ann: photographer, bo: spare, derby: match_id, final: match_id }
   expect coop.set_pool(match_id, [(photographer.id, 1), (spare.id, 1)]).status() == 204
-  _ = added(scene.advance(match_id, photographer, 300))
 
-  // An assignment and an advance that were recorded by mistake.
-  called_off = scene.add_match(editor, "Friendly", [spare.id])
-  _ = treasurer().delete("/advances/{added(scene.advance(called_off, spare, 100))}")
-  _ = editor.delete("/matches/{called_off}/photographers/{spare.id}")
+  // Only an advance that hasn't been recovered can be removed, so the test needs one of those.
+  friendly = scene.add_match(editor, "Friendly", [photographer.id, spare.id])
+  _ = added(scene.advance(friendly, photographer, 100))
+  _ = treasurer().delete("/advances/{added(scene.advance(friendly, spare, 100))}")
+  _ = editor.delete("/matches/{friendly}/photographers/{spare.id}")
+  _ = added(scene.advance(match_id, photographer, 300))
 
   // Months are settled in order, so each customer has its own.
   month = "2026-0{treasurer().get("/settlements").int_at("items.size") + 1}"
