@@ -3,53 +3,12 @@
 
 The month is loaded by SQL, since that many requests would take minutes. CLIENTS sets its size.
 """
-import http.client, json, os, subprocess, threading, time, uuid
+import os, subprocess, threading, time
+from served import server, sign_in
 
 CLIENTS = int(os.environ.get("CLIENTS", 50))
 PHOTOGRAPHERS, MATCHES, PICTURES, USES_PER_CLIENT = 300, 2000, 60_000, 2000
 LARGEST_PAYMENT = 10_000_000_000
-ADMIN_TOKEN = "a token for this script alone"
-
-
-class Caller:
-    def __init__(self, token):
-        self.token = token
-        self.connection = http.client.HTTPConnection("127.0.0.1", os.environ["PORT"], timeout=600)
-
-    def send(self, method, path, body=None):
-        headers = {
-            "authorization": f"Bearer {self.token}",
-            "content-type": "application/json",
-            "idempotency-key": str(uuid.uuid4()),
-        }
-        self.connection.request(method, path, body and json.dumps(body), headers)
-        reply = self.connection.getresponse()
-        return reply.status, json.loads(reply.read() or "null")
-
-    def ok(self, method, path, body=None):
-        status, reply = self.send(method, path, body)
-        assert status < 300, (method, path, status, reply)
-        return reply
-
-    def every_item(self, path):
-        page = self.ok("GET", path)
-        while True:
-            yield from page["items"]
-            if not page.get("next"):
-                return
-            page = self.ok("GET", f"{path}?after={page['next']}")
-
-
-def wait_for_server():
-    for _ in range(300):
-        try:
-            if Caller(ADMIN_TOKEN).send("GET", "/accounts")[0] == 200:
-                return
-        except OSError:
-            pass
-        time.sleep(0.1)
-    raise SystemExit("the server didn't start")
-
 
 # Account 1 is the admin's. The photographers come next, and then the clients.
 FIRST_CLIENT = PHOTOGRAPHERS + 2
@@ -91,11 +50,10 @@ def keep_reporting(client, until, statuses):
 
 
 def settle_while_clients_report(treasurer):
-    tokens = [treasurer.ok("POST", f"/accounts/{FIRST_CLIENT + n}/token")["token"] for n in range(4)]
+    clients = [sign_in(treasurer, FIRST_CLIENT + n) for n in range(4)]
     settled, statuses = threading.Event(), []
     reporters = [
-        threading.Thread(target=keep_reporting, args=(Caller(token), settled, statuses))
-        for token in tokens
+        threading.Thread(target=keep_reporting, args=(client, settled, statuses)) for client in clients
     ]
     for reporter in reporters:
         reporter.start()
@@ -133,19 +91,6 @@ def check_money(treasurer, settlement):
             assert total(match["pictures"], "earned_cents") == match["earned_cents"]
 
 
-server = subprocess.Popen(
-    [os.environ["PROGRAM"]],
-    env={**os.environ, "ADMIN_TOKEN": ADMIN_TOKEN},
-    stderr=open("server.log", "w"),
-)
-try:
-    wait_for_server()
+with server() as treasurer:
     load_month()
-    treasurer = Caller(ADMIN_TOKEN)
     check_money(treasurer, settle_while_clients_report(treasurer))
-except BaseException:
-    print("".join(line for line in open("server.log") if "audit:" not in line)[-3000:])
-    raise
-finally:
-    server.terminate()
-    server.wait()
