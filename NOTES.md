@@ -8,6 +8,7 @@ SPEC.md is silent on these. Each has the answer that the program gives today.
 - **Whose earnings repay an advance?** Only those of the photographer who got it, from that match, after commission and pooling. A teammate never repays it, and what the match never earns stays outstanding.
 - **When has a fixture repaid its coverage?** When all of its advances have been recovered. The report also shows what it earned, for a treasurer who'd rather compare that.
 - **Who makes a pooling agreement, and from when does it count?** An editor records it, and the photographers' consent is got outside the service. A settlement uses the agreement that stands when it's made.
+- **How are refunds and mistakes put right after a settlement?** They aren't, inside the service. Nothing settled is clawed back.
 
 ## Rules that must always hold
 1. A client's fee goes only to pictures that client used in that month, in proportion to their weighted use, or to the cooperative if it used none.
@@ -16,3 +17,19 @@ SPEC.md is silent on these. Each has the answer that the program gives today.
 4. If I'm in a pool I get my agreed share of it, and if I'm not, it neither takes from me nor gives to me.
 5. No receipt is paid out twice, and a settled month never changes.
 6. Only I and the treasurer see my money, whether I'm a photographer or a client.
+
+## Other rules
+- The service doesn't bill. A fee counts once the treasurer records it as received, and a client has one for each month.
+- A month can be settled once it has ended in every time zone, and only if no later one has been. A settlement can't be undone.
+- A settlement takes every unsettled receipt for its month or an earlier one. So a late fee is paid out in the next settlement, and is still divided by its own month's uses.
+- A client can report or withdraw a month's uses until its fee for that month is divided. Uses in a month with no fee earn nothing.
+- A use can't be dated after today, in whichever time zone is furthest ahead. Each report counts, even if it's like another.
+- A cent that doesn't divide goes to whichever picture or pool member lost the most by rounding, and then to the lowest id. Commission is rounded down, for each photographer at each match.
+- A pool has two or more of the match's photographers, with 1 to 1,000,000 shares each, and needn't have all of them.
+- A settlement uses the pictures' credits and the advances that are recorded when it's made. Correcting those later moves no settled money, though old statements show a corrected caption, match name or date.
+- A receipt can be removed until it's settled. An advance can be removed if that photographer's other advances for the match cover what has been recovered.
+- A photographer can't be unassigned from a match while they have a picture, an advance, a place in the pool or settled earnings there.
+- A photographer has no statement for a month in which they earned nothing.
+- An account has one role, which never changes, and it's never deleted. `ADMIN_TOKEN` is a setting, so no route revokes it.
+- One payment is from 1 to 10,000,000,000 cents. A name has up to 200 characters, and a caption up to 2,000.
+- Each copy of the server lets a client send 20,000 reports and withdrawals at once, and 20,000 more for each day that passes. Others get 429.

@@ -1,3 +1,90 @@
 # Sideline Photo Royalties
 
-An HTTP service, on Postgres, that divides a photographers' cooperative's receipts among its members.
+An HTTP service, on Postgres, for a cooperative of stadium photographers. Editors record matches and pictures, clients report their uses, and the treasurer records money and settles each month. The service moves no money itself. A settlement works like this:
+
+1. Each client's fee is divided among the pictures that client used in the fee's month, by weight, or goes to the cooperative if it used none. A single sale goes to its picture.
+2. The cooperative's commission comes off what each photographer's pictures earned at each match.
+3. If the match has a pooling agreement, its members' earnings are divided by their shares.
+4. A photographer's part repays their advances for that match, and the rest is their payout.
+
+NOTES.md has the open questions and the finer rules.
+
+## Running it
+It needs Postgres 14 or later. Copies of the server can share one database.
+
+    stet build
+    export ADMIN_TOKEN=$(openssl rand -hex 16)
+    DATABASE_URL=postgres://localhost/royalties tmp/main
+
+`ADMIN_TOKEN` signs in the first treasurer. It listens on `HOST` and `PORT`, which are 127.0.0.1 and 8080 by default, and `HOSTS` lists the names that it answers to. To try it on a development database, run `kit/bin/with-database tmp/main` as the last line.
+
+This takes an empty service through one month:
+
+```sh
+send() { curl -s "127.0.0.1:8080$3" -X "$2" -H "Authorization: Bearer $1" \
+  -H "Idempotency-Key: $(openssl rand -hex 16)" ${4:+--json "$4"}; echo; }
+token() { send $ADMIN_TOKEN POST /accounts/$1/token | cut -d'"' -f4; }
+
+send $ADMIN_TOKEN POST /accounts '{"name":"Eve","role":"editor"}'        # {"id":2}
+send $ADMIN_TOKEN POST /accounts '{"name":"Ann","role":"photographer"}'  # {"id":3}
+send $ADMIN_TOKEN POST /accounts '{"name":"The Post","role":"client"}'   # {"id":4}
+EVE=$(token 2) ANN=$(token 3) POST=$(token 4)
+
+send $EVE POST /matches '{"name":"City v United","played_on":"2026-11-07"}'
+send $EVE PUT /matches/1/photographers/3
+send $EVE POST /pictures '{"match_id":1,"photographer_id":3,"caption":"The winning goal"}'
+send $POST POST /uses '{"picture_id":1,"kind":"front_page","used_on":"2026-11-08"}'
+
+send $ADMIN_TOKEN POST /advances '{"match_id":1,"photographer_id":3,"cents":12000}'
+send $ADMIN_TOKEN POST /fees '{"client_id":4,"month":"2026-11","cents":50000}'
+send $ADMIN_TOKEN POST /settlements '{"month":"2026-11","commission_basis_points":1000}'
+
+send $ANN GET /photographers/3/statements/2026-11  # 5000 commission, 12000 recovered, 33000 paid
+send $ADMIN_TOKEN GET /coverage                    # repaid
+```
+
+## Routes
+Amounts are whole cents. A list has `items`, up to 100 at a time, and a `next` to pass as `?after=`. Any write may have an `Idempotency-Key` header, which makes a retry safe for a day, and those marked * need one. "Own" means that the treasurer sees everyone's, and anyone else only theirs.
+
+| Route | Who | Body or query |
+|-|-|-|
+| `POST /accounts` | Treasurer | `name`, and a `role` of `treasurer`, `editor`, `photographer` or `client` |
+| `POST`, `DELETE /accounts/:id/token` | Treasurer | Replaces or revokes the token |
+| `GET /accounts` | Own, and editors see photographers' | |
+| `POST /matches`, `PUT /matches/:id` | Editor | `name`, `played_on` |
+| `GET /matches` | Any account | |
+| `PUT`, `DELETE /matches/:id/photographers/:photographer_id` | Editor | Assigns or unassigns |
+| `GET /assignments` | Treasurer, editor, the match's team | `?match_id`, `?photographer_id` |
+| `PUT`, `DELETE /matches/:id/pool` | Editor | `members`, each with `photographer_id` and `shares` |
+| `GET /matches/:id/pool` | Treasurer, editor, the match's team | |
+| `POST /pictures`, `PUT /pictures/:id` | Editor | `match_id`, `photographer_id`, `caption` |
+| `GET /pictures`, `GET /pictures/:id` | Any account | `?match_id`, `?photographer_id` |
+| `GET /weights` | Any account | The kinds of use, and their weights |
+| `POST /uses`*, `DELETE /uses/:id` | Client | `picture_id`, `kind`, `used_on` |
+| `GET /uses` | Own | `?client_id`, `?month` |
+| `POST /fees` | Treasurer | `client_id`, `month`, `cents` |
+| `POST /sales`* | Treasurer | `client_id`, `month`, `picture_id`, `cents` |
+| `DELETE /receipts/:id` | Treasurer | Removes a fee or a sale |
+| `GET /receipts` | Own | `?client_id`, `?month` |
+| `GET /receipts/:id/allocations` | Own | What each picture got of it |
+| `POST /advances`*, `DELETE /advances/:id` | Treasurer | `match_id`, `photographer_id`, `cents` |
+| `GET /advances` | Own | `?match_id`, `?photographer_id` |
+| `POST /settlements` | Treasurer | `month`, `commission_basis_points` (1500 is 15%) |
+| `GET /settlements`, `GET /settlements/:month/payouts` | Treasurer | The totals, and whom to pay |
+| `GET /photographers/:id/statements`, and with `/:month` | Own | By month, and then by match and picture |
+| `GET /coverage` | Treasurer | `?status` of `repaid`, `owing` or `no_advance` |
+| `GET /healthz` | Anyone | |
+
+## What's proved, checked and tested
+**Proved,** of a settlement's sums (src/division.stet, sharing.stet and reckoning.stet), for any receipts and teams that they finish on:
+- A fee goes only to the pictures listed as used for it, each within a cent of its weighted part. It goes to the cooperative exactly when none is listed.
+- Payouts, recovered advances and the cooperative's share equal receipts to the cent.
+- What's paid, recovered and taken as commission for a match equals what that match's pictures earned, and each photographer is credited with just what their own earned.
+- A photographer repays the lesser of what they owe for a match and their own part of it, and is paid the rest.
+- Someone outside a pool neither gives to it nor gets from it. Given a match's team, each member's part is within a cent of their share. That the whole team is given is only tested.
+
+**Checked by the database at every commit** (src/database.stet): a settlement's saved totals add up and match its receipts and payouts; a settled receipt is divided whole among pictures that its client used or bought, if there are any; no more is recovered than was advanced to that photographer for that match; and what has been settled isn't edited or deleted.
+
+**Only tested:** finding the right uses, receipts, agreements and advances for a settlement; statements and the coverage report; who may see and do what; and retries, races and crashes. Generated histories are compared with a plain model of the books, and test/busy_month.py settles 100,000 uses on the built server.
+
+A settlement takes about 15 seconds for each 100,000 pairs of a client and a picture. Other writes may wait for it meanwhile, for up to two minutes, so settle a larger month than about 600,000 pairs when nobody is writing.
