@@ -6,7 +6,7 @@ import ./sharing { Earner, Line, Member, share }
 // `unused_cents` is the fees of clients who used no picture, which go to the cooperative.
 pub data Reckoning { allocations: List<Allocation>, lines: List<Line>, unused_cents: Cents }
 
-// `members` has to list the whole team of each match that has a picture in `receipts`.
+// `members` has to list the whole team of each match that has a picture in `receipts`, once each.
 pub fn reckon(receipts: [Receipt], members: [Member], rate: BasisPoints) -> Reckoning {
   // Payouts, recovered advances and the cooperative's share equal receipts.
   claim result.lines.sum(line => line.total()) + result.unused_cents
@@ -44,6 +44,12 @@ pub fn reckon(receipts: [Receipt], members: [Member], rate: BasisPoints) -> Reck
     any member in members { line.is_right_for(member, rate) }
   }
 
+  // Nobody has two lines for a match, or repays more for it than they owe.
+  claim if are_listed_once(members) { has_one_line_each(result.lines) }
+  claim if are_listed_once(members) {
+    every member in members { recovered_from(result.lines, member.credit) <= member.owed }
+  }
+
   var allocations = List<Allocation>(), unused_cents = 0
   for receipt in receipts {
     if receipt.used.is_empty() { unused_cents += receipt.cents }
@@ -51,6 +57,12 @@ pub fn reckon(receipts: [Receipt], members: [Member], rate: BasisPoints) -> Reck
   }
 
   lines = share_by_match(allocations, members, rate)
+  prove if are_listed_once(members) {
+    every member in members { recovered_from(lines, member.credit) <= member.owed }
+  } by {
+    repays_at_most_once(lines, members, rate)
+  }
+
   Reckoning { allocations, lines, unused_cents }
 }
 
@@ -68,6 +80,8 @@ fn share_by_match(allocations: [Allocation], members: [Member], rate: BasisPoint
     any member in members { line.is_right_for(member, rate) }
   }
 
+  claim if are_listed_once(members) { has_one_line_each(result) }
+
   teams = members.group_by(member => member.credit.match_id)
   by_match = allocations.group_by(match_of)
   groups = by_match.entry_list()
@@ -83,7 +97,15 @@ fn share_by_match(allocations: [Allocation], members: [Member], rate: BasisPoint
       earned_by(lines, credit) == groups[..at].sum(done => allocated_to(done.value, credit))
     }
 
+    invariant every line in lines {
+      any done in groups[..at] { done.key == line.credit.match_id }
+    }
+
+    invariant if are_listed_once(members) { has_one_line_each(lines) }
+
     team = teams.get(group.key) else panic("a match with a picture has a team")
+    proof team_is_listed_once(members, group.key)
+    prove every line in lines { line.credit.match_id != group.key }
     lines.append(share_match(group.key, group.value, team, rate))
   }
 
@@ -121,6 +143,8 @@ fn share_match(
     any member in team { line.is_right_for(member, rate) }
   }
 
+  claim if are_listed_once(team) { has_one_line_each(result) }
+
   earners = add_up(earnings, team)
   lines = share(earners, rate)
   prove every credit: Credit { earned_by(lines, credit) == credited_to(earners, credit) }
@@ -151,6 +175,14 @@ fn add_up(earnings: [Allocation], team: [Member]) -> List<Earner> {
 
 // ## Terms for the claims
 
+spec fn are_listed_once(members: [Member]) -> Bool { members.all_distinct(member => member.credit) }
+
+spec fn has_one_line_each(lines: [Line]) -> Bool { lines.all_distinct(line => line.credit) }
+
+spec fn recovered_from(lines: [Line], credit: Credit) -> Int {
+  lines.sum(line => if line.credit == credit { line.recovered_cents } else { 0 })
+}
+
 spec fn total_at(lines: [Line], match_id: Int) -> Int {
   lines.sum(line => if line.credit.match_id == match_id { line.total() } else { 0 })
 }
@@ -177,4 +209,21 @@ spec fn cents_at(part: Allocation, match_id: Int) -> Int {
 
 spec fn cents_to(part: Allocation, credit: Credit) -> Int {
   if part.usage.credit == credit { part.cents } else { 0 }
+}
+
+// ## Lemmas
+
+proof fn repays_at_most_once(lines: [Line], members: [Member], rate: Int) {
+  require are_listed_once(members), has_one_line_each(lines)
+  require every line in lines {
+    any member in members { line.is_right_for(member, rate) }
+  }
+
+  claim every member in members { recovered_from(lines, member.credit) <= member.owed }
+}
+
+proof fn team_is_listed_once(members: [Member], match_id: Int) {
+  claim if are_listed_once(members) {
+    are_listed_once(members.filter(member => member.credit.match_id == match_id))
+  }
 }

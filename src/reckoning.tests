@@ -39,6 +39,16 @@ test "one match's earnings don't repay another's advance" {
   expect reckoning.outcomes() == [(ann_at_derby, 100, 0), (ann_at_final, 0, 900)]
 }
 
+test "an advance is recovered once, however many receipts paid for its match" {
+  receipts = [
+    Receipt { id: 1, cents: 400, used: [used(1, ann_at_derby, 1)] },
+    Receipt { id: 2, cents: 50, used: [used(2, ann_at_final, 1)] },
+    Receipt { id: 3, cents: 400, used: [used(3, ann_at_derby, 1)] },
+  ]
+  reckoning = reckon(receipts, [member(ann_at_derby, owed: 300), member(ann_at_final)], 0)
+  expect reckoning.outcomes() == [(ann_at_derby, 300, 500), (ann_at_final, 0, 50)]
+}
+
 test "a member with no pictures has a line only if they're in the pool" {
   receipts = [Receipt { id: 1, cents: 100, used: [used(1, ann_at_derby, 1)] }]
   apart = [member(ann_at_derby), member(bo_at_derby)]
