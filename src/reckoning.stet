@@ -50,6 +50,9 @@ pub fn reckon(receipts: [Receipt], members: [Member], rate: BasisPoints) -> Reck
     every member in members { recovered_from(result.lines, member.credit) <= member.owed }
   }
 
+  // Each member of a pool gets their agreed share of it, even one who has no line.
+  claim if are_listed_once(members) { pools_are_fair(result.lines, members) }
+
   var allocations = List<Allocation>(), unused_cents = 0
   for receipt in receipts {
     if receipt.used.is_empty() { unused_cents += receipt.cents }
@@ -81,6 +84,7 @@ fn share_by_match(allocations: [Allocation], members: [Member], rate: BasisPoint
   }
 
   claim if are_listed_once(members) { has_one_line_each(result) }
+  claim if are_listed_once(members) { pools_are_fair(result, members) }
 
   teams = members.group_by(member => member.credit.match_id)
   by_match = allocations.group_by(match_of)
@@ -102,11 +106,17 @@ fn share_by_match(allocations: [Allocation], members: [Member], rate: BasisPoint
     }
 
     invariant if are_listed_once(members) { has_one_line_each(lines) }
+    invariant if are_listed_once(members) { pools_are_fair(lines, members) }
 
     team = teams.get(group.key) else panic("a match with a picture has a team")
     proof team_is_listed_once(members, group.key)
     prove every line in lines { line.credit.match_id != group.key }
-    lines.append(share_match(group.key, group.value, team, rate))
+    shared_out = share_match(group.key, group.value, team, rate)
+    prove if are_listed_once(members) { pools_are_fair(lines + shared_out, members) } by {
+      another_match_is_fair(lines, shared_out, members, group.key)
+    }
+
+    lines.append(shared_out)
   }
 
   proof sum_by_groups(allocations, match_of, by_match, allocation => allocation.cents)
@@ -144,11 +154,20 @@ fn share_match(
   }
 
   claim if are_listed_once(team) { has_one_line_each(result) }
+  claim if are_listed_once(team) { pools_are_fair(result, team) }
 
   earners = add_up(earnings, team)
   lines = share(earners, rate)
   prove every credit: Credit { earned_by(lines, credit) == credited_to(earners, credit) }
-  lines.filter(line => line.earned_cents > 0 or line.from_pool_cents > 0)
+  prove if are_listed_once(team) { pools_are_fair(lines, team) } by {
+    prove earners.sum(earner => earner.member.pool_shares) == team.sum(member => member.pool_shares)
+    team_is_fair(lines, team, match_id)
+  }
+
+  paid = lines.filter(line => line.earned_cents > 0 or line.from_pool_cents > 0)
+  prove every credit: Credit { pooled_to(paid, credit) == pooled_to(lines, credit) }
+  prove every id: Int { pool_at(paid, id) == pool_at(lines, id) }
+  paid
 }
 
 // Adds up what each member's own pictures earned.
@@ -181,6 +200,34 @@ spec fn has_one_line_each(lines: [Line]) -> Bool { lines.all_distinct(line => li
 
 spec fn recovered_from(lines: [Line], credit: Credit) -> Int {
   lines.sum(line => if line.credit == credit { line.recovered_cents } else { 0 })
+}
+
+// Whether each member of a pool gets less than a cent more or less than their share of it.
+spec fn pools_are_fair(lines: [Line], members: [Member]) -> Bool {
+  every member in members {
+    if member.pool_shares > 0 { has_fair_part(member, lines, members) }
+  }
+}
+
+spec fn has_fair_part(member: Member, lines: [Line], members: [Member]) -> Bool {
+  is_fair_part(
+    pooled_to(lines, member.credit),
+    pool_at(lines, member.credit.match_id),
+    member.pool_shares,
+    shares_at(members, member.credit.match_id),
+  )
+}
+
+spec fn pooled_to(lines: [Line], credit: Credit) -> Int {
+  lines.sum(line => if line.credit == credit { line.from_pool_cents } else { 0 })
+}
+
+spec fn pool_at(lines: [Line], match_id: Int) -> Int {
+  lines.sum(line => if line.credit.match_id == match_id { line.to_pool_cents } else { 0 })
+}
+
+spec fn shares_at(members: [Member], match_id: Int) -> Int {
+  members.sum(member => if member.credit.match_id == match_id { member.pool_shares } else { 0 })
 }
 
 spec fn total_at(lines: [Line], match_id: Int) -> Int {
@@ -225,5 +272,53 @@ proof fn repays_at_most_once(lines: [Line], members: [Member], rate: Int) {
 proof fn team_is_listed_once(members: [Member], match_id: Int) {
   claim if are_listed_once(members) {
     are_listed_once(members.filter(member => member.credit.match_id == match_id))
+  }
+}
+
+// Restates what `share` claims by position in terms of credits.
+proof fn team_is_fair(lines: [Line], team: [Member], match_id: Int) {
+  spec all_shares = team.sum(member => member.pool_shares)
+  spec pool = lines.sum(line => line.to_pool_cents)
+
+  require are_listed_once(team), lines.size == team.size
+  require every member in team { member.credit.match_id == match_id }
+  require every at, line in lines { line.credit == team[at].credit }
+  require if all_shares > 0 {
+    every at, line in lines {
+      is_fair_part(line.from_pool_cents, pool, team[at].pool_shares, all_shares)
+    }
+  }
+
+  claim pools_are_fair(lines, team)
+
+  prove shares_at(team, match_id) == all_shares
+  prove pool_at(lines, match_id) == pool
+  prove every member in team { member.pool_shares <= all_shares }
+  prove has_one_line_each(lines)
+  prove every line in lines { pooled_to(lines, line.credit) == line.from_pool_cents }
+}
+
+// One match's lines change nothing in any other match's pool.
+proof fn another_match_is_fair(lines: [Line], added: [Line], members: [Member], match_id: Int) {
+  spec team = members.filter(member => member.credit.match_id == match_id)
+
+  require every line in lines { line.credit.match_id != match_id }
+  require every line in added { line.credit.match_id == match_id }
+  require pools_are_fair(lines, members), pools_are_fair(added, team)
+
+  claim pools_are_fair(lines + added, members)
+
+  prove shares_at(team, match_id) == shares_at(members, match_id)
+  prove every member in members {
+    if member.credit.match_id == match_id { team.has(member) }
+  }
+
+  prove every credit: Credit {
+    pooled_to(lines + added, credit)
+      == pooled_to(if credit.match_id == match_id { added } else { lines }, credit)
+  }
+
+  prove every id: Int {
+    pool_at(lines + added, id) == pool_at(if id == match_id { added } else { lines }, id)
   }
 }

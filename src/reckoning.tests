@@ -57,6 +57,24 @@ test "a member with no pictures has a line only if they're in the pool" {
   expect reckon(receipts, pooled, 0).outcomes() == [(ann_at_derby, 0, 50), (bo_at_derby, 0, 50)]
 }
 
+test "each match's pool is divided by its own shares" {
+  bo_at_final = Credit { match_id: 2, photographer_id: 2 }
+  receipt = Receipt {
+    id: 1,
+    cents: 800,
+    used: [used(1, ann_at_derby, 1), used(2, ann_at_final, 1)],
+  }
+
+  members = [
+    member(ann_at_derby, pool_shares: 1),
+    member(ann_at_final, pool_shares: 7),
+    member(bo_at_final, pool_shares: 1),
+    member(bo_at_derby, pool_shares: 3),
+  ]
+  expect reckon([receipt], members, 0).outcomes()
+    == [(ann_at_derby, 0, 100), (bo_at_derby, 0, 300), (ann_at_final, 0, 350), (bo_at_final, 0, 50)]
+}
+
 test "a month with no receipts pays nothing" {
   reckoning = reckon([], [member(ann_at_derby, owed: 500)], 1500)
   expect reckoning.lines.is_empty() and reckoning.unused_cents == 0
