@@ -1,5 +1,5 @@
 // Works out a whole settlement, from its receipts to each photographer's payout at each match.
-import ./division { Allocation, Credit, Receipt, divide }
+import ./division { Allocation, Credit, Receipt, Usage, divide }
 import ./money { BasisPoints, Cents, is_fair_part }
 import ./sharing { Earner, Line, Member, share }
 
@@ -30,6 +30,17 @@ pub fn reckon(receipts: [Receipt], members: [Member], rate: BasisPoints) -> Reck
     }
   }
 
+  // Those pictures get all of it, and none of them is left out or paid twice.
+  claim every id: Int {
+    divided_from(result.allocations, id) == to_divide(receipts, id)
+  }
+
+  claim every id: Int {
+    every usage: Usage {
+      times_paid(result.allocations, id, usage) == times_listed(receipts, id, usage)
+    }
+  }
+
   // All that's paid or recovered for a match was earned by that match's pictures.
   claim every match_id: Int {
     total_at(result.lines, match_id) == allocated_at(result.allocations, match_id)
@@ -54,7 +65,11 @@ pub fn reckon(receipts: [Receipt], members: [Member], rate: BasisPoints) -> Reck
   claim if are_listed_once(members) { pools_are_fair(result.lines, members) }
 
   var allocations = List<Allocation>(), unused_cents = 0
-  for receipt in receipts {
+  for at, receipt in receipts {
+    // The prover can find this by itself, but only after a long search.
+    invariant allocations.sum(part => part.cents) + unused_cents
+      == receipts[..at].sum(done => done.cents)
+
     if receipt.used.is_empty() { unused_cents += receipt.cents }
     allocations.append(divide(receipt))
   }
@@ -193,6 +208,22 @@ fn add_up(earnings: [Allocation], team: [Member]) -> List<Earner> {
 }
 
 // ## Terms for the claims
+
+spec fn to_divide(receipts: [Receipt], id: Int) -> Int {
+  receipts.sum(paid => if paid.id == id and not paid.used.is_empty() { paid.cents } else { 0 })
+}
+
+spec fn divided_from(allocations: [Allocation], id: Int) -> Int {
+  allocations.sum(part => if part.receipt_id == id { part.cents } else { 0 })
+}
+
+spec fn times_listed(receipts: [Receipt], id: Int, usage: Usage) -> Int {
+  receipts.sum(paid => if paid.id == id { paid.used.count(used => used == usage) } else { 0 })
+}
+
+spec fn times_paid(allocations: [Allocation], id: Int, usage: Usage) -> Int {
+  allocations.count(part => part.receipt_id == id and part.usage == usage)
+}
 
 spec fn are_listed_once(members: [Member]) -> Bool { members.all_distinct(member => member.credit) }
 
