@@ -235,5 +235,46 @@ pub Migrations is db.Schema {
             where used.client_id = receipt.client_id and used.month = receipt.month)
         """,
     ),
+
+    // Totals alone would let money be saved under the wrong match, or moved to the cooperative.
+    // These also leave no line that could be added to a settled month.
+    db.step(
+      "check_line_amounts",
+      """
+        alter table line add constraint line_has_real_amounts check (
+          commission_cents between 0 and earned_cents
+            and to_pool_cents in (0, earned_cents - commission_cents)
+            and from_pool_cents >= 0
+            and earned_cents + from_pool_cents > 0)
+        """,
+    ),
+    db_rules.always(
+      "line_was_earned",
+      "line",
+      """
+        earned_cents = (select coalesce(sum(allocation.cents), 0) from allocation
+          where allocation.photographer_id = line.photographer_id
+            and allocation.settled_in = line.settled_in and allocation.match_id = line.match_id)
+        """,
+    ),
+    db_rules.always(
+      "pool_is_paid_out",
+      "settlement",
+      """
+        not exists (select 1 from line where line.settled_in = settlement.month
+          group by line.match_id having sum(line.to_pool_cents) <> sum(line.from_pool_cents))
+        """,
+    ),
+    // By the rules above, a settled receipt has no allocation just when its client used nothing.
+    // Reading the uses here would have every report check a whole settlement.
+    db_rules.always(
+      "unused_is_idle_fees",
+      "settlement",
+      """
+        unused_cents = (select coalesce(sum(receipt.cents), 0) from receipt
+          where receipt.settled_in = settlement.month and not exists (select 1 from allocation
+            where allocation.receipt_id = receipt.id and allocation.settled_in = settlement.month))
+        """,
+    ),
   ]
 }

@@ -3,7 +3,11 @@ import keys
 import sql
 import server/scenarios
 import server/test_db
+import ./division { Credit, Receipt, Usage }
+import ./reckoning { Reckoning, reckon }
+import ./sharing { Member }
 import ./scene { add_coop, add_person, added, advance, pay_fee, report, settle, with_server }
+import ./money
 
 with scenarios, Keys, keys.KeyChecks = scene.fake_keys()
 
@@ -69,6 +73,136 @@ test "the database refuses money that doesn't add up, or that goes to an unused 
         with added as (insert into settlement values ('2027-02', 0, 1000, 0, 0, 0, 1000))
         update receipt set settled_in = '2027-02' where id = 2
         """,
+    )
+  })
+}
+
+// ## Settlements that add up, and are still wrong
+
+const ann_at_derby = Credit { match_id: 1, photographer_id: 3 }
+const bo_at_derby = Credit { match_id: 1, photographer_id: 4 }
+const ann_at_final = Credit { match_id: 2, photographer_id: 3 }
+
+// What a settlement loads.
+data Loaded { receipts: List<Receipt>, members: List<Member>, rate: money.BasisPoints }
+
+fn Loaded.reckon(self) -> Reckoning { reckon(@receipts, @members, @rate) }
+
+// Records a January that's ready to settle. Its lines will be in the order of the members.
+fn record_january() -> Loaded {
+  (coop, post, idle) = (add_coop(), add_person("post", :client), add_person("idle", :client))
+  _ = added(report(post, coop.add_picture(coop.derby, coop.ann), "front_page"))
+  _ = added(report(post, coop.add_picture(coop.derby, coop.bo), "inside_page"))
+  _ = added(report(post, coop.add_picture(coop.final, coop.ann), "web_article"))
+  expect coop.set_pool(coop.derby, [(coop.ann.id, 1), (coop.bo.id, 2)]).status() == 204
+  _ = added(advance(coop.derby, coop.ann, 1000))
+  used: List<Usage> = [
+    Usage { picture_id: 1, credit: ann_at_derby, weight: 20 },
+    Usage { picture_id: 2, credit: bo_at_derby, weight: 6 },
+    Usage { picture_id: 3, credit: ann_at_final, weight: 4 },
+  ]
+  Loaded {
+    receipts: [
+      Receipt { id: added(pay_fee(post, "2027-01", 3000)), cents: 3000, used },
+      Receipt { id: added(pay_fee(idle, "2027-01", 500)), cents: 500, used: [] },
+    ],
+    members: [
+      Member { credit: ann_at_derby, pool_shares: 1, owed: 1000 },
+      Member { credit: bo_at_derby, pool_shares: 2, owed: 0 },
+      Member { credit: ann_at_final, pool_shares: 0, owed: 0 },
+    ],
+    rate: 1000,
+  }
+}
+
+// Saves January with totals that match its lines. Returns why it was refused, or "saved".
+fn save_january(sums: Reckoning) -> Text {
+  with db.Pool = db.new_pool(), db.Db = test_db.of_scene() {
+    db.transaction(tx => {
+      tx.execute("""
+        insert into settlement values ('2027-01', 1000, 3500,
+          {sums.lines.sum(line => Int(line.payout_cents))},
+          {sums.lines.sum(line => Int(line.recovered_cents))},
+          {sums.lines.sum(line => Int(line.commission_cents))}, {sums.unused_cents})
+        """)
+      tx.execute("update receipt set settled_in = '2027-01'")
+      for part in sums.allocations {
+        Usage { picture_id, credit, weight } = part.usage
+        tx.execute("""
+          insert into allocation values ({part.receipt_id}, {picture_id}, '2027-01',
+            {credit.match_id}, {credit.photographer_id}, {weight}, {part.cents})
+          """)
+      }
+
+      for line in sums.lines {
+        tx.execute("""
+          insert into line values ('2027-01', {line.credit.match_id}, {line.credit.photographer_id},
+            {line.earned_cents}, {line.commission_cents}, {line.to_pool_cents},
+            {line.from_pool_cents}, {line.recovered_cents}, {line.payout_cents},
+            {line.still_owed_cents})
+          """)
+      }
+    }) catch e {
+      return "{e.detail()}"
+    }
+  }
+
+  "saved"
+}
+
+fn expect_sums_refused(rule: Str, loaded: Loaded, spoil: fn(edit Reckoning)) {
+  var sums = loaded.reckon()
+  spoil(edit sums)
+  expect save_january(sums).contains(rule)
+}
+
+test "the database refuses money under the wrong match or person, or moved to the cooperative" {
+  with_server(() => {
+    january = record_january()
+
+    // Ann's earnings at the final go to Bo, who is on its team but took no picture.
+    expect add_person("ed", :editor).api.put("/matches/2/photographers/4", "").status() == 204
+    expect_sums_refused(
+      "line_was_earned",
+      january,
+      sums => sums.lines[2].credit.photographer_id = 4,
+    )
+
+    // They're saved under a match that she took no picture at.
+    friendly = scene.add_match(add_person("flo", :editor).api, "Friendly", [3])
+    expect_sums_refused(
+      "line_was_earned",
+      january,
+      sums => sums.lines[2].credit.match_id = friendly,
+    )
+
+    // A cent of the derby's pool comes out at the final.
+    expect_sums_refused("pool_is_paid_out", january, sums => {
+      sums.lines[1].from_pool_cents -= 1
+      sums.lines[1].payout_cents -= 1
+      sums.lines[2].from_pool_cents += 1
+      sums.lines[2].payout_cents += 1
+    })
+
+    // The cooperative keeps what the final earned.
+    expect_sums_refused("unused_is_idle_fees", january, sums => {
+      sums.unused_cents += sums.lines.remove(2).earned_cents
+    })
+
+    expect save_january(january.reckon()) == "saved"
+  })
+}
+
+test "the database refuses a line for a settled month, even one that changes no total" {
+  with_server(() => {
+    settle_a_fee()
+    expect_refused(
+      "line_has_real_amounts",
+      "insert into line values ('2027-01', 1, 4, 0, 0, 0, 0, 0, 0, 0)",
+    )
+    expect_refused(
+      "line_has_real_amounts",
+      "insert into line values ('2027-01', 1, 4, 0, 0, 5, 5, 0, 0, 0)",
     )
   })
 }
