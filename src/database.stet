@@ -265,15 +265,101 @@ pub Migrations is db.Schema {
           group by line.match_id having sum(line.to_pool_cents) <> sum(line.from_pool_cents))
         """,
     ),
-    // By the rules above, a settled receipt has no allocation just when its client used nothing.
-    // Reading the uses here would have every report check a whole settlement.
-    db_rules.always(
+    // What this reads is final from then on. `always` would check it again for each receipt.
+    db_rules.on_insert(
       "unused_is_idle_fees",
       "settlement",
       """
-        unused_cents = (select coalesce(sum(receipt.cents), 0) from receipt
-          where receipt.settled_in = settlement.month and not exists (select 1 from allocation
-            where allocation.receipt_id = receipt.id and allocation.settled_in = settlement.month))
+        new.unused_cents = (select coalesce(sum(fee.cents), 0) from receipt fee
+          where fee.settled_in = new.month and fee.picture_id is null
+            and not exists (select 1 from picture_use used
+              where used.client_id = fee.client_id and used.month = fee.month))
+        """,
+    ),
+    // The proofs take what a settlement loads on trust, so these compare its results with the
+    // records. This one asks all that allocation_was_used did, with one check for each receipt.
+    db_rules.always(
+      "allocation_was_used_by_weight",
+      "receipt",
+      """
+        not exists (select 1
+          from (
+            select allocation.picture_id, allocation.settled_in, allocation.cents,
+              allocation.weight::numeric, sum(allocation.weight) over () as all_weights
+            from allocation where allocation.receipt_id = receipt.id) part
+          full join (
+            select used.picture_id, sum(used.weight) as weight from picture_use used
+            where used.client_id = receipt.client_id and used.month = receipt.month
+              and receipt.settled_in is not null and receipt.picture_id is null
+            group by used.picture_id
+            union all
+            select receipt.picture_id, 1
+            where receipt.settled_in is not null and receipt.picture_id is not null) due
+            on due.picture_id = part.picture_id
+          where (part.settled_in = receipt.settled_in and part.weight = due.weight
+            and abs(part.cents * part.all_weights - receipt.cents * part.weight) < part.all_weights)
+            is not true)
+        """,
+    ),
+    db_rules.drop("allocation_was_used"),
+
+    // Credits, agreements and advances may change later, so they're compared as a month is saved.
+    // As a step of db_rules, the first would make all editors take turns to add pictures.
+    db.step(
+      "allocation_follows_credit",
+      """
+        create function check_credits() returns trigger language plpgsql as $$ begin
+          if exists (select 1 from added where (added.match_id, added.photographer_id) <>
+              (select picture.match_id, picture.photographer_id from picture
+                where picture.id = added.picture_id)) then
+            raise check_violation using constraint = 'allocation_follows_credit',
+              message = 'the transaction would break the rule allocation_follows_credit';
+          end if;
+          return null;
+        end $$;
+        create trigger allocation_follows_credit after insert on allocation
+          referencing new table as added for each statement execute function check_credits()
+        """,
+    ),
+    db_rules.on_insert(
+      "line_follows_terms",
+      "line",
+      """
+        new.commission_cents = (
+            select div(new.earned_cents::numeric * commission_basis_points, 10000) from settlement
+            where settlement.month = new.settled_in)
+          and case when exists (select 1 from pool_member pooled
+              where pooled.match_id = new.match_id and pooled.photographer_id = new.photographer_id)
+            then new.to_pool_cents = new.earned_cents - new.commission_cents
+            else new.to_pool_cents = 0 and new.from_pool_cents = 0 end
+        """,
+    ),
+    db_rules.on_insert(
+      "pool_follows_shares",
+      "settlement",
+      """
+        not exists (
+          select 1 from (
+            select pooled.shares, coalesce(line.from_pool_cents, 0) as cents,
+              sum(pooled.shares) over (partition by pooled.match_id) as all_shares,
+              sum(line.to_pool_cents) over (partition by pooled.match_id) as pool
+            from pool_member pooled left join line on line.settled_in = new.month
+              and line.match_id = pooled.match_id and line.photographer_id = pooled.photographer_id
+            where pooled.match_id in (select paid.match_id from line paid
+              where paid.settled_in = new.month)) part
+          where abs(part.cents * part.all_shares - part.pool * part.shares) >= part.all_shares)
+        """,
+    ),
+    db_rules.on_insert(
+      "advance_is_repaid_first",
+      "line",
+      """
+        (new.payout_cents = 0 or new.still_owed_cents = 0)
+          and new.still_owed_cents
+            = (select coalesce(sum(cents), 0) from advance
+              where advance.match_id = new.match_id and advance.photographer_id = new.photographer_id)
+            - (select coalesce(sum(repaid.recovered_cents), 0) from line repaid
+              where repaid.match_id = new.match_id and repaid.photographer_id = new.photographer_id)
         """,
     ),
   ]

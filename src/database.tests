@@ -3,7 +3,7 @@ import keys
 import sql
 import server/scenarios
 import server/test_db
-import ./division { Credit, Receipt, Usage }
+import ./division { Allocation, Credit, Receipt, Usage }
 import ./reckoning { Reckoning, reckon }
 import ./sharing { Member }
 import ./scene { add_coop, add_person, added, advance, pay_fee, report, settle, with_server }
@@ -190,6 +190,90 @@ test "the database refuses money under the wrong match or person, or moved to th
     })
 
     expect save_january(january.reckon()) == "saved"
+  })
+}
+
+fn expect_load_refused(rule: Str, loaded: Loaded, spoil: fn(edit Loaded)) {
+  var wrong = copy loaded
+  spoil(edit wrong)
+  expect save_january(wrong.reckon()).contains(rule)
+}
+
+test "the database refuses a fee that isn't divided by the recorded uses and credits" {
+  with_server(() => {
+    january = record_january()
+    weights = "allocation_was_used_by_weight"
+    expect_load_refused(weights, january, wrong => wrong.receipts[0].used[1].weight = 7)
+    expect_load_refused(weights, january, wrong => wrong.receipts[0].used.truncate(2))
+    expect_load_refused("allocation_follows_credit", january, wrong => {
+      wrong.receipts[0].used[2].credit = ann_at_derby
+    })
+
+    expect_load_refused("allocation_follows_credit", january, wrong => {
+      wrong.receipts[0].used[1].credit = ann_at_derby
+    })
+
+    // A picture that one client used is listed under the other, who used nothing.
+    expect_sums_refused(weights, january, sums => {
+      sums.allocations.push(Allocation { ..copy sums.allocations[0], receipt_id: 2, cents: 0 })
+    })
+
+    // A cent of Bo's picture goes to Ann's, and the lines are made to agree.
+    expect_sums_refused(weights, january, sums => {
+      sums.allocations[0].cents += 1
+      sums.lines[0].earned_cents += 1
+      sums.lines[0].to_pool_cents += 1
+      sums.allocations[1].cents -= 1
+      sums.lines[1].earned_cents -= 1
+      sums.lines[1].commission_cents -= 1
+      sums.lines[1].from_pool_cents += 1
+      sums.lines[1].payout_cents += 1
+    })
+
+    expect save_january(january.reckon()) == "saved"
+  })
+}
+
+test "the database refuses lines that ignore the rate, the agreement or an advance" {
+  with_server(() => {
+    january = record_january()
+    expect_load_refused("line_follows_terms", january, wrong => wrong.rate = 1010)
+    expect_load_refused("line_follows_terms", january, wrong => wrong.members[2].pool_shares = 1)
+    expect_load_refused("pool_follows_shares", january, wrong => wrong.members[0].pool_shares = 2)
+    for owed in [0, 999] {
+      expect_load_refused("advance_is_repaid_first", january, wrong => wrong.members[0].owed = owed)
+    }
+
+    // Ann is paid a cent while she still owes.
+    expect_sums_refused("advance_is_repaid_first", january, sums => {
+      sums.lines[0].recovered_cents -= 1
+      sums.lines[0].still_owed_cents += 1
+      sums.lines[0].payout_cents += 1
+    })
+
+    // Her earnings at the final repay her advance for the derby.
+    expect_load_refused(
+      "recovered than was advanced",
+      january,
+      wrong => wrong.members[2].owed = 220,
+    )
+
+    expect save_january(january.reckon()) == "saved"
+  })
+}
+
+test "the database refuses an allocation of an unsettled fee, or of a sale to another picture" {
+  with_server(() => {
+    settle_a_fee()
+    rule = "allocation_was_used_by_weight"
+    expect_refused(rule, "insert into allocation values (2, 2, '2027-01', 1, 4, 20, 1000)")
+
+    club = add_person("club", :client)
+    _ = added(report(club, 2, "web_thumbnail", "2027-02-01"))
+    _ = added(scene.buy(club, 1, "2027-02", 500))
+    scenarios.wait(3h)
+    expect settle("2027-02").status() == 201
+    expect_refused(rule, "insert into allocation values (3, 2, '2027-02', 1, 4, 0, 0)")
   })
 }
 
