@@ -1,6 +1,7 @@
 // Runs generated histories on the server and on plain books, which call none of the server's code.
+import json { Json }
 import keys
-import server/scenarios
+import server/scenarios { TestClient }
 import ./scene { Coop, Person, add_coop, add_person, added, treasurer, with_server }
 
 with scenarios, Keys, keys.KeyChecks = scene.fake_keys()
@@ -42,18 +43,35 @@ type Action =
 type History = List<Action> where it.size <= 30
 
 data Reported { id: Int, use: Use }
-data Received { id: Int, paid: Paid, settled_in: Int? = none }
+data Received { id: Int, paid: Paid, settled_in: Int? = none, parts: List<Part> = [] }
 data Advanced { id: Int, seat: Int, cents: Int }
+
+// What a picture got of a receipt, and whose the picture was at the time.
+data Part { picture: Int, seat: Int, weight: Int, cents: Int }
+
+// One seat's part in a settlement.
+data Sums is Json {
+  earned_cents: Int,
+  commission_cents: Int,
+  to_pool_cents: Int,
+  from_pool_cents: Int,
+  recovered_cents: Int,
+  payout_cents: Int,
+  still_owed_cents: Int,
+}
+
+data Settled { month: Int, seats: List<Sums>, receipts_cents: Int, unused_cents: Int }
 
 data Books {
   reported: List<Reported> = [],
   received: List<Received> = [],
   advanced: List<Advanced> = [],
-  last_month: Int = -1,
+  settled: List<Settled> = [],
   seats: [Int; 6] = [0, 1, 2, 3, 4, 5],  // by picture
-  recovered: [Int; 6] = [0; 6],
   shares: [Int; 6] = [0; 6],
 }
+
+// ## The plain books
 
 // Rounds each part down, and then hands the spare cents out one at a time.
 fn plain_split(cents: Int, by: [Int]) -> List<Int> {
@@ -84,8 +102,12 @@ fn Books.can_change(self, use: Use) -> Bool {
   fee.settled_in is none
 }
 
+fn Books.advanced_to(self, seat: Int) -> Int {
+  @advanced.filter(advance => advance.seat == seat).sum(advance => advance.cents)
+}
+
 fn Books.owed(self, seat: Int) -> Int {
-  @advanced.filter(advance => advance.seat == seat).sum(advance => advance.cents) - @recovered[seat]
+  @advanced_to(seat) - @settled.sum(settled => settled.seats[seat].recovered_cents)
 }
 
 fn Books.weight(self, paid: Paid, picture: Int) -> Int {
@@ -99,49 +121,76 @@ fn Books.weight(self, paid: Paid, picture: Int) -> Int {
     .sum(use => weights[use.kind])
 }
 
-data Result { recovered: [Int; 3] = [0; 3], payouts: [Int; 3] = [0; 3], cooperative: Int = 0 }
+fn Books.divide(self, paid: Paid) -> List<Part> {
+  by = List.filled_by(6, picture => @weight(paid, picture))
+  if by.sum() == 0 { return [] }
+  cents = plain_split(paid.cents, by)
+  List
+    .filled_by(6, at => Part { picture: at, seat: @seats[at], weight: by[at], cents: cents[at] })
+    .filter(part => part.weight > 0)
+}
 
-fn Books.settle(edit self, month: Int, rate: Int) -> Result {
-  var outcome = Result {}, earned = [0; 6]
+fn Books.parts_in(self, month: Int) -> List<Part> {
+  @received.filter(receipt => receipt.settled_in == month).flat_map(receipt => copy receipt.parts)
+}
+
+fn Books.settle(edit self, month: Int, rate: Int) {
+  var receipts_cents = 0, unused_cents = 0
   for at in 0..@received.size {
     paid = @received[at].paid
     if @received[at].settled_in is not none or paid.month > month { continue }
     @received[at].settled_in = month
-    by = List.filled_by(6, picture => @weight(paid, picture))
-    if by.sum() == 0 {
-      outcome.cooperative += paid.cents
-    } else {
-      for picture, cents in plain_split(paid.cents, by) { earned[@seats[picture]] += cents }
-    }
+    @received[at].parts = @divide(paid)
+    receipts_cents += paid.cents
+    if @received[at].parts.is_empty() { unused_cents += paid.cents }
   }
 
-  for edit cents in earned {
-    commission = cents * rate / 10_000
-    outcome.cooperative += commission
-    cents -= commission
-  }
+  var earned = [0; 6]
+  for part in @parts_in(month) { earned[part.seat] += part.cents }
+  commission = earned.map(cents => cents * rate / 10_000)
+  to_pool = List.filled_by(6, at => if @shares[at] > 0 { earned[at] - commission[at] } else { 0 })
 
+  var from_pool = List<Int>()
   for first in [0, 3] {
-    shares = @shares[first..first + 3]
-    if shares.sum() == 0 { continue }
-    var pool = 0
-    for at in 0..3 {
-      if shares[at] > 0 { pool += replace(edit earned[first + at], 0) }
+    (pool, shares) = (to_pool[first..first + 3].sum(), @shares[first..first + 3])
+    if shares.sum() == 0 {
+      from_pool.extend([0, 0, 0])
+    } else {
+      from_pool += plain_split(pool, shares)
     }
-
-    for at, cents in plain_split(pool, shares) { earned[first + at] += cents }
   }
 
-  for at, cents in earned {
-    recovered = min(cents, @owed(at))
-    @recovered[at] += recovered
-    outcome.recovered[at % 3] += recovered
-    outcome.payouts[at % 3] += cents - recovered
-  }
+  seats = List.filled_by(6, at => {
+    due = earned[at] - commission[at] - to_pool[at] + from_pool[at]
+    recovered = min(due, @owed(at))
+    Sums {
+      earned_cents: earned[at],
+      commission_cents: commission[at],
+      to_pool_cents: to_pool[at],
+      from_pool_cents: from_pool[at],
+      recovered_cents: recovered,
+      payout_cents: due - recovered,
+      still_owed_cents: @owed(at) - recovered,
+    }
+  })
 
-  @last_month = month
-  outcome
+  @settled.push(Settled { month, seats, receipts_cents, unused_cents })
 }
+
+// The seats at which a photographer earned something.
+fn Settled.seats_of(self, photographer: Int) -> List<Int> {
+  [photographer, photographer + 3].filter(seat => {
+    @seats[seat].earned_cents > 0 or @seats[seat].from_pool_cents > 0
+  })
+}
+
+// What was recovered from a photographer, and their payout.
+fn Settled.totals_of(self, photographer: Int) -> (Int, Int) {
+  (cup, league) = (@seats[photographer], @seats[photographer + 3])
+  (cup.recovered_cents + league.recovered_cents, cup.payout_cents + league.payout_cents)
+}
+
+// ## The server
 
 data World {
   coop: Coop,
@@ -163,14 +212,17 @@ fn add_world() -> World {
 
 fn World.settle_both(self, edit books: Books, month: Int, rate: Int) {
   reply = scene.settle(months[month], rate)
-  expect reply.status() == if month > books.last_month { 201 } else { 409 }
-  if month <= books.last_month { return }
+  is_later = books.settled.all(settled => settled.month < month)
+  expect reply.status() == if is_later { 201 } else { 409 }
+  if not is_later { return }
 
-  expected = books.settle(month, rate)
-  expect reply.int_at("commission_cents") + reply.int_at("unused_cents") == expected.cooperative
-  payouts = List.filled_by(3, at => (@team[at].id, expected.recovered[at], expected.payouts[at]))
-  expect scene.payouts(months[month]).filter(paid => paid.1 + paid.2 > 0)
-    == payouts.filter(paid => paid.1 + paid.2 > 0)
+  books.settle(month, rate)
+  expected = books.settled.last() else never
+  expect reply.int_at("receipts_cents") == expected.receipts_cents
+  expect reply.int_at("unused_cents") == expected.unused_cents
+  expect reply.int_at("commission_cents") == expected.seats.sum(sums => sums.commission_cents)
+  expect reply.int_at("recovered_cents") == expected.seats.sum(sums => sums.recovered_cents)
+  expect reply.int_at("payout_cents") == expected.seats.sum(sums => sums.payout_cents)
 }
 
 fn World.act(self, edit books: Books, action: Action) {
@@ -246,6 +298,107 @@ fn World.act(self, edit books: Books, action: Action) {
   }
 }
 
+// ## What each person is shown
+
+data ShownRow is Json { id: Int }
+data ShownSummary is Json { month: Text, recovered_cents: Int, payout_cents: Int }
+data ShownPicture is Json { picture_id: Int, earned_cents: Int }
+data ShownPart is Json { picture_id: Int, weight: Int, cents: Int }
+data ShownReceipt is Json { id: Int, cents: Int, settled_in: Text? }
+
+fn listed<T: Json + Owned>(viewer: TestClient, path: Str) -> List<T> {
+  json.decode<List<T>>(viewer.get(path).json_at("items"))
+}
+
+fn listed_ids(viewer: TestClient, path: Str) -> List<Int> {
+  listed<ShownRow>(viewer, path).map(row => row.id)
+}
+
+fn World.check_payouts(self, settled: Settled) {
+  expect scene.payouts(months[settled.month])
+    == [0, 1, 2].filter(at => not settled.seats_of(at).is_empty()).map(at => {
+      (recovered, payout) = settled.totals_of(at)
+      (@team[at].id, recovered, payout)
+    })
+}
+
+fn World.check_photographer(self, books: Books, photographer: Int) {
+  Person { id, api } = @team[photographer]
+  expect listed_ids(api, "/advances")
+    == books.advanced.filter(advance => advance.seat % 3 == photographer).map(advance => advance.id)
+
+  var summaries = List<ShownSummary>()
+  for settled in books.settled {
+    (month, seats) = (months[settled.month], settled.seats_of(photographer))
+    statement = api.get("/photographers/{id}/statements/{month}")
+    expect statement.status() == if seats.is_empty() { 404 } else { 200 }
+    if seats.is_empty() { continue }
+
+    (recovered_cents, payout_cents) = settled.totals_of(photographer)
+    summaries.push(ShownSummary { month, recovered_cents, payout_cents })
+    expect statement.int_at("recovered_cents") == recovered_cents
+    expect statement.int_at("payout_cents") == payout_cents
+    expect statement.int_at("matches.size") == seats.size
+    for at, seat in seats {
+      expect statement.int_at("matches.{at}.match_id") == @matches[match_of(seat)]
+      expect json.decode<Sums>(statement.json_at("matches.{at}")) == settled.seats[seat]
+      expect json.decode<List<ShownPicture>>(statement.json_at("matches.{at}.pictures"))
+        == @by_picture(books.parts_in(settled.month).filter(part => part.seat == seat))
+    }
+  }
+
+  expect listed<ShownSummary>(api, "/photographers/{id}/statements") == summaries
+}
+
+fn World.by_picture(self, parts: [Part]) -> List<ShownPicture> {
+  var shown = List<ShownPicture>()
+  for picture, picture_id in @pictures {
+    own = parts.filter(part => part.picture == picture)
+    if own.is_empty() { continue }
+    shown.push(ShownPicture { picture_id, earned_cents: own.sum(part => part.cents) })
+  }
+
+  shown
+}
+
+fn World.check_client(self, books: Books, client: Int) {
+  api = @clients[client].api
+  expect listed_ids(api, "/uses")
+    == books.reported.filter(report => report.use.client == client).map(report => report.id)
+
+  own = books.received.filter(receipt => receipt.paid.client == client)
+  expect listed<ShownReceipt>(api, "/receipts") == own.map(receipt => ShownReceipt {
+    id: receipt.id,
+    cents: receipt.paid.cents,
+    settled_in: receipt.settled_in.map(month => copy months[month]),
+  })
+
+  for receipt in own {
+    expect listed<ShownPart>(api, "/receipts/{receipt.id}/allocations")
+      == receipt.parts.map(part => {
+        ShownPart { picture_id: @pictures[part.picture], weight: part.weight, cents: part.cents }
+      })
+  }
+}
+
+fn World.check_coverage(self, books: Books, fixture: Int) {
+  seats = [0, 1, 2].map(at => fixture * 3 + at)
+  (advanced, owed) =
+    (seats.sum(seat => books.advanced_to(seat)), seats.sum(seat => books.owed(seat)))
+  earned = books.settled.sum(settled => seats.sum(seat => settled.seats[seat].earned_cents))
+
+  coverage = treasurer().get("/coverage")
+  item = "items.{fixture + 2}"  // add_coop's two matches come first.
+  expect coverage.int_at("{item}.earned_cents") == earned
+  expect coverage.int_at("{item}.advanced_cents") == advanced
+  expect coverage.int_at("{item}.recovered_cents") == advanced - owed
+  expect coverage.int_at("{item}.still_owed_cents") == owed
+  expect coverage.text_at("{item}.status")
+    == if advanced == 0 { "no_advance" } else if owed == 0 { "repaid" } else { "owing" }
+}
+
+// ## Histories
+
 // The closing fees see to it that the uses are paid for.
 fn play(history: [Action], fee: Amount, rate: Rate) {
   with_server(() => {
@@ -259,10 +412,12 @@ fn play(history: [Action], fee: Amount, rate: Rate) {
     }
 
     world.settle_both(edit books, 3, rate)
-    coverage = treasurer().get("/coverage")
-    owed = List.filled_by(6, seat => books.owed(seat))
-    expect coverage.int_at("items.2.still_owed_cents") == owed[..3].sum()
-    expect coverage.int_at("items.3.still_owed_cents") == owed[3..].sum()
+
+    // These come last, so that they also show that nothing has changed a settled month.
+    for settled in books.settled { world.check_payouts(settled) }
+    for photographer in 0..3 { world.check_photographer(books, photographer) }
+    for client in 0..2 { world.check_client(books, client) }
+    for fixture in 0..2 { world.check_coverage(books, fixture) }
   })
 }
 
