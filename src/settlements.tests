@@ -1,6 +1,6 @@
 import keys
 import tasks
-import server/scenarios { wait }
+import server/scenarios { Reply, wait }
 import ./scene {
   add_coop, add_person, added, advance, buy, pay_fee, payouts, report, settle, treasurer,
   with_server,
@@ -148,6 +148,89 @@ test "a use that races a settlement is either paid for or refused" {
     })
 
     expect (replies[1].status(), replies[0].int_at("payout_cents")) is (201, 1000) | (409, 0)
+  })
+}
+
+// Sends `other` at one of many moments from the start of January's settlement to after its end, and
+// returns both replies.
+fn race_settlement(other: concurrent fn() -> Reply) -> (Reply, Reply) {
+  (delay, began) = (8ms * each(0..=20), Clock.monotonic())
+  replies = tasks.map_index(2, at => {
+    if at == 1 {
+      wait(delay)
+      return other()
+    }
+
+    settled = settle("2027-01")
+
+    // Otherwise the delays would no longer reach the commit.
+    if delay == 160ms { expect Clock.monotonic() - began < delay }
+    settled
+  })
+
+  (replies[0], replies[1])
+}
+
+test "a use that's reported during a settlement is either paid for or refused" {
+  with_server(() => {
+    (coop, post) = (add_coop(), add_person("post", :client))
+    picture = coop.add_picture(coop.derby, coop.ann)
+    _ = added(pay_fee(post, "2027-01", 1000))
+    (settled, reported) = race_settlement(() => report(post, picture, "front_page"))
+    expect (reported.status(), settled.int_at("payout_cents")) is (201, 1000) | (409, 0)
+  })
+}
+
+test "a use that's withdrawn during a settlement is either paid for or gone" {
+  with_server(() => {
+    (coop, post) = (add_coop(), add_person("post", :client))
+    use = added(report(post, coop.add_picture(coop.derby, coop.ann), "front_page"))
+    _ = added(pay_fee(post, "2027-01", 1000))
+    (settled, withdrawn) = race_settlement(() => post.api.delete("/uses/{use}"))
+    expect (withdrawn.status(), settled.int_at("payout_cents")) is (204, 0) | (409, 1000)
+  })
+}
+
+test "a receipt that's removed during a settlement is either paid out or gone" {
+  with_server(() => {
+    (coop, club) = (add_coop(), add_person("club", :client))
+    sale = added(buy(club, coop.add_picture(coop.derby, coop.ann), "2027-01", 1000))
+    (settled, removed) = race_settlement(() => treasurer().delete("/receipts/{sale}"))
+    expect (removed.status(), settled.int_at("payout_cents")) is (204, 0) | (409, 1000)
+  })
+}
+
+test "an advance that's removed during a settlement is either recovered or gone" {
+  with_server(() => {
+    (coop, club) = (add_coop(), add_person("club", :client))
+    id = added(advance(coop.derby, coop.ann, 300))
+    _ = added(buy(club, coop.add_picture(coop.derby, coop.ann), "2027-01", 1000))
+    (settled, removed) = race_settlement(() => treasurer().delete("/advances/{id}"))
+    expect (removed.status(), settled.int_at("recovered_cents")) is (204, 0) | (409, 300)
+  })
+}
+
+test "a settlement sees all or none of a correction that races it" {
+  with_server(() => {
+    (coop, club) = (add_coop(), add_person("club", :client))
+    (ann, bo, picture) = (coop.ann.id, coop.bo.id, coop.add_picture(coop.derby, coop.ann))
+    _ = added(buy(club, picture, "2027-01", 1000))
+    correction = each("credit", "pool", "advance")
+    (settled, corrected) = race_settlement(() => match correction {
+      "credit" => coop.editor.put("/pictures/{picture}", scene.picture_json(coop.derby, bo))
+      "pool" => coop.set_pool(coop.derby, [(ann, 1), (bo, 3)])
+      else => advance(coop.derby, coop.ann, 300)
+    })
+
+    with_correction: List<(Int, Int, Int)> = match correction {
+      "credit" => [(bo, 0, 1000)]
+      "pool" => [(ann, 0, 250), (bo, 0, 750)]
+      else => [(ann, 300, 700)]
+    }
+
+    expect settled.status() == 201
+    expect corrected.status() == if correction == "advance" { 201 } else { 204 }
+    expect payouts("2027-01") == with_correction or payouts("2027-01") == [(ann, 0, 1000)]
   })
 }
 
