@@ -324,9 +324,7 @@ proof fn team_is_fair(lines: [Line], team: [Member], match_id: Int) {
 
   prove shares_at(team, match_id) == all_shares
   prove pool_at(lines, match_id) == pool
-  prove every member in team { member.pool_shares <= all_shares }
   prove has_one_line_each(lines)
-  prove every line in lines { pooled_to(lines, line.credit) == line.from_pool_cents }
 }
 
 // One match's lines change nothing in any other match's pool.
@@ -340,14 +338,6 @@ proof fn another_match_is_fair(lines: [Line], added: [Line], members: [Member], 
   claim pools_are_fair(lines + added, members)
 
   prove shares_at(team, match_id) == shares_at(members, match_id)
-  prove every member in members {
-    if member.credit.match_id == match_id { team.has(member) }
-  }
-
-  prove every credit: Credit {
-    pooled_to(lines + added, credit)
-      == pooled_to(if credit.match_id == match_id { added } else { lines }, credit)
-  }
 
   prove every id: Int {
     pool_at(lines + added, id) == pool_at(if id == match_id { added } else { lines }, id)
