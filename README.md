@@ -76,15 +76,29 @@ Amounts are whole cents. A list has `items`, up to 100 at a time, and a `next` t
 | `GET /healthz` | Anyone | |
 
 ## What's proved, checked and tested
-**Proved,** of a settlement's sums (src/division.stet, sharing.stet and reckoning.stet), for any receipts and teams that they finish on:
-- A fee goes only to the pictures listed as used for it, each within a cent of its weighted part. It goes to the cooperative exactly when none is listed.
+**Proved,** of `reckon` (src/reckoning.stet), which does all of a settlement's sums:
+- A fee goes whole to the pictures listed as used for it. Each gets one part, within a cent of its weighted share. The fee goes to the cooperative exactly when none is listed.
 - Payouts, recovered advances and the cooperative's share equal receipts to the cent.
 - What's paid, recovered and taken as commission for a match equals what that match's pictures earned, and each photographer is credited with just what their own earned.
-- A photographer repays the lesser of what they owe for a match and their own part of it, and is paid the rest.
-- Someone outside a pool neither gives to it nor gets from it. Given a match's team, each member's part is within a cent of their share. That the whole team is given is only tested.
+- A photographer has at most one line for a match. They repay the lesser of what they owe for it and their own part of it, and are paid the rest.
+- Each member of a pool gets within a cent of their agreed share of it. Someone outside a pool neither gives to it nor gets from it.
 
-**Checked by the database at every commit** (src/database.stet): a settlement's saved totals add up and match its receipts and payouts; a settled receipt is divided whole among pictures that its client used or bought, if there are any; no more is recovered than was advanced to that photographer for that match; and what has been settled isn't edited or deleted.
+The last two suppose that a photographer is listed once for a match, as the assignments' primary key has it. The proofs cover the calls that finish: one that's given a picture without its photographer panics, and saves nothing. They stop at `reckon`'s arguments and result, so they say nothing of loading, saving or any reply.
 
-**Only tested:** finding the right uses, receipts, agreements and advances for a settlement; statements and the coverage report; who may see and do what; and retries, races and crashes. Generated histories are compared with a plain model of the books, and test/busy_month.py settles 100,000 uses on the built server.
+**Checked by the database at run time** (src/database.stet), whichever program writes:
+- A settlement's totals add up, and match its receipts and lines. Its unused money is just the fees of clients who used nothing.
+- A settled receipt is divided whole among exactly the pictures that its client used or bought, each within a cent of what the recorded weights give it.
+- A line's earnings are the allocations of its own match and photographer, and each match's pool pays out what went into it.
+- No more is recovered than was advanced to that photographer for that match.
+- As a month is saved, it has to agree with the pictures' credits, its commission rate, the pooling agreements and the advances as they then stand. Nobody is paid for a match while they still owe for it.
+- What has been settled isn't edited, deleted or added to.
 
-A settlement takes about 15 seconds for each 100,000 pairs of a client and a picture. Other writes may wait for it meanwhile, for up to two minutes, so settle a larger month than about 600,000 pairs when nobody is writing.
+Months that were settled before these checks existed weren't compared with their credits, rate, agreements, advances or unused fees.
+
+**Only tested:**
+- Which receipts a settlement takes, who gets a spare cent, statements and the coverage report. src/model.tests plays generated histories of reports, payments, advances, pools, corrections, removals and settlements, and compares what each person is shown with plain books.
+- Who may see and do what. src/access.tests tries each route as each role, though it can't judge `GET /receipts` or `GET /uses`. src/privacy.tests covers those too: it changes one person's money, and expects the same replies and refusals for other clients, teammates, editors and strangers. It doesn't compare timing, and NOTES.md lists what can still be inferred.
+- Retries, races with a settlement, and crashes.
+- Size. test/busy_month.py settles 100,000 uses on the built server, and slow/limits.py, which the gate doesn't run, a pool of 1,400.
+
+A settlement takes 10 to 15 seconds for each 100,000 pairs of a client and a picture. Other writes may wait for it meanwhile, for up to two minutes, so settle a larger month than about 600,000 pairs when nobody is writing.
