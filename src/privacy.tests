@@ -131,3 +131,17 @@ test "a refusal to unassign doesn't say that money is the reason" {
     }
   })
 }
+
+// Bo's small share of the pool comes to a cent only if Ann's picture sells for over 50 dollars.
+test "unassigning doesn't tell an editor how much a picture earned" {
+  with_server(() => {
+    coop = add_coop()
+    expect coop.set_pool(coop.derby, [(coop.ann.id, 9999), (coop.bo.id, 1)]).status() == 204
+    picture = coop.add_picture(coop.derby, coop.ann)
+    _ = added(buy(add_person("club", :client), picture, "2027-01", each(4000, 6000)))
+    expect settle("2027-01").status() == 201
+
+    expect coop.editor.delete("/matches/{coop.derby}/pool").status() == 204
+    expect coop.editor.delete("/matches/{coop.derby}/photographers/{coop.bo.id}").status() == 204
+  })
+}
