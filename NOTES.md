@@ -3,7 +3,6 @@
 ## Open questions
 SPEC.md is silent on these. Each has the answer that the program gives today.
 
-- **May an editor learn that an advance exists?** Today they can, which strains rule 6. Unassigning is refused while a photographer has an advance or settled earnings at the match, so an editor who sees no picture or pool there can infer one of those, though not which or how much. Hiding it would mean that only the treasurer unassigns, or that an assignment ends without being removed.
 - **Is the number of other people's records private?** Today it isn't. Uses, receipts and advances are each numbered in one series, so gaps in my own ids count everyone else's together. They don't show whose they are, or any amount. Hiding it would mean random ids, and another order for the lists.
 - **Does the cooperative take a commission?** SPEC.md names "the cooperative's share" but no rate. The treasurer states one with each settlement, and it may be 0. It comes off what pictures earned, so a fee still goes whole to its pictures first.
 - **What does each kind of use weigh?** A front page 20, a back page 12, an inside page 6, a web article 4, a social post 2 and a web thumbnail 1.
@@ -30,7 +29,7 @@ SPEC.md is silent on these. Each has the answer that the program gives today.
 - A pool has two or more of the match's photographers, with 1 to 1,000,000 shares each, and needn't have all of them.
 - A settlement uses the pictures' credits and the advances that are recorded when it's made. Correcting those later moves no settled money, though old statements show a corrected caption, match name or date.
 - A receipt can be removed until it's settled. An advance can be removed if that photographer's other advances for the match cover what has been recovered.
-- A photographer can't be unassigned from a match while they have a picture, an advance, a place in the pool or settled earnings there.
+- A photographer can't be unassigned from a match while they have a picture or a place in the pool there. Their advances and settled earnings don't prevent it, and stay as they are. What they still owe is recovered if they earn at that match again.
 - My own figures can imply someone else's. A pool's member can work out the pool's total, and a picture's earnings can show what it was sold for.
 - A photographer has no statement for a month in which they earned nothing.
 - An account has one role, which never changes, and it's never deleted. `ADMIN_TOKEN` is a setting, so no route revokes it.

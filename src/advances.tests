@@ -42,3 +42,30 @@ test "a retry doesn't record an advance twice, even if a reply is lost" {
     expect treasurer().get("/advances").int_at("items.size") == 1
   })
 }
+
+test "an unassigned photographer keeps their statement and their debt, and repays it on returning" {
+  with_server(() => {
+    (coop, club) = (add_coop(), scene.add_person("club", :client))
+    (bo, picture) = (coop.bo.id, coop.add_picture(coop.derby, coop.bo))
+    id = added(advance(coop.derby, coop.bo, 1000))
+    _ = added(scene.buy(club, picture, "2026-11", 300))
+    expect scene.settle("2026-11").status() == 201
+    statement = coop.bo.api.get("/photographers/{bo}/statements/2026-11").body
+
+    assignment = "/matches/{coop.derby}/photographers/{bo}"
+    by_ann = scene.picture_json(coop.derby, coop.ann.id)
+    expect coop.editor.put("/pictures/{picture}", by_ann).status() == 204
+    expect coop.editor.delete(assignment).status() == 204
+    _ = added(scene.buy(club, picture, "2026-12", 5000))
+    expect scene.settle("2026-12").status() == 201
+    expect scene.payouts("2026-12") == [(coop.ann.id, 0, 5000)]
+    expect coop.bo.api.get("/photographers/{bo}/statements/2026-11").body == statement
+    expect treasurer().get("/coverage").int_at("items.0.still_owed_cents") == 700
+    expect treasurer().delete("/advances/{id}").status() == 409
+
+    expect coop.editor.put(assignment, "").status() == 204
+    _ = added(scene.buy(club, coop.add_picture(coop.derby, coop.bo), "2027-01", 900))
+    expect scene.settle("2027-01").status() == 201
+    expect scene.payouts("2027-01") == [(bo, 700, 200)]
+  })
+}

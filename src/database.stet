@@ -362,5 +362,36 @@ pub Migrations is db.Schema {
               where repaid.match_id = new.match_id and repaid.photographer_id = new.photographer_id)
         """,
     ),
+
+    // Money outlasts an assignment. An editor may remove one, and mustn't learn from a refusal who
+    // has an advance or has earned.
+    db_rules.always(
+      "match_recovers_only_advances",
+      "match",
+      """
+        not exists (select 1 from line where line.match_id = match.id
+          group by line.photographer_id
+          having sum(line.recovered_cents) > (select coalesce(sum(cents), 0) from advance
+            where advance.match_id = match.id and advance.photographer_id = line.photographer_id))
+        """,
+      message: "More would have been recovered than was advanced.",
+    ).ignorable(),
+    db_rules.drop("recovered_was_advanced").ignorable(),
+    db.step(
+      "advance_outlasts_assignment",
+      """
+        alter table advance drop constraint advance_match_id_photographer_id_fkey,
+          add foreign key (match_id) references match,
+          add foreign key (photographer_id) references account
+        """,
+    ).ignorable(),
+    db.step(
+      "line_outlasts_assignment",
+      """
+        alter table line drop constraint line_match_id_photographer_id_fkey,
+          add foreign key (match_id) references match,
+          add foreign key (photographer_id) references account
+        """,
+    ).ignorable(),
   ]
 }

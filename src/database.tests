@@ -77,6 +77,24 @@ test "the database refuses money that doesn't add up, or that goes to an unused 
   })
 }
 
+test "the database refuses to recover more than that photographer was advanced for that match" {
+  with_server(() => {
+    settle_a_fee()
+    rule = "More would have been recovered than was advanced"
+    expect_refused(rule, "update advance set cents = 299")
+    expect_refused(rule, "update advance set photographer_id = 4")
+    expect_refused(rule, "update advance set match_id = 2")
+
+    // Bo, who had no advance, repays all that he earned.
+    expect_refused(rule, """
+      with added as (insert into settlement values ('2027-02', 0, 1000, 0, 1000, 0, 0)),
+        settled as (update receipt set settled_in = '2027-02' where id = 2),
+        divided as (insert into allocation values (2, 2, '2027-02', 1, 4, 20, 1000))
+      insert into line values ('2027-02', 1, 4, 1000, 0, 0, 0, 1000, 0, -1000)
+      """)
+  })
+}
+
 // ## Settlements that add up, and are still wrong
 
 const ann_at_derby = Credit { match_id: 1, photographer_id: 3 }
@@ -252,11 +270,7 @@ test "the database refuses lines that ignore the rate, the agreement or an advan
     })
 
     // Her earnings at the final repay her advance for the derby.
-    expect_load_refused(
-      "recovered than was advanced",
-      january,
-      wrong => wrong.members[2].owed = 220,
-    )
+    expect_load_refused("advance_is_repaid_first", january, wrong => wrong.members[2].owed = 220)
 
     expect save_january(january.reckon()) == "saved"
   })

@@ -61,7 +61,8 @@ pub fn check_assigned(edit tx: Tx, credit: Credit) {
   }
 }
 
-// Foreign keys refuse this, with 409, while anything is recorded under the assignment.
+// Foreign keys refuse this, with 409, while they have a picture at the match or a place in its
+// pool. Their advances and earnings stay as they are.
 fn unassign(editor: Editor, edit tx: Tx, id: Int, photographer_id: Int) {
   tx.must_change("""
     delete from {access.assignments_to_change(editor)}

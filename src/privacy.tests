@@ -34,7 +34,11 @@ fn filters(client: Person, photographer: Person) -> List<Text> {
 fn probe(coop: Coop, outsiders: [TestClient]) {
   for outsider in outsiders {
     for id in 2..=3 { _ = outsider.delete("/uses/{id}") }
-    _ = outsider.delete("/matches/{coop.derby}/photographers/{coop.ann.id}")
+
+    // Ann is put back, since two_worlds needs a team to try an agreement on.
+    assignment = "/matches/{coop.derby}/photographers/{coop.ann.id}"
+    _ = outsider.delete(assignment)
+    _ = outsider.put(assignment, "")
   }
 }
 
@@ -79,10 +83,9 @@ test "nobody else can tell that a photographer repaid an advance, even in their 
   })
 }
 
-// Two things do show that a row exists: the ids of later rows, and a refusal to unassign someone
-// who has only an advance (NOTES.md). Here both worlds have as many rows, to see that they show no
-// more than that.
-test "later ids and a refused unassignment tell nothing of whose money it is, or how much" {
+// The ids of later rows do show that a row exists (NOTES.md). Here both worlds have as many rows,
+// to see that they show no more than that.
+test "later ids tell nothing of whose money it is, or how much" {
   set_time_limit(5m)
   two_worlds.run(with_server, worlds => {
     coop = add_coop()
@@ -109,27 +112,6 @@ fn spend(coop: Coop, client: Person, picture: Int, kind: Str, cents: Int) -> Rep
   _ = added(report(client, picture, kind))
   _ = added(pay_fee(client, "2027-01", cents))
   advance(coop.derby, coop.ann, cents)
-}
-
-test "a refusal to unassign doesn't say that money is the reason" {
-  with_server(() => {
-    coop = add_coop()
-    _ = coop.add_picture(coop.derby, coop.bo)
-    _ = added(advance(coop.derby, coop.ann, 2500))
-
-    // All that Ann has at the final is settled earnings.
-    picture = coop.add_picture(coop.final, coop.ann)
-    _ = added(buy(add_person("club", :client), picture, "2027-01", 700))
-    expect settle("2027-01").status() == 201
-    corrected = scene.picture_json(coop.derby, coop.bo.id)
-    expect coop.editor.put("/pictures/{picture}", corrected).status() == 204
-
-    for_picture = coop.editor.delete("/matches/{coop.derby}/photographers/{coop.bo.id}")
-    for match_id in [coop.derby, coop.final] {
-      for_money = coop.editor.delete("/matches/{match_id}/photographers/{coop.ann.id}")
-      expect for_money.status() == 409 and for_money.body == for_picture.body
-    }
-  })
 }
 
 // Bo's small share of the pool comes to a cent only if Ann's picture sells for over 50 dollars.
