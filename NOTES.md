@@ -4,6 +4,8 @@
 SPEC.md is silent on these. Each has the answer that the program gives today.
 
 - **Is the number of other people's records private?** Today it isn't. Uses, receipts and advances are each numbered in one series, so gaps in my own ids count everyone else's together. They don't show whose they are, or any amount. Hiding it would mean random ids, and another order for the lists.
+- **How long does a client have to report a month's uses?** Only until the treasurer settles its fee, which can be as soon as the month has ended. If it has reported nothing by then, its whole fee goes to the cooperative for good, and nothing warns the treasurer first. The alternatives are some days of grace, or having each client say that its month is complete.
+- **Should revoking account 1's token stop `ADMIN_TOKEN`?** Today it doesn't, though the reply is 204. It ends only a token that was handed out for that account, so a leaked `ADMIN_TOKEN` works until the setting is changed on every copy. The alternative is to accept it only until there's a second treasurer.
 - **Does the cooperative take a commission?** SPEC.md names "the cooperative's share" but no rate. The treasurer states one with each settlement, and it may be 0. It comes off what pictures earned, so a fee still goes whole to its pictures first.
 - **What does each kind of use weigh?** A front page 20, a back page 12, an inside page 6, a web article 4, a social post 2 and a web thumbnail 1.
 - **Whose earnings repay an advance?** Only those of the photographer who got it, from that match, after commission and pooling. A teammate never repays it, and what the match never earns stays outstanding.
@@ -30,8 +32,8 @@ SPEC.md is silent on these. Each has the answer that the program gives today.
 - A settlement uses the pictures' credits and the advances that are recorded when it's made. Correcting those later moves no settled money, though old statements show a corrected caption, match name or date.
 - A receipt can be removed until it's settled. An advance can be removed if that photographer's other advances for the match cover what has been recovered.
 - A photographer can't be unassigned from a match while they have a picture or a place in the pool there. Their advances and settled earnings don't prevent it, and stay as they are. What they still owe is recovered if they earn at that match again.
-- My own figures can imply someone else's. A pool's member can work out the pool's total, and a picture's earnings can show what it was sold for.
+- My own figures can imply someone else's. A pool's member can work out the pool's total, which in a pool of two shows what the other earned, and a picture's earnings can show what it was sold for.
 - A photographer has no statement for a month in which they earned nothing.
-- An account has one role, which never changes, and it's never deleted. `ADMIN_TOKEN` is a setting, so no route revokes it.
+- An account has one role, which never changes, and it's never deleted.
 - One payment is from 1 to 10,000,000,000 cents. A name has up to 200 characters, and a caption up to 2,000.
-- Each copy of the server lets a client send 20,000 reports and withdrawals at once, and 20,000 more for each day that passes. Others get 429.
+- Each copy of the server lets a client send 20,000 reports and withdrawals at once, and 20,000 more for each day that passes. Others get 429. A restart begins the count again.

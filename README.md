@@ -83,7 +83,7 @@ Amounts are whole cents. A list has `items`, up to 100 at a time, and a `next` t
 - A photographer has at most one line for a match. They repay the lesser of what they owe for it and their own part of it, and are paid the rest.
 - Each member of a pool gets within a cent of their agreed share of it. Someone outside a pool neither gives to it nor gets from it.
 
-The last two suppose that a photographer is listed once for a match, as the assignments' primary key has it. The proofs cover the calls that finish: one that's given a picture without its photographer panics, and saves nothing. They stop at `reckon`'s arguments and result, so they say nothing of loading, saving or any reply.
+These suppose that nothing is listed twice: no receipt, no picture for a receipt, and no photographer for a match. The proofs cover the calls that finish: one that's given a picture without its photographer panics, and saves nothing. They stop at `reckon`'s arguments and result, so they say nothing of loading, saving or any reply.
 
 **Checked by the database at run time** (src/database.stet), whichever program writes:
 - A settlement's totals add up, and match its receipts and lines. Its unused money is just the fees of clients who used nothing.
@@ -97,8 +97,8 @@ Months that were settled before these checks existed weren't compared with their
 
 **Only tested:**
 - Which receipts a settlement takes, who gets a spare cent, statements and the coverage report. src/model.tests plays generated histories of reports, payments, advances, pools, corrections, removals and settlements, and compares what each person is shown with plain books.
-- Who may see and do what. src/access.tests tries each route as each role, though it can't judge `GET /receipts` or `GET /uses`. src/privacy.tests covers those too: it changes one person's money, and expects the same replies and refusals for other clients, teammates, editors and strangers. It doesn't compare timing, and NOTES.md lists what can still be inferred.
+- Who may see and do what. src/access.tests tries each route as each role, though it can't judge `GET /receipts` or `GET /uses`. src/privacy.tests covers those too: it changes one person's money, and expects the same replies and refusals for other clients, teammates, editors and strangers. src/editors.tests plays generated histories with their money and without, and expects an editor's writes to get the same replies. Neither compares timing, and NOTES.md lists what can still be inferred.
 - Retries, races with a settlement, and crashes.
 - Size. test/busy_month.py settles 100,000 uses on the built server, and slow/limits.py, which the gate doesn't run, a pool of 1,400.
 
-A settlement takes 10 to 15 seconds for each 100,000 pairs of a client and a picture. Other writes may wait for it meanwhile, for up to two minutes, so settle a larger month than about 600,000 pairs when nobody is writing.
+A settlement takes 10 to 15 seconds for each 100,000 pairs of a client and a picture. Other writes may wait for it meanwhile, for up to two minutes, so settle a larger month than about 600,000 pairs when nobody is writing. While others are writing it may have to start again, which can make it three times as slow, or six times straight after another settlement.
