@@ -12,8 +12,8 @@ pub type Weight = Int where it >= 1
 pub data Usage is Row { picture_id: Int, credit: Credit, weight: Weight }
 
 // A month's fee, with what its client used in that month. A sale has just the picture that was
-// bought.
-pub data Receipt { id: Int, cents: Payment, used: List<Usage> }
+// bought. A fee `is_named_unused` if the treasurer says that its client used nothing.
+pub data Receipt { id: Int, cents: Payment, used: List<Usage>, is_named_unused: Bool = false }
 
 // The part of a receipt that one picture earned.
 pub data Allocation is Row { receipt_id: Int, usage: Usage, cents: Cents }

@@ -28,6 +28,9 @@ data Paid { client: Two, month: Three, bought: Picture?, cents: Amount }
 // Chooses one of the rows that there are, by counting around them.
 type Pick = Int where 0 <= it < 32
 
+// For each client, whether the treasurer names all of its fees that are due as unused.
+type Idle = [Bool; 2]
+
 type Action =
   | report(Use)
   | withdraw(use: Pick, client: Two)
@@ -38,7 +41,8 @@ type Action =
   | correct_credit(picture: Picture, seat: Seat)
   | pool(fixture: Two, shares: [Three; 3])
   | end_pool(fixture: Two)
-  | settle(month: Three, rate: Rate)
+  | settle(month: Three, rate: Rate, idle: Idle)
+  | settle_naming(month: Three, receipt: Pick)
 
 type History = List<Action> where it.size <= 30
 
@@ -60,7 +64,13 @@ data Sums is Json {
   still_owed_cents: Int,
 }
 
-data Settled { month: Int, seats: List<Sums>, receipts_cents: Int, unused_cents: Int }
+data Settled {
+  month: Int,
+  seats: List<Sums>,
+  receipts_cents: Int,
+  unused_cents: Int,
+  waiting_cents: Int,
+}
 
 data Books {
   reported: List<Reported> = [],
@@ -102,6 +112,23 @@ fn Books.can_change(self, use: Use) -> Bool {
   fee.settled_in is none
 }
 
+fn Books.is_waiting(self, receipt: Received) -> Bool {
+  Paid { client, month, bought, .. } = receipt.paid
+  bought is none
+    and receipt.settled_in is none
+    and not @reported.any(report => report.use.client == client and report.use.month == month)
+}
+
+fn Books.fees_due(self, month: Int) -> List<Received> {
+  @received.filter(receipt => {
+    receipt.paid.bought is none and receipt.settled_in is none and receipt.paid.month <= month
+  })
+}
+
+fn Books.fees_of(self, idle: Idle, month: Int) -> List<Int> {
+  @fees_due(month).filter(fee => idle[fee.paid.client]).map(fee => fee.id)
+}
+
 fn Books.advanced_to(self, seat: Int) -> Int {
   @advanced.filter(advance => advance.seat == seat).sum(advance => advance.cents)
 }
@@ -134,11 +161,16 @@ fn Books.parts_in(self, month: Int) -> List<Part> {
   @received.filter(receipt => receipt.settled_in == month).flat_map(receipt => copy receipt.parts)
 }
 
-fn Books.settle(edit self, month: Int, rate: Int) {
-  var receipts_cents = 0, unused_cents = 0
+fn Books.settle(edit self, month: Int, rate: Int, unused_fees: [Int]) {
+  var receipts_cents = 0, unused_cents = 0, waiting_cents = 0
   for at in 0..@received.size {
     paid = @received[at].paid
     if @received[at].settled_in is not none or paid.month > month { continue }
+    if @is_waiting(@received[at]) and not unused_fees.has(@received[at].id) {
+      waiting_cents += paid.cents
+      continue
+    }
+
     @received[at].settled_in = month
     @received[at].parts = @divide(paid)
     receipts_cents += paid.cents
@@ -174,7 +206,7 @@ fn Books.settle(edit self, month: Int, rate: Int) {
     }
   })
 
-  @settled.push(Settled { month, seats, receipts_cents, unused_cents })
+  @settled.push(Settled { month, seats, receipts_cents, unused_cents, waiting_cents })
 }
 
 // The seats at which a photographer earned something.
@@ -210,19 +242,22 @@ fn add_world() -> World {
   World { coop, clients, team: copy team[..], matches, pictures }
 }
 
-fn World.settle_both(self, edit books: Books, month: Int, rate: Int) {
-  reply = scene.settle(months[month], rate)
+fn World.settle_both(self, edit books: Books, month: Int, rate: Int, unused_fees: [Int]) {
+  reply = scene.settle(months[month], rate, unused_fees)
   is_later = books.settled.all(settled => settled.month < month)
-  expect reply.status() == if is_later { 201 } else { 409 }
-  if not is_later { return }
+  are_due = unused_fees.all(id => books.fees_due(month).any(fee => fee.id == id))
+  status = if not is_later { 409 } else if are_due { 201 } else { 400 }
+  expect reply.status() == status
+  if status != 201 { return }
 
-  books.settle(month, rate)
+  books.settle(month, rate, unused_fees)
   expected = books.settled.last() else never
   expect reply.int_at("receipts_cents") == expected.receipts_cents
   expect reply.int_at("unused_cents") == expected.unused_cents
   expect reply.int_at("commission_cents") == expected.seats.sum(sums => sums.commission_cents)
   expect reply.int_at("recovered_cents") == expected.seats.sum(sums => sums.recovered_cents)
   expect reply.int_at("payout_cents") == expected.seats.sum(sums => sums.payout_cents)
+  expect reply.int_at("waiting_cents") == expected.waiting_cents
 }
 
 fn World.act(self, edit books: Books, action: Action) {
@@ -294,7 +329,11 @@ fn World.act(self, edit books: Books, action: Action) {
         == if has_pool { 204 } else { 404 }
       for at in 0..3 { books.shares[fixture * 3 + at] = 0 }
     }
-    :settle(month, rate) => @settle_both(edit books, month, rate)
+    :settle(month, rate, idle) => @settle_both(edit books, month, rate, books.fees_of(idle, month))
+    :settle_naming(month, pick) => if not books.received.is_empty() {
+      id = books.received[pick % books.received.size].id
+      @settle_both(edit books, month, 0, [id])
+    }
   }
 }
 
@@ -304,6 +343,7 @@ data ShownRow is Json { id: Int }
 data ShownSummary is Json { month: Text, recovered_cents: Int, payout_cents: Int }
 data ShownPicture is Json { picture_id: Int, earned_cents: Int }
 data ShownPart is Json { picture_id: Int, weight: Int, cents: Int }
+data ShownTotals is Json { receipts_cents: Int, unused_cents: Int, waiting_cents: Int }
 data ShownReceipt is Json { id: Int, cents: Int, settled_in: Text? }
 
 fn listed<T: Json + Owned>(viewer: TestClient, path: Str) -> List<T> {
@@ -312,6 +352,13 @@ fn listed<T: Json + Owned>(viewer: TestClient, path: Str) -> List<T> {
 
 fn listed_ids(viewer: TestClient, path: Str) -> List<Int> {
   listed<ShownRow>(viewer, path).map(row => row.id)
+}
+
+fn check_settlements(books: Books) {
+  expect listed<ShownTotals>(treasurer(), "/settlements") == books.settled.map(settled => {
+    Settled { receipts_cents, unused_cents, waiting_cents, .. } = settled
+    ShownTotals { receipts_cents, unused_cents, waiting_cents }
+  })
 }
 
 fn World.check_payouts(self, settled: Settled) {
@@ -399,7 +446,8 @@ fn World.check_coverage(self, books: Books, fixture: Int) {
 
 // ## Histories
 
-// The closing fees see to it that the uses are paid for.
+// The closing fees see to it that the uses are paid for. Only the second client's are named as
+// unused, so the first's may be left waiting.
 fn play(history: [Action], fee: Amount, rate: Rate) {
   with_server(() => {
     world = add_world()
@@ -411,9 +459,10 @@ fn play(history: [Action], fee: Amount, rate: Rate) {
       }
     }
 
-    world.settle_both(edit books, 3, rate)
+    world.settle_both(edit books, 3, rate, books.fees_of([false, true], 3))
 
     // These come last, so that they also show that nothing has changed a settled month.
+    check_settlements(books)
     for settled in books.settled { world.check_payouts(settled) }
     for photographer in 0..3 { world.check_photographer(books, photographer) }
     for client in 0..2 { world.check_client(books, client) }
@@ -450,7 +499,7 @@ test "the server agrees with plain books after a settlement" (
     history.push(:pay(Paid { client, month: 0, bought: none, cents: fee }))
   }
 
-  history.push(:settle(0, rate))
+  history.push(:settle(0, rate, [false, false]))
   history.extend(later)
   play(history, fee, rate)
 }
@@ -471,7 +520,7 @@ test "the server agrees with plain books when each kind of record is corrected" 
     :advance(0, 600),
     :advance(0, 100),
     :pool(0, [1, 1, 1]),
-    :settle(0, 1250),
+    :settle(0, 1250, [false, false]),
     :withdraw(0, 0),     // It has been paid for,
     :remove_receipt(0),  // this has been settled,
     :remove_advance(0),  // and this was needed.

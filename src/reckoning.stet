@@ -12,9 +12,10 @@ pub fn reckon(receipts: [Receipt], members: [Member], rate: BasisPoints) -> Reck
   claim result.lines.sum(line => line.total()) + result.unused_cents
     == receipts.sum(receipt => receipt.cents)
 
-  // A fee goes to the cooperative only if its client used nothing.
-  claim result.unused_cents
-    == receipts.sum(receipt => if receipt.used.is_empty() { receipt.cents } else { 0 })
+  // A fee goes to the cooperative only if its client has no use, and the treasurer named it.
+  claim result.unused_cents == receipts.sum(receipt => {
+    if receipt.used.is_empty() and receipt.is_named_unused { receipt.cents } else { 0 }
+  })
 
   // Otherwise it goes only to pictures that its client used, by their weights.
   claim every allocation in result.allocations {

@@ -118,8 +118,10 @@ pub fn report(client: Person, picture_id: Int, kind: Str, used_on: Str = "2027-0
   with_new_key(client.api).post("/uses", body.finish())
 }
 
-pub fn settle(month: Str, commission_basis_points: Int = 0) -> Reply {
-  body = json.object().put("month", month).put("commission_basis_points", commission_basis_points)
+pub fn settle(month: Str, commission_basis_points: Int = 0, unused_fees: [Int] = []) -> Reply {
+  var body =
+    json.object().put("month", month).put("commission_basis_points", commission_basis_points)
+  if not unused_fees.is_empty() { body = body.put("unused_fees", unused_fees) }
   treasurer().post("/settlements", body.finish())
 }
 
