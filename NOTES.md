@@ -4,7 +4,6 @@
 SPEC.md is silent on these. Each has the answer that the program gives today.
 
 - **Is the number of other people's records private?** Today it isn't. Uses, receipts and advances are each numbered in one series, so gaps in my own ids count everyone else's together. They don't show whose they are, or any amount. Hiding it would mean random ids, and another order for the lists.
-- **How long does a client have to report a month's uses?** Only until the treasurer settles its fee, which can be as soon as the month has ended. If it has reported nothing by then, its whole fee goes to the cooperative for good, and nothing warns the treasurer first. The alternatives are some days of grace, or having each client say that its month is complete.
 - **Should revoking account 1's token stop `ADMIN_TOKEN`?** Today it doesn't, though the reply is 204. It ends only a token that was handed out for that account, so a leaked `ADMIN_TOKEN` works until the setting is changed on every copy. The alternative is to accept it only until there's a second treasurer.
 - **Does the cooperative take a commission?** SPEC.md names "the cooperative's share" but no rate. The treasurer states one with each settlement, and it may be 0. It comes off what pictures earned, so a fee still goes whole to its pictures first.
 - **What does each kind of use weigh?** A front page 20, a back page 12, an inside page 6, a web article 4, a social post 2 and a web thumbnail 1.
@@ -14,18 +13,20 @@ SPEC.md is silent on these. Each has the answer that the program gives today.
 - **How are refunds and mistakes put right after a settlement?** They aren't, inside the service. Nothing settled is clawed back.
 
 ## Rules that must always hold
-1. A client's fee goes only to pictures that client used in that month, in proportion to their weighted use, or to the cooperative if it used none.
-2. Payouts, recovered advances and the cooperative's share equal receipts to the cent.
+1. A client's fee goes only to pictures that client used in that month, in proportion to their weighted use. It goes to the cooperative only if its client has no use in that month and the treasurer has named it as unused.
+2. Payouts, recovered advances and the cooperative's share equal settled receipts to the cent.
 3. My advance is recovered only from my earnings from its own match, and never more than I was advanced.
 4. If I'm in a pool I get my agreed share of it, and if I'm not, it neither takes from me nor gives to me.
-5. No receipt is paid out twice, and a settled month never changes.
+5. No receipt is lost or paid out twice: each is either unsettled or counted whole in exactly one settlement. A settled month never changes.
 6. Only I and the treasurer see my money, whether I'm a photographer or a client.
 
 ## Other rules
 - The service doesn't bill. A fee counts once the treasurer records it as received, and a client has one for each month.
 - A month can be settled once it has ended in every time zone, and only if no later one has been. A settlement can't be undone.
-- A settlement takes every unsettled receipt for its month or an earlier one. So a late fee is paid out in the next settlement, and is still divided by its own month's uses.
-- A client can report or withdraw a month's uses until its fee for that month is divided. Uses in a month with no fee earn nothing.
+- A settlement takes every unsettled receipt for its month or an earlier one, apart from the fees that it leaves waiting. So a late fee, or one whose client reported late, is paid out in the next settlement, and is still divided by its own month's uses.
+- One use ends a fee's wait. So a client that has reported only part of a month when it's settled has its fee divided among those pictures alone.
+- Naming a fee as unused counts only for that settlement. A month that hasn't ended or is already settled gets its 409 before `unused_fees` is looked at.
+- A client can report or withdraw a month's uses until its fee for that month is settled. Uses in a month with no fee earn nothing.
 - A use can't be dated after today, in whichever time zone is furthest ahead. Each report counts, even if it's like another.
 - A cent that doesn't divide goes to whichever picture or pool member lost the most by rounding, and then to the lowest id. Commission is rounded down, for each photographer at each match.
 - A pool has two or more of the match's photographers, with 1 to 1,000,000 shares each, and needn't have all of them.

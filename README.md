@@ -2,10 +2,12 @@
 
 An HTTP service, on Postgres, for a cooperative of stadium photographers. Editors record matches and pictures, clients report their uses, and the treasurer records money and settles each month. The service moves no money itself. A settlement works like this:
 
-1. Each client's fee is divided among the pictures that client used in the fee's month, by weight, or goes to the cooperative if it used none. A single sale goes to its picture.
+1. Each client's fee is divided among the pictures that client used in the fee's month, by weight. A single sale goes to its picture.
 2. The cooperative's commission comes off what each photographer's pictures earned at each match.
 3. If the match has a pooling agreement, its members' earnings are divided by their shares.
 4. A photographer's part repays their advances for that match, and the rest is their payout.
+
+A fee is **waiting** while it's unsettled and its client has no use recorded in its month. A settlement leaves it unsettled, so the client can still report, and the treasurer can still remove it. If the treasurer knows that the client used nothing, they name the fee in `unused_fees`, and it goes to the cooperative, unless it has a use by then. An id there that isn't an unsettled fee for that month or an earlier one gets 400 `unknown_fee`. A settlement's `waiting_cents` is the fees up to its month that it left waiting, which are in none of its other totals.
 
 NOTES.md has the open questions and the finer rules.
 
@@ -69,7 +71,7 @@ Amounts are whole cents. A list has `items`, up to 100 at a time, and a `next` t
 | `GET /receipts/:id/allocations` | Own | What each picture got of it |
 | `POST /advances`*, `DELETE /advances/:id` | Treasurer | `match_id`, `photographer_id`, `cents` |
 | `GET /advances` | Own | `?match_id`, `?photographer_id` |
-| `POST /settlements` | Treasurer | `month`, `commission_basis_points` (1500 is 15%) |
+| `POST /settlements` | Treasurer | `month`, `commission_basis_points` (1500 is 15%), and optionally `unused_fees`, a list of receipt ids |
 | `GET /settlements`, `GET /settlements/:month/payouts` | Treasurer | The totals, and whom to pay |
 | `GET /photographers/:id/statements`, and with `/:month` | Own | By month, and then by match and picture |
 | `GET /coverage` | Treasurer | `?status` of `repaid`, `owing` or `no_advance` |
@@ -77,8 +79,9 @@ Amounts are whole cents. A list has `items`, up to 100 at a time, and a `next` t
 
 ## What's proved, checked and tested
 **Proved,** of `reckon` (src/reckoning.stet), which does all of a settlement's sums:
-- A fee goes whole to the pictures listed as used for it. Each gets one part, within a cent of its weighted share. The fee goes to the cooperative exactly when none is listed.
-- Payouts, recovered advances and the cooperative's share equal receipts to the cent.
+- A fee goes whole to the pictures listed as used for it. Each gets one part, within a cent of its weighted share.
+- A fee with no picture listed goes to the cooperative if it's marked as named by the treasurer, and is otherwise counted whole as waiting.
+- Payouts, recovered advances and the cooperative's share equal receipts, less the waiting fees, to the cent.
 - What's paid, recovered and taken as commission for a match equals what that match's pictures earned, and each photographer is credited with just what their own earned.
 - A photographer has at most one line for a match. They repay the lesser of what they owe for it and their own part of it, and are paid the rest.
 - Each member of a pool gets within a cent of their agreed share of it. Someone outside a pool neither gives to it nor gets from it.
@@ -96,7 +99,7 @@ These suppose that nothing is listed twice: no receipt, no picture for a receipt
 Months that were settled before these checks existed weren't compared with their credits, rate, agreements, advances or unused fees.
 
 **Only tested:**
-- Which receipts a settlement takes, who gets a spare cent, statements and the coverage report. src/model.tests plays generated histories of reports, payments, advances, pools, corrections, removals and settlements, and compares what each person is shown with plain books.
+- Which receipts a settlement takes, which ids it accepts as unused fees, who gets a spare cent, statements and the coverage report. src/model.tests plays generated histories of reports, payments, advances, pools, corrections, removals and settlements, and compares what each person is shown with plain books.
 - Who may see and do what. src/access.tests tries each route as each role, though it can't judge `GET /receipts` or `GET /uses`. src/privacy.tests covers those too: it changes one person's money, and expects the same replies and refusals for other clients, teammates, editors and strangers. src/editors.tests plays generated histories with their money and without, and expects an editor's writes to get the same replies. Neither compares timing, and NOTES.md lists what can still be inferred.
 - Retries, races with a settlement, and crashes.
 - Size. test/busy_month.py settles 100,000 uses on the built server, and slow/limits.py, which the gate doesn't run, a pool of 1,400.

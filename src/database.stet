@@ -393,5 +393,11 @@ pub Migrations is db.Schema {
           add foreign key (photographer_id) references account
         """,
     ).ignorable(),
+
+    // An older build would give the cooperative every waiting fee, so it must not start.
+    db.step(
+      "add_waiting_cents",
+      "alter table settlement add column waiting_cents bigint not null default 0",
+    ).block_rollback(),
   ]
 }

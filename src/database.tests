@@ -122,7 +122,12 @@ fn record_january() -> Loaded {
   Loaded {
     receipts: [
       Receipt { id: added(pay_fee(post, "2027-01", 3000)), cents: 3000, used },
-      Receipt { id: added(pay_fee(idle, "2027-01", 500)), cents: 500, used: [] },
+      Receipt {
+        id: added(pay_fee(idle, "2027-01", 500)),
+        cents: 500,
+        used: [],
+        is_named_unused: true,
+      },
     ],
     members: [
       Member { credit: ann_at_derby, pool_shares: 1, owed: 1000 },

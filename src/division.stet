@@ -15,6 +15,9 @@ pub data Usage is Row { picture_id: Int, credit: Credit, weight: Weight }
 // bought. A fee `is_named_unused` if the treasurer says that its client used nothing.
 pub data Receipt { id: Int, cents: Payment, used: List<Usage>, is_named_unused: Bool = false }
 
+// Not having reported isn't the same as having used nothing, so such a fee is left unsettled.
+pub fn Receipt.is_left_waiting(self) -> Bool { @used.is_empty() and not @is_named_unused }
+
 // The part of a receipt that one picture earned.
 pub data Allocation is Row { receipt_id: Int, usage: Usage, cents: Cents }
 

@@ -3,21 +3,30 @@ import ./division { Allocation, Credit, Receipt, Usage, divide }
 import ./money { BasisPoints, Cents, is_fair_part }
 import ./sharing { Earner, Line, Member, share }
 
-// `unused_cents` is the fees of clients who used no picture, which go to the cooperative.
-pub data Reckoning { allocations: List<Allocation>, lines: List<Line>, unused_cents: Cents }
+pub data Reckoning {
+  allocations: List<Allocation>,
+  lines: List<Line>,
+  unused_cents: Cents,   // the fees that go to the cooperative
+  waiting_cents: Cents,  // the fees that are left unsettled
+}
 
 // `members` has to list the whole team of each match that has a picture in `receipts`, once each.
 pub fn reckon(receipts: [Receipt], members: [Member], rate: BasisPoints) -> Reckoning {
-  // Payouts, recovered advances and the cooperative's share equal receipts.
+  // Payouts, recovered advances and the cooperative's share equal the receipts that are settled.
   claim result.lines.sum(line => line.total()) + result.unused_cents
-    == receipts.sum(receipt => receipt.cents)
+    == receipts.sum(receipt => receipt.cents) - result.waiting_cents
 
   // A fee goes to the cooperative only if its client has no use, and the treasurer named it.
   claim result.unused_cents == receipts.sum(receipt => {
     if receipt.used.is_empty() and receipt.is_named_unused { receipt.cents } else { 0 }
   })
 
-  // Otherwise it goes only to pictures that its client used, by their weights.
+  // Any other fee with no use waits, whole.
+  claim result.waiting_cents == receipts.sum(receipt => {
+    if receipt.used.is_empty() and not receipt.is_named_unused { receipt.cents } else { 0 }
+  })
+
+  // A fee with a use goes only to pictures that its client used, by their weights.
   claim every allocation in result.allocations {
     any receipt in receipts {
       allocation.receipt_id == receipt.id
@@ -65,13 +74,18 @@ pub fn reckon(receipts: [Receipt], members: [Member], rate: BasisPoints) -> Reck
   // Each member of a pool gets their agreed share of it, even one who has no line.
   claim if are_listed_once(members) { pools_are_fair(result.lines, members) }
 
-  var allocations = List<Allocation>(), unused_cents = 0
+  var allocations = List<Allocation>(), unused_cents = 0, waiting_cents = 0
   for at, receipt in receipts {
     // The prover can find this by itself, but only after a long search.
-    invariant allocations.sum(part => part.cents) + unused_cents
+    invariant allocations.sum(part => part.cents) + unused_cents + waiting_cents
       == receipts[..at].sum(done => done.cents)
 
-    if receipt.used.is_empty() { unused_cents += receipt.cents }
+    if receipt.is_left_waiting() {
+      waiting_cents += receipt.cents
+    } else if receipt.used.is_empty() {
+      unused_cents += receipt.cents
+    }
+
     allocations.append(divide(receipt))
   }
 
@@ -82,7 +96,7 @@ pub fn reckon(receipts: [Receipt], members: [Member], rate: BasisPoints) -> Reck
     repays_at_most_once(lines, members, rate)
   }
 
-  Reckoning { allocations, lines, unused_cents }
+  Reckoning { allocations, lines, unused_cents, waiting_cents }
 }
 
 fn share_by_match(allocations: [Allocation], members: [Member], rate: BasisPoints) -> List<Line> {

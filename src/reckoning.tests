@@ -21,11 +21,12 @@ test "each client's fee is divided apart from the others'" {
   receipts = [
     Receipt { id: 1, cents: 900, used: [used(1, ann_at_derby, 1), used(2, bo_at_derby, 2)] },
     Receipt { id: 2, cents: 50, used: [used(2, bo_at_derby, 1000)] },
-    Receipt { id: 3, cents: 70, used: [] },
+    Receipt { id: 3, cents: 70, used: [], is_named_unused: true },
+    Receipt { id: 4, cents: 5, used: [] },
   ]
   reckoning = reckon(receipts, [member(ann_at_derby), member(bo_at_derby)], 0)
   expect reckoning.outcomes() == [(ann_at_derby, 0, 300), (bo_at_derby, 0, 650)]
-  expect reckoning.unused_cents == 70
+  expect reckoning.unused_cents == 70 and reckoning.waiting_cents == 5
 }
 
 test "one match's earnings don't repay another's advance" {

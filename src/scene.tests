@@ -2,6 +2,7 @@
 // and clock. A scene begins on 2027-03-01.
 import json
 import keys { FakeKeys }
+import sql
 import uuid
 import server/db { Schema }
 import server/scenarios { Reply, TestClient, as_user }
@@ -18,6 +19,11 @@ pub fn fake_keys() -> FakeKeys {
 }
 
 pub fn with_server(scene: fn()) { test_db.run(main.main, database.Migrations.steps, scene) }
+
+// Starts the server on a database that has had only the first migrations, and has those rows.
+pub fn with_upgraded_server(migrations: Size, inserts: [Sql], scene: fn()) {
+  test_db.run(main.main, database.Migrations.steps[..migrations], inserts: inserts, scene)
+}
 
 pub fn with_token(name: Str, token: Str) -> TestClient {
   as_user(name).with_header("authorization", "Bearer {token}")

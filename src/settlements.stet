@@ -1,5 +1,6 @@
-// The treasurer settles a month. That takes every receipt for it, and any that came in late for an
-// earlier one. reckoning.stet does the sums, and this module loads and saves them.
+// The treasurer settles a month. That takes every unsettled receipt for it or an earlier one, apart
+// from the fees that it leaves waiting. reckoning.stet does the sums, and this module loads and
+// saves them.
 import error
 import json { Json }
 import sql { Row }
@@ -21,9 +22,15 @@ pub fn add_routes(edit router: http.Router<Text>) {
   router.query("GET /settlements/:month/payouts", list_payouts)
 }
 
-data NewSettlement is Json { month: YearMonth, commission_basis_points: BasisPoints }
+// `unused_fees` has the ids of the fees whose clients, the treasurer knows, used nothing.
+data NewSettlement is Json {
+  month: YearMonth,
+  commission_basis_points: BasisPoints,
+  unused_fees: List<Int> = [],
+}
 
-// The cooperative's share is `commission_cents` and `unused_cents`.
+// The cooperative's share is `commission_cents` and `unused_cents`. `waiting_cents` is in none of
+// the other totals.
 data Settlement is Json, Row {
   month: YearMonth,
   commission_basis_points: Int,
@@ -32,6 +39,7 @@ data Settlement is Json, Row {
   recovered_cents: Int,
   commission_cents: Int,
   unused_cents: Int,
+  waiting_cents: Int,
 }
 
 // The month in the time zone that's furthest behind.
@@ -48,18 +56,31 @@ fn add_settlement(treasurer: Treasurer, edit tx: Tx, new: NewSettlement) -> Crea
     fail error.conflict("that month, or a later one, has been settled", code: "already_settled")
   }
 
-  receipts = load_receipts(treasurer, edit tx, new.month)
+  receipts = load_receipts(treasurer, edit tx, new.month, Set.of(new.unused_fees))
   members = load_members(treasurer, edit tx, receipts)
   Created(
     save(treasurer, edit tx, new, receipts, reckon(receipts, members, new.commission_basis_points))
   )
 }
 
-data DueReceipt is Row { id: Int, cents: Payment }
+data DueReceipt is Row { id: Int, cents: Payment, is_fee: Bool }
 data ReceiptUsage is Row { receipt_id: Int, usage: Usage }
 
-fn load_receipts(treasurer: Treasurer, edit tx: Tx, month: YearMonth) -> List<Receipt> {
+fn load_receipts(
+  treasurer: Treasurer,
+  edit tx: Tx,
+  month: YearMonth,
+  unused_fees: Set<Int>,
+) -> List<Receipt> {
   due = access.all_receipts(treasurer).where("settled_in is null and month <= {month}")
+  receipts =
+    tx.all<DueReceipt>("select id, cents, picture_id is null as is_fee from {due} order by id")
+  error.check(
+    receipts.count(receipt => receipt.is_fee and unused_fees.has(receipt.id)) == unused_fees.size,
+    "each unused fee has to be an unsettled fee for that month or an earlier one",
+    code: "unknown_fee",
+  )
+
   reported = tx.all<ReceiptUsage>("""
     select fee.id as receipt_id, picture.id as picture_id, picture.match_id,
       picture.photographer_id, sum(used.weight)::bigint as weight
@@ -80,8 +101,11 @@ fn load_receipts(treasurer: Treasurer, edit tx: Tx, month: YearMonth) -> List<Re
   var used = Map<Int, List<Usage>>()
   for found in reported + bought { used.get_or_insert(found.receipt_id, []).push(found.usage) }
 
-  tx.all<DueReceipt>("select id, cents from {due} order by id").map(receipt => {
-    Receipt { id: receipt.id, cents: receipt.cents, used: used.get(receipt.id) else [] }
+  receipts.map(receipt => Receipt {
+    id: receipt.id,
+    cents: receipt.cents,
+    used: used.get(receipt.id) else [],
+    is_named_unused: unused_fees.has(receipt.id),
   })
 }
 
@@ -114,20 +138,22 @@ fn save(
   reckoning: Reckoning,
 ) -> Settlement {
   settled_in = new.month
+  settled = receipts.filter(receipt => not receipt.is_left_waiting())
   settlement = Settlement {
     month: new.month,
     commission_basis_points: new.commission_basis_points,
-    receipts_cents: receipts.sum(receipt => Int(receipt.cents)),
+    receipts_cents: settled.sum(receipt => Int(receipt.cents)),
     payout_cents: reckoning.lines.sum(line => Int(line.payout_cents)),
     recovered_cents: reckoning.lines.sum(line => Int(line.recovered_cents)),
     commission_cents: reckoning.lines.sum(line => Int(line.commission_cents)),
     unused_cents: reckoning.unused_cents,
+    waiting_cents: reckoning.waiting_cents,
   }
 
   tx.insert(access.all_settlements(treasurer), settlement)
   tx.execute("""
     update {access.all_receipts(treasurer)} set settled_in = {settled_in}
-    where id = any({receipts.map(receipt => receipt.id)})
+    where id = any({settled.map(receipt => receipt.id)})
     """)
   _ = tx.insert_all(
     access.all_allocations(treasurer),

@@ -18,9 +18,9 @@ test "a fee goes to the pictures that its own client used in its own month" {
     _ = added(report(post, bos, "inside_page"))
     _ = added(report(echo, bos, "web_thumbnail"))
     _ = added(report(idle, anns, "front_page", "2027-02-01"))
-    for client in [post, echo, idle] { _ = added(pay_fee(client, "2027-01", 3000)) }
+    fees = [post, echo, idle].map(client => added(pay_fee(client, "2027-01", 3000)))
 
-    settled = settle("2027-01")
+    settled = settle("2027-01", unused_fees: [fees[2]])
     expect settled.int_at("receipts_cents") == 9000 and settled.int_at("unused_cents") == 3000
     expect payouts("2027-01") == [(coop.ann.id, 0, 2400), (coop.bo.id, 0, 3600)]
     expect treasurer().get("/settlements").json_at("items.0") == settled.body
@@ -139,10 +139,10 @@ test "a use that races a settlement is either paid for or refused" {
   with_server(() => {
     (coop, post) = (add_coop(), add_person("post", :client))
     picture = coop.add_picture(coop.derby, coop.ann)
-    _ = added(pay_fee(post, "2027-01", 1000))
+    fee = added(pay_fee(post, "2027-01", 1000))
     delay = Duration.from_ms(each(0..8))
     replies = tasks.map_index(2, at => {
-      if at == 0 { return settle("2027-01") }
+      if at == 0 { return settle("2027-01", unused_fees: [fee]) }
       wait(delay)
       report(post, picture, "front_page")
     })
@@ -153,7 +153,7 @@ test "a use that races a settlement is either paid for or refused" {
 
 // Sends `other` at one of many moments from the start of January's settlement to after its end, and
 // returns both replies.
-fn race_settlement(other: concurrent fn() -> Reply) -> (Reply, Reply) {
+fn race_settlement(unused_fees: [Int] = [], other: concurrent fn() -> Reply) -> (Reply, Reply) {
   (delay, began) = (8ms * each(0..=20), Clock.monotonic())
   replies = tasks.map_index(2, at => {
     if at == 1 {
@@ -161,7 +161,7 @@ fn race_settlement(other: concurrent fn() -> Reply) -> (Reply, Reply) {
       return other()
     }
 
-    settled = settle("2027-01")
+    settled = settle("2027-01", unused_fees: unused_fees)
 
     // Otherwise the delays would no longer reach the commit.
     if delay == 160ms { expect Clock.monotonic() - began < delay }
@@ -175,9 +175,26 @@ test "a use that's reported during a settlement is either paid for or refused" {
   with_server(() => {
     (coop, post) = (add_coop(), add_person("post", :client))
     picture = coop.add_picture(coop.derby, coop.ann)
+    fee = added(pay_fee(post, "2027-01", 1000))
+    (settled, reported) = race_settlement([fee], () => report(post, picture, "front_page"))
+    expect (reported.status(), settled.int_at("payout_cents")) is (201, 1000) | (409, 0)
+  })
+}
+
+test "a waiting fee whose use is reported during a settlement is paid once, then or next time" {
+  with_server(() => {
+    (coop, post) = (add_coop(), add_person("post", :client))
+    picture = coop.add_picture(coop.derby, coop.ann)
     _ = added(pay_fee(post, "2027-01", 1000))
     (settled, reported) = race_settlement(() => report(post, picture, "front_page"))
-    expect (reported.status(), settled.int_at("payout_cents")) is (201, 1000) | (409, 0)
+    expect reported.status() == 201
+    wait(3h)
+    paid_next = settle("2027-02").int_at("payout_cents")
+    expect (settled.int_at("payout_cents"), settled.int_at("waiting_cents"), paid_next) is (
+      1000,
+      0,
+      0,
+    ) | (0, 1000, 1000)
   })
 }
 

@@ -1,8 +1,11 @@
 // A fee whose client hasn't reported waits, until it does or the treasurer names the fee as unused.
+import json { Json }
 import keys
-import server/scenarios
+import sql
+import server/scenarios { Reply }
 import ./scene {
-  Person, add_coop, add_person, added, pay_fee, payouts, report, settle, with_server,
+  Person, add_coop, add_person, added, buy, pay_fee, payouts, report, settle, treasurer,
+  with_server,
 }
 
 with scenarios, Keys, keys.KeyChecks = scene.fake_keys()
@@ -22,12 +25,115 @@ fn record_september() -> September {
   September { ann: coop.ann, post, echo, mail }
 }
 
+data Totals is Json {
+  receipts_cents: Int = 0,
+  payout_cents: Int = 0,
+  recovered_cents: Int = 0,
+  commission_cents: Int = 0,
+  unused_cents: Int = 0,
+  waiting_cents: Int = 0,
+}
+
+fn totals(settled: Reply) -> Totals {
+  expect settled.status() == 201
+  json.decode<Totals>(settled.body)
+}
+
 test "a paper that reports after its month is settled still pays its photographer" {
   with_server(() => {
     September { ann, echo, .. } = record_september()
-    expect settle("2026-09", 1000).int_at("unused_cents") == 0
+    september = settle("2026-09", 1000)
+    expect totals(september) == Totals {
+      receipts_cents: 50_000,
+      payout_cents: 45_000,
+      commission_cents: 5000,
+      waiting_cents: 37_000,
+    }
+
+    for at in 1..=2 {
+      expect treasurer().get("/receipts").json_at("items.{at}.settled_in") == "null"
+    }
+
     expect report(echo, 1, "web_article", "2026-09-07").status() == 201
-    expect settle("2026-10", 1000).status() == 201
+    expect totals(settle("2026-10", 1000)) == Totals {
+      receipts_cents: 30_000,
+      payout_cents: 27_000,
+      commission_cents: 3000,
+      waiting_cents: 7000,
+    }
+
     expect payouts("2026-10") == [(ann.id, 0, 27_000)]
+    expect ann.api.get("/photographers/{ann.id}/statements/2026-10").int_at("payout_cents")
+      == 27_000
+    expect treasurer().get("/settlements").json_at("items.0") == september.body
+  })
+}
+
+test "the treasurer gives the cooperative a waiting fee by naming it, and can name only fees that are due" {
+  with_server(() => {
+    September { post, echo, mail, .. } = record_september()
+    expect settle("2026-09", 1000).status() == 201
+    _ = added(report(echo, 1, "web_article", "2026-09-07"))
+    expect settle("2026-10", 1000).status() == 201
+    (sale, early) = (added(buy(post, 1, "2026-11", 1000)), added(pay_fee(mail, "2026-12", 7000)))
+
+    before = treasurer().get("/receipts").body
+    for id in [1, sale, early, 99, 0, -1, Int.max_value()] {
+      refused = settle("2026-11", 1000, [3, id])
+      expect refused.status() == 400 and refused.text_at("code") == "unknown_fee"
+    }
+
+    expect treasurer().get("/receipts").body == before
+    expect totals(settle("2026-11", 1000, [3, 3])) == Totals {
+      receipts_cents: 8000,
+      payout_cents: 900,
+      commission_cents: 100,
+      unused_cents: 7000,
+    }
+
+    expect report(mail, 1, "web_article", "2026-09-07").status() == 409
+  })
+}
+
+test "a fee that's named as unused goes to its pictures if it has a use" {
+  with_server(() => {
+    _ = added(report(record_september().echo, 1, "web_article", "2026-09-07"))
+    expect totals(settle("2026-09", 1000, [2, 3])) == Totals {
+      receipts_cents: 87_000,
+      payout_cents: 72_000,
+      commission_cents: 8000,
+      unused_cents: 7000,
+    }
+
+    expect treasurer().get("/receipts/2/allocations").json_at("items")
+      == `[{"picture_id":1,"weight":4,"cents":30000}]`
+  })
+}
+
+test "a withdrawn use or another month's doesn't end the wait, and a waiting fee can be removed" {
+  with_server(() => {
+    September { post, echo, .. } = record_september()
+    expect post.api.delete("/uses/1").status() == 204
+    _ = added(report(echo, 1, "web_article", "2026-10-01"))
+    expect totals(settle("2026-09", 1000)) == Totals { waiting_cents: 87_000 }
+    expect treasurer().delete("/receipts/3").status() == 204
+    expect treasurer().get("/settlements").int_at("items.0.waiting_cents") == 87_000
+  })
+}
+
+test "a month that was settled before fees could wait stays as it was" {
+  inserts: List<Sql> = [
+    """
+      with client as (insert into account (name, role) values ('mail', 'client') returning id),
+        settled as (insert into settlement values ('2026-09', 1000, 7000, 0, 0, 0, 7000))
+      insert into receipt (client_id, month, cents, settled_in)
+      select id, '2026-09', 7000, '2026-09' from client
+      """,
+  ]
+  scene.with_upgraded_server(migrations: 39, inserts, () => {
+    old_month = treasurer().get("/settlements")
+    expect old_month.int_at("items.0.unused_cents") == 7000
+    expect old_month.int_at("items.0.waiting_cents") == 0
+    expect totals(settle("2026-10", 1000)) == Totals {}
   })
 }
