@@ -89,7 +89,7 @@ Amounts are whole cents. A list has `items`, up to 100 at a time, and a `next` t
 These suppose that nothing is listed twice: no receipt, no picture for a receipt, and no photographer for a match. The proofs cover the calls that finish: one that's given a picture without its photographer panics, and saves nothing. They stop at `reckon`'s arguments and result, so they say nothing of loading, saving or any reply.
 
 **Checked by the database at run time** (src/database.stet), whichever program writes:
-- A settlement's totals add up, and match its receipts and lines. Its unused money is just the fees of clients who used nothing.
+- A settlement's totals add up, and match its receipts and lines. Its unused money is just fees that have no use, and that it records the treasurer as having named.
 - A settled receipt is divided whole among exactly the pictures that its client used or bought, each within a cent of what the recorded weights give it.
 - A line's earnings are the allocations of its own match and photographer, and each match's pool pays out what went into it.
 - No more is recovered than was advanced to that photographer for that match.

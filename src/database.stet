@@ -399,5 +399,20 @@ pub Migrations is db.Schema {
       "add_waiting_cents",
       "alter table settlement add column waiting_cents bigint not null default 0",
     ).block_rollback(),
+
+    // A settlement keeps the treasurer's word, since only that lets a receipt go to no picture.
+    db.step(
+      "add_unused_fees",
+      "alter table settlement add column unused_fees bigint[] not null default array[]::bigint[]",
+    ),
+    db_rules.on_insert(
+      "unused_was_named",
+      "settlement",
+      """
+        not exists (select 1 from receipt where receipt.settled_in = new.month
+          and not exists (select 1 from allocation where allocation.receipt_id = receipt.id)
+          and receipt.id not in (select unnest(new.unused_fees)))
+        """,
+    ),
   ]
 }

@@ -70,7 +70,8 @@ test "the database refuses money that doesn't add up, or that goes to an unused 
     expect_refused(
       "receipt_is_allocated",
       """
-        with added as (insert into settlement values ('2027-02', 0, 1000, 0, 0, 0, 1000))
+        with added as (
+          insert into settlement values ('2027-02', 0, 1000, 0, 0, 0, 1000, now(), 0, array[2]))
         update receipt set settled_in = '2027-02' where id = 2
         """,
     )
@@ -139,14 +140,15 @@ fn record_january() -> Loaded {
 }
 
 // Saves January with totals that match its lines. Returns why it was refused, or "saved".
-fn save_january(sums: Reckoning) -> Text {
+fn save_january(sums: Reckoning, unused_fees: [Int] = [2]) -> Text {
   with db.Pool = db.new_pool(), db.Db = test_db.of_scene() {
     db.transaction(tx => {
       tx.execute("""
         insert into settlement values ('2027-01', 1000, 3500,
           {sums.lines.sum(line => Int(line.payout_cents))},
           {sums.lines.sum(line => Int(line.recovered_cents))},
-          {sums.lines.sum(line => Int(line.commission_cents))}, {sums.unused_cents})
+          {sums.lines.sum(line => Int(line.commission_cents))}, {sums.unused_cents},
+          now(), 0, {unused_fees}::bigint[])
         """)
       tx.execute("update receipt set settled_in = '2027-01'")
       for part in sums.allocations {
@@ -213,6 +215,15 @@ test "the database refuses money under the wrong match or person, or moved to th
     })
 
     expect save_january(january.reckon()) == "saved"
+  })
+}
+
+test "the database refuses to give the cooperative a fee that the treasurer didn't name" {
+  with_server(() => {
+    sums = record_january().reckon()
+    expect save_january(sums, unused_fees: []).contains("unused_was_named")
+    expect save_january(sums, unused_fees: [1, 3]).contains("unused_was_named")
+    expect save_january(sums, unused_fees: [1, 2]) == "saved"
   })
 }
 

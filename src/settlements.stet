@@ -127,6 +127,7 @@ fn load_members(treasurer: Treasurer, edit tx: Tx, receipts: [Receipt]) -> List<
     """)
 }
 
+data SavedSettlement is Row { settlement: Settlement, unused_fees: List<Int> }
 data SettledAllocation is Row { settled_in: YearMonth, allocation: Allocation }
 data SettledLine is Row { settled_in: YearMonth, line: Line }
 
@@ -150,7 +151,11 @@ fn save(
     waiting_cents: reckoning.waiting_cents,
   }
 
-  tx.insert(access.all_settlements(treasurer), settlement)
+  tx.insert(access.all_settlements(treasurer), SavedSettlement {
+    settlement,
+    unused_fees: new.unused_fees,
+  })
+
   tx.execute("""
     update {access.all_receipts(treasurer)} set settled_in = {settled_in}
     where id = any({settled.map(receipt => receipt.id)})
