@@ -67,7 +67,7 @@ Amounts are whole cents. A list has `items`, up to 100 at a time, and a `next` t
 | `POST /fees` | Treasurer | `client_id`, `month`, `cents` |
 | `POST /sales`* | Treasurer | `client_id`, `month`, `picture_id`, `cents` |
 | `DELETE /receipts/:id` | Treasurer | Removes a fee or a sale |
-| `GET /receipts` | Own | `?client_id`, `?month` |
+| `GET /receipts` | Own | `?client_id`, `?month`, and `?waiting` of `true` for just the waiting fees or `false` for the rest |
 | `GET /receipts/:id/allocations` | Own | What each picture got of it |
 | `POST /advances`*, `DELETE /advances/:id` | Treasurer | `match_id`, `photographer_id`, `cents` |
 | `GET /advances` | Own | `?match_id`, `?photographer_id` |
@@ -99,7 +99,7 @@ These suppose that nothing is listed twice: no receipt, no picture for a receipt
 Months that were settled before these checks existed weren't compared with their credits, rate, agreements, advances or unused fees.
 
 **Only tested:**
-- Which receipts a settlement takes, which ids it accepts as unused fees, who gets a spare cent, statements and the coverage report. src/model.tests plays generated histories of reports, payments, advances, pools, corrections, removals and settlements, and compares what each person is shown with plain books.
+- Which receipts a settlement takes, which ids it accepts as unused fees, the list of waiting fees, who gets a spare cent, statements and the coverage report. src/model.tests plays generated histories of reports, payments, advances, pools, corrections, removals and settlements, and compares what each person is shown with plain books.
 - Who may see and do what. src/access.tests tries each route as each role, though it can't judge `GET /receipts` or `GET /uses`. src/privacy.tests covers those too: it changes one person's money, and expects the same replies and refusals for other clients, teammates, editors and strangers. src/editors.tests plays generated histories with their money and without, and expects an editor's writes to get the same replies. Neither compares timing, and NOTES.md lists what can still be inferred.
 - Retries, races with a settlement, and crashes.
 - Size. test/busy_month.py settles 100,000 uses on the built server, and slow/limits.py, which the gate doesn't run, a pool of 1,400.

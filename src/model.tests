@@ -361,6 +361,15 @@ fn check_settlements(books: Books) {
   })
 }
 
+fn check_waiting(books: Books, viewer: TestClient, visible: [Received]) {
+  for is_waiting in [true, false] {
+    expect listed_ids(viewer, "/receipts?waiting={is_waiting}")
+      == visible
+        .filter(receipt => books.is_waiting(receipt) == is_waiting)
+        .map(receipt => receipt.id)
+  }
+}
+
 fn World.check_payouts(self, settled: Settled) {
   expect scene.payouts(months[settled.month])
     == [0, 1, 2].filter(at => not settled.seats_of(at).is_empty()).map(at => {
@@ -420,6 +429,7 @@ fn World.check_client(self, books: Books, client: Int) {
     settled_in: receipt.settled_in.map(month => copy months[month]),
   })
 
+  check_waiting(books, api, own)
   for receipt in own {
     expect listed<ShownPart>(api, "/receipts/{receipt.id}/allocations")
       == receipt.parts.map(part => {
@@ -459,6 +469,7 @@ fn play(history: [Action], fee: Amount, rate: Rate) {
       }
     }
 
+    check_waiting(books, treasurer(), books.received)
     world.settle_both(edit books, 3, rate, books.fees_of([false, true], 3))
 
     // These come last, so that they also show that nothing has changed a settled month.

@@ -22,6 +22,8 @@ fn filters(client: Person, photographer: Person) -> List<Text> {
   [
     "/receipts?client_id={client.id}",
     "/receipts?month=2027-01&limit=1",
+    "/receipts?waiting=true",
+    "/receipts?waiting=false",
     "/uses?client_id={client.id}",
     "/uses?month=2027-01&limit=1",
     "/advances?photographer_id={photographer.id}",
@@ -57,6 +59,7 @@ test "nobody else can tell that a client paid for a picture, even its photograph
         }
 
         _ = added(buy(post, picture, "2027-02", 700))
+        _ = added(pay_fee(post, "2026-12", 9000))  // This one waits.
         pay_fee(post, "2027-01", 9000)
       })
 

@@ -67,10 +67,25 @@ fn remove_receipt(treasurer: Treasurer, edit tx: Tx, id: Int) {
   tx.must_change("delete from {access.all_receipts(treasurer)} where id = {id}")
 }
 
-fn list_receipts(viewer: Viewer, filter: ClientFilter, paging: Paging) -> Page<Receipt> {
+data WaitingFilter is http.Query { waiting: Bool? = none }
+
+fn list_receipts(
+  viewer: Viewer,
+  filter: ClientFilter,
+  state: WaitingFilter,
+  paging: Paging,
+) -> Page<Receipt> {
   var rows = access.visible_receipts(viewer)
   if filter.client_id is some(id) { rows = rows.where("client_id = {id}") }
   if filter.month is some(month) { rows = rows.where("month = {month}") }
+  if state.waiting is some(is_waiting) {
+    rows = rows.where("""
+      (receipt.picture_id is null and receipt.settled_in is null and not exists (
+        select 1 from {access.visible_uses(viewer)} used
+        where used.client_id = receipt.client_id and used.month = receipt.month)) = {is_waiting}
+      """)
+  }
+
   db.page<Receipt>(rows, "id", paging.page())
 }
 

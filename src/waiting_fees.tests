@@ -2,7 +2,7 @@
 import json { Json }
 import keys
 import sql
-import server/scenarios { Reply }
+import server/scenarios { Reply, TestClient }
 import ./scene {
   Person, add_coop, add_person, added, buy, pay_fee, payouts, report, settle, treasurer,
   with_server,
@@ -37,6 +37,30 @@ data Totals is Json {
 fn totals(settled: Reply) -> Totals {
   expect settled.status() == 201
   json.decode<Totals>(settled.body)
+}
+
+fn receipt_ids(viewer: TestClient, query: Str) -> List<Int> {
+  page = viewer.get("/receipts?{query}")
+  List.filled_by(page.int_at("items.size"), at => page.int_at("items.{at}.id"))
+}
+
+test "the treasurer is shown every waiting fee, and a client its own" {
+  with_server(() => {
+    September { ann, post, echo, mail } = record_september()
+    expect receipt_ids(treasurer(), "waiting=true") == [2, 3]
+    expect receipt_ids(treasurer(), "waiting=false") == [1]
+    expect receipt_ids(echo.api, "waiting=true") == [2]
+    expect receipt_ids(echo.api, "waiting=false").is_empty()
+    for viewer in [post, ann] { expect receipt_ids(viewer.api, "waiting=true").is_empty() }
+
+    october = added(pay_fee(mail, "2026-10", 7000))
+    expect receipt_ids(treasurer(), "waiting=true&client_id={mail.id}") == [3, october]
+    expect receipt_ids(treasurer(), "waiting=true&month=2026-09") == [2, 3]
+    expect receipt_ids(echo.api, "waiting=true&client_id={mail.id}").is_empty()
+    next = treasurer().get("/receipts?waiting=true&limit=1").text_at("next")
+    expect receipt_ids(treasurer(), "waiting=true&after={next}") == [3, october]
+    expect treasurer().get("/receipts?waiting=maybe").status() == 400
+  })
 }
 
 test "a paper that reports after its month is settled still pays its photographer" {
@@ -92,6 +116,7 @@ test "the treasurer gives the cooperative a waiting fee by naming it, and can na
     }
 
     expect report(mail, 1, "web_article", "2026-09-07").status() == 409
+    expect receipt_ids(treasurer(), "waiting=true") == [early]
   })
 }
 
