@@ -33,6 +33,24 @@ test "a revoked token stops working" {
   })
 }
 
+test "revoking account 1's token stops ADMIN_TOKEN" {
+  with_server(() => {
+    tess = add_person("tess", :treasurer).api
+    expect tess.delete("/accounts/1/token").status() == 204
+    expect treasurer().get("/settlements").status() == 401
+  })
+}
+
+test "replacing account 1's token stops ADMIN_TOKEN, and the new one is a treasurer's" {
+  with_server(() => {
+    replaced = treasurer().post("/accounts/1/token", "")
+    expect replaced.status() == 201
+    admin = scene.with_token("admin", replaced.text_at("token"))
+    expect admin.post("/accounts", `{"name":"Ann","role":"photographer"}`).status() == 201
+    expect treasurer().get("/settlements").status() == 401
+  })
+}
+
 test "the treasurer sees every account, an editor the photographers', and others their own" {
   with_server(() => {
     (eve, ann) = (add_person("eve", :editor), add_person("ann", :photographer))
