@@ -4,7 +4,8 @@
 SPEC.md is silent on these. Each has the answer that the program gives today.
 
 - **Is the number of other people's records private?** Today it isn't. Uses, receipts and advances are each numbered in one series, so gaps in my own ids count everyone else's together. They don't show whose they are, or any amount. Hiding it would mean random ids, and another order for the lists.
-- **Should revoking account 1's token stop `ADMIN_TOKEN`?** Today it doesn't, though the reply is 204. It ends only a token that was handed out for that account, so a leaked `ADMIN_TOKEN` works until the setting is changed on every copy. The alternative is to accept it only until there's a second treasurer.
+- **Should a revocation from before the upgrade stop `ADMIN_TOKEN`?** It doesn't, since the ticket says "from now on", and a revocation left no trace. If account 1 was handed a token back then, both work until its token is next replaced or revoked.
+- **What if `ADMIN_TOKEN` is set to a token that was handed out?** Once the setting has been stopped, that token still signs in its own account, until it's replaced or revoked in turn. Refusing it could lock out the last treasurer.
 - **Does the cooperative take a commission?** SPEC.md names "the cooperative's share" but no rate. The treasurer states one with each settlement, and it may be 0. It comes off what pictures earned, so a fee still goes whole to its pictures first.
 - **What does each kind of use weigh?** A front page 20, a back page 12, an inside page 6, a web article 4, a social post 2 and a web thumbnail 1.
 - **Whose earnings repay an advance?** Only those of the photographer who got it, from that match, after commission and pooling. A teammate never repays it, and what the match never earns stays outstanding.
@@ -19,6 +20,8 @@ SPEC.md is silent on these. Each has the answer that the program gives today.
 4. If I'm in a pool I get my agreed share of it, and if I'm not, it neither takes from me nor gives to me.
 5. No receipt is lost or paid out twice: each is either unsettled or counted whole in exactly one settlement. A settled month never changes.
 6. Only I and the treasurer see my money, whether I'm a photographer or a client.
+7. A token that has been replaced or revoked no longer signs anyone in, and that includes `ADMIN_TOKEN`.
+8. A revocation never leaves the cooperative with no treasurer who can sign in.
 
 ## Other rules
 - The service doesn't bill. A fee counts once the treasurer records it as received, and a client has one for each month.
@@ -35,6 +38,7 @@ SPEC.md is silent on these. Each has the answer that the program gives today.
 - A photographer can't be unassigned from a match while they have a picture or a place in the pool there. Their advances and settled earnings don't prevent it, and stay as they are. What they still owe is recovered if they earn at that match again.
 - My own figures can imply someone else's. A pool's member can work out the pool's total, which in a pool of two shows what the other earned, and a picture's earnings can show what it was sold for.
 - A photographer has no statement for a month in which they earned nothing.
+- A write that signed in just before its token ended may still be saved, even after waiting for a settlement. Tokens that a treasurer handed out for other accounts outlast the treasurer's own.
 - An account has one role, which never changes, and it's never deleted.
 - One payment is from 1 to 10,000,000,000 cents. A name has up to 200 characters, and a caption up to 2,000.
 - Each copy of the server lets a client send 20,000 reports and withdrawals at once, and 20,000 more for each day that passes. Others get 429. A restart begins the count again.

@@ -18,7 +18,7 @@ It needs Postgres 14 or later. Copies of the server can share one database.
     export ADMIN_TOKEN=$(openssl rand -hex 16)
     DATABASE_URL=postgres://localhost/royalties tmp/main
 
-`ADMIN_TOKEN` signs in the first treasurer. It listens on `HOST` and `PORT`, which are 127.0.0.1 and 8080 by default, and `HOSTS` lists the names that it answers to. To try it on a development database, run `kit/bin/with-database tmp/main` as the last line.
+`ADMIN_TOKEN` signs in the first treasurer, account 1, until that account's token is replaced or revoked. From then on it gets 401, whatever it's set to, though the server still needs it to start. The server listens on `HOST` and `PORT`, which are 127.0.0.1 and 8080 by default, and `HOSTS` lists the names that it answers to. To try it on a development database, run `kit/bin/with-database tmp/main` as the last line.
 
 This takes an empty service through one month:
 
@@ -51,7 +51,7 @@ Amounts are whole cents. A list has `items`, up to 100 at a time, and a `next` t
 | Route | Who | Body or query |
 |-|-|-|
 | `POST /accounts` | Treasurer | `name`, and a `role` of `treasurer`, `editor`, `photographer` or `client` |
-| `POST`, `DELETE /accounts/:id/token` | Treasurer | Replaces or revokes the token |
+| `POST`, `DELETE /accounts/:id/token` | Treasurer | Replaces or revokes the token. A revocation that would leave no treasurer able to sign in gets 409 `last_treasurer` |
 | `GET /accounts` | Own, and editors see photographers' | |
 | `POST /matches`, `PUT /matches/:id` | Editor | `name`, `played_on` |
 | `GET /matches` | Any account | |
@@ -101,6 +101,7 @@ Months that were settled before these checks existed weren't compared with their
 **Only tested:**
 - Which receipts a settlement takes, which ids it accepts as unused fees, the list of waiting fees, who gets a spare cent, statements and the coverage report. src/model.tests plays generated histories of reports, payments, advances, pools, corrections, removals and settlements, and compares what each person is shown with plain books.
 - Who may see and do what. src/access.tests tries each route as each role, though it can't judge `GET /receipts` or `GET /uses`. src/privacy.tests covers those too: it changes one person's money, and expects the same replies and refusals for other clients, teammates, editors and strangers. src/editors.tests plays generated histories with their money and without, and expects an editor's writes to get the same replies. Neither compares timing, and NOTES.md lists what can still be inferred.
+- That an ended token signs nobody in, and that some treasurer always can. src/tokens.tests plays generated histories of replacements, revocations and restarts.
 - Retries, races with a settlement, and crashes.
 - Size. test/busy_month.py settles 100,000 uses on the built server, and slow/limits.py, which the gate doesn't run, a pool of 1,400.
 

@@ -59,25 +59,33 @@ pub Client is verbs.Caller<Text> {
   }
 }
 
-// The first migration adds this account, which is a treasurer's.
-const admin_id: Str = "1"
-
 data TokenOwner is Row { id: Int, role: Role }
 
-// The admin's token is a setting. Every other is stored, as its hash.
+// The admin's token is a setting, which signs in account 1 until that account's token is replaced
+// or revoked. Every other token is stored, as its hash.
 pub fn sign_in(request: http.SignInRequest, admin_token: keys.Key) -> auth.SignIn<Text> {
   proof = auth.verify_key("ADMIN_TOKEN", request.bearer(), admin_token) catch e {
     return auth.key_unavailable(e)
   }
 
-  if proof is not none {
-    return auth.by_proof_lookup(proof, _ => :found(copy admin_id, Int(Role.treasurer)))
-  }
-
-  auth.by_hash(request.bearer(), hash => {
-    owner = Accounts.whole().find_by_token<TokenOwner>("token_hash", hash) else return :unknown
-    :found("{owner.id}", Int(owner.role))
+  as_admin = auth.by_proof_lookup(proof, _ => {
+    found(
+      db.one<TokenOwner>(
+        "select id, role from {Accounts.rows()} where id = 1 and accepts_admin_token"
+      )
+    )
   })
+
+  // A token that was handed out goes on working, even if someone has made it the setting.
+  if as_admin is not :unknown { return as_admin }
+  auth.by_hash(request.bearer(), hash => {
+    found(Accounts.whole().find_by_token<TokenOwner>("token_hash", hash))
+  })
+}
+
+fn found(owner: TokenOwner?) -> auth.LookupResult<Text> {
+  TokenOwner { id, role } = owner else return :unknown
+  :found("{id}", Int(role))
 }
 
 // ## Accounts

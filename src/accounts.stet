@@ -1,4 +1,5 @@
 // The treasurer adds accounts, and hands out their tokens.
+import error
 import json { Json }
 import sql { Row }
 import server/auth
@@ -33,16 +34,28 @@ fn list_accounts(user: User, paging: Paging) -> Page<Account> {
   db.page<Account>(access.visible_accounts(user), "id", paging.page())
 }
 
-// The account's last token stops working.
+// Ends whatever signed the account in until now.
+fn set_token(treasurer: Treasurer, edit tx: Tx, id: Int, hash: [u8; 32]?) {
+  tx.must_change("""
+    update {access.accounts_to_change(treasurer)}
+    set token_hash = {hash}, accepts_admin_token = false where id = {id}
+    """)
+}
+
 fn replace_token(treasurer: Treasurer, edit tx: Tx, id: Int) -> http.Response {
   token = auth.new_token()
-  accounts = access.accounts_to_change(treasurer)
-  tx.must_change("update {accounts} set token_hash = {token.hash} where id = {id}")
+  set_token(treasurer, edit tx, id, token.hash)
   http.json_with_token(201, "token", token)
 }
 
 // Someone who leaves keeps their account, since their pictures go on earning.
 fn revoke_token(treasurer: Treasurer, edit tx: Tx, id: Int) {
-  accounts = access.accounts_to_change(treasurer)
-  tx.must_change("update {accounts} set token_hash = null where id = {id}")
+  set_token(treasurer, edit tx, id, none)
+  remaining = tx.one<Int>("""
+    select id from {access.accounts_to_change(treasurer)}
+    where role = 'treasurer' and (token_hash is not null or accepts_admin_token) limit 1
+    """)
+  if remaining is none {
+    fail error.conflict("no treasurer would be able to sign in", code: "last_treasurer")
+  }
 }

@@ -1,5 +1,6 @@
 import keys
-import server/scenarios { anonymous }
+import tasks
+import server/scenarios { anonymous, kill, start }
 import ./scene { add_person, treasurer, with_server }
 
 with scenarios, Keys, keys.KeyChecks = scene.fake_keys()
@@ -33,11 +34,58 @@ test "a revoked token stops working" {
   })
 }
 
-test "revoking account 1's token stops ADMIN_TOKEN" {
+test "revoking account 1's token stops ADMIN_TOKEN, once another treasurer can sign in" {
   with_server(() => {
-    tess = add_person("tess", :treasurer).api
+    expect_last_treasurer(treasurer().delete("/accounts/1/token"))
+    id = scene.added(treasurer().post("/accounts", `{"name":"Tess","role":"treasurer"}`))
+    _ = add_person("eve", :editor)
+    expect_last_treasurer(treasurer().delete("/accounts/1/token"))
+
+    tess = scene.with_token("tess", treasurer().post("/accounts/{id}/token", "").text_at("token"))
     expect tess.delete("/accounts/1/token").status() == 204
     expect treasurer().get("/settlements").status() == 401
+    kill()
+    start([])
+    expect treasurer().get("/settlements").status() == 401
+
+    expect_last_treasurer(tess.delete("/accounts/{id}/token"))
+    expect tess.delete("/accounts/99/token").status() == 404
+    expect tess.get("/settlements").status() == 200
+  })
+}
+
+fn expect_last_treasurer(reply: scenarios.Reply) {
+  expect reply.status() == 409 and reply.text_at("code") == "last_treasurer"
+}
+
+test "of the last two treasurers, only one is revoked, even at once" {
+  with_server(() => {
+    both = [treasurer(), add_person("tess", :treasurer).api]
+    ids = each([1, 2], [2, 1])
+    replies = simulate(only: [], () => {
+      tasks.map_index(2, at => both[at].delete("/accounts/{ids[at]}/token"))
+    })
+
+    expect replies.map(reply => reply.status()).sorted() is [204, 401] | [204, 409]
+    expect both.map(api => api.get("/settlements").status()).sorted() == [200, 401]
+  })
+}
+
+// The library signs a slow request in again, and drops it with a 503 if that fails.
+test "a treasurer can't outlast a revocation by sending a request slowly" {
+  with_server(() => {
+    tess = add_person("tess", :treasurer).api
+    replies = tasks.map_index(2, at => {
+      if at == 0 {
+        return treasurer().with_slow_body(20s).post("/accounts/1/token", "\{        }")
+      }
+
+      scenarios.wait(5s)
+      tess.delete("/accounts/1/token")
+    })
+
+    expect replies.map(reply => reply.status()) == [503, 204]
+    expect_last_treasurer(tess.delete("/accounts/2/token"))  // So account 1 got no token.
   })
 }
 
@@ -48,6 +96,16 @@ test "replacing account 1's token stops ADMIN_TOKEN, and the new one is a treasu
     admin = scene.with_token("admin", replaced.text_at("token"))
     expect admin.post("/accounts", `{"name":"Ann","role":"photographer"}`).status() == 201
     expect treasurer().get("/settlements").status() == 401
+  })
+}
+
+test "on an existing database, ADMIN_TOKEN and account 1's token work until the next revocation" {
+  inserts: List<Sql> = ["update account set token_hash = sha256('a token that was handed out')"]
+  scene.with_upgraded_server(migrations: 39, inserts, () => {
+    both = [treasurer(), scene.with_token("admin", "a token that was handed out")]
+    expect both.all(api => api.get("/settlements").status() == 200)
+    expect add_person("tess", :treasurer).api.delete("/accounts/1/token").status() == 204
+    expect both.all(api => api.get("/settlements").status() == 401)
   })
 }
 

@@ -414,5 +414,15 @@ pub Migrations is db.Schema {
           and receipt.id not in (select unnest(new.unused_fees)))
         """,
     ),
+
+    // An older build would let a revoked ADMIN_TOKEN in again, so it must not start.
+    db.step(
+      "add_accepts_admin_token",
+      """
+        alter table account add column accepts_admin_token boolean not null default false
+          check (id = 1 or not accepts_admin_token);
+        update account set accepts_admin_token = true where id = 1
+        """,
+    ).block_rollback(),
   ]
 }
