@@ -20,6 +20,14 @@ It needs Postgres 14 or later. Copies of the server can share one database.
 
 `ADMIN_TOKEN` signs in the first treasurer, account 1, until that account's token is replaced or revoked. From then on it gets 401, whatever it's set to, though the server still needs it to start. The server listens on `HOST` and `PORT`, which are 127.0.0.1 and 8080 by default, and `HOSTS` lists the names that it answers to. To try it on a development database, run `kit/bin/with-database tmp/main` as the last line.
 
+Stop any copy of an older build before you rely on a revocation, since it would go on accepting `ADMIN_TOKEN`. An older build won't start on an upgraded database.
+
+**If every treasurer's token is lost,** whoever runs the database can let `ADMIN_TOKEN` in again. First restart every copy with a new `ADMIN_TOKEN`, or whoever knows the old one gets back in too. Then run this, which also ends any token that was handed out for account 1:
+
+```sql
+update account set accepts_admin_token = true, token_hash = null where id = 1;
+```
+
 This takes an empty service through one month:
 
 ```sh
@@ -101,7 +109,7 @@ Months that were settled before these checks existed weren't compared with their
 **Only tested:**
 - Which receipts a settlement takes, which ids it accepts as unused fees, the list of waiting fees, who gets a spare cent, statements and the coverage report. src/model.tests plays generated histories of reports, payments, advances, pools, corrections, removals and settlements, and compares what each person is shown with plain books.
 - Who may see and do what. src/access.tests tries each route as each role, though it can't judge `GET /receipts` or `GET /uses`. src/privacy.tests covers those too: it changes one person's money, and expects the same replies and refusals for other clients, teammates, editors and strangers. src/editors.tests plays generated histories with their money and without, and expects an editor's writes to get the same replies. Neither compares timing, and NOTES.md lists what can still be inferred.
-- That an ended token signs nobody in, and that some treasurer always can. src/tokens.tests plays generated histories of replacements, revocations and restarts.
+- That an ended token signs nobody in, and that some treasurer always can. src/tokens.tests plays generated histories of replacements, revocations and restarts, and test/admin_token.py tries two copies, a changed setting and the recovery above.
 - Retries, races with a settlement, and crashes.
 - Size. test/busy_month.py settles 100,000 uses on the built server, and slow/limits.py, which the gate doesn't run, a pool of 1,400.
 

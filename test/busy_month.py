@@ -3,8 +3,8 @@
 
 The month is loaded by SQL, since that many requests would take minutes. CLIENTS sets its size.
 """
-import os, subprocess, threading, time
-from served import server, sign_in
+import os, threading, time
+from served import run_sql, server, sign_in
 
 CLIENTS = int(os.environ.get("CLIENTS", 50))
 PHOTOGRAPHERS, MATCHES, PICTURES, USES_PER_CLIENT = 300, 2000, 60_000, 2000
@@ -38,8 +38,7 @@ def load_month():
           from account, generate_series(1, {USES_PER_CLIENT}) n where role = 'client';
         analyze account, match, assignment, pool_member, advance, picture, receipt, picture_use;
     """
-    command = ["psql", "-q", "-v", "ON_ERROR_STOP=1", os.environ["DATABASE_URL"]]
-    subprocess.run(command, input=statements, text=True, check=True)
+    run_sql(statements)
 
 
 def keep_reporting(client, until, statuses):

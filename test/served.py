@@ -2,12 +2,13 @@
 import contextlib, http.client, json, os, subprocess, time, uuid
 
 ADMIN_TOKEN = "a token for these scripts alone"
+PORT = int(os.environ["PORT"])
 
 
 class Caller:
-    def __init__(self, token):
+    def __init__(self, token, port=PORT):
         self.token = token
-        self.connection = http.client.HTTPConnection("127.0.0.1", os.environ["PORT"], timeout=600)
+        self.connection = http.client.HTTPConnection("127.0.0.1", port, timeout=600)
 
     def send(self, method, path, body=None):
         headers = {
@@ -41,10 +42,15 @@ def add_account(treasurer, role):
     return treasurer.ok("POST", "/accounts", {"name": role, "role": role})["id"]
 
 
-def wait_for_server():
+def run_sql(statements):
+    command = ["psql", "-q", "-v", "ON_ERROR_STOP=1", os.environ["DATABASE_URL"]]
+    subprocess.run(command, input=statements, text=True, check=True)
+
+
+def wait_for_server(port):
     for _ in range(300):
         try:
-            if Caller(ADMIN_TOKEN).send("GET", "/accounts")[0] == 200:
+            if Caller(ADMIN_TOKEN, port).send("GET", "/accounts")[0] in (200, 401):
                 return
         except OSError:
             pass
@@ -53,18 +59,19 @@ def wait_for_server():
 
 
 @contextlib.contextmanager
-def server():
-    """Runs the server, and gives a caller who is its treasurer."""
+def server(admin_token=ADMIN_TOKEN, port=PORT):
+    """Runs the server, and gives a caller who sends its ADMIN_TOKEN."""
+    log = f"server-{port}.log"
     process = subprocess.Popen(
         [os.environ["PROGRAM"]],
-        env={**os.environ, "ADMIN_TOKEN": ADMIN_TOKEN},
-        stderr=open("server.log", "w"),
+        env={**os.environ, "ADMIN_TOKEN": admin_token, "PORT": str(port)},
+        stderr=open(log, "w"),
     )
     try:
-        wait_for_server()
-        yield Caller(ADMIN_TOKEN)
+        wait_for_server(port)
+        yield Caller(admin_token, port)
     except BaseException:
-        print("".join(line for line in open("server.log") if "audit:" not in line)[-3000:])
+        print("".join(line for line in open(log) if "audit:" not in line)[-3000:])
         raise
     finally:
         process.terminate()
