@@ -1,17 +1,10 @@
 # Notes
 
 ## Open questions
-SPEC.md is silent on these. Each has the answer that the program gives today.
+Each has the answer that the program gives today.
 
-- **Is the number of other people's records private?** Today it isn't. Uses, receipts and advances are each numbered in one series, so gaps in my own ids count everyone else's together. They don't show whose they are, or any amount. Hiding it would mean random ids, and another order for the lists.
 - **Should a revocation from before the upgrade stop `ADMIN_TOKEN`?** It doesn't, since the ticket says "from now on", and a revocation left no trace. If account 1 was handed a token back then, both work until its token is next replaced or revoked.
 - **What if `ADMIN_TOKEN` is set to a token that was handed out?** Once the setting has been stopped, that token still signs in its own account, until it's replaced or revoked in turn. Refusing it could lock out the last treasurer.
-- **Does the cooperative take a commission?** SPEC.md names "the cooperative's share" but no rate. The treasurer states one with each settlement, and it may be 0. It comes off what pictures earned, so a fee still goes whole to its pictures first.
-- **What does each kind of use weigh?** A front page 20, a back page 12, an inside page 6, a web article 4, a social post 2 and a web thumbnail 1.
-- **Whose earnings repay an advance?** Only those of the photographer who got it, from that match, after commission and pooling. A teammate never repays it, and what the match never earns stays outstanding.
-- **When has a fixture repaid its coverage?** When all of its advances have been recovered. The report also shows what it earned, for a treasurer who'd rather compare that.
-- **Who makes a pooling agreement, and from when does it count?** An editor records it, and the photographers' consent is got outside the service. A settlement uses the agreement that stands when it's made.
-- **How are refunds and mistakes put right after a settlement?** They aren't, inside the service. Nothing settled is clawed back.
 
 ## Rules that must always hold
 1. A client's fee goes only to pictures that client used in that month, in proportion to their weighted use. It goes to the cooperative only if its client has no use in that month and the treasurer has named it as unused.
@@ -25,18 +18,24 @@ SPEC.md is silent on these. Each has the answer that the program gives today.
 
 ## Other rules
 - The service doesn't bill. A fee counts once the treasurer records it as received, and a client has one for each month.
-- A month can be settled once it has ended in every time zone, and only if no later one has been. A settlement can't be undone.
+- A month can be settled once it has ended in every time zone, and only if no later one has been. A settlement can't be undone, so refunds and mistakes are put right outside the service, and nothing is clawed back.
 - A settlement takes every unsettled receipt for its month or an earlier one, apart from the fees that it leaves waiting. So a late fee, or one whose client reported late, is paid out in the next settlement, and is still divided by its own month's uses.
 - One use ends a fee's wait. So a client that has reported only part of a month when it's settled has its fee divided among those pictures alone.
 - Naming a fee as unused counts only for that settlement. A month that hasn't ended or is already settled gets its 409 before `unused_fees` is looked at.
 - A client can report or withdraw a month's uses until its fee for that month is settled. Uses in a month with no fee earn nothing.
 - A use can't be dated after today, in whichever time zone is furthest ahead. Each report counts, even if it's like another.
+- A front page weighs 20, a back page 12, an inside page 6, a web article 4, a social post 2 and a web thumbnail 1.
+- The treasurer states a commission with each settlement, and it may be 0. It comes off what pictures earned, so a fee still goes whole to its pictures first.
 - A cent that doesn't divide goes to whichever picture or pool member lost the most by rounding, and then to the lowest id. Commission is rounded down, for each photographer at each match.
 - A pool has two or more of the match's photographers, with 1 to 1,000,000 shares each, and needn't have all of them.
-- A settlement uses the pictures' credits and the advances that are recorded when it's made. Correcting those later moves no settled money, though old statements show a corrected caption, match name or date.
+- An editor records a pooling agreement, and the photographers' consent is got outside the service.
+- An advance is repaid only by the photographer who got it, from that match, after commission and pooling. A teammate never repays it, and what the match never earns stays outstanding.
+- A fixture has repaid its coverage when all of its advances have been recovered. The report also shows what it earned.
+- A settlement uses the pictures' credits, the pooling agreements and the advances that are recorded when it's made. Correcting those later moves no settled money, though old statements show a corrected caption, match name or date.
 - A receipt can be removed until it's settled. An advance can be removed if that photographer's other advances for the match cover what has been recovered.
 - A photographer can't be unassigned from a match while they have a picture or a place in the pool there. Their advances and settled earnings don't prevent it, and stay as they are. What they still owe is recovered if they earn at that match again.
 - My own figures can imply someone else's. A pool's member can work out the pool's total, which in a pool of two shows what the other earned, and a picture's earnings can show what it was sold for.
+- Uses, receipts and advances are each numbered in one series, so gaps in my own ids count everyone else's together. They don't show whose they are, or any amount.
 - A photographer has no statement for a month in which they earned nothing.
 - A write that signed in just before its token ended may still be saved, even after waiting for a settlement. Tokens that a treasurer handed out for other accounts outlast the treasurer's own.
 - An account has one role, which never changes, and it's never deleted.
