@@ -21,7 +21,7 @@ Each has the answer that the program gives today.
 - A month can be settled once it has ended in every time zone, and only if no later one has been. A settlement can't be undone, so refunds and mistakes are put right outside the service, and nothing is clawed back.
 - A settlement takes every unsettled receipt for its month or an earlier one, apart from the fees that it leaves waiting. So a late fee, or one whose client reported late, is paid out in the next settlement, and is still divided by its own month's uses.
 - One use ends a fee's wait. So a client that has reported only part of a month when it's settled has its fee divided among those pictures alone.
-- Naming a fee as unused counts only for that settlement. A month that hasn't ended or is already settled gets its 409 before `unused_fees` is looked at.
+- A month that hasn't ended or is already settled gets its 409 before `unused_fees` is looked at.
 - A client can report or withdraw a month's uses until its fee for that month is settled. Uses in a month with no fee earn nothing.
 - A use can't be dated after today, in whichever time zone is furthest ahead. Each report counts, even if it's like another.
 - A front page weighs 20, a back page 12, an inside page 6, a web article 4, a social post 2 and a web thumbnail 1.

@@ -107,7 +107,7 @@ These suppose that nothing is listed twice: no receipt, no picture for a receipt
 Months that were settled before these checks existed weren't compared with their credits, rate, agreements, advances or unused fees.
 
 **Only tested:**
-- Which receipts a settlement takes, which ids it accepts as unused fees, the list of waiting fees, who gets a spare cent, statements and the coverage report. src/model.tests plays generated histories of reports, payments, advances, pools, corrections, removals and settlements, and compares what each person is shown with plain books.
+- Which receipts a settlement takes, which ids it accepts as unused fees, the saved `waiting_cents`, the list of waiting fees, who gets a spare cent, statements and the coverage report. src/model.tests plays generated histories of reports, payments, advances, pools, corrections, removals and settlements, and compares what each person is shown with plain books.
 - Who may see and do what. src/access.tests tries each route as each role, though it can't judge `GET /receipts` or `GET /uses`. src/privacy.tests covers those too: it changes one person's money, and expects the same replies and refusals for other clients, teammates, editors and strangers. src/editors.tests plays generated histories with their money and without, and expects an editor's writes to get the same replies. Neither compares timing, and NOTES.md lists what can still be inferred.
 - That an ended token signs nobody in, and that some treasurer always can. src/tokens.tests plays generated histories of replacements, revocations and restarts, and test/admin_token.py tries two copies, a changed setting and the recovery above.
 - Retries, races with a settlement, and crashes.
