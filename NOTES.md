@@ -3,26 +3,28 @@
 ## Open questions
 Each has the answer that the program gives today.
 
-- **Should a revocation from before the upgrade stop `ADMIN_TOKEN`?** It doesn't, since the ticket says "from now on", and a revocation left no trace. If account 1 was handed a token back then, both work until its token is next replaced or revoked.
-- **What if `ADMIN_TOKEN` is set to a token that was handed out?** Once the setting has been stopped, that token still signs in its own account, until it's replaced or revoked in turn. Refusing it could lock out the last treasurer.
+- **Is a match or picture on a statement if two months' differences cancel out?** It is, with 0, since the ticket says "any difference", and each month is compared separately.
+- **What if an overpaid photographer never earns again?** They stay overpaid, since nobody is asked to send money back, and nothing writes it off. Only their last statement, and that month's payouts, show it.
 
 ## Rules that must always hold
 1. A client's fee goes only to pictures that client used in that month, in proportion to their weighted use. It goes to the cooperative only if its client has no use in that month and the treasurer has named it as unused.
-2. Payouts, recovered advances and the cooperative's share equal settled receipts to the cent.
+2. In every settlement, payouts, recovered advances and the cooperative's share equal settled receipts to the cent.
 3. My advance is recovered only from my earnings from its own match, and never more than I was advanced.
 4. If I'm in a pool I get my agreed share of it, and if I'm not, it neither takes from me nor gives to me.
-5. No receipt is lost or paid out twice: each is either unsettled or counted whole in exactly one settlement. A settled month never changes.
+5. No receipt is lost or paid out twice: each is either unsettled or counted whole in exactly one settlement. The amounts in a settlement's totals, payouts and statements never change.
 6. Only I and the treasurer see my money, whether I'm a photographer or a client.
 7. A token that has been replaced or revoked no longer signs anyone in, and that includes `ADMIN_TOKEN`.
 8. A revocation never leaves the cooperative with no treasurer who can sign in.
+9. After a rework, my payouts and recovered advances for a match come to the same sum as if that month had been right the first time. Reworking a month in which nothing changed moves no money.
+10. An overpayment is withheld once: all my `to_pay_cents`, less my latest `overpaid_cents`, equal all my `payout_cents`.
 
 ## Other rules
 - The service doesn't bill. A fee counts once the treasurer records it as received, and a client has one for each month.
-- A month can be settled once it has ended in every time zone, and only if no later one has been. A settlement can't be undone, so refunds and mistakes are put right outside the service, and nothing is clawed back.
+- A month can be settled once it has ended in every time zone, and only if no later one has been. A settlement can't be undone, and nor can a reopening. Refunds stay outside the service, and nobody is asked to send money back.
 - A settlement takes every unsettled receipt for its month or an earlier one, apart from the fees that it leaves waiting. So a late fee, or one whose client reported late, is paid out in the next settlement, and is still divided by its own month's uses.
 - One use ends a fee's wait. So a client that has reported only part of a month when it's settled has its fee divided among those pictures alone.
 - A month that hasn't ended or is already settled gets its 409 before `unused_fees` is looked at.
-- A client can report or withdraw a month's uses until its fee for that month is settled. Uses in a month with no fee earn nothing.
+- A client can report or withdraw a month's uses until its fee for that month is settled, and again while the month that it was settled in is reopened. For a late fee, that isn't the fee's own month. Uses in a month with no fee earn nothing.
 - A use can't be dated after today, in whichever time zone is furthest ahead. Each report counts, even if it's like another.
 - A front page weighs 20, a back page 12, an inside page 6, a web article 4, a social post 2 and a web thumbnail 1.
 - The treasurer states a commission with each settlement, and it may be 0. It comes off what pictures earned, so a fee still goes whole to its pictures first.
@@ -31,13 +33,16 @@ Each has the answer that the program gives today.
 - An editor records a pooling agreement, and the photographers' consent is got outside the service.
 - An advance is repaid only by the photographer who got it, from that match, after commission and pooling. A teammate never repays it, and what the match never earns stays outstanding.
 - A fixture has repaid its coverage when all of its advances have been recovered. The report also shows what it earned.
-- A settlement uses the pictures' credits, the pooling agreements and the advances that are recorded when it's made. Correcting those later moves no settled money, though old statements show a corrected caption, match name or date.
+- A settlement uses the pictures' credits, the pooling agreements and the advances that are recorded when it's made. Correcting those later moves no settled money unless the month is reopened, though old statements show a corrected caption, match name or date.
+- A rework uses every credit and agreement as it now stands, even one that was changed for a later month's sake. An advance that was recorded since is recovered only from what the new settlement adds.
 - A receipt can be removed until it's settled. An advance can be removed if that photographer's other advances for the match cover what has been recovered.
 - A photographer can't be unassigned from a match while they have a picture or a place in the pool there. Their advances and settled earnings don't prevent it, and stay as they are. What they still owe is recovered if they earn at that match again.
 - My own figures can imply someone else's. A pool's member can work out the pool's total, which in a pool of two shows what the other earned, and a picture's earnings can show what it was sold for.
 - Uses, receipts and advances are each numbered in one series, so gaps in my own ids count everyone else's together. They don't show whose they are, or any amount.
-- A photographer has no statement for a month in which they earned nothing.
+- A photographer has no statement for a month in which they earned nothing and nothing of theirs was corrected, even if they're overpaid.
 - A write that signed in just before its token ended may still be saved, even after waiting for a settlement. Tokens that a treasurer handed out for other accounts outlast the treasurer's own.
+- A revocation from before `ADMIN_TOKEN` could be stopped doesn't stop it. If account 1 was handed a token back then, both work until its token is next replaced or revoked.
+- If `ADMIN_TOKEN` is set to a token that was handed out, that token still signs in its own account once the setting has been stopped, until it's replaced or revoked in turn.
 - An account has one role, which never changes, and it's never deleted.
 - One payment is from 1 to 10,000,000,000 cents. A name has up to 200 characters, and a caption up to 2,000.
 - Each copy of the server lets a client send 20,000 reports and withdrawals at once, and 20,000 more for each day that passes. Others get 429. A restart begins the count again.
