@@ -4,7 +4,8 @@ import sql
 import server/scenarios
 import server/test_db
 import ./division { Allocation, Credit, Receipt, Usage }
-import ./reckoning { Reckoning, reckon }
+import ./paying { Line, Standing, draw_up }
+import ./reckoning { reckon }
 import ./sharing { Member }
 import ./scene { add_coop, add_person, added, advance, pay_fee, report, settle, with_server }
 import ./money
@@ -103,9 +104,26 @@ const bo_at_derby = Credit { match_id: 1, photographer_id: 4 }
 const ann_at_final = Credit { match_id: 2, photographer_id: 3 }
 
 // What a settlement loads.
-data Loaded { receipts: List<Receipt>, members: List<Member>, rate: money.BasisPoints }
+data Loaded {
+  receipts: List<Receipt>,
+  members: List<Member>,
+  rate: money.BasisPoints,
+  standings: Map<Credit, Standing>,
+}
 
-fn Loaded.reckon(self) -> Reckoning { reckon(@receipts, @members, @rate) }
+// What it saves.
+data Sums { allocations: List<Allocation>, lines: List<Line>, unused_cents: Int }
+
+fn Loaded.reckon(self) -> Sums {
+  month = reckon(@receipts, @members, @rate)
+  Sums {
+    allocations: month.allocations,
+    lines: draw_up(month.entries, @standings),
+    unused_cents: month.unused_cents,
+  }
+}
+
+fn Loaded.set_owed(edit self, credit: Credit, owed: Int) { @standings[credit] = Standing { owed } }
 
 // Records a January that's ready to settle. Its lines will be in the order of the members.
 fn record_january() -> Loaded {
@@ -131,23 +149,26 @@ fn record_january() -> Loaded {
       },
     ],
     members: [
-      Member { credit: ann_at_derby, pool_shares: 1, owed: 1000 },
-      Member { credit: bo_at_derby, pool_shares: 2, owed: 0 },
-      Member { credit: ann_at_final, pool_shares: 0, owed: 0 },
+      Member { credit: ann_at_derby, pool_shares: 1 },
+      Member { credit: bo_at_derby, pool_shares: 2 },
+      Member { credit: ann_at_final, pool_shares: 0 },
     ],
     rate: 1000,
+    standings: Map.of(used, usage => {
+      (usage.credit, Standing { owed: if usage.credit == ann_at_derby { 1000 } else { 0 } })
+    }),
   }
 }
 
 // Saves January with totals that match its lines. Returns why it was refused, or "saved".
-fn save_january(sums: Reckoning, unused_fees: [Int] = [2]) -> Text {
+fn save_january(sums: Sums, unused_fees: [Int] = [2]) -> Text {
   with db.Pool = db.new_pool(), db.Db = test_db.of_scene() {
     db.transaction(tx => {
       tx.execute("""
         insert into settlement values ('2027-01', 1000, 3500,
-          {sums.lines.sum(line => Int(line.payout_cents))},
-          {sums.lines.sum(line => Int(line.recovered_cents))},
-          {sums.lines.sum(line => Int(line.commission_cents))}, {sums.unused_cents},
+          {sums.lines.sum(line => line.payout_cents)},
+          {sums.lines.sum(line => line.recovered_cents)},
+          {sums.lines.sum(line => line.entry.commission_cents)}, {sums.unused_cents},
           now(), 0, {unused_fees}::bigint[])
         """)
       tx.execute("update receipt set settled_in = '2027-01'")
@@ -161,9 +182,9 @@ fn save_january(sums: Reckoning, unused_fees: [Int] = [2]) -> Text {
 
       for line in sums.lines {
         tx.execute("""
-          insert into line values ('2027-01', {line.credit.match_id}, {line.credit.photographer_id},
-            {line.earned_cents}, {line.commission_cents}, {line.to_pool_cents},
-            {line.from_pool_cents}, {line.recovered_cents}, {line.payout_cents},
+          insert into line values ('2027-01', {line.entry.credit.match_id}, {line.entry.credit.photographer_id},
+            {line.entry.earned_cents}, {line.entry.commission_cents}, {line.entry.to_pool_cents},
+            {line.entry.from_pool_cents}, {line.recovered_cents}, {line.payout_cents},
             {line.still_owed_cents})
           """)
       }
@@ -175,7 +196,7 @@ fn save_january(sums: Reckoning, unused_fees: [Int] = [2]) -> Text {
   "saved"
 }
 
-fn expect_sums_refused(rule: Str, loaded: Loaded, spoil: fn(edit Reckoning)) {
+fn expect_sums_refused(rule: Str, loaded: Loaded, spoil: fn(edit Sums)) {
   var sums = loaded.reckon()
   spoil(edit sums)
   expect save_january(sums).contains(rule)
@@ -190,7 +211,7 @@ test "the database refuses money under the wrong match or person, or moved to th
     expect_sums_refused(
       "line_was_earned",
       january,
-      sums => sums.lines[2].credit.photographer_id = 4,
+      sums => sums.lines[2].entry.credit.photographer_id = 4,
     )
 
     // They're saved under a match that she took no picture at.
@@ -198,20 +219,20 @@ test "the database refuses money under the wrong match or person, or moved to th
     expect_sums_refused(
       "line_was_earned",
       january,
-      sums => sums.lines[2].credit.match_id = friendly,
+      sums => sums.lines[2].entry.credit.match_id = friendly,
     )
 
     // A cent of the derby's pool comes out at the final.
     expect_sums_refused("pool_is_paid_out", january, sums => {
-      sums.lines[1].from_pool_cents -= 1
+      sums.lines[1].entry.from_pool_cents -= 1
       sums.lines[1].payout_cents -= 1
-      sums.lines[2].from_pool_cents += 1
+      sums.lines[2].entry.from_pool_cents += 1
       sums.lines[2].payout_cents += 1
     })
 
     // The cooperative keeps what the final earned.
     expect_sums_refused("unused_is_idle_fees", january, sums => {
-      sums.unused_cents += sums.lines.remove(2).earned_cents
+      sums.unused_cents += sums.lines.remove(2).entry.earned_cents
     })
 
     expect save_january(january.reckon()) == "saved"
@@ -255,12 +276,12 @@ test "the database refuses a fee that isn't divided by the recorded uses and cre
     // A cent of Bo's picture goes to Ann's, and the lines are made to agree.
     expect_sums_refused(weights, january, sums => {
       sums.allocations[0].cents += 1
-      sums.lines[0].earned_cents += 1
-      sums.lines[0].to_pool_cents += 1
+      sums.lines[0].entry.earned_cents += 1
+      sums.lines[0].entry.to_pool_cents += 1
       sums.allocations[1].cents -= 1
-      sums.lines[1].earned_cents -= 1
-      sums.lines[1].commission_cents -= 1
-      sums.lines[1].from_pool_cents += 1
+      sums.lines[1].entry.earned_cents -= 1
+      sums.lines[1].entry.commission_cents -= 1
+      sums.lines[1].entry.from_pool_cents += 1
       sums.lines[1].payout_cents += 1
     })
 
@@ -275,7 +296,11 @@ test "the database refuses lines that ignore the rate, the agreement or an advan
     expect_load_refused("line_follows_terms", january, wrong => wrong.members[2].pool_shares = 1)
     expect_load_refused("pool_follows_shares", january, wrong => wrong.members[0].pool_shares = 2)
     for owed in [0, 999] {
-      expect_load_refused("advance_is_repaid_first", january, wrong => wrong.members[0].owed = owed)
+      expect_load_refused(
+        "advance_is_repaid_first",
+        january,
+        wrong => wrong.set_owed(ann_at_derby, owed),
+      )
     }
 
     // Ann is paid a cent while she still owes.
@@ -286,7 +311,11 @@ test "the database refuses lines that ignore the rate, the agreement or an advan
     })
 
     // Her earnings at the final repay her advance for the derby.
-    expect_load_refused("advance_is_repaid_first", january, wrong => wrong.members[2].owed = 220)
+    expect_load_refused(
+      "advance_is_repaid_first",
+      january,
+      wrong => wrong.set_owed(ann_at_final, 220),
+    )
 
     expect save_january(january.reckon()) == "saved"
   })

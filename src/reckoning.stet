@@ -1,19 +1,19 @@
-// Works out a whole settlement, from its receipts to each photographer's payout at each match.
+// Works out a month, from its receipts to each photographer's part of each match.
 import ./division { Allocation, Credit, Receipt, Usage, divide }
 import ./money { BasisPoints, Cents, is_fair_part }
-import ./sharing { Earner, Line, Member, share }
+import ./sharing { Earner, Entry, Member, share }
 
 pub data Reckoning {
   allocations: List<Allocation>,
-  lines: List<Line>,
+  entries: List<Entry>,
   unused_cents: Cents,   // the fees that go to the cooperative
   waiting_cents: Cents,  // the fees that are left unsettled
 }
 
 // `members` has to list the whole team of each match that has a picture in `receipts`, once each.
 pub fn reckon(receipts: [Receipt], members: [Member], rate: BasisPoints) -> Reckoning {
-  // Payouts, recovered advances and the cooperative's share equal the receipts that are settled.
-  claim result.lines.sum(line => line.total()) + result.unused_cents
+  // The photographers' parts and the cooperative's share equal the receipts that are settled.
+  claim result.entries.sum(entry => entry.total()) + result.unused_cents
     == receipts.sum(receipt => receipt.cents) - result.waiting_cents
 
   // A fee goes to the cooperative only if its client has no use, and the treasurer named it.
@@ -51,28 +51,25 @@ pub fn reckon(receipts: [Receipt], members: [Member], rate: BasisPoints) -> Reck
     }
   }
 
-  // All that's paid or recovered for a match was earned by that match's pictures.
+  // All that's shared out for a match was earned by that match's pictures.
   claim every match_id: Int {
-    total_at(result.lines, match_id) == allocated_at(result.allocations, match_id)
+    total_at(result.entries, match_id) == allocated_at(result.allocations, match_id)
   }
 
   // Each photographer is credited with just what their own pictures earned.
   claim every credit: Credit {
-    earned_by(result.lines, credit) == allocated_to(result.allocations, credit)
+    earned_by(result.entries, credit) == allocated_to(result.allocations, credit)
   }
 
-  claim every line in result.lines {
-    any member in members { line.is_right_for(member, rate) }
+  claim every entry in result.entries {
+    any member in members { entry.is_right_for(member, rate) }
   }
 
-  // Nobody has two lines for a match, or repays more for it than they owe.
-  claim if are_listed_once(members) { has_one_line_each(result.lines) }
-  claim if are_listed_once(members) {
-    every member in members { recovered_from(result.lines, member.credit) <= member.owed }
-  }
+  // Nobody has two entries for a match.
+  claim if are_listed_once(members) { has_one_entry_each(result.entries) }
 
-  // Each member of a pool gets their agreed share of it, even one who has no line.
-  claim if are_listed_once(members) { pools_are_fair(result.lines, members) }
+  // Each member of a pool gets their agreed share of it, even one who has no entry.
+  claim if are_listed_once(members) { pools_are_fair(result.entries, members) }
 
   var allocations = List<Allocation>(), unused_cents = 0, waiting_cents = 0
   for at, receipt in receipts {
@@ -89,18 +86,12 @@ pub fn reckon(receipts: [Receipt], members: [Member], rate: BasisPoints) -> Reck
     allocations.append(divide(receipt))
   }
 
-  lines = share_by_match(allocations, members, rate)
-  prove if are_listed_once(members) {
-    every member in members { recovered_from(lines, member.credit) <= member.owed }
-  } by {
-    repays_at_most_once(lines, members, rate)
-  }
-
-  Reckoning { allocations, lines, unused_cents, waiting_cents }
+  entries = share_by_match(allocations, members, rate)
+  Reckoning { allocations, entries, unused_cents, waiting_cents }
 }
 
-fn share_by_match(allocations: [Allocation], members: [Member], rate: BasisPoints) -> List<Line> {
-  claim result.sum(line => line.total()) == allocations.sum(allocation => allocation.cents)
+fn share_by_match(allocations: [Allocation], members: [Member], rate: BasisPoints) -> List<Entry> {
+  claim result.sum(entry => entry.total()) == allocations.sum(allocation => allocation.cents)
   claim every match_id: Int {
     total_at(result, match_id) == allocated_at(allocations, match_id)
   }
@@ -109,94 +100,94 @@ fn share_by_match(allocations: [Allocation], members: [Member], rate: BasisPoint
     earned_by(result, credit) == allocated_to(allocations, credit)
   }
 
-  claim every line in result {
-    any member in members { line.is_right_for(member, rate) }
+  claim every entry in result {
+    any member in members { entry.is_right_for(member, rate) }
   }
 
-  claim if are_listed_once(members) { has_one_line_each(result) }
+  claim if are_listed_once(members) { has_one_entry_each(result) }
   claim if are_listed_once(members) { pools_are_fair(result, members) }
 
   teams = members.group_by(member => member.credit.match_id)
   by_match = allocations.group_by(match_of)
   groups = by_match.entry_list()
-  var lines = List<Line>()
+  var entries = List<Entry>()
   for at, group in groups {
-    invariant lines.sum(line => line.total())
+    invariant entries.sum(entry => entry.total())
       == groups[..at].sum(done => done.value.sum(allocation => allocation.cents))
     invariant every match_id: Int {
-      total_at(lines, match_id) == groups[..at].sum(done => allocated_at(done.value, match_id))
+      total_at(entries, match_id) == groups[..at].sum(done => allocated_at(done.value, match_id))
     }
 
     invariant every credit: Credit {
-      earned_by(lines, credit) == groups[..at].sum(done => allocated_to(done.value, credit))
+      earned_by(entries, credit) == groups[..at].sum(done => allocated_to(done.value, credit))
     }
 
-    invariant every line in lines {
-      any done in groups[..at] { done.key == line.credit.match_id }
+    invariant every entry in entries {
+      any done in groups[..at] { done.key == entry.credit.match_id }
     }
 
-    invariant if are_listed_once(members) { has_one_line_each(lines) }
-    invariant if are_listed_once(members) { pools_are_fair(lines, members) }
+    invariant if are_listed_once(members) { has_one_entry_each(entries) }
+    invariant if are_listed_once(members) { pools_are_fair(entries, members) }
 
     team = teams.get(group.key) else panic("a match with a picture has a team")
     proof team_is_listed_once(members, group.key)
-    prove every line in lines { line.credit.match_id != group.key }
+    prove every entry in entries { entry.credit.match_id != group.key }
     shared_out = share_match(group.key, group.value, team, rate)
-    prove if are_listed_once(members) { pools_are_fair(lines + shared_out, members) } by {
-      another_match_is_fair(lines, shared_out, members, group.key)
+    prove if are_listed_once(members) { pools_are_fair(entries + shared_out, members) } by {
+      another_match_is_fair(entries, shared_out, members, group.key)
     }
 
-    lines.append(shared_out)
+    entries.append(shared_out)
   }
 
   proof sum_by_groups(allocations, match_of, by_match, allocation => allocation.cents)
   prove every match_id: Int {
-    total_at(lines, match_id) == allocated_at(allocations, match_id)
+    total_at(entries, match_id) == allocated_at(allocations, match_id)
   } by {
     sum_by_groups(allocations, match_of, by_match, part => cents_at(part, match_id))
   }
 
   prove every credit: Credit {
-    earned_by(lines, credit) == allocated_to(allocations, credit)
+    earned_by(entries, credit) == allocated_to(allocations, credit)
   } by {
     sum_by_groups(allocations, match_of, by_match, part => cents_to(part, credit))
   }
 
-  lines
+  entries
 }
 
 fn match_of(allocation: Allocation) -> Int { allocation.usage.credit.match_id }
 
-// Someone who got nothing from the match has no line.
+// Someone who got nothing from the match has no entry.
 fn share_match(
   match_id: Int,
   earnings: [Allocation],
   team: [Member],
   rate: BasisPoints,
-) -> List<Line> {
+) -> List<Entry> {
   proved require every member in team { member.credit.match_id == match_id }
   proved require every allocation in earnings { match_of(allocation) == match_id }
-  claim result.sum(line => line.total()) == earnings.sum(allocation => allocation.cents)
+  claim result.sum(entry => entry.total()) == earnings.sum(allocation => allocation.cents)
   claim every id: Int { total_at(result, id) == allocated_at(earnings, id) }
   claim every credit: Credit { earned_by(result, credit) == allocated_to(earnings, credit) }
-  claim every line in result {
-    any member in team { line.is_right_for(member, rate) }
+  claim every entry in result {
+    any member in team { entry.is_right_for(member, rate) }
   }
 
-  claim if are_listed_once(team) { has_one_line_each(result) }
+  claim if are_listed_once(team) { has_one_entry_each(result) }
   claim if are_listed_once(team) { pools_are_fair(result, team) }
 
   earners = add_up(earnings, team)
-  lines = share(earners, rate)
-  prove every credit: Credit { earned_by(lines, credit) == credited_to(earners, credit) }
-  prove if are_listed_once(team) { pools_are_fair(lines, team) } by {
+  entries = share(earners, rate)
+  prove every credit: Credit { earned_by(entries, credit) == credited_to(earners, credit) }
+  prove if are_listed_once(team) { pools_are_fair(entries, team) } by {
     prove earners.sum(earner => earner.member.pool_shares) == team.sum(member => member.pool_shares)
-    team_is_fair(lines, team, match_id)
+    team_is_fair(entries, team, match_id)
   }
 
-  paid = lines.filter(line => line.earned_cents > 0 or line.from_pool_cents > 0)
-  prove every credit: Credit { pooled_to(paid, credit) == pooled_to(lines, credit) }
-  prove every id: Int { pool_at(paid, id) == pool_at(lines, id) }
+  paid = entries.filter(entry => entry.earned_cents > 0 or entry.from_pool_cents > 0)
+  prove every credit: Credit { pooled_to(paid, credit) == pooled_to(entries, credit) }
+  prove every id: Int { pool_at(paid, id) == pool_at(entries, id) }
   paid
 }
 
@@ -242,46 +233,42 @@ spec fn times_paid(allocations: [Allocation], id: Int, usage: Usage) -> Int {
 
 spec fn are_listed_once(members: [Member]) -> Bool { members.all_distinct(member => member.credit) }
 
-spec fn has_one_line_each(lines: [Line]) -> Bool { lines.all_distinct(line => line.credit) }
-
-spec fn recovered_from(lines: [Line], credit: Credit) -> Int {
-  lines.sum(line => if line.credit == credit { line.recovered_cents } else { 0 })
-}
+spec fn has_one_entry_each(entries: [Entry]) -> Bool { entries.all_distinct(entry => entry.credit) }
 
 // Whether each member of a pool gets less than a cent more or less than their share of it.
-spec fn pools_are_fair(lines: [Line], members: [Member]) -> Bool {
+spec fn pools_are_fair(entries: [Entry], members: [Member]) -> Bool {
   every member in members {
-    if member.pool_shares > 0 { has_fair_part(member, lines, members) }
+    if member.pool_shares > 0 { has_fair_part(member, entries, members) }
   }
 }
 
-spec fn has_fair_part(member: Member, lines: [Line], members: [Member]) -> Bool {
+spec fn has_fair_part(member: Member, entries: [Entry], members: [Member]) -> Bool {
   is_fair_part(
-    pooled_to(lines, member.credit),
-    pool_at(lines, member.credit.match_id),
+    pooled_to(entries, member.credit),
+    pool_at(entries, member.credit.match_id),
     member.pool_shares,
     shares_at(members, member.credit.match_id),
   )
 }
 
-spec fn pooled_to(lines: [Line], credit: Credit) -> Int {
-  lines.sum(line => if line.credit == credit { line.from_pool_cents } else { 0 })
+spec fn pooled_to(entries: [Entry], credit: Credit) -> Int {
+  entries.sum(entry => if entry.credit == credit { entry.from_pool_cents } else { 0 })
 }
 
-spec fn pool_at(lines: [Line], match_id: Int) -> Int {
-  lines.sum(line => if line.credit.match_id == match_id { line.to_pool_cents } else { 0 })
+spec fn pool_at(entries: [Entry], match_id: Int) -> Int {
+  entries.sum(entry => if entry.credit.match_id == match_id { entry.to_pool_cents } else { 0 })
 }
 
 spec fn shares_at(members: [Member], match_id: Int) -> Int {
   members.sum(member => if member.credit.match_id == match_id { member.pool_shares } else { 0 })
 }
 
-spec fn total_at(lines: [Line], match_id: Int) -> Int {
-  lines.sum(line => if line.credit.match_id == match_id { line.total() } else { 0 })
+spec fn total_at(entries: [Entry], match_id: Int) -> Int {
+  entries.sum(entry => if entry.credit.match_id == match_id { entry.total() } else { 0 })
 }
 
-spec fn earned_by(lines: [Line], credit: Credit) -> Int {
-  lines.sum(line => if line.credit == credit { line.earned_cents } else { 0 })
+spec fn earned_by(entries: [Entry], credit: Credit) -> Int {
+  entries.sum(entry => if entry.credit == credit { entry.earned_cents } else { 0 })
 }
 
 spec fn credited_to(earners: [Earner], credit: Credit) -> Int {
@@ -306,15 +293,6 @@ spec fn cents_to(part: Allocation, credit: Credit) -> Int {
 
 // ## Lemmas
 
-proof fn repays_at_most_once(lines: [Line], members: [Member], rate: Int) {
-  require are_listed_once(members), has_one_line_each(lines)
-  require every line in lines {
-    any member in members { line.is_right_for(member, rate) }
-  }
-
-  claim every member in members { recovered_from(lines, member.credit) <= member.owed }
-}
-
 proof fn team_is_listed_once(members: [Member], match_id: Int) {
   claim if are_listed_once(members) {
     are_listed_once(members.filter(member => member.credit.match_id == match_id))
@@ -322,39 +300,39 @@ proof fn team_is_listed_once(members: [Member], match_id: Int) {
 }
 
 // Restates what `share` claims by position in terms of credits.
-proof fn team_is_fair(lines: [Line], team: [Member], match_id: Int) {
+proof fn team_is_fair(entries: [Entry], team: [Member], match_id: Int) {
   spec all_shares = team.sum(member => member.pool_shares)
-  spec pool = lines.sum(line => line.to_pool_cents)
+  spec pool = entries.sum(entry => entry.to_pool_cents)
 
-  require are_listed_once(team), lines.size == team.size
+  require are_listed_once(team), entries.size == team.size
   require every member in team { member.credit.match_id == match_id }
-  require every at, line in lines { line.credit == team[at].credit }
+  require every at, entry in entries { entry.credit == team[at].credit }
   require if all_shares > 0 {
-    every at, line in lines {
-      is_fair_part(line.from_pool_cents, pool, team[at].pool_shares, all_shares)
+    every at, entry in entries {
+      is_fair_part(entry.from_pool_cents, pool, team[at].pool_shares, all_shares)
     }
   }
 
-  claim pools_are_fair(lines, team)
+  claim pools_are_fair(entries, team)
 
   prove shares_at(team, match_id) == all_shares
-  prove pool_at(lines, match_id) == pool
-  prove has_one_line_each(lines)
+  prove pool_at(entries, match_id) == pool
+  prove has_one_entry_each(entries)
 }
 
-// One match's lines change nothing in any other match's pool.
-proof fn another_match_is_fair(lines: [Line], added: [Line], members: [Member], match_id: Int) {
+// One match's entries change nothing in any other match's pool.
+proof fn another_match_is_fair(entries: [Entry], added: [Entry], members: [Member], match_id: Int) {
   spec team = members.filter(member => member.credit.match_id == match_id)
 
-  require every line in lines { line.credit.match_id != match_id }
-  require every line in added { line.credit.match_id == match_id }
-  require pools_are_fair(lines, members), pools_are_fair(added, team)
+  require every entry in entries { entry.credit.match_id != match_id }
+  require every entry in added { entry.credit.match_id == match_id }
+  require pools_are_fair(entries, members), pools_are_fair(added, team)
 
-  claim pools_are_fair(lines + added, members)
+  claim pools_are_fair(entries + added, members)
 
   prove shares_at(team, match_id) == shares_at(members, match_id)
 
   prove every id: Int {
-    pool_at(lines + added, id) == pool_at(if id == match_id { added } else { lines }, id)
+    pool_at(entries + added, id) == pool_at(if id == match_id { added } else { entries }, id)
   }
 }

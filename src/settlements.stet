@@ -1,6 +1,6 @@
 // The treasurer settles a month. That takes every unsettled receipt for it or an earlier one, apart
-// from the fees that it leaves waiting. reckoning.stet does the sums, and this module loads and
-// saves them.
+// from the fees that it leaves waiting. reckoning.stet and paying.stet do the sums, and this module
+// loads and saves them.
 import error
 import json { Json }
 import sql { Row }
@@ -9,10 +9,11 @@ import server/db { Page, Tx }
 import server/http { Created }
 import server/verbs { Verbs }
 import ./access { Treasurer }
-import ./division { Allocation, Receipt, Usage }
+import ./division { Allocation, Credit, Receipt, Usage }
 import ./money { BasisPoints, Payment }
+import ./paying { Line, Standing, draw_up }
 import ./reckoning { Reckoning, reckon }
-import ./sharing { Line, Member }
+import ./sharing { Member }
 import ./wire { Paging }
 
 pub fn add_routes(edit router: http.Router<Text>) {
@@ -58,9 +59,9 @@ fn add_settlement(treasurer: Treasurer, edit tx: Tx, new: NewSettlement) -> Crea
 
   receipts = load_receipts(treasurer, edit tx, new.month, Set.of(new.unused_fees))
   members = load_members(treasurer, edit tx, receipts)
-  Created(
-    save(treasurer, edit tx, new, receipts, reckon(receipts, members, new.commission_basis_points))
-  )
+  reckoning = reckon(receipts, members, new.commission_basis_points)
+  standings = load_standings(treasurer, edit tx, reckoning.entries.map(entry => entry.credit))
+  Created(save(treasurer, edit tx, new, receipts, reckoning, draw_up(reckoning.entries, standings)))
 }
 
 data DueReceipt is Row { id: Int, cents: Payment, is_fee: Bool }
@@ -113,18 +114,34 @@ fn load_receipts(
 fn load_members(treasurer: Treasurer, edit tx: Tx, receipts: [Receipt]) -> List<Member> {
   match_ids = Set.of(receipts.flat_map(receipt => receipt.used.map(usage => usage.credit.match_id)))
   tx.all<Member>("""
-    select team.match_id, team.photographer_id, coalesce(pooled.shares, 0) as pool_shares,
-      ((select coalesce(sum(advance.cents), 0) from {access.all_advances(treasurer)}
-          where advance.match_id = team.match_id and advance.photographer_id = team.photographer_id)
-        - (select coalesce(sum(line.recovered_cents), 0) from {access.all_lines(treasurer)}
-          where line.match_id = team.match_id and line.photographer_id = team.photographer_id)
-      )::bigint as owed
+    select team.match_id, team.photographer_id, coalesce(pooled.shares, 0) as pool_shares
     from {access.all_assignments(treasurer)} team
     left join {access.all_pool_members(treasurer)} pooled
       on pooled.match_id = team.match_id and pooled.photographer_id = team.photographer_id
     where team.match_id = any({match_ids.keys()})
     order by team.match_id, team.photographer_id
     """)
+}
+
+data CreditStanding is Row { credit: Credit, standing: Standing }
+
+fn load_standings(treasurer: Treasurer, edit tx: Tx, credits: [Credit]) -> Map<Credit, Standing> {
+  match_ids = credits.map(credit => credit.match_id)
+  photographer_ids = credits.map(credit => credit.photographer_id)
+  found = tx.all<CreditStanding>("""
+    select credit.match_id, credit.photographer_id, (advanced - recovered)::bigint as owed
+    from unnest({match_ids}::bigint[], {photographer_ids}::bigint[]) credit (match_id, photographer_id),
+      lateral (
+        select coalesce(sum(advance.cents), 0) as advanced from {access.all_advances(treasurer)}
+        where advance.match_id = credit.match_id and advance.photographer_id = credit.photographer_id
+      ) advances,
+      lateral (
+        select coalesce(sum(line.recovered_cents), 0) as recovered
+        from {access.all_lines(treasurer)}
+        where line.match_id = credit.match_id and line.photographer_id = credit.photographer_id
+      ) lines
+    """)
+  Map.of(found, row => (row.credit, row.standing))
 }
 
 data SavedSettlement is Row { settlement: Settlement, unused_fees: List<Int> }
@@ -137,6 +154,7 @@ fn save(
   new: NewSettlement,
   receipts: [Receipt],
   reckoning: Reckoning,
+  lines: [Line],
 ) -> Settlement {
   settled_in = new.month
   settled = receipts.filter(receipt => not receipt.is_left_waiting())
@@ -144,9 +162,9 @@ fn save(
     month: new.month,
     commission_basis_points: new.commission_basis_points,
     receipts_cents: settled.sum(receipt => Int(receipt.cents)),
-    payout_cents: reckoning.lines.sum(line => Int(line.payout_cents)),
-    recovered_cents: reckoning.lines.sum(line => Int(line.recovered_cents)),
-    commission_cents: reckoning.lines.sum(line => Int(line.commission_cents)),
+    payout_cents: lines.sum(line => line.payout_cents),
+    recovered_cents: lines.sum(line => line.recovered_cents),
+    commission_cents: lines.sum(line => line.entry.commission_cents),
     unused_cents: reckoning.unused_cents,
     waiting_cents: reckoning.waiting_cents,
   }
@@ -166,7 +184,7 @@ fn save(
   )
   _ = tx.insert_all(
     access.all_lines(treasurer),
-    reckoning.lines.map(line => SettledLine { settled_in, line }),
+    lines.map(line => SettledLine { settled_in, line }),
   )
   settlement
 }
