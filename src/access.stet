@@ -263,6 +263,11 @@ pub fn visible_earnings(viewer: Viewer) -> sql.Rows<Allocations> {
   if viewer.staff is not none { all } else { all.where("photographer_id = {id_of(viewer.caller)}") }
 }
 
+pub type Entries {}
+Entries is tables.Shared { name = "entry" }
+
+pub fn all_entries(_: Treasurer) -> sql.Writable<Entries, sql.Everyone> { Entries.rows() }
+
 pub type Lines {}
 
 Lines is tables.OfMember {

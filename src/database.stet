@@ -424,5 +424,51 @@ pub Migrations is db.Schema {
         update account set accepts_admin_token = true where id = 1
         """,
     ).block_rollback(),
+
+    // A line is the sum of its entries, one for each month whose receipts it counts. So what has
+    // been counted for a month is the sum of that month's entries, in any settlement. An older
+    // build would save none, so it must not start.
+    db.step(
+      "create_entry",
+      """
+        create table entry (
+          settled_in text not null,
+          month text not null references settlement check (month <= settled_in),
+          match_id bigint not null,
+          photographer_id bigint not null,
+          earned_cents bigint not null,
+          commission_cents bigint not null,
+          to_pool_cents bigint not null,
+          from_pool_cents bigint not null,
+          primary key (settled_in, match_id, photographer_id, month),
+          foreign key (settled_in, match_id, photographer_id) references line);
+        create index entry_by_month on entry (month);
+        alter table line add column correction_cents bigint not null default 0
+        """,
+    ).block_rollback(),
+    db_rules.on_update("entry_is_final", "entry", "false"),
+    db_rules.on_delete("entry_is_kept", "entry", "false"),
+    db_rules.on_insert(
+      "line_is_its_entries",
+      "line",
+      """
+        (select sum(entry.earned_cents) = new.earned_cents
+            and sum(entry.commission_cents) = new.commission_cents
+            and sum(entry.to_pool_cents) = new.to_pool_cents
+            and sum(entry.from_pool_cents) = new.from_pool_cents
+            and sum(case when entry.month = entry.settled_in then 0 else entry.earned_cents
+                - entry.commission_cents - entry.to_pool_cents + entry.from_pool_cents end)
+              = new.correction_cents
+          from entry where entry.settled_in = new.settled_in and entry.match_id = new.match_id
+            and entry.photographer_id = new.photographer_id)
+        """,
+    ),
+    db.step(
+      "fill_entry",
+      """
+        insert into entry select settled_in, settled_in, match_id, photographer_id,
+          earned_cents, commission_cents, to_pool_cents, from_pool_cents from line
+        """,
+    ),
   ]
 }

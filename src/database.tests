@@ -1,10 +1,11 @@
 // Each of these writes is one that no route makes, sent straight to the database.
 import keys
 import sql
+import time { YearMonth }
 import server/scenarios
 import server/test_db
 import ./division { Allocation, Credit, Receipt, Usage }
-import ./paying { Line, Standing, draw_up }
+import ./paying { Line, MonthEntry, Standing, draw_up }
 import ./reckoning { reckon }
 import ./sharing { Member }
 import ./scene { add_coop, add_person, added, advance, pay_fee, report, settle, with_server }
@@ -39,7 +40,9 @@ test "the database refuses to change what has been settled" {
     settle_a_fee()
     expect_refused("settlement_is_final", "update settlement set commission_basis_points = 1")
     expect_refused("line_is_final", "update line set earned_cents = 1001, commission_cents = 1")
-    expect_refused("line_is_kept", "delete from line")
+    expect_refused("line_is_kept", "with its as (delete from entry) delete from line")
+    expect_refused("entry_is_final", "update entry set earned_cents = 1001")
+    expect_refused("entry_is_kept", "delete from entry")
     expect_refused("allocation_is_final", "update allocation set photographer_id = 4")
     expect_refused("allocation_is_kept", "delete from allocation")
     expect_refused("settled_receipt_is_final", "update receipt set settled_in = null")
@@ -115,15 +118,19 @@ data Loaded {
 data Sums { allocations: List<Allocation>, lines: List<Line>, unused_cents: Int }
 
 fn Loaded.reckon(self) -> Sums {
-  month = reckon(@receipts, @members, @rate)
+  month = YearMonth.parse("2027-01") else never
+  reckoning = reckon(@receipts, @members, @rate)
+  entries = reckoning.entries.map(entry => MonthEntry { month, entry })
   Sums {
-    allocations: month.allocations,
-    lines: draw_up(month.entries, @standings),
-    unused_cents: month.unused_cents,
+    allocations: reckoning.allocations,
+    lines: draw_up(month, entries, @standings),
+    unused_cents: reckoning.unused_cents,
   }
 }
 
-fn Loaded.set_owed(edit self, credit: Credit, owed: Int) { @standings[credit] = Standing { owed } }
+fn Loaded.set_owed(edit self, credit: Credit, owed: Int) {
+  @standings[credit] = Standing { owed, paid: 0 }
+}
 
 // Records a January that's ready to settle. Its lines will be in the order of the members.
 fn record_january() -> Loaded {
@@ -155,7 +162,10 @@ fn record_january() -> Loaded {
     ],
     rate: 1000,
     standings: Map.of(used, usage => {
-      (usage.credit, Standing { owed: if usage.credit == ann_at_derby { 1000 } else { 0 } })
+      (
+        usage.credit,
+        Standing { owed: if usage.credit == ann_at_derby { 1000 } else { 0 }, paid: 0 },
+      )
     }),
   }
 }
@@ -185,9 +195,14 @@ fn save_january(sums: Sums, unused_fees: [Int] = [2]) -> Text {
           insert into line values ('2027-01', {line.entry.credit.match_id}, {line.entry.credit.photographer_id},
             {line.entry.earned_cents}, {line.entry.commission_cents}, {line.entry.to_pool_cents},
             {line.entry.from_pool_cents}, {line.recovered_cents}, {line.payout_cents},
-            {line.still_owed_cents})
+            {line.still_owed_cents}, {line.correction_cents})
           """)
       }
+
+      tx.execute("""
+        insert into entry select settled_in, settled_in, match_id, photographer_id,
+          earned_cents, commission_cents, to_pool_cents, from_pool_cents from line
+        """)
     }) catch e {
       return "{e.detail()}"
     }
@@ -229,6 +244,9 @@ test "the database refuses money under the wrong match or person, or moved to th
       sums.lines[2].entry.from_pool_cents += 1
       sums.lines[2].payout_cents += 1
     })
+
+    // A line has a correction that no entry accounts for.
+    expect_sums_refused("line_is_its_entries", january, sums => sums.lines[2].correction_cents = 1)
 
     // The cooperative keeps what the final earned.
     expect_sums_refused("unused_is_idle_fees", january, sums => {

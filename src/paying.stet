@@ -1,16 +1,23 @@
 // Turns each photographer's part of a match into a payout. It repays their own advances for that
-// match first.
+// match first. A correction may make it negative, and then it takes back what they were paid first.
 import sql { Row }
+import time { YearMonth }
 import ./division { Credit }
 import ./money { Cents }
 import ./sharing { Entry }
 
-// `owed` is what's still to be recovered of a photographer's advances for a match.
-pub data Standing is Row { owed: Cents }
+// An entry, and the month whose receipts it comes from. For any month but its settlement's own,
+// it's a correction: the difference that reworking that month made.
+pub data MonthEntry is Row { month: YearMonth, entry: Entry }
 
-// How a photographer's earnings at one match became their payout.
+// `owed` is what's still to be recovered of a photographer's advances for a match, and `paid` is
+// the sum of their payouts for it.
+pub data Standing is Row { owed: Cents, paid: Cents }
+
+// How a photographer's entries at one match became their payout. `entry` is the sum of them.
 pub data Line is Row {
   entry: Entry,
+  correction_cents: Int,
   recovered_cents: Int,
   payout_cents: Int,
   still_owed_cents: Int,
@@ -19,39 +26,69 @@ pub data Line is Row {
 // The money that a line accounts for, whoever ends up with it.
 pub spec fn Line.total(self) -> Int { @payout_cents + @recovered_cents + @entry.commission_cents }
 
-// `standings` has to have each entry's photographer at its match.
-pub fn draw_up(entries: [Entry], standings: Map<Credit, Standing>) -> List<Line> {
-  claim result.sum(line => line.total()) == entries.sum(entry => entry.total())
-  claim result.size == entries.size
-  claim every at, line in result {
-    line.entry == entries[at]
-      and standings.get(line.entry.credit) is some(standing)
-      and line.is_right_for(standing)
+// Returns the lines of `month`'s settlement. `standings` has to have the credit of each entry.
+pub fn draw_up(
+  month: YearMonth,
+  entries: [MonthEntry],
+  standings: Map<Credit, Standing>,
+) -> List<Line> {
+  // No cent is made or lost.
+  claim result.sum(line => line.total()) == entries.sum(counted => counted.entry.total())
+
+  // My payout and recovered advance for a match come to my own parts of it, with their corrections.
+  claim every credit: Credit {
+    result.sum(line => line.settled_with(credit))
+      == entries.sum(counted => counted.entry.part_of(credit))
   }
 
-  entries.map(entry => {
-    line_for(entry, standings.get(entry.credit) else panic("everyone's standing was loaded"))
+  // Nobody has two lines for a match, so nothing is recovered or taken back twice.
+  claim result.all_distinct(line => line.entry.credit)
+  claim every line in result {
+    standings.get(line.entry.credit) is some(standing) and line.is_right_for(standing)
+  }
+
+  entries.group_by(credit_of).entry_list().map(group => {
+    standing = standings.get(group.key) else panic("everyone's standing was loaded")
+    corrections = group.value.filter(counted => counted.month != month)
+    line_for(
+      Entry.sum_of(group.key, group.value.map(counted => counted.entry)),
+      corrections.sum(counted => counted.entry.part_cents()),
+      standing,
+    )
   })
 }
 
-spec fn Line.is_right_for(self, standing: Standing) -> Bool {
-  due = @entry.total() - @entry.commission_cents
-  @recovered_cents == min(due, standing.owed)
-    and @payout_cents == due - @recovered_cents
-    and @still_owed_cents == standing.owed - @recovered_cents
-}
+fn credit_of(counted: MonthEntry) -> Credit { counted.entry.credit }
 
-fn line_for(entry: Entry, standing: Standing) -> Line {
+fn line_for(entry: Entry, correction_cents: Int, standing: Standing) -> Line {
   // Nobody repays more than they owe, or is paid while they still owe.
   claim result.recovered_cents <= standing.owed
-  claim result.payout_cents == 0 or result.recovered_cents == standing.owed
+  claim result.payout_cents <= 0 or result.recovered_cents == standing.owed
+
+  // Nobody gives back more than they were paid, or owes an advance again before they've given that.
+  claim standing.paid + result.payout_cents >= 0
+  claim result.recovered_cents >= 0 or standing.paid + result.payout_cents == 0
 
   due = entry.part_cents()
-  recovered = min(due, standing.owed)
+  recovered = if due >= 0 { min(due, standing.owed) } else { min(due + standing.paid, 0) }
   Line {
     entry,
+    correction_cents,
     recovered_cents: recovered,
     payout_cents: due - recovered,
     still_owed_cents: standing.owed - recovered,
   }
+}
+
+// ## Terms for the claims
+
+spec fn Line.settled_with(self, credit: Credit) -> Int {
+  if @entry.credit == credit { @payout_cents + @recovered_cents } else { 0 }
+}
+
+spec fn Line.is_right_for(self, standing: Standing) -> Bool {
+  due = @entry.total() - @entry.commission_cents
+  @payout_cents == (if due >= 0 { max(due - standing.owed, 0) } else { -min(-due, standing.paid) })
+    and @recovered_cents == due - @payout_cents
+    and @still_owed_cents == standing.owed - @recovered_cents
 }

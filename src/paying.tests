@@ -1,3 +1,4 @@
+import time
 import ./division { Receipt, Usage }
 import ./reckoning { reckon }
 import ./sharing { Member }
@@ -5,6 +6,8 @@ import ./sharing { Member }
 const ann_at_derby = Credit { match_id: 1, photographer_id: 1 }
 const bo_at_derby = Credit { match_id: 1, photographer_id: 2 }
 const ann_at_final = Credit { match_id: 2, photographer_id: 1 }
+
+fn month(text: Str) -> YearMonth { YearMonth.parse(text) else panic("it's a month") }
 
 fn sale(id: Int, credit: Credit, cents: Int) -> Receipt {
   Receipt { id, cents, used: [Usage { picture_id: id, credit, weight: 1 }] }
@@ -14,8 +17,10 @@ fn sale(id: Int, credit: Credit, cents: Int) -> Receipt {
 // recovered and what it paid.
 fn outcomes(receipts: [Receipt], team: [(Credit, Int, Int)]) -> List<(Credit, Int, Int)> {
   members = team.map(((credit, pool_shares, _)) => Member { credit, pool_shares })
-  standings = Map.of(team, ((credit, _, owed)) => (credit, Standing { owed }))
-  draw_up(reckon(receipts, members, 0).entries, standings)
+  standings = Map.of(team, ((credit, _, owed)) => (credit, Standing { owed, paid: 0 }))
+  january = month("2027-01")
+  entries = reckon(receipts, members, 0).entries.map(entry => MonthEntry { month: january, entry })
+  draw_up(january, entries, standings)
     .map(line => (line.entry.credit, line.recovered_cents, line.payout_cents))
 }
 
@@ -46,4 +51,29 @@ test "an advance is recovered once, however many receipts paid for its match" {
 
 test "a month with no receipts recovers nothing" {
   expect outcomes([], [(ann_at_derby, 0, 500)]).is_empty()
+}
+
+// Ann's parts at the derby are from January and the months before it. Returns her correction, what
+// she repaid, her payout and what she still owes.
+fn corrected(parts: [Int], owed: Cents, paid: Cents) -> (Int, Int, Int, Int) {
+  entries = List.filled_by(parts.size, at => MonthEntry {
+    month: month(["2027-01", "2026-12", "2026-11"][at]),
+    entry: Entry { ..Entry.sum_of(ann_at_derby, []), earned_cents: parts[at] },
+  })
+
+  standings = Map.of_pairs([(ann_at_derby, Standing { owed, paid })])
+  [line] = draw_up(month("2027-01"), entries, standings) else panic("she has one line")
+  (line.correction_cents, line.recovered_cents, line.payout_cents, line.still_owed_cents)
+}
+
+test "corrections are added to the month's own part before it repays anything" {
+  expect corrected([100, 500], owed: 200, paid: 0) == (500, 200, 400, 0)
+  expect corrected([500, -100, -300], owed: 200, paid: 900) == (-400, 100, 0, 100)
+  expect corrected([500, -500], owed: 200, paid: 900) == (-500, 0, 0, 200)
+}
+
+test "a negative part takes back payouts, and then makes the advance owed again" {
+  expect corrected([0, -300], owed: 50, paid: 300) == (-300, 0, -300, 50)
+  expect corrected([0, -301], owed: 50, paid: 300) == (-301, -1, -300, 51)
+  expect corrected([100, -300], owed: 0, paid: 0) == (-300, -200, 0, 200)
 }

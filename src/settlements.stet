@@ -11,7 +11,7 @@ import server/verbs { Verbs }
 import ./access { Treasurer }
 import ./division { Allocation, Credit, Receipt, Usage }
 import ./money { BasisPoints, Payment }
-import ./paying { Line, Standing, draw_up }
+import ./paying { Line, MonthEntry, Standing, draw_up }
 import ./reckoning { Reckoning, reckon }
 import ./sharing { Member }
 import ./wire { Paging }
@@ -60,8 +60,8 @@ fn add_settlement(treasurer: Treasurer, edit tx: Tx, new: NewSettlement) -> Crea
   receipts = load_receipts(treasurer, edit tx, new.month, Set.of(new.unused_fees))
   members = load_members(treasurer, edit tx, receipts)
   reckoning = reckon(receipts, members, new.commission_basis_points)
-  standings = load_standings(treasurer, edit tx, reckoning.entries.map(entry => entry.credit))
-  Created(save(treasurer, edit tx, new, receipts, reckoning, draw_up(reckoning.entries, standings)))
+  entries = reckoning.entries.map(entry => MonthEntry { month: new.month, entry })
+  Created(save(treasurer, edit tx, new, receipts, reckoning, entries))
 }
 
 data DueReceipt is Row { id: Int, cents: Payment, is_fee: Bool }
@@ -129,14 +129,16 @@ fn load_standings(treasurer: Treasurer, edit tx: Tx, credits: [Credit]) -> Map<C
   match_ids = credits.map(credit => credit.match_id)
   photographer_ids = credits.map(credit => credit.photographer_id)
   found = tx.all<CreditStanding>("""
-    select credit.match_id, credit.photographer_id, (advanced - recovered)::bigint as owed
+    select credit.match_id, credit.photographer_id, (advanced - recovered)::bigint as owed,
+      paid::bigint
     from unnest({match_ids}::bigint[], {photographer_ids}::bigint[]) credit (match_id, photographer_id),
       lateral (
         select coalesce(sum(advance.cents), 0) as advanced from {access.all_advances(treasurer)}
         where advance.match_id = credit.match_id and advance.photographer_id = credit.photographer_id
       ) advances,
       lateral (
-        select coalesce(sum(line.recovered_cents), 0) as recovered
+        select coalesce(sum(line.recovered_cents), 0) as recovered,
+          coalesce(sum(line.payout_cents), 0) as paid
         from {access.all_lines(treasurer)}
         where line.match_id = credit.match_id and line.photographer_id = credit.photographer_id
       ) lines
@@ -146,6 +148,7 @@ fn load_standings(treasurer: Treasurer, edit tx: Tx, credits: [Credit]) -> Map<C
 
 data SavedSettlement is Row { settlement: Settlement, unused_fees: List<Int> }
 data SettledAllocation is Row { settled_in: YearMonth, allocation: Allocation }
+data SettledEntry is Row { settled_in: YearMonth, counted: MonthEntry }
 data SettledLine is Row { settled_in: YearMonth, line: Line }
 
 fn save(
@@ -154,9 +157,11 @@ fn save(
   new: NewSettlement,
   receipts: [Receipt],
   reckoning: Reckoning,
-  lines: [Line],
+  entries: [MonthEntry],
 ) -> Settlement {
   settled_in = new.month
+  credits = Set.of(entries.map(counted => counted.entry.credit))
+  lines = draw_up(settled_in, entries, load_standings(treasurer, edit tx, credits.keys()))
   settled = receipts.filter(receipt => not receipt.is_left_waiting())
   settlement = Settlement {
     month: new.month,
@@ -185,6 +190,10 @@ fn save(
   _ = tx.insert_all(
     access.all_lines(treasurer),
     lines.map(line => SettledLine { settled_in, line }),
+  )
+  _ = tx.insert_all(
+    access.all_entries(treasurer),
+    entries.map(counted => SettledEntry { settled_in, counted }),
   )
   settlement
 }

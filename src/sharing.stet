@@ -13,13 +13,24 @@ pub data Member is Row { credit: Credit, pool_shares: PoolShares }
 // `cents` is what the member's own pictures earned.
 pub data Earner { member: Member, cents: Cents }
 
-// How a photographer's earnings at one match became their part of it.
+// How a photographer's earnings at one match became their part of it. Any figure of a
+// correction may be negative.
 pub data Entry is Row {
   credit: Credit,
   earned_cents: Int,
   commission_cents: Int,
   to_pool_cents: Int,
   from_pool_cents: Int,
+}
+
+pub fn Entry.sum_of(credit: Credit, entries: [Entry]) -> Entry {
+  Entry {
+    credit,
+    earned_cents: entries.sum(entry => entry.earned_cents),
+    commission_cents: entries.sum(entry => entry.commission_cents),
+    to_pool_cents: entries.sum(entry => entry.to_pool_cents),
+    from_pool_cents: entries.sum(entry => entry.from_pool_cents),
+  }
 }
 
 // What's theirs, after commission and pooling.
@@ -29,6 +40,10 @@ pub fn Entry.part_cents(self) -> Int {
 
 // The money that an entry accounts for: the photographer's part, and the commission.
 pub spec fn Entry.total(self) -> Int { @earned_cents - @to_pool_cents + @from_pool_cents }
+
+pub spec fn Entry.part_of(self, credit: Credit) -> Int {
+  if @credit == credit { @total() - @commission_cents } else { 0 }
+}
 
 // What an entry has to say of its earner, apart from the size of their part of the pool.
 pub spec fn Entry.is_right_for(self, member: Member, rate: Int) -> Bool {

@@ -44,6 +44,7 @@ data MatchLine is Json, Row {
   commission_cents: Int,
   to_pool_cents: Int,
   from_pool_cents: Int,
+  correction_cents: Int,
   recovered_cents: Int,
   payout_cents: Int,
   still_owed_cents: Int,
