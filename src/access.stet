@@ -283,3 +283,19 @@ pub fn visible_lines(viewer: Viewer) -> sql.Rows<Lines> {
   if viewer.staff is some(treasurer) { return all_lines(treasurer).read_only() }
   Lines.readable(viewer.caller.owner())
 }
+
+pub type Transfers {}
+
+Transfers is tables.OfMember {
+  name = "transfer"
+  member_column = "photographer_id"
+}
+
+pub fn all_transfers(treasurer: Treasurer) -> sql.Writable<Transfers, sql.Everyone> {
+  Transfers.whole().for_staff(treasurer)
+}
+
+pub fn visible_transfers(viewer: Viewer) -> sql.Rows<Transfers> {
+  if viewer.staff is some(treasurer) { return all_transfers(treasurer).read_only() }
+  Transfers.readable(viewer.caller.owner())
+}

@@ -470,5 +470,44 @@ pub Migrations is db.Schema {
           earned_cents, commission_cents, to_pool_cents, from_pool_cents from line
         """,
     ),
+
+    // What the treasurer sends each photographer who has a line, and what's left to withhold.
+    db.step(
+      "create_transfer",
+      """
+        create table transfer (
+          settled_in text not null references settlement,
+          photographer_id bigint not null references account,
+          to_pay_cents bigint not null,
+          overpaid_cents bigint not null,
+          primary key (photographer_id, settled_in),
+          check (least(to_pay_cents, overpaid_cents) = 0));
+        insert into transfer select settled_in, photographer_id, sum(payout_cents), 0 from line
+          group by settled_in, photographer_id
+        """,
+    ).block_rollback(),
+    db_rules.on_update("transfer_is_final", "transfer", "false"),
+    db_rules.on_delete("transfer_is_kept", "transfer", "false"),
+    db_rules.on_insert(
+      "line_has_a_transfer",
+      "line",
+      """
+        exists (select 1 from transfer where transfer.photographer_id = new.photographer_id
+          and transfer.settled_in = new.settled_in)
+        """,
+    ),
+    db_rules.on_insert(
+      "overpayment_is_withheld_once",
+      "transfer",
+      """
+        new.to_pay_cents - new.overpaid_cents
+          = (select sum(line.payout_cents) from line
+            where line.photographer_id = new.photographer_id and line.settled_in = new.settled_in)
+          - coalesce((select earlier.overpaid_cents from transfer earlier
+            where earlier.photographer_id = new.photographer_id
+              and earlier.settled_in < new.settled_in
+            order by earlier.settled_in desc limit 1), 0)
+        """,
+    ),
   ]
 }

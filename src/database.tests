@@ -10,6 +10,7 @@ import ./reckoning { reckon }
 import ./sharing { Member }
 import ./scene { add_coop, add_person, added, advance, pay_fee, report, settle, with_server }
 import ./money
+import ./withholding { Transfer, withhold }
 
 with scenarios, Keys, keys.KeyChecks = scene.fake_keys()
 
@@ -43,6 +44,8 @@ test "the database refuses to change what has been settled" {
     expect_refused("line_is_kept", "with its as (delete from entry) delete from line")
     expect_refused("entry_is_final", "update entry set earned_cents = 1001")
     expect_refused("entry_is_kept", "delete from entry")
+    expect_refused("transfer_is_final", "update transfer set to_pay_cents = 1")
+    expect_refused("transfer_is_kept", "delete from transfer")
     expect_refused("allocation_is_final", "update allocation set photographer_id = 4")
     expect_refused("allocation_is_kept", "delete from allocation")
     expect_refused("settled_receipt_is_final", "update receipt set settled_in = null")
@@ -115,15 +118,22 @@ data Loaded {
 }
 
 // What it saves.
-data Sums { allocations: List<Allocation>, lines: List<Line>, unused_cents: Int }
+data Sums {
+  allocations: List<Allocation>,
+  lines: List<Line>,
+  transfers: List<Transfer>,
+  unused_cents: Int,
+}
 
 fn Loaded.reckon(self) -> Sums {
   month = YearMonth.parse("2027-01") else never
   reckoning = reckon(@receipts, @members, @rate)
   entries = reckoning.entries.map(entry => MonthEntry { month, entry })
+  lines = draw_up(month, entries, @standings)
   Sums {
     allocations: reckoning.allocations,
-    lines: draw_up(month, entries, @standings),
+    lines,
+    transfers: withhold(lines, Map()),
     unused_cents: reckoning.unused_cents,
   }
 }
@@ -199,6 +209,13 @@ fn save_january(sums: Sums, unused_fees: [Int] = [2]) -> Text {
           """)
       }
 
+      for sent in sums.transfers {
+        tx.execute("""
+          insert into transfer
+          values ('2027-01', {sent.photographer_id}, {sent.to_pay_cents}, {sent.overpaid_cents})
+          """)
+      }
+
       tx.execute("""
         insert into entry select settled_in, settled_in, match_id, photographer_id,
           earned_cents, commission_cents, to_pool_cents, from_pool_cents from line
@@ -263,6 +280,22 @@ test "the database refuses to give the cooperative a fee that the treasurer didn
     expect save_january(sums, unused_fees: []).contains("unused_was_named")
     expect save_january(sums, unused_fees: [1, 3]).contains("unused_was_named")
     expect save_january(sums, unused_fees: [1, 2]) == "saved"
+  })
+}
+
+test "the database refuses a transfer that's missing, or that doesn't follow from the payouts" {
+  with_server(() => {
+    january = record_january()
+    expect_sums_refused("line_has_a_transfer", january, sums => sums.transfers.truncate(1))
+    rule = "overpayment_is_withheld_once"
+    expect_sums_refused(rule, january, sums => sums.transfers[1].to_pay_cents += 1)
+    expect_sums_refused("transfer_check", january, sums => {
+      sums.transfers[1].to_pay_cents += 1
+      sums.transfers[1].overpaid_cents += 1
+    })
+
+    expect save_january(january.reckon()) == "saved"
+    expect_refused(rule, "insert into transfer values ('2027-01', 5, 0, 0)")
   })
 }
 

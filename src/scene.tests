@@ -25,6 +25,29 @@ pub fn with_upgraded_server(migrations: Size, inserts: [Sql], scene: fn()) {
   test_db.run(main.main, database.Migrations.steps[..migrations], inserts: inserts, scene)
 }
 
+// Upgrades a database in which a build that couldn't reopen a month settled 2026-09. Ann, account
+// 2, earned 50000 by picture 1 at match 1, and repaid 12000. Bob, account 3, is on the team.
+pub fn with_old_september(scene: fn()) {
+  september: Sql = """
+    do $$ begin
+      insert into account (name, role)
+        values ('ann', 'photographer'), ('bob', 'photographer'), ('post', 'client');
+      insert into match (name, played_on) values ('Derby', '2026-09-05');
+      insert into assignment values (1, 2), (1, 3);
+      insert into picture (match_id, photographer_id, caption) values (1, 2, 'A goal');
+      insert into advance (match_id, photographer_id, cents) values (1, 2, 12000);
+      insert into picture_use values (default, 4, 1, 'front_page', 20, '2026-09-06', '2026-09');
+      set constraints all immediate;
+      set constraints all deferred;
+      insert into settlement values ('2026-09', 1000, 50000, 33000, 12000, 5000, 0);
+      insert into receipt values (default, 4, '2026-09', null, 50000, '2026-09');
+      insert into allocation values (1, 1, '2026-09', 1, 2, 20, 50000);
+      insert into line values ('2026-09', 1, 2, 50000, 5000, 0, 0, 12000, 33000, 0);
+    end $$
+    """
+  with_upgraded_server(migrations: 43, [september], scene)
+}
+
 pub fn with_token(name: Str, token: Str) -> TestClient {
   as_user(name).with_header("authorization", "Bearer {token}")
 }

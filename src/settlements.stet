@@ -1,6 +1,6 @@
 // The treasurer settles a month. That takes every unsettled receipt for it or an earlier one, apart
-// from the fees that it leaves waiting. reckoning.stet and paying.stet do the sums, and this module
-// loads and saves them.
+// from the fees that it leaves waiting. reckoning.stet, paying.stet and withholding.stet do the
+// sums, and this module loads and saves them.
 import error
 import json { Json }
 import sql { Row }
@@ -10,11 +10,12 @@ import server/http { Created }
 import server/verbs { Verbs }
 import ./access { Treasurer }
 import ./division { Allocation, Credit, Receipt, Usage }
-import ./money { BasisPoints, Payment }
+import ./money { BasisPoints, Cents, Payment }
 import ./paying { Line, MonthEntry, Standing, draw_up }
 import ./reckoning { Reckoning, reckon }
 import ./sharing { Member }
 import ./wire { Paging }
+import ./withholding { Transfer, withhold }
 
 pub fn add_routes(edit router: http.Router<Text>) {
   whole_month = http.Options { time_limit: 10m, cpu: 30s, memory: 2 << 30 }
@@ -146,10 +147,19 @@ fn load_standings(treasurer: Treasurer, edit tx: Tx, credits: [Credit]) -> Map<C
   Map.of(found, row => (row.credit, row.standing))
 }
 
+fn load_overpaid(treasurer: Treasurer, edit tx: Tx) -> Map<Int, Cents> {
+  latest = tx.all<Transfer>("""
+    select distinct on (photographer_id) * from {access.all_transfers(treasurer)}
+    order by photographer_id, settled_in desc
+    """)
+  Map.of(latest, transfer => (transfer.photographer_id, transfer.overpaid_cents))
+}
+
 data SavedSettlement is Row { settlement: Settlement, unused_fees: List<Int> }
 data SettledAllocation is Row { settled_in: YearMonth, allocation: Allocation }
 data SettledEntry is Row { settled_in: YearMonth, counted: MonthEntry }
 data SettledLine is Row { settled_in: YearMonth, line: Line }
+data SettledTransfer is Row { settled_in: YearMonth, transfer: Transfer }
 
 fn save(
   treasurer: Treasurer,
@@ -162,6 +172,7 @@ fn save(
   settled_in = new.month
   credits = Set.of(entries.map(counted => counted.entry.credit))
   lines = draw_up(settled_in, entries, load_standings(treasurer, edit tx, credits.keys()))
+  transfers = withhold(lines, load_overpaid(treasurer, edit tx))
   settled = receipts.filter(receipt => not receipt.is_left_waiting())
   settlement = Settlement {
     month: new.month,
@@ -195,6 +206,10 @@ fn save(
     access.all_entries(treasurer),
     entries.map(counted => SettledEntry { settled_in, counted }),
   )
+  _ = tx.insert_all(
+    access.all_transfers(treasurer),
+    transfers.map(transfer => SettledTransfer { settled_in, transfer }),
+  )
   settlement
 }
 
@@ -202,7 +217,13 @@ fn list_settlements(treasurer: Treasurer, paging: Paging) -> Page<Settlement> {
   db.page<Settlement>(access.all_settlements(treasurer), "month", paging.page())
 }
 
-data Payout is Json, Row { photographer_id: Int, recovered_cents: Int, payout_cents: Int }
+data Payout is Json, Row {
+  photographer_id: Int,
+  recovered_cents: Int,
+  payout_cents: Int,
+  to_pay_cents: Int,
+  overpaid_cents: Int,
+}
 
 // What the treasurer has to pay each photographer.
 fn list_payouts(
@@ -216,8 +237,10 @@ fn list_payouts(
   )
   payouts: sql.Rows<Payout> = """
     select photographer_id, sum(recovered_cents)::bigint as recovered_cents,
-      sum(payout_cents)::bigint as payout_cents
-    from {access.all_lines(treasurer)} where settled_in = {month} group by photographer_id
+      sum(payout_cents)::bigint as payout_cents, to_pay_cents, overpaid_cents
+    from {access.all_lines(treasurer)}
+    join {access.all_transfers(treasurer)} using (settled_in, photographer_id)
+    where settled_in = {month} group by photographer_id, to_pay_cents, overpaid_cents
     """
   tx.page<Payout>(payouts, "photographer_id", paging.page())
 }

@@ -154,7 +154,7 @@ test "a use that races a settlement is either paid for or refused" {
 // Sends `other` at one of many moments from the start of January's settlement to after its end, and
 // returns both replies.
 fn race_settlement(unused_fees: [Int] = [], other: concurrent fn() -> Reply) -> (Reply, Reply) {
-  (delay, began) = (8ms * each(0..=20), Clock.monotonic())
+  (delay, began) = (8ms * each(0..=26), Clock.monotonic())
   replies = tasks.map_index(2, at => {
     if at == 1 {
       wait(delay)
@@ -164,7 +164,7 @@ fn race_settlement(unused_fees: [Int] = [], other: concurrent fn() -> Reply) -> 
     settled = settle("2027-01", unused_fees: unused_fees)
 
     // Otherwise the delays would no longer reach the commit.
-    if delay == 160ms { expect Clock.monotonic() - began < delay }
+    if delay == 208ms { expect Clock.monotonic() - began < delay }
     settled
   })
 

@@ -9,19 +9,28 @@ import server/http
 import server/verbs { Verbs }
 import ./access { Viewer }
 import ./wire { Paging }
+import ./withholding { Transfer }
 
 pub fn add_routes(edit router: http.Router<Text>) {
   router.read("GET /photographers/:id/statements", list_statements)
   router.query("GET /photographers/:id/statements/:month", show_statement)
 }
 
-data Summary is Json, Row { month: YearMonth, recovered_cents: Int, payout_cents: Int }
+data Summary is Json, Row {
+  month: YearMonth,
+  recovered_cents: Int,
+  payout_cents: Int,
+  to_pay_cents: Int,
+  overpaid_cents: Int,
+}
 
 fn list_statements(viewer: Viewer, id: Int, paging: Paging) -> Page<Summary> {
   summaries: sql.Rows<Summary> = """
     select settled_in as month, sum(recovered_cents)::bigint as recovered_cents,
-      sum(payout_cents)::bigint as payout_cents
-    from {access.visible_lines(viewer)} where photographer_id = {id} group by settled_in
+      sum(payout_cents)::bigint as payout_cents, to_pay_cents, overpaid_cents
+    from {access.visible_lines(viewer)}
+    join {access.visible_transfers(viewer)} using (settled_in, photographer_id)
+    where photographer_id = {id} group by settled_in, to_pay_cents, overpaid_cents
     """
   db.page<Summary>(summaries, "month", paging.page())
 }
@@ -31,6 +40,8 @@ data Statement is Json {
   month: YearMonth,
   recovered_cents: Int,
   payout_cents: Int,
+  to_pay_cents: Int,
+  overpaid_cents: Int,
   matches: List<MatchStatement>,
 }
 
@@ -54,12 +65,15 @@ data PictureLine is Json, Row { picture_id: Int, caption: Text, earned_cents: In
 data PictureAtMatch is Row { match_id: Int, picture: PictureLine }
 
 fn show_statement(viewer: Viewer, edit tx: Tx, id: Int, month: YearMonth) -> Statement {
+  transfer = error.found(tx.one<Transfer>("""
+    select * from {access.visible_transfers(viewer)}
+    where photographer_id = {id} and settled_in = {month}
+    """))
   lines = tx.all<MatchLine>("""
     select line.*, match.name, match.played_on
     from {access.visible_lines(viewer)} join {access.matches()} on match.id = line.match_id
     where line.photographer_id = {id} and line.settled_in = {month} order by line.match_id
     """)
-  if lines.is_empty() { fail error.not_found() }
 
   earnings = tx.all<PictureAtMatch>("""
     select earned.match_id, earned.picture_id, picture.caption, earned.earned_cents
@@ -81,6 +95,8 @@ fn show_statement(viewer: Viewer, edit tx: Tx, id: Int, month: YearMonth) -> Sta
     month,
     recovered_cents: lines.sum(line => line.recovered_cents),
     payout_cents: lines.sum(line => line.payout_cents),
+    to_pay_cents: transfer.to_pay_cents,
+    overpaid_cents: transfer.overpaid_cents,
     matches: lines.map(line => {
       MatchStatement { line: format.Flat(line), pictures: pictures.get(line.match_id) else [] }
     }),

@@ -26,6 +26,7 @@ test "a statement shows how each match's and picture's earnings became the payou
     settle_january(coop)
     statement = coop.ann.api.get("/photographers/{coop.ann.id}/statements/2027-01")
     expect statement.int_at("recovered_cents") == 1800 and statement.int_at("payout_cents") == 90
+    expect statement.int_at("to_pay_cents") == 90 and statement.int_at("overpaid_cents") == 0
     expect statement.json_at("matches.0")
       == `{"match_id":1,"name":"Derby","played_on":"2027-01-09","earned_cents":3000,`
         + `"commission_cents":300,"to_pool_cents":2700,"from_pool_cents":1800,"correction_cents":0,`
@@ -46,7 +47,8 @@ test "only its photographer and the treasurer see a statement" {
     path = "/photographers/{coop.ann.id}/statements"
     for viewer in [coop.ann.api, treasurer()] {
       expect viewer.get(path).json_at("items")
-        == `[{"month":"2027-01","recovered_cents":1800,"payout_cents":90}]`
+        == `[{"month":"2027-01","recovered_cents":1800,"payout_cents":90,`
+          + `"to_pay_cents":90,"overpaid_cents":0}]`
       expect viewer.get("{path}/2027-01").status() == 200
       expect viewer.get("{path}/2027-02").status() == 404
     }
@@ -68,5 +70,16 @@ test "a later credit, agreement or advance leaves a statement as it was" {
     expect coop.editor.delete("/matches/{coop.derby}/pool").status() == 204
     _ = added(advance(coop.final, coop.ann, 5000))
     expect coop.ann.api.get(path).body == before
+  })
+}
+
+test "a month that was settled before anything could be withheld has its whole payout to pay" {
+  scene.with_old_september(() => {
+    expect treasurer().get("/settlements/2026-09/payouts").json_at("items")
+      == `[{"photographer_id":2,"recovered_cents":12000,"payout_cents":33000,`
+        + `"to_pay_cents":33000,"overpaid_cents":0}]`
+    statement = treasurer().get("/photographers/2/statements/2026-09")
+    expect statement.int_at("to_pay_cents") == 33_000 and statement.int_at("overpaid_cents") == 0
+    expect statement.int_at("matches.0.correction_cents") == 0
   })
 }
