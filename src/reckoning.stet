@@ -52,6 +52,7 @@ pub fn reckon(receipts: [Receipt], members: [Member], rate: BasisPoints) -> Reck
   }
 
   // All that's shared out for a match was earned by that match's pictures.
+  claim result.entries.sum(entry => entry.total()) == result.allocations.sum(part => part.cents)
   claim every match_id: Int {
     total_at(result.entries, match_id) == allocated_at(result.allocations, match_id)
   }

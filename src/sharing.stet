@@ -33,6 +33,20 @@ pub fn Entry.sum_of(credit: Credit, entries: [Entry]) -> Entry {
   }
 }
 
+pub fn Entry.negated(self) -> Entry {
+  Entry {
+    credit: @credit,
+    earned_cents: -@earned_cents,
+    commission_cents: -@commission_cents,
+    to_pool_cents: -@to_pool_cents,
+    from_pool_cents: -@from_pool_cents,
+  }
+}
+
+pub fn Entry.is_zero(self) -> Bool {
+  @earned_cents == 0 and @commission_cents == 0 and @to_pool_cents == 0 and @from_pool_cents == 0
+}
+
 // What's theirs, after commission and pooling.
 pub fn Entry.part_cents(self) -> Int {
   @earned_cents - @commission_cents - @to_pool_cents + @from_pool_cents
