@@ -442,7 +442,7 @@ pub Migrations is db.Schema {
           from_pool_cents bigint not null,
           primary key (settled_in, match_id, photographer_id, month),
           foreign key (settled_in, match_id, photographer_id) references line);
-        create index entry_by_month on entry (month);
+        create index entry_by_month on entry (month, match_id, photographer_id);
         alter table line add column correction_cents bigint not null default 0
         """,
     ).block_rollback(),
@@ -509,5 +509,100 @@ pub Migrations is db.Schema {
             order by earlier.settled_in desc limit 1), 0)
         """,
     ),
+
+    // A line with a correction mixes months, and may be negative. So the terms are compared with
+    // what has been counted for each month: the settlement's own, and each one that it reworks.
+    db.step(
+      "add_reworked",
+      """
+        alter table settlement add column reworked text[] not null default array[]::text[],
+          add column saved_by bigint;
+        alter table settlement alter column saved_by set default txid_current()
+        """,
+    ),
+    // A step of db_rules can't ask which transaction it's in.
+    db.step(
+      "entry_comes_with_its_settlement",
+      """
+        create function check_entries() returns trigger language plpgsql as $$ begin
+          if exists (select 1 from added where not exists (select 1 from settlement
+              where settlement.month = added.settled_in and settlement.saved_by = txid_current()
+                and added.month = any(settlement.reworked || settlement.month))) then
+            raise check_violation using constraint = 'entry_comes_with_its_settlement',
+              message = 'the transaction would break the rule entry_comes_with_its_settlement';
+          end if;
+          return null;
+        end $$;
+        create trigger entry_comes_with_its_settlement after insert on entry
+          referencing new table as added for each statement execute function check_entries()
+        """,
+    ),
+    db.step(
+      "check_entry_amounts",
+      """
+        alter table entry add constraint entry_has_real_amounts check (month < settled_in
+          or commission_cents between 0 and earned_cents
+            and to_pool_cents in (0, earned_cents - commission_cents)
+            and from_pool_cents >= 0
+            and earned_cents + from_pool_cents > 0);
+        alter table line drop constraint line_has_real_amounts,
+          drop constraint line_recovered_cents_check, drop constraint line_payout_cents_check
+        """,
+    ),
+    db_rules.on_insert(
+      "line_follows_terms_by_month",
+      "settlement",
+      """
+        not exists (select 1 from entry where entry.month = any(new.reworked || new.month)
+          group by entry.month, entry.match_id, entry.photographer_id
+          having not (
+            sum(entry.commission_cents) = div(sum(entry.earned_cents) * (
+                select terms.commission_basis_points from settlement terms
+                where terms.month = entry.month), 10000)
+              and case when exists (select 1 from pool_member pooled
+                  where pooled.match_id = entry.match_id
+                    and pooled.photographer_id = entry.photographer_id)
+                then sum(entry.to_pool_cents) = sum(entry.earned_cents - entry.commission_cents)
+                else sum(entry.to_pool_cents) = 0 and sum(entry.from_pool_cents) = 0 end))
+        """,
+    ),
+    db_rules.drop("line_follows_terms"),
+    db_rules.on_insert(
+      "pool_follows_shares_by_month",
+      "settlement",
+      """
+        not exists (
+          select 1 from (
+            select pooled.shares, pot.pool,
+              sum(pooled.shares) over (partition by pot.month, pot.match_id) as all_shares,
+              (select coalesce(sum(own.from_pool_cents), 0) from entry own
+                where own.month = pot.month and own.match_id = pot.match_id
+                  and own.photographer_id = pooled.photographer_id) as cents
+            from (
+              select entry.month, entry.match_id, sum(entry.to_pool_cents) as pool from entry
+              where entry.month = any(new.reworked || new.month)
+              group by entry.month, entry.match_id) pot
+            join pool_member pooled on pooled.match_id = pot.match_id) part
+          where abs(part.cents * part.all_shares - part.pool * part.shares) >= part.all_shares)
+        """,
+    ),
+    db_rules.drop("pool_follows_shares"),
+    // A negative part comes out of earlier payouts, and only then out of what was recovered.
+    db_rules.on_insert(
+      "advance_is_repaid_first_undone_last",
+      "line",
+      """
+        (new.payout_cents <= 0 or new.still_owed_cents = 0)
+          and sign(new.payout_cents) * sign(new.recovered_cents) >= 0
+          and (select sum(own.payout_cents) >= 0 and sum(own.recovered_cents) >= 0
+              and (new.recovered_cents >= 0 or sum(own.payout_cents) = 0)
+              and new.still_owed_cents + sum(own.recovered_cents)
+                = (select coalesce(sum(cents), 0) from advance where advance.match_id = new.match_id
+                  and advance.photographer_id = new.photographer_id)
+            from line own
+            where own.match_id = new.match_id and own.photographer_id = new.photographer_id)
+        """,
+    ),
+    db_rules.drop("advance_is_repaid_first"),
   ]
 }

@@ -7,7 +7,7 @@ import server/test_db
 import ./division { Allocation, Credit, Receipt, Usage }
 import ./paying { Line, MonthEntry, Standing, draw_up }
 import ./reckoning { reckon }
-import ./sharing { Member }
+import ./sharing { Entry, Member }
 import ./scene { add_coop, add_person, added, advance, pay_fee, report, settle, with_server }
 import ./money
 import ./withholding { Transfer, withhold }
@@ -262,6 +262,12 @@ test "the database refuses money under the wrong match or person, or moved to th
       sums.lines[2].payout_cents += 1
     })
 
+    // Bo has a line at the final, with nothing in it.
+    expect_sums_refused("entry_has_real_amounts", january, sums => {
+      entry = Entry.sum_of(Credit { match_id: 2, photographer_id: 4 }, [])
+      sums.lines.push(Line { ..copy sums.lines[2], entry, payout_cents: 0 })
+    })
+
     // A line has a correction that no entry accounts for.
     expect_sums_refused("line_is_its_entries", january, sums => sums.lines[2].correction_cents = 1)
 
@@ -346,7 +352,7 @@ test "the database refuses lines that ignore the rate, the agreement or an advan
     expect_load_refused("line_follows_terms", january, wrong => wrong.rate = 1010)
     expect_load_refused("line_follows_terms", january, wrong => wrong.members[2].pool_shares = 1)
     expect_load_refused("pool_follows_shares", january, wrong => wrong.members[0].pool_shares = 2)
-    for owed in [0, 999] {
+    for owed in [0, 999, 1001] {
       expect_load_refused(
         "advance_is_repaid_first",
         january,
@@ -359,11 +365,12 @@ test "the database refuses lines that ignore the rate, the agreement or an advan
       sums.lines[0].recovered_cents -= 1
       sums.lines[0].still_owed_cents += 1
       sums.lines[0].payout_cents += 1
+      sums.transfers[0].to_pay_cents += 1
     })
 
     // Her earnings at the final repay her advance for the derby.
     expect_load_refused(
-      "advance_is_repaid_first",
+      "More would have been recovered than was advanced",
       january,
       wrong => wrong.set_owed(ann_at_final, 220),
     )
@@ -391,12 +398,23 @@ test "the database refuses a line for a settled month, even one that changes no 
   with_server(() => {
     settle_a_fee()
     expect_refused(
-      "line_has_real_amounts",
+      "line_is_its_entries",
       "insert into line values ('2027-01', 1, 4, 0, 0, 0, 0, 0, 0, 0)",
     )
     expect_refused(
-      "line_has_real_amounts",
+      "line_is_its_entries",
       "insert into line values ('2027-01', 1, 4, 0, 0, 5, 5, 0, 0, 0)",
+    )
+  })
+}
+
+test "the database refuses an entry for a settled month, even one that changes no line" {
+  with_server(() => {
+    expect settle("2026-12").status() == 201
+    settle_a_fee()
+    expect_refused(
+      "entry_comes_with_its_settlement",
+      "insert into entry values ('2027-01', '2026-12', 1, 3, 0, 0, 0, 0)",
     )
   })
 }
