@@ -244,6 +244,11 @@ pub fn all_settlements(_: Treasurer) -> sql.Writable<Settlements, sql.Everyone> 
   Settlements.rows()
 }
 
+pub type Reopened {}
+Reopened is tables.Shared { name = "reopened" }
+
+pub fn reopened_months(_: Treasurer) -> sql.Writable<Reopened, sql.Everyone> { Reopened.rows() }
+
 pub type Allocations {}
 Allocations is tables.Shared { name = "allocation" }
 

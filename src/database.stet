@@ -604,5 +604,118 @@ pub Migrations is db.Schema {
         """,
     ),
     db_rules.drop("advance_is_repaid_first"),
+
+    // A month is in `reopened` until the next settlement, which reworks it. That adds allocations
+    // that hold just the differences, and name the month in `reworked`. So a receipt's latest
+    // division is the sum of its allocations. An older build would show each as a division.
+    db.step(
+      "create_reopened",
+      "create table reopened (month text primary key references settlement)",
+    ),
+    db.step(
+      "allow_reallocations",
+      """
+        alter table allocation add column reworked text,
+          drop constraint allocation_cents_check,
+          add constraint allocation_cents_check check (cents >= 0 or reworked is not null),
+          drop constraint allocation_pkey,
+          add constraint allocation_pkey
+            primary key (receipt_id, picture_id, settled_in, match_id, photographer_id)
+        """,
+    ).block_rollback(),
+    db_rules.on_insert(
+      "settlement_closes_reopened",
+      "settlement",
+      "not exists (select 1 from reopened)",
+    ),
+    db_rules.on_insert(
+      "line_was_earned_by_month",
+      "settlement",
+      """
+        not exists (
+          select 1 from (
+            select coalesce(part.reworked, part.settled_in) as month, part.match_id,
+              part.photographer_id, part.cents
+            from allocation part where part.settled_in = new.month and part.receipt_id in (
+              select receipt.id from receipt where receipt.settled_in = any(new.reworked || new.month))
+            union all
+            select entry.month, entry.match_id, entry.photographer_id, -entry.earned_cents
+            from entry where entry.settled_in = new.month) amount
+          group by amount.month, amount.match_id, amount.photographer_id
+          having sum(amount.cents) <> 0)
+        """,
+    ),
+    db_rules.drop("line_was_earned"),
+    db_rules.always(
+      "allocation_was_used_by_weight_if_closed",
+      "receipt",
+      """
+        exists (select 1 from reopened where reopened.month = receipt.settled_in)
+          or not exists (select 1
+            from (
+              select allocation.picture_id, sum(allocation.cents) as cents,
+                sum(allocation.weight) as weight, sum(sum(allocation.weight)) over () as all_weights,
+                bool_and(coalesce(allocation.reworked, allocation.settled_in) = receipt.settled_in)
+                  as is_for_its_month
+              from allocation where allocation.receipt_id = receipt.id
+              group by allocation.picture_id
+              having sum(allocation.weight) <> 0 or sum(allocation.cents) <> 0
+                or count(allocation.reworked) = 0) part
+            full join (
+              select used.picture_id, sum(used.weight) as weight from picture_use used
+              where used.client_id = receipt.client_id and used.month = receipt.month
+                and receipt.settled_in is not null and receipt.picture_id is null
+              group by used.picture_id
+              union all
+              select receipt.picture_id, 1
+              where receipt.settled_in is not null and receipt.picture_id is not null) due
+              on due.picture_id = part.picture_id
+            where (part.is_for_its_month and part.weight = due.weight
+              and abs(part.cents * part.all_weights - receipt.cents * part.weight) < part.all_weights)
+              is not true)
+        """,
+    ),
+    db_rules.drop("allocation_was_used_by_weight"),
+    // A reallocation may take from an old credit, so it's the sum that has to follow the picture's.
+    // Nothing else would keep allocations from being added to a month while it's reopened.
+    db.step(
+      "rework_follows_credit",
+      """
+        create or replace function check_credits() returns trigger language plpgsql as $$ begin
+          if exists (select 1 from added where added.reworked is null
+              and (added.match_id, added.photographer_id) <>
+                (select picture.match_id, picture.photographer_id from picture
+                  where picture.id = added.picture_id)) then
+            raise check_violation using constraint = 'allocation_follows_credit',
+              message = 'the transaction would break the rule allocation_follows_credit';
+          end if;
+          if exists (select 1 from (select distinct settled_in, reworked from added) part
+              where (part.reworked is not null or part.settled_in in (select month from reopened))
+                and not exists (select 1 from settlement where settlement.month = part.settled_in
+                  and settlement.saved_by = txid_current()
+                  and part.reworked = any(settlement.reworked))) then
+            raise check_violation using constraint = 'allocation_comes_with_its_settlement',
+              message = 'the transaction would break the rule allocation_comes_with_its_settlement';
+          end if;
+          return null;
+        end $$;
+        create function check_reworked_credits() returns trigger language plpgsql as $$ begin
+          if exists (select 1 from allocation part
+              where part.receipt_id in (select id from receipt where settled_in = any(new.reworked))
+              group by part.receipt_id, part.picture_id, part.match_id, part.photographer_id
+              having (sum(part.weight) <> 0 or sum(part.cents) <> 0)
+                and (part.match_id, part.photographer_id) <>
+                  (select picture.match_id, picture.photographer_id from picture
+                    where picture.id = part.picture_id)) then
+            raise check_violation using constraint = 'rework_follows_credit',
+              message = 'the transaction would break the rule rework_follows_credit';
+          end if;
+          return null;
+        end $$;
+        create constraint trigger rework_follows_credit after insert on settlement
+          initially deferred for each row when (cardinality(new.reworked) > 0)
+          execute function check_reworked_credits()
+        """,
+    ),
   ]
 }

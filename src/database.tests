@@ -228,9 +228,11 @@ fn save_january(sums: Sums, unused_fees: [Int] = [2]) -> Text {
   "saved"
 }
 
+// If the lines are spoiled, the transfers are made to agree with them.
 fn expect_sums_refused(rule: Str, loaded: Loaded, spoil: fn(edit Sums)) {
   var sums = loaded.reckon()
   spoil(edit sums)
+  if sums.lines != loaded.reckon().lines { sums.transfers = withhold(sums.lines, Map()) }
   expect save_january(sums).contains(rule)
 }
 
@@ -365,7 +367,6 @@ test "the database refuses lines that ignore the rate, the agreement or an advan
       sums.lines[0].recovered_cents -= 1
       sums.lines[0].still_owed_cents += 1
       sums.lines[0].payout_cents += 1
-      sums.transfers[0].to_pay_cents += 1
     })
 
     // Her earnings at the final repay her advance for the derby.

@@ -91,9 +91,14 @@ fn list_receipts(
 
 data Allocation is Json, Row { picture_id: Int, weight: Int, cents: Int }
 
-// A receipt has none until it's settled, or if it went to the cooperative.
+// A receipt has none until it's settled, or if it went to the cooperative. A rework saves just the
+// differences, so their sum is the latest division.
 fn list_allocations(viewer: Viewer, edit tx: Tx, id: Int, paging: Paging) -> Page<Allocation> {
   _ = error.found(tx.find<Receipt>(access.visible_receipts(viewer), id))
-  rows = access.visible_divisions(viewer).where("receipt_id = {id}")
+  rows: sql.Rows<Allocation> = """
+    select picture_id, sum(weight)::bigint as weight, sum(cents)::bigint as cents
+    from {access.visible_divisions(viewer)} where receipt_id = {id}
+    group by picture_id having sum(weight) > 0
+    """
   tx.page<Allocation>(rows, "picture_id", paging.page())
 }

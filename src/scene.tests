@@ -154,6 +154,8 @@ pub fn settle(month: Str, commission_basis_points: Int = 0, unused_fees: [Int] =
   treasurer().post("/settlements", body.finish())
 }
 
+pub fn reopen(month: Str) -> Reply { treasurer().post("/settlements/{month}/reopen", "") }
+
 // Each photographer's id, what was recovered from them, and their payout.
 pub fn payouts(month: Str) -> List<(Int, Int, Int)> {
   page = treasurer().get("/settlements/{month}/payouts")

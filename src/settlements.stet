@@ -1,7 +1,8 @@
 // The treasurer settles a month. That takes every unsettled receipt for it or an earlier one, apart
-// from the fees that it leaves waiting. reckoning.stet, paying.stet and withholding.stet do the
-// sums, and this module loads and saves them.
+// from the fees that it leaves waiting, and reworks every month that has been reopened. Other
+// modules do the sums, and this one loads and saves them.
 import error
+import format
 import json { Json }
 import sql { Row }
 import time { YearMonth }
@@ -13,13 +14,15 @@ import ./division { Allocation, Credit, Receipt, Usage }
 import ./money { BasisPoints, Cents, Payment }
 import ./paying { Line, MonthEntry, Standing, draw_up }
 import ./reckoning { Reckoning, reckon }
-import ./sharing { Member }
+import ./reworking { Counted, Differences, Reallocation, differences }
+import ./sharing { Entry, Member }
 import ./wire { Paging }
 import ./withholding { Transfer, withhold }
 
 pub fn add_routes(edit router: http.Router<Text>) {
   whole_month = http.Options { time_limit: 10m, cpu: 30s, memory: 2 << 30 }
   router.with(whole_month, group => group.change("POST /settlements", add_settlement))
+  router.change("POST /settlements/:month/reopen", reopen)
   router.read("GET /settlements", list_settlements)
   router.query("GET /settlements/:month/payouts", list_payouts)
 }
@@ -32,7 +35,7 @@ data NewSettlement is Json {
 }
 
 // The cooperative's share is `commission_cents` and `unused_cents`. `waiting_cents` is in none of
-// the other totals.
+// the other totals. `reworked` has the months whose differences are in them.
 data Settlement is Json, Row {
   month: YearMonth,
   commission_basis_points: Int,
@@ -42,12 +45,19 @@ data Settlement is Json, Row {
   commission_cents: Int,
   unused_cents: Int,
   waiting_cents: Int,
+  reworked: List<YearMonth>,
 }
+
+data ShownSettlement is Json, Row { settlement: format.Flat<Settlement>, reopened: Bool }
 
 // The month in the time zone that's furthest behind.
 fn earliest_month(now: Moment) -> YearMonth { time.date(now - 12h).year_month() }
 
-fn add_settlement(treasurer: Treasurer, edit tx: Tx, new: NewSettlement) -> Created<Settlement> {
+fn add_settlement(
+  treasurer: Treasurer,
+  edit tx: Tx,
+  new: NewSettlement,
+) -> Created<ShownSettlement> {
   if new.month >= earliest_month(Clock.now()) {
     fail error.conflict("that month hasn't ended", code: "month_not_over")
   }
@@ -61,9 +71,68 @@ fn add_settlement(treasurer: Treasurer, edit tx: Tx, new: NewSettlement) -> Crea
   receipts = load_receipts(treasurer, edit tx, new.month, Set.of(new.unused_fees))
   members = load_members(treasurer, edit tx, receipts)
   reckoning = reckon(receipts, members, new.commission_basis_points)
-  entries = reckoning.entries.map(entry => MonthEntry { month: new.month, entry })
-  Created(save(treasurer, edit tx, new, receipts, reckoning, entries))
+  reworks = rework_reopened(treasurer, edit tx)
+  settlement = save(treasurer, edit tx, new, receipts, reckoning, reworks)
+  Created(ShownSettlement { settlement: format.Flat(settlement), reopened: false })
 }
+
+fn check_settled(treasurer: Treasurer, edit tx: Tx, month: YearMonth) {
+  _ = error.found(
+    tx.one<Text>("select month from {access.all_settlements(treasurer)} where month = {month}")
+  )
+}
+
+// ## Reworking
+
+fn reopen(treasurer: Treasurer, edit tx: Tx, month: YearMonth) {
+  check_settled(treasurer, edit tx, month)
+  tx.execute("""
+    insert into {access.reopened_months(treasurer)} (month) values ({month})
+    on conflict (month) do nothing
+    """)
+}
+
+data Terms is Row { month: YearMonth, commission_basis_points: BasisPoints }
+data Rework { month: YearMonth, differences: Differences }
+
+// Returns them oldest first.
+fn rework_reopened(treasurer: Treasurer, edit tx: Tx) -> List<Rework> {
+  reopened = tx.all<Terms>("""
+    select month, commission_basis_points from {access.reopened_months(treasurer)}
+    join {access.all_settlements(treasurer)} using (month) order by month
+    """)
+  reopened.map(terms => rework(treasurer, edit tx, terms))
+}
+
+data SettledReceipt is Row { id: Int, cents: Payment }
+
+fn rework(treasurer: Treasurer, edit tx: Tx, terms: Terms) -> Rework {
+  settled = access.all_receipts(treasurer).where("settled_in = {terms.month}").read_only()
+  used = load_uses(treasurer, edit tx, settled)
+
+  // A settled fee with no use has already gone to the cooperative, and stays there.
+  receipts = tx.all<SettledReceipt>("select id, cents from {settled} order by id").map(receipt => {
+    Receipt {
+      id: receipt.id,
+      cents: receipt.cents,
+      used: used.get(receipt.id) else [],
+      is_named_unused: true,
+    }
+  })
+
+  allocations = tx.all<Allocation>("""
+    select receipt_id, picture_id, match_id, photographer_id,
+      sum(weight)::bigint as weight, sum(cents)::bigint as cents
+    from {access.all_allocations(treasurer)} where receipt_id in (select paid.id from {settled} paid)
+    group by receipt_id, picture_id, match_id, photographer_id having sum(weight) > 0
+    """)
+  entries =
+    tx.all<Entry>("select * from {access.all_entries(treasurer)} where month = {terms.month}")
+  now = reckon(receipts, load_members(treasurer, edit tx, receipts), terms.commission_basis_points)
+  Rework { month: terms.month, differences: differences(Counted { allocations, entries }, now) }
+}
+
+// ## Loading
 
 data DueReceipt is Row { id: Int, cents: Payment, is_fee: Bool }
 data ReceiptUsage is Row { receipt_id: Int, usage: Usage }
@@ -83,10 +152,25 @@ fn load_receipts(
     code: "unknown_fee",
   )
 
+  used = load_uses(treasurer, edit tx, due.read_only())
+  receipts.map(receipt => Receipt {
+    id: receipt.id,
+    cents: receipt.cents,
+    used: used.get(receipt.id) else [],
+    is_named_unused: unused_fees.has(receipt.id),
+  })
+}
+
+// Returns the pictures that each receipt paid for, by its id.
+fn load_uses(
+  treasurer: Treasurer,
+  edit tx: Tx,
+  receipts: sql.Rows<access.Receipts>,
+) -> Map<Int, List<Usage>> {
   reported = tx.all<ReceiptUsage>("""
     select fee.id as receipt_id, picture.id as picture_id, picture.match_id,
       picture.photographer_id, sum(used.weight)::bigint as weight
-    from {due} fee
+    from {receipts} fee
     join {access.all_uses(treasurer)} used
       on used.client_id = fee.client_id and used.month = fee.month
     join {access.pictures()} picture on picture.id = used.picture_id
@@ -97,18 +181,13 @@ fn load_receipts(
   bought = tx.all<ReceiptUsage>("""
     select sale.id as receipt_id, picture.id as picture_id, picture.match_id,
       picture.photographer_id, 1::bigint as weight
-    from {due} sale join {access.pictures()} picture on picture.id = sale.picture_id
+    from {receipts} sale join {access.pictures()} picture on picture.id = sale.picture_id
     """)
 
   var used = Map<Int, List<Usage>>()
   for found in reported + bought { used.get_or_insert(found.receipt_id, []).push(found.usage) }
 
-  receipts.map(receipt => Receipt {
-    id: receipt.id,
-    cents: receipt.cents,
-    used: used.get(receipt.id) else [],
-    is_named_unused: unused_fees.has(receipt.id),
-  })
+  used
 }
 
 // Returns the whole team of each match that the receipts paid for a picture of.
@@ -155,8 +234,11 @@ fn load_overpaid(treasurer: Treasurer, edit tx: Tx) -> Map<Int, Cents> {
   Map.of(latest, transfer => (transfer.photographer_id, transfer.overpaid_cents))
 }
 
+// ## Saving
+
 data SavedSettlement is Row { settlement: Settlement, unused_fees: List<Int> }
 data SettledAllocation is Row { settled_in: YearMonth, allocation: Allocation }
+data SettledReallocation is Row { settled_in: YearMonth, reworked: YearMonth, change: Reallocation }
 data SettledEntry is Row { settled_in: YearMonth, counted: MonthEntry }
 data SettledLine is Row { settled_in: YearMonth, line: Line }
 data SettledTransfer is Row { settled_in: YearMonth, transfer: Transfer }
@@ -167,9 +249,18 @@ fn save(
   new: NewSettlement,
   receipts: [Receipt],
   reckoning: Reckoning,
-  entries: [MonthEntry],
+  reworks: [Rework],
 ) -> Settlement {
   settled_in = new.month
+  var entries = reckoning.entries.map(entry => MonthEntry { month: settled_in, entry })
+  var reallocations = List<SettledReallocation>()
+  for done in reworks {
+    for entry in done.differences.entries { entries.push(MonthEntry { month: done.month, entry }) }
+    for change in done.differences.reallocations {
+      reallocations.push(SettledReallocation { settled_in, reworked: done.month, change })
+    }
+  }
+
   credits = Set.of(entries.map(counted => counted.entry.credit))
   lines = draw_up(settled_in, entries, load_standings(treasurer, edit tx, credits.keys()))
   transfers = withhold(lines, load_overpaid(treasurer, edit tx))
@@ -181,8 +272,9 @@ fn save(
     payout_cents: lines.sum(line => line.payout_cents),
     recovered_cents: lines.sum(line => line.recovered_cents),
     commission_cents: lines.sum(line => line.entry.commission_cents),
-    unused_cents: reckoning.unused_cents,
+    unused_cents: reckoning.unused_cents + reworks.sum(done => done.differences.unused_cents),
     waiting_cents: reckoning.waiting_cents,
+    reworked: reworks.map(done => done.month),
   }
 
   tx.insert(access.all_settlements(treasurer), SavedSettlement {
@@ -198,6 +290,7 @@ fn save(
     access.all_allocations(treasurer),
     reckoning.allocations.map(allocation => SettledAllocation { settled_in, allocation }),
   )
+  _ = tx.insert_all(access.all_allocations(treasurer), reallocations)
   _ = tx.insert_all(
     access.all_lines(treasurer),
     lines.map(line => SettledLine { settled_in, line }),
@@ -210,11 +303,21 @@ fn save(
     access.all_transfers(treasurer),
     transfers.map(transfer => SettledTransfer { settled_in, transfer }),
   )
+  tx.execute(
+    "delete from {access.reopened_months(treasurer)} where month = any({settlement.reworked})"
+  )
   settlement
 }
 
-fn list_settlements(treasurer: Treasurer, paging: Paging) -> Page<Settlement> {
-  db.page<Settlement>(access.all_settlements(treasurer), "month", paging.page())
+// ## Lists
+
+fn list_settlements(treasurer: Treasurer, paging: Paging) -> Page<ShownSettlement> {
+  shown: sql.Rows<ShownSettlement> = """
+    select settlement.*, exists (select 1 from {access.reopened_months(treasurer)}
+      where reopened.month = settlement.month) as reopened
+    from {access.all_settlements(treasurer)}
+    """
+  db.page<ShownSettlement>(shown, "month", paging.page())
 }
 
 data Payout is Json, Row {
@@ -232,9 +335,7 @@ fn list_payouts(
   month: YearMonth,
   paging: Paging,
 ) -> Page<Payout> {
-  _ = error.found(
-    tx.one<Text>("select month from {access.all_settlements(treasurer)} where month = {month}")
-  )
+  check_settled(treasurer, edit tx, month)
   payouts: sql.Rows<Payout> = """
     select photographer_id, sum(recovered_cents)::bigint as recovered_cents,
       sum(payout_cents)::bigint as payout_cents, to_pay_cents, overpaid_cents

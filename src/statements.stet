@@ -75,12 +75,16 @@ fn show_statement(viewer: Viewer, edit tx: Tx, id: Int, month: YearMonth) -> Sta
     where line.photographer_id = {id} and line.settled_in = {month} order by line.match_id
     """)
 
+  // A reworked month adds only the pictures that it made a difference to.
   earnings = tx.all<PictureAtMatch>("""
     select earned.match_id, earned.picture_id, picture.caption, earned.earned_cents
     from (
       select match_id, picture_id, sum(cents)::bigint as earned_cents
-      from {access.visible_earnings(viewer)}
-      where photographer_id = {id} and settled_in = {month} group by match_id, picture_id
+      from (
+        select match_id, picture_id, sum(cents) as cents from {access.visible_earnings(viewer)}
+        where photographer_id = {id} and settled_in = {month}
+        group by match_id, picture_id, reworked having reworked is null or sum(cents) <> 0
+      ) by_month group by match_id, picture_id
     ) earned
     join {access.pictures()} on picture.id = earned.picture_id order by earned.picture_id
     """)

@@ -1,0 +1,213 @@
+// The treasurer reopens a settled month, and the next settlement puts it right.
+import json { Json }
+import keys
+import server/scenarios
+import ./scene {
+  Coop, Person, add_coop, add_person, added, advance, buy, pay_fee, picture_json, reopen, report,
+  settle, treasurer, with_server,
+}
+
+with scenarios, Keys, keys.KeyChecks = scene.fake_keys()
+
+data September { coop: Coop, ann: Person, bob: Person, post: Person, echo: Person }
+
+// Picture 1 is Ann's and picture 2 is Bob's, both at match 1, and picture 3 is Ann's at match 2.
+// Receipt 1 is the Post's, which paid for use 1. Receipt 2 is the Echo's, which used nothing.
+fn settle_september() -> September {
+  (coop, post, echo) = (add_coop(), add_person("post", :client), add_person("echo", :client))
+  for (match_id, by) in [(1, coop.ann), (1, coop.bo), (2, coop.ann)] {
+    _ = coop.add_picture(match_id, by)
+  }
+
+  _ = added(advance(1, coop.ann, 12_000))
+  _ = added(report(post, 1, "front_page", "2026-09-06"))
+  _ = added(pay_fee(post, "2026-09", 50_000))
+  _ = added(pay_fee(echo, "2026-09", 30_000))
+  expect json.decode<Totals>(settle("2026-09", 1000, [2]).body) == september_totals()
+  September { ann: coop.ann, bob: coop.bo, coop, post, echo }
+}
+
+data Totals is Json {
+  receipts_cents: Int = 0,
+  payout_cents: Int = 0,
+  recovered_cents: Int = 0,
+  commission_cents: Int = 0,
+  unused_cents: Int = 0,
+  waiting_cents: Int = 0,
+  reworked: List<Text> = [],
+}
+
+fn september_totals() -> Totals {
+  Totals {
+    receipts_cents: 80_000,
+    payout_cents: 33_000,
+    recovered_cents: 12_000,
+    commission_cents: 5000,
+    unused_cents: 30_000,
+  }
+}
+
+fn settle_later(month: Str) -> Totals {
+  settled = settle(month, 2000)
+  expect settled.status() == 201 and settled.json_at("reopened") == "false"
+  json.decode<Totals>(settled.body)
+}
+
+data Earned is Json { picture_id: Int, earned_cents: Int }
+
+fn earned(picture_id: Int, earned_cents: Int) -> Earned { Earned { picture_id, earned_cents } }
+
+data AtMatch is Json {
+  match_id: Int = 1,
+  earned_cents: Int = 0,
+  commission_cents: Int = 0,
+  to_pool_cents: Int = 0,
+  from_pool_cents: Int = 0,
+  correction_cents: Int = 0,
+  recovered_cents: Int = 0,
+  payout_cents: Int = 0,
+  still_owed_cents: Int = 0,
+  pictures: List<Earned> = [],
+}
+
+fn statement(of: Person, month: Str) -> scenarios.Reply {
+  of.api.get("/photographers/{of.id}/statements/{month}")
+}
+
+fn matches(of: Person, month: Str) -> List<AtMatch> {
+  json.decode<List<AtMatch>>(statement(of, month).json_at("matches"))
+}
+
+data Paid is Json {
+  photographer_id: Int? = none,
+  month: Text? = none,
+  payout_cents: Int,
+  to_pay_cents: Int,
+  overpaid_cents: Int,
+}
+
+fn Paid.amounts(self) -> (Int, Int, Int) { (@payout_cents, @to_pay_cents, @overpaid_cents) }
+
+// Their payout, what they're to be paid and what they're overpaid. Both lists have to agree.
+fn paid(to: Person, month: Str) -> (Int, Int, Int) {
+  amounts = json.decode<Paid>(statement(to, month).body).amounts()
+  for path in ["/settlements/{month}/payouts", "/photographers/{to.id}/statements"] {
+    items = json.decode<List<Paid>>(treasurer().get(path).json_at("items"))
+    own = items.filter(item => item.photographer_id == to.id or item.month == month)
+    expect own.map(item => item.amounts()) == [amounts]
+  }
+
+  amounts
+}
+
+// Picture 1 has become someone's, at that match.
+fn gained(match_id: Int) -> AtMatch {
+  AtMatch {
+    match_id,
+    earned_cents: 50_000,
+    commission_cents: 5000,
+    correction_cents: 45_000,
+    payout_cents: 45_000,
+    pictures: [earned(1, 50_000)],
+  }
+}
+
+// It's no longer Ann's at match 1.
+fn lost() -> AtMatch {
+  AtMatch {
+    earned_cents: -50_000,
+    commission_cents: -5000,
+    correction_cents: -45_000,
+    recovered_cents: -12_000,
+    payout_cents: -33_000,
+    still_owed_cents: 12_000,
+    pictures: [earned(1, -50_000)],
+  }
+}
+
+fn advance_undone() -> Totals {
+  Totals { payout_cents: 12_000, recovered_cents: -12_000, reworked: ["2026-09"] }
+}
+
+test "a wrong credit is put right, and the overpayment is withheld from another match" {
+  with_server(() => {
+    September { coop, ann, bob, post, .. } = settle_september()
+    (old_list, old_statement) = (treasurer().get("/settlements"), statement(ann, "2026-09").body)
+    expect coop.editor.put("/pictures/1", picture_json(1, bob.id)).status() == 204
+    expect coop.editor.delete("/matches/1/photographers/{ann.id}").status() == 204
+    for _ in 0..2 { expect reopen("2026-09").status() == 204 }
+    expect treasurer().get("/settlements").json_at("items.0.reopened") == "true"
+
+    expect settle_later("2026-10") == advance_undone()
+    expect matches(ann, "2026-10") == [lost()] and paid(ann, "2026-10") == (-33_000, 0, 33_000)
+    expect matches(bob, "2026-10") == [gained(1)] and paid(bob, "2026-10") == (45_000, 45_000, 0)
+    owing = `{"match_id":1,"name":"Derby","played_on":"2027-01-09","status":"owing",`
+      + `"earned_cents":50000,"advanced_cents":12000,"recovered_cents":0,"still_owed_cents":12000}`
+    expect treasurer().get("/coverage").json_at("items.0") == owing
+
+    list = treasurer().get("/settlements")
+    expect list.json_at("items.0") == old_list.json_at("items.0")
+    expect list.json_at("items.0.reopened") == "false" and list.json_at("items.0.reworked") == "[]"
+    expect json.decode<Totals>(list.json_at("items.1")) == advance_undone()
+    expect statement(ann, "2026-09").body == old_statement
+    expect paid(ann, "2026-09") == (33_000, 33_000, 0)
+
+    for month in ["2026-11", "2026-12"] { _ = added(buy(post, 3, month, 25_000)) }
+    for month in ["2026-11", "2026-12"] { expect settle_later(month).reworked.is_empty() }
+    expect paid(ann, "2026-11") == (20_000, 0, 13_000)
+    expect paid(ann, "2026-12") == (20_000, 7000, 0)
+    expect treasurer().get("/coverage").json_at("items.0") == owing
+  })
+}
+
+test "a missed pool is shared out, and no picture's earnings change" {
+  with_server(() => {
+    September { coop, ann, bob, .. } = settle_september()
+    expect coop.set_pool(1, [(ann.id, 1), (bob.id, 4)]).status() == 204
+    expect reopen("2026-09").status() == 204
+    expect settle_later("2026-10")
+      == Totals { payout_cents: 3000, recovered_cents: -3000, reworked: ["2026-09"] }
+    expect matches(ann, "2026-10") == [
+      AtMatch {
+        to_pool_cents: 45_000,
+        from_pool_cents: 9000,
+        correction_cents: -36_000,
+        recovered_cents: -3000,
+        payout_cents: -33_000,
+        still_owed_cents: 3000,
+      },
+    ]
+    expect matches(bob, "2026-10")
+      == [AtMatch { from_pool_cents: 36_000, correction_cents: 36_000, payout_cents: 36_000 }]
+    expect paid(ann, "2026-10") == (-33_000, 0, 33_000)
+    expect paid(bob, "2026-10") == (36_000, 36_000, 0)
+  })
+}
+
+test "a picture's money moves to the right match only once the treasurer reopens its month" {
+  with_server(() => {
+    September { coop, ann, post, .. } = settle_september()
+    expect coop.editor.put("/pictures/1", picture_json(2, ann.id)).status() == 204
+    expect reopen("2026-08").status() == 404
+    for caller in [coop.editor, ann.api, post.api] {
+      expect caller.post("/settlements/2026-09/reopen", "").status() == 403
+    }
+
+    expect settle_later("2026-10") == Totals {}
+    expect reopen("2026-09").status() == 204
+    expect settle_later("2026-11") == advance_undone()
+    expect matches(ann, "2026-11") == [lost(), gained(2)]
+    expect paid(ann, "2026-11") == (12_000, 12_000, 0)
+  })
+}
+
+test "a month that an older build settled can be reworked" {
+  scene.with_old_september(() => {
+    expect reopen("2026-09").status() == 204
+    expect settle_later("2026-10") == Totals { reworked: ["2026-09"] }
+    expect add_person("eve", :editor).api.put("/pictures/1", picture_json(1, 3)).status() == 204
+    expect reopen("2026-09").status() == 204
+    expect settle_later("2026-11") == advance_undone()
+    expect scene.payouts("2026-11") == [(2, -12_000, -33_000), (3, 0, 45_000)]
+  })
+}
