@@ -262,6 +262,15 @@ pub fn visible_divisions(viewer: Viewer) -> sql.Rows<Allocations> {
   Allocations.rows().read_only().where("receipt_id in (select paid.id from {receipts} paid)")
 }
 
+// The client's own fees that are divided among pictures, and that the next settlement will rework.
+pub fn own_fees_to_rework(client: Client) -> sql.Rows<Receipts> {
+  Receipts.readable(client.user.owner()).where("""
+    receipt.picture_id is null
+      and exists (select 1 from {Reopened.rows()} where reopened.month = receipt.settled_in)
+      and exists (select 1 from {Allocations.rows()} where allocation.receipt_id = receipt.id)
+    """)
+}
+
 // What each of the viewer's own pictures earned.
 pub fn visible_earnings(viewer: Viewer) -> sql.Rows<Allocations> {
   all = Allocations.rows().read_only()

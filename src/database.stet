@@ -628,6 +628,62 @@ pub Migrations is db.Schema {
       "settlement",
       "not exists (select 1 from reopened)",
     ),
+    // Rules are checked in this order. These two come before the others that read uses, so that a
+    // client is given their message.
+    db_rules.on_insert(
+      "use_is_reported_while_open",
+      "picture_use",
+      """
+        not exists (select 1 from receipt fee where fee.client_id = new.client_id
+          and fee.month = new.month and fee.picture_id is null and fee.settled_in is not null
+          and not exists (select 1 from reopened where reopened.month = fee.settled_in))
+        """,
+      message: "Your fee for that month has been divided.",
+    ),
+    db_rules.drop("use_comes_before_settlement"),
+    db_rules.on_delete(
+      "use_is_withdrawn_while_open",
+      "picture_use",
+      """
+        not exists (select 1 from receipt fee where fee.client_id = old.client_id
+          and fee.month = old.month and fee.picture_id is null and fee.settled_in is not null
+          and not exists (select 1 from reopened where reopened.month = fee.settled_in))
+        """,
+      message: "Your fee for that month has been divided.",
+    ),
+    db_rules.drop("settled_use_is_kept"),
+    // A divided fee keeps a use, and an undivided one has a use only while its month is reopened.
+    db_rules.always(
+      "receipt_is_allocated_for_good",
+      "receipt",
+      """
+        case when settled_in is null then true
+          when exists (select 1 from allocation where allocation.receipt_id = receipt.id)
+          then cents = (select sum(allocation.cents) from allocation
+              where allocation.receipt_id = receipt.id)
+            and (picture_id is not null or exists (select 1 from picture_use used
+              where used.client_id = receipt.client_id and used.month = receipt.month))
+          else picture_id is null
+            and (exists (select 1 from reopened where reopened.month = receipt.settled_in)
+              or not exists (select 1 from picture_use used
+                where used.client_id = receipt.client_id and used.month = receipt.month)) end
+        """,
+    ),
+    db_rules.drop("receipt_is_allocated"),
+    db_rules.on_insert(
+      "unused_is_idle_fees_less_reworked",
+      "settlement",
+      """
+        new.unused_cents
+          = (select coalesce(sum(fee.cents), 0) from receipt fee
+            where fee.settled_in = new.month and fee.picture_id is null
+              and not exists (select 1 from picture_use used
+                where used.client_id = fee.client_id and used.month = fee.month))
+          - (select coalesce(sum(entry.earned_cents), 0) from entry
+            where entry.settled_in = new.month and entry.month < new.month)
+        """,
+    ),
+    db_rules.drop("unused_is_idle_fees"),
     db_rules.on_insert(
       "line_was_earned_by_month",
       "settlement",

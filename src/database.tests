@@ -328,7 +328,7 @@ test "the database refuses a fee that isn't divided by the recorded uses and cre
     })
 
     // A picture that one client used is listed under the other, who used nothing.
-    expect_sums_refused(weights, january, sums => {
+    expect_sums_refused("receipt_is_allocated", january, sums => {
       sums.allocations.push(Allocation { ..copy sums.allocations[0], receipt_id: 2, cents: 0 })
     })
 

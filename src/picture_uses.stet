@@ -1,5 +1,6 @@
 // Clients report where they used pictures, which decides how their fee is divided. Once a month's
-// fee has been divided, the database refuses any change to that client's uses in that month.
+// fee has been divided, the database refuses any change to that client's uses in that month,
+// unless the month that it was settled in has been reopened.
 import error
 import json { Json }
 import sql { Row }
@@ -53,7 +54,18 @@ fn report_use(client: Client, edit tx: Tx, new: NewUse) -> Created<Added> {
 }
 
 fn withdraw_use(client: Client, edit tx: Tx, id: Int) {
-  tx.must_change("delete from {access.own_uses(client)} where id = {id}")
+  uses = access.own_uses(client)
+  fee_that_needs_it = tx.one<Int>("""
+    select fee.id from {uses} used
+    join {access.own_fees_to_rework(client)} fee on fee.month = used.month
+    where used.id = {id}
+      and not exists (select 1 from {uses} other where other.month = fee.month and other.id <> {id})
+    """)
+  if fee_that_needs_it is not none {
+    fail error.conflict("a fee that's divided among pictures has to keep a use", code: "last_use")
+  }
+
+  tx.must_change("delete from {uses} where id = {id}")
 }
 
 data Use is Json, Row {

@@ -160,6 +160,121 @@ test "a wrong credit is put right, and the overpayment is withheld from another 
   })
 }
 
+fn allocations(receipt_id: Int) -> Text {
+  treasurer().get("/receipts/{receipt_id}/allocations").json_at("items")
+}
+
+// A picture has gained what a back page earns of the Post's fee, or with a sign of -1, lost it.
+fn back_page(picture_id: Int, sign: Int) -> AtMatch {
+  AtMatch {
+    earned_cents: sign * 18_750,
+    commission_cents: sign * 1875,
+    correction_cents: sign * 16_875,
+    payout_cents: sign * 16_875,
+    pictures: [earned(picture_id, sign * 18_750)],
+  }
+}
+
+test "a forgotten use is paid for, and a month can be reworked again" {
+  with_server(() => {
+    September { ann, bob, post, .. } = settle_september()
+    expect report(post, 2, "back_page", "2026-09-07").status() == 409
+    expect reopen("2026-09").status() == 204
+    forgotten = added(report(post, 2, "back_page", "2026-09-07"))
+    _ = added(buy(post, 1, "2026-10", 10_000))
+    expect settle_later("2026-10") == Totals {
+      receipts_cents: 10_000,
+      payout_cents: 8000,
+      commission_cents: 2000,
+      reworked: ["2026-09"],
+    }
+
+    anns = AtMatch {
+      earned_cents: -8750,
+      commission_cents: 125,
+      correction_cents: -16_875,
+      payout_cents: -8875,
+      pictures: [earned(1, -8750)],
+    }
+
+    expect matches(ann, "2026-10") == [anns] and paid(ann, "2026-10") == (-8875, 0, 8875)
+    expect matches(bob, "2026-10") == [back_page(2, 1)]
+    expect paid(bob, "2026-10") == (16_875, 16_875, 0)
+    expect allocations(1)
+      == `[{"picture_id":1,"weight":20,"cents":31250},{"picture_id":2,"weight":12,"cents":18750}]`
+    expect report(post, 2, "back_page", "2026-09-07").status() == 409
+
+    for month in ["2026-10", "2026-09"] { expect reopen(month).status() == 204 }
+    expect settle_later("2026-11") == Totals { reworked: ["2026-09", "2026-10"] }
+    expect scene.payouts("2026-11").is_empty()
+    for person in [ann, bob] { expect statement(person, "2026-11").status() == 404 }
+
+    expect reopen("2026-09").status() == 204
+    expect post.api.delete("/uses/{forgotten}").status() == 204
+    refused = post.api.delete("/uses/1")
+    expect refused.status() == 409 and refused.text_at("code") == "last_use"
+    expect settle_later("2026-12") == Totals { reworked: ["2026-09"] }
+    expect matches(ann, "2026-12") == [back_page(1, 1)]
+    expect paid(ann, "2026-12") == (16_875, 8000, 0)
+    expect matches(bob, "2026-12") == [back_page(2, -1)]
+    expect paid(bob, "2026-12") == (-16_875, 0, 16_875)
+    expect allocations(1) == `[{"picture_id":1,"weight":20,"cents":50000}]`
+  })
+}
+
+test "a fee that wasn't unused after all comes back from the cooperative, for good" {
+  with_server(() => {
+    September { ann, bob, echo, .. } = settle_september()
+    expect reopen("2026-09").status() == 204
+    first = added(report(echo, 2, "web_article", "2026-09-07"))
+    expect echo.api.delete("/uses/{first}").status() == 204
+    again = added(report(echo, 2, "web_article", "2026-09-07"))
+    expect settle_later("2026-10") == Totals {
+      payout_cents: 27_000,
+      commission_cents: 3000,
+      unused_cents: -30_000,
+      reworked: ["2026-09"],
+    }
+
+    expect paid(bob, "2026-10") == (27_000, 27_000, 0) and statement(ann, "2026-10").status() == 404
+    expect allocations(2) == `[{"picture_id":2,"weight":4,"cents":30000}]`
+    expect echo.api.get("/receipts").text_at("items.0.settled_in") == "2026-09"
+
+    expect echo.api.delete("/uses/{again}").contains("has been divided")
+    expect reopen("2026-09").status() == 204
+    expect echo.api.delete("/uses/{again}").text_at("code") == "last_use"
+  })
+}
+
+test "a reopened month's receipts stay settled" {
+  with_server(() => {
+    _ = settle_september()
+    expect reopen("2026-09").status() == 204
+    for id in [1, 2] { expect treasurer().delete("/receipts/{id}").status() == 409 }
+    expect treasurer().get("/receipts?waiting=true").json_at("items") == "[]"
+    expect settle("2026-10", 2000, [2]).text_at("code") == "unknown_fee"
+    expect settle("2026-09").text_at("code") == "already_settled"
+    expect settle_later("2026-10") == Totals { reworked: ["2026-09"] }
+  })
+}
+
+test "a late fee's uses open with the month that it was settled in, and are paid at its rate" {
+  with_server(() => {
+    September { bob, .. } = settle_september()
+    mail = add_person("mail", :client)
+    _ = added(report(mail, 3, "web_thumbnail", "2026-09-06"))
+    _ = added(pay_fee(mail, "2026-09", 1000))
+    expect settle_later("2026-10").receipts_cents == 1000
+
+    expect reopen("2026-09").status() == 204
+    expect report(mail, 2, "web_thumbnail", "2026-09-07").status() == 409
+    expect reopen("2026-10").status() == 204
+    _ = added(report(mail, 2, "web_thumbnail", "2026-09-07"))
+    expect settle("2026-11", 0).status() == 201
+    expect paid(bob, "2026-11") == (400, 400, 0)
+  })
+}
+
 test "a missed pool is shared out, and no picture's earnings change" {
   with_server(() => {
     September { coop, ann, bob, .. } = settle_september()
