@@ -1,12 +1,15 @@
 #!/usr/bin/env python3
 """Settles a large month on the built server while clients go on reporting, and checks the money.
+Then reworks it, with some of the pictures credited to someone else.
 
-The month is loaded by SQL, since that many requests would take minutes. CLIENTS sets its size.
+The month is loaded by SQL, since that many requests would take minutes. CLIENTS sets its size,
+and MISCREDITED the percentage of pictures that are corrected.
 """
 import os, threading, time
 from served import run_sql, server, sign_in
 
 CLIENTS = int(os.environ.get("CLIENTS", 50))
+MISCREDITED = int(os.environ.get("MISCREDITED", 10))
 PHOTOGRAPHERS, MATCHES, PICTURES, USES_PER_CLIENT = 300, 2000, 60_000, 2000
 LARGEST_PAYMENT = 10_000_000_000
 
@@ -48,7 +51,7 @@ def keep_reporting(client, until, statuses):
         time.sleep(0.02)
 
 
-def settle_while_clients_report(treasurer):
+def settle_while_clients_report(treasurer, month):
     clients = [sign_in(treasurer, FIRST_CLIENT + n) for n in range(4)]
     settled, statuses = threading.Event(), []
     reporters = [
@@ -58,21 +61,22 @@ def settle_while_clients_report(treasurer):
         reporter.start()
     began = time.time()
     try:
-        month = {"month": "2026-01", "commission_basis_points": 1250}
-        settlement = treasurer.ok("POST", "/settlements", month)
+        terms = {"month": month, "commission_basis_points": 1250}
+        settlement = treasurer.ok("POST", "/settlements", terms)
     finally:
         settled.set()
         for reporter in reporters:
             reporter.join()
-    print(f"settled in {time.time() - began:.1f} s, beside {len(statuses)} reports")
+    print(f"settled {month} in {time.time() - began:.1f} s, beside {len(statuses)} reports")
     assert set(statuses) == {201}, set(statuses)
     return settlement
 
 
-def check_money(treasurer, settlement):
-    def total(items, field):
-        return sum(item[field] for item in items)
+def total(items, field):
+    return sum(item[field] for item in items)
 
+
+def check_money(treasurer, settlement):
     received = total(treasurer.every_item("/receipts"), "cents")
     payouts = list(treasurer.every_item("/settlements/2026-01/payouts"))
     recovered = total(payouts, "recovered_cents")
@@ -83,13 +87,37 @@ def check_money(treasurer, settlement):
     coverage = list(treasurer.every_item("/coverage"))
     assert len(coverage) == MATCHES and total(coverage, "earned_cents") == received
     assert total(coverage, "recovered_cents") == recovered
+    check_statements(treasurer, "2026-01", payouts)
+
+
+def check_statements(treasurer, month, payouts):
     for payout in payouts:
-        statement = treasurer.ok("GET", f"/photographers/{payout['photographer_id']}/statements/2026-01")
+        statement = treasurer.ok("GET", f"/photographers/{payout['photographer_id']}/statements/{month}")
         assert statement["payout_cents"] == payout["payout_cents"]
         for match in statement["matches"]:
             assert total(match["pictures"], "earned_cents") == match["earned_cents"]
 
 
+def check_rework(treasurer):
+    before = list(treasurer.every_item("/settlements/2026-01/payouts"))
+    treasurer.ok("POST", "/settlements/2026-01/reopen")
+
+    # A picture goes to the next of its match's team of three.
+    teammate = f"2 + (match_id * 3 + (photographer_id - 1) % 3) % {PHOTOGRAPHERS}"
+    run_sql(f"update picture set photographer_id = {teammate} where id % 100 < {MISCREDITED}")
+    settlement = settle_while_clients_report(treasurer, "2026-02")
+    assert settlement["reworked"] == ["2026-01"] and settlement["receipts_cents"] == 0
+
+    payouts = list(treasurer.every_item("/settlements/2026-02/payouts"))
+    moved = total(payouts, "payout_cents") + total(payouts, "recovered_cents")
+    assert moved + settlement["commission_cents"] == 0
+    assert total(payouts, "overpaid_cents") > 0
+    assert all(item["to_pay_cents"] - item["overpaid_cents"] == item["payout_cents"] for item in payouts)
+    assert list(treasurer.every_item("/settlements/2026-01/payouts")) == before
+    check_statements(treasurer, "2026-02", payouts)
+
+
 with server() as treasurer:
     load_month()
-    check_money(treasurer, settle_while_clients_report(treasurer))
+    check_money(treasurer, settle_while_clients_report(treasurer, "2026-01"))
+    check_rework(treasurer)
