@@ -1,4 +1,5 @@
 // Runs generated histories on the server and on plain books, which call none of the server's code.
+import format
 import json { Json }
 import keys
 import server/scenarios { TestClient }
@@ -43,6 +44,7 @@ type Action =
   | end_pool(fixture: Two)
   | settle(month: Three, rate: Rate, idle: Idle)
   | settle_naming(month: Three, receipt: Pick)
+  | reopen(month: Three)
 
 type History = List<Action> where it.size <= 30
 
@@ -53,23 +55,37 @@ data Advanced { id: Int, seat: Int, cents: Int }
 // What a picture got of a receipt, and whose the picture was at the time.
 data Part { picture: Int, seat: Int, weight: Int, cents: Int }
 
+// What one month's receipts come to for one seat.
+data Figures { earned: Int, commission: Int, to_pool: Int, from_pool: Int, pictures: List<Int> }
+
+fn Figures.part(self) -> Int { @earned - @commission - @to_pool + @from_pool }
+
 // One seat's part in a settlement.
 data Sums is Json {
   earned_cents: Int,
   commission_cents: Int,
   to_pool_cents: Int,
   from_pool_cents: Int,
+  correction_cents: Int,
   recovered_cents: Int,
   payout_cents: Int,
   still_owed_cents: Int,
 }
 
+// A seat that isn't listed is on no statement, and nor is a picture that's none.
+data SeatLine { is_listed: Bool, sums: Sums, pictures: List<Int?> }
+
+// Only `counted` and `is_reopened` ever change.
 data Settled {
   month: Int,
-  seats: List<Sums>,
+  rate: Int,
+  seats: List<SeatLine>,
   receipts_cents: Int,
   unused_cents: Int,
   waiting_cents: Int,
+  reworked: List<Int>,
+  counted: List<Figures>,  // by seat
+  is_reopened: Bool = false,
 }
 
 data Books {
@@ -110,6 +126,14 @@ fn Books.fee(self, client: Int, month: Int) -> Received? {
 fn Books.can_change(self, use: Use) -> Bool {
   fee = @fee(use.client, use.month) else return true
   fee.settled_in is none
+    or @settled.any(settled => settled.is_reopened and fee.settled_in == settled.month)
+}
+
+fn Books.is_last_use(self, use: Use) -> Bool {
+  fee = @fee(use.client, use.month) else return false
+  not fee.parts.is_empty()
+    and @reported.count(report => report.use.client == use.client and report.use.month == use.month)
+      == 1
 }
 
 fn Books.is_waiting(self, receipt: Received) -> Bool {
@@ -134,7 +158,11 @@ fn Books.advanced_to(self, seat: Int) -> Int {
 }
 
 fn Books.owed(self, seat: Int) -> Int {
-  @advanced_to(seat) - @settled.sum(settled => settled.seats[seat].recovered_cents)
+  @advanced_to(seat) - @settled.sum(settled => settled.seats[seat].sums.recovered_cents)
+}
+
+fn Books.paid_for(self, seat: Int) -> Int {
+  @settled.sum(settled => settled.seats[seat].sums.payout_cents)
 }
 
 fn Books.weight(self, paid: Paid, picture: Int) -> Int {
@@ -161,24 +189,21 @@ fn Books.parts_in(self, month: Int) -> List<Part> {
   @received.filter(receipt => receipt.settled_in == month).flat_map(receipt => copy receipt.parts)
 }
 
-fn Books.settle(edit self, month: Int, rate: Int, unused_fees: [Int]) {
-  var receipts_cents = 0, unused_cents = 0, waiting_cents = 0
-  for at in 0..@received.size {
-    paid = @received[at].paid
-    if @received[at].settled_in is not none or paid.month > month { continue }
-    if @is_waiting(@received[at]) and not unused_fees.has(@received[at].id) {
-      waiting_cents += paid.cents
-      continue
-    }
+fn Books.unused_in(self, month: Int) -> Int {
+  @received
+    .filter(receipt => receipt.settled_in == month and receipt.parts.is_empty())
+    .sum(receipt => Int(receipt.paid.cents))
+}
 
-    @received[at].settled_in = month
-    @received[at].parts = @divide(paid)
-    receipts_cents += paid.cents
-    if @received[at].parts.is_empty() { unused_cents += paid.cents }
+// Divides the receipts that were settled in a month afresh, and returns each seat's figures.
+fn Books.work_out(edit self, month: Int, rate: Int) -> List<Figures> {
+  for at in 0..@received.size {
+    if @received[at].settled_in == month { @received[at].parts = @divide(@received[at].paid) }
   }
 
-  var earned = [0; 6]
-  for part in @parts_in(month) { earned[part.seat] += part.cents }
+  var pictures = List.filled(6, List.filled(6, 0))
+  for part in @parts_in(month) { pictures[part.seat][part.picture] += part.cents }
+  earned = pictures.map(own => own.sum())
   commission = earned.map(cents => cents * rate / 10_000)
   to_pool = List.filled_by(6, at => if @shares[at] > 0 { earned[at] - commission[at] } else { 0 })
 
@@ -192,34 +217,123 @@ fn Books.settle(edit self, month: Int, rate: Int, unused_fees: [Int]) {
     }
   }
 
-  seats = List.filled_by(6, at => {
-    due = earned[at] - commission[at] - to_pool[at] + from_pool[at]
-    recovered = min(due, @owed(at))
-    Sums {
-      earned_cents: earned[at],
-      commission_cents: commission[at],
-      to_pool_cents: to_pool[at],
-      from_pool_cents: from_pool[at],
-      recovered_cents: recovered,
-      payout_cents: due - recovered,
-      still_owed_cents: @owed(at) - recovered,
+  List.filled_by(6, at => Figures {
+    earned: earned[at],
+    commission: commission[at],
+    to_pool: to_pool[at],
+    from_pool: from_pool[at],
+    pictures: pictures[at],
+  })
+}
+
+// A month's figures by seat, before and after it was reworked.
+data Reworked { month: Int, before: List<Figures>, after: List<Figures> }
+
+fn Books.line(self, seat: Int, month: Int, own: Figures, reworks: [Reworked]) -> SeatLine {
+  var sum = copy own, is_listed = own.earned > 0 or own.from_pool > 0
+  var has_picture = List.filled_by(6, picture => {
+    @parts_in(month).any(part => part.seat == seat and part.picture == picture)
+  })
+
+  for reworked in reworks {
+    (before, after) = (reworked.before[seat], reworked.after[seat])
+    if after != before { is_listed = true }
+    sum.earned += after.earned - before.earned
+    sum.commission += after.commission - before.commission
+    sum.to_pool += after.to_pool - before.to_pool
+    sum.from_pool += after.from_pool - before.from_pool
+    for picture in 0..6 {
+      sum.pictures[picture] += after.pictures[picture] - before.pictures[picture]
+      if after.pictures[picture] != before.pictures[picture] { has_picture[picture] = true }
     }
-  })
+  }
 
-  @settled.push(Settled { month, seats, receipts_cents, unused_cents, waiting_cents })
+  due = sum.part()
+  payout = if due > 0 { due - min(due, @owed(seat)) } else { -min(-due, @paid_for(seat)) }
+  SeatLine {
+    is_listed,
+    sums: Sums {
+      earned_cents: sum.earned,
+      commission_cents: sum.commission,
+      to_pool_cents: sum.to_pool,
+      from_pool_cents: sum.from_pool,
+      correction_cents: due - own.part(),
+      recovered_cents: due - payout,
+      payout_cents: payout,
+      still_owed_cents: @owed(seat) - (due - payout),
+    },
+    pictures: List.filled_by(6, at => if has_picture[at] { some(sum.pictures[at]) } else { none }),
+  }
 }
 
-// The seats at which a photographer earned something.
+fn Books.settle(edit self, month: Int, rate: Int, unused_fees: [Int]) {
+  var receipts_cents = 0, waiting_cents = 0
+  for at in 0..@received.size {
+    paid = @received[at].paid
+    if @received[at].settled_in is not none or paid.month > month { continue }
+    if @is_waiting(@received[at]) and not unused_fees.has(@received[at].id) {
+      waiting_cents += paid.cents
+      continue
+    }
+
+    @received[at].settled_in = month
+    receipts_cents += paid.cents
+  }
+
+  counted = @work_out(month, rate)
+  var unused_cents = @unused_in(month), reworks = List<Reworked>()
+  for at in 0..@settled.size {
+    earlier = copy @settled[at]
+    if not earlier.is_reopened { continue }
+    unused_cents -= @unused_in(earlier.month)
+    after = @work_out(earlier.month, earlier.rate)
+    unused_cents += @unused_in(earlier.month)
+    reworks.push(Reworked { month: earlier.month, before: earlier.counted, after })
+    @settled[at].counted = after
+    @settled[at].is_reopened = false
+  }
+
+  seats = List.filled_by(6, seat => @line(seat, month, counted[seat], reworks))
+  reworked = reworks.map(done => done.month)
+  @settled.push(Settled {
+    month,
+    rate,
+    seats,
+    receipts_cents,
+    unused_cents,
+    waiting_cents,
+    reworked,
+    counted,
+  })
+}
+
+// The seats that are on a photographer's statement.
 fn Settled.seats_of(self, photographer: Int) -> List<Int> {
-  [photographer, photographer + 3].filter(seat => {
-    @seats[seat].earned_cents > 0 or @seats[seat].from_pool_cents > 0
-  })
+  [photographer, photographer + 3].filter(seat => @seats[seat].is_listed)
 }
 
-// What was recovered from a photographer, and their payout.
-fn Settled.totals_of(self, photographer: Int) -> (Int, Int) {
-  (cup, league) = (@seats[photographer], @seats[photographer + 3])
-  (cup.recovered_cents + league.recovered_cents, cup.payout_cents + league.payout_cents)
+data Totals is Json {
+  recovered_cents: Int,
+  payout_cents: Int,
+  to_pay_cents: Int,
+  overpaid_cents: Int,
+}
+
+// A photographer's totals in a month that has been settled.
+fn Books.totals_of(self, photographer: Int, month: Int) -> Totals {
+  var overpaid_cents = 0
+  for settled in @settled {
+    (cup, league) = (settled.seats[photographer].sums, settled.seats[photographer + 3].sums)
+    payout_cents = cup.payout_cents + league.payout_cents
+    to_pay_cents = max(payout_cents - overpaid_cents, 0)
+    overpaid_cents = max(overpaid_cents - payout_cents, 0)
+    if settled.month == month {
+      recovered_cents = cup.recovered_cents + league.recovered_cents
+      return Totals { recovered_cents, payout_cents, to_pay_cents, overpaid_cents }
+    }
+  }
+
+  panic("that month has been settled")
 }
 
 // ## The server
@@ -254,10 +368,12 @@ fn World.settle_both(self, edit books: Books, month: Int, rate: Int, unused_fees
   expected = books.settled.last() else never
   expect reply.int_at("receipts_cents") == expected.receipts_cents
   expect reply.int_at("unused_cents") == expected.unused_cents
-  expect reply.int_at("commission_cents") == expected.seats.sum(sums => sums.commission_cents)
-  expect reply.int_at("recovered_cents") == expected.seats.sum(sums => sums.recovered_cents)
-  expect reply.int_at("payout_cents") == expected.seats.sum(sums => sums.payout_cents)
+  expect reply.int_at("commission_cents") == expected.seats.sum(seat => seat.sums.commission_cents)
+  expect reply.int_at("recovered_cents") == expected.seats.sum(seat => seat.sums.recovered_cents)
+  expect reply.int_at("payout_cents") == expected.seats.sum(seat => seat.sums.payout_cents)
   expect reply.int_at("waiting_cents") == expected.waiting_cents
+  expect json.decode<List<Text>>(reply.json_at("reworked"))
+    == expected.reworked.map(at => copy months[at])
 }
 
 fn World.act(self, edit books: Books, action: Action) {
@@ -276,8 +392,11 @@ fn World.act(self, edit books: Books, action: Action) {
     :withdraw(pick, client) => if not books.reported.is_empty() {
       at = pick % books.reported.size
       Reported { id, use } = books.reported[at]
-      status = if client != use.client { 404 } else if books.can_change(use) { 204 } else { 409 }
-      expect @clients[client].api.delete("/uses/{id}").status() == status
+      is_last = books.can_change(use) and books.is_last_use(use)
+      can_go = books.can_change(use) and not is_last
+      status = if client != use.client { 404 } else if can_go { 204 } else { 409 }
+      reply = @clients[client].api.delete("/uses/{id}")
+      expect reply.status() == status and reply.contains("last_use") == (status == 409 and is_last)
       if status == 204 { books.reported.remove(at) }
     }
     :pay(paid) => {
@@ -334,16 +453,30 @@ fn World.act(self, edit books: Books, action: Action) {
       id = books.received[pick % books.received.size].id
       @settle_both(edit books, month, 0, [id])
     }
+    :reopen(month) => {
+      found = books.settled.find_where(settled => settled.month == month)
+      expect scene.reopen(months[month]).status() == if found is none { 404 } else { 204 }
+      if found is some(at) { books.settled[at].is_reopened = true }
+    }
   }
 }
 
 // ## What each person is shown
 
 data ShownRow is Json { id: Int }
-data ShownSummary is Json { month: Text, recovered_cents: Int, payout_cents: Int }
+data ShownSummary is Json { month: Text, totals: format.Flat<Totals> }
+data ShownPayout is Json { photographer_id: Int, totals: format.Flat<Totals> }
+data ShownLine is Json { match_id: Int, recovered_cents: Int, payout_cents: Int }
 data ShownPicture is Json { picture_id: Int, earned_cents: Int }
 data ShownPart is Json { picture_id: Int, weight: Int, cents: Int }
-data ShownTotals is Json { receipts_cents: Int, unused_cents: Int, waiting_cents: Int }
+
+data ShownTotals is Json {
+  receipts_cents: Int,
+  unused_cents: Int,
+  waiting_cents: Int,
+  reopened: Bool,
+}
+
 data ShownReceipt is Json { id: Int, cents: Int, settled_in: Text? }
 
 fn listed<T: Json + Owned>(viewer: TestClient, path: Str) -> List<T> {
@@ -357,7 +490,7 @@ fn listed_ids(viewer: TestClient, path: Str) -> List<Int> {
 fn check_settlements(books: Books) {
   expect listed<ShownTotals>(treasurer(), "/settlements") == books.settled.map(settled => {
     Settled { receipts_cents, unused_cents, waiting_cents, .. } = settled
-    ShownTotals { receipts_cents, unused_cents, waiting_cents }
+    ShownTotals { receipts_cents, unused_cents, waiting_cents, reopened: settled.is_reopened }
   })
 }
 
@@ -370,11 +503,11 @@ fn check_waiting(books: Books, viewer: TestClient, visible: [Received]) {
   }
 }
 
-fn World.check_payouts(self, settled: Settled) {
-  expect scene.payouts(months[settled.month])
-    == [0, 1, 2].filter(at => not settled.seats_of(at).is_empty()).map(at => {
-      (recovered, payout) = settled.totals_of(at)
-      (@team[at].id, recovered, payout)
+fn World.check_payouts(self, books: Books, settled: Settled) {
+  expect listed<ShownPayout>(treasurer(), "/settlements/{months[settled.month]}/payouts")
+    == [0, 1, 2].filter(at => not settled.seats_of(at).is_empty()).map(at => ShownPayout {
+      photographer_id: @team[at].id,
+      totals: format.Flat(books.totals_of(at, settled.month)),
     })
 }
 
@@ -390,28 +523,27 @@ fn World.check_photographer(self, books: Books, photographer: Int) {
     expect statement.status() == if seats.is_empty() { 404 } else { 200 }
     if seats.is_empty() { continue }
 
-    (recovered_cents, payout_cents) = settled.totals_of(photographer)
-    summaries.push(ShownSummary { month, recovered_cents, payout_cents })
-    expect statement.int_at("recovered_cents") == recovered_cents
-    expect statement.int_at("payout_cents") == payout_cents
+    totals = books.totals_of(photographer, settled.month)
+    summaries.push(ShownSummary { month, totals: format.Flat(totals) })
+    expect json.decode<Totals>(statement.body) == totals
     expect statement.int_at("matches.size") == seats.size
     for at, seat in seats {
       expect statement.int_at("matches.{at}.match_id") == @matches[match_of(seat)]
-      expect json.decode<Sums>(statement.json_at("matches.{at}")) == settled.seats[seat]
+      expect json.decode<Sums>(statement.json_at("matches.{at}")) == settled.seats[seat].sums
       expect json.decode<List<ShownPicture>>(statement.json_at("matches.{at}.pictures"))
-        == @by_picture(books.parts_in(settled.month).filter(part => part.seat == seat))
+        == @by_picture(settled.seats[seat].pictures)
     }
   }
 
   expect listed<ShownSummary>(api, "/photographers/{id}/statements") == summaries
 }
 
-fn World.by_picture(self, parts: [Part]) -> List<ShownPicture> {
+fn World.by_picture(self, earned: [Int?]) -> List<ShownPicture> {
   var shown = List<ShownPicture>()
   for picture, picture_id in @pictures {
-    own = parts.filter(part => part.picture == picture)
-    if own.is_empty() { continue }
-    shown.push(ShownPicture { picture_id, earned_cents: own.sum(part => part.cents) })
+    if earned[picture] is some(earned_cents) {
+      shown.push(ShownPicture { picture_id, earned_cents })
+    }
   }
 
   shown
@@ -442,7 +574,7 @@ fn World.check_coverage(self, books: Books, fixture: Int) {
   seats = [0, 1, 2].map(at => fixture * 3 + at)
   (advanced, owed) =
     (seats.sum(seat => books.advanced_to(seat)), seats.sum(seat => books.owed(seat)))
-  earned = books.settled.sum(settled => seats.sum(seat => settled.seats[seat].earned_cents))
+  earned = books.settled.sum(settled => seats.sum(seat => settled.seats[seat].sums.earned_cents))
 
   coverage = treasurer().get("/coverage")
   item = "items.{fixture + 2}"  // add_coop's two matches come first.
@@ -452,6 +584,29 @@ fn World.check_coverage(self, books: Books, fixture: Int) {
   expect coverage.int_at("{item}.still_owed_cents") == owed
   expect coverage.text_at("{item}.status")
     == if advanced == 0 { "no_advance" } else if owed == 0 { "repaid" } else { "owing" }
+}
+
+// The rules that must hold, of what the photographer was shown. `counted` is just each month as it
+// was last worked out, so this relies on no difference that the books took.
+fn World.check_balances(self, books: Books, photographer: Int) {
+  Person { id, api } = @team[photographer]
+  summaries = listed<ShownSummary>(api, "/photographers/{id}/statements")
+  totals = summaries.map(summary => summary.totals.value)
+  expect totals.sum(own => own.to_pay_cents) - (totals.last()?.overpaid_cents else 0)
+    == totals.sum(own => own.payout_cents)
+
+  lines = summaries.flat_map(summary => {
+    json.decode<List<ShownLine>>(
+      api.get("/photographers/{id}/statements/{summary.month}").json_at("matches")
+    )
+  })
+
+  for seat in [photographer, photographer + 3] {
+    own = lines.filter(line => line.match_id == @matches[match_of(seat)])
+    expect own.sum(line => line.payout_cents + line.recovered_cents)
+      == books.settled.sum(settled => settled.counted[seat].part())
+    expect 0 <= own.sum(line => line.recovered_cents) <= books.advanced_to(seat)
+  }
 }
 
 // ## Histories
@@ -469,13 +624,15 @@ fn play(history: [Action], fee: Amount, rate: Rate) {
       }
     }
 
+    check_settlements(books)
     check_waiting(books, treasurer(), books.received)
     world.settle_both(edit books, 3, rate, books.fees_of([false, true], 3))
 
     // These come last, so that they also show that nothing has changed a settled month.
     check_settlements(books)
-    for settled in books.settled { world.check_payouts(settled) }
+    for settled in books.settled { world.check_payouts(books, settled) }
     for photographer in 0..3 { world.check_photographer(books, photographer) }
+    for photographer in 0..3 { world.check_balances(books, photographer) }
     for client in 0..2 { world.check_client(books, client) }
     for fixture in 0..2 { world.check_coverage(books, fixture) }
   })
@@ -513,6 +670,61 @@ test "the server agrees with plain books after a settlement" (
   history.push(:settle(0, rate, [false, false]))
   history.extend(later)
   play(history, fee, rate)
+}
+
+data Round {
+  rate: Rate,
+  left_closed: Three?,
+  credit: (Picture, Seat),
+  forgotten: Use,
+  others: [Action; 4],
+}
+
+// Each of three months is settled with a pool and advances, and then it and the months before it
+// may be reopened while the records change. So a month can be reworked three times, beside two
+// others.
+test "the server agrees with plain books through reworks" (
+  opening: [Use; 6],
+  advances: [(Seat, Amount); 3],
+  rounds: [Round; 3],
+  fee: Amount,
+  rate: Rate,
+) {
+  set_time_limit(120s)
+  var history = reports(opening)
+  for (seat, cents) in advances { history.push(:advance(seat, cents)) }
+  history.push(:pool(0, [1, 2, 0]))
+  for month, round in rounds {
+    for client in 0..2 {
+      history.push(:pay(Paid { client, month, bought: none, cents: fee }))
+    }
+
+    history.push(:settle(month, round.rate, [true, false]))
+    for earlier in 0..=month {
+      if round.left_closed != earlier { history.push(:reopen(earlier)) }
+    }
+
+    history.push(:correct_credit(round.credit.0, round.credit.1))
+    history.push(:report(round.forgotten))
+    history.extend(round.others)
+  }
+
+  play(history, fee, rate)
+}
+
+test "the server agrees with plain books when two months' differences cancel out" {
+  sale = Paid { client: 0, month: 0, bought: 0, cents: 500 }
+  history: List<Action> = [
+    :pay(sale),
+    :settle(0, 1000, [false, false]),
+    :correct_credit(0, 1),
+    :pay(Paid { ..sale, month: 1, bought: 1 }),
+    :settle(1, 1000, [false, false]),
+    :correct_credit(1, 0),
+    :reopen(1),
+    :reopen(0),
+  ]
+  play(history, 700, 0)
 }
 
 test "the server agrees with plain books when each kind of record is corrected" {
