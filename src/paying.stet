@@ -47,15 +47,49 @@ pub fn draw_up(
     standings.get(line.entry.credit) is some(standing) and line.is_right_for(standing)
   }
 
-  entries.group_by(credit_of).entry_list().map(group => {
+  by_credit = entries.group_by(credit_of)
+  groups = by_credit.entry_list()
+  var lines = List<Line>()
+  for at, group in groups {
+    invariant lines.sum(line => line.total())
+      == groups[..at].sum(done => done.value.sum(counted => counted.entry.total()))
+    invariant every credit: Credit {
+      lines.sum(line => line.settled_with(credit))
+        == groups[..at].sum(done => done.value.sum(counted => counted.entry.part_of(credit)))
+    }
+
+    invariant lines.size == at
+      and every done, line in lines { line.entry.credit == groups[done].key }
+
     standing = standings.get(group.key) else panic("everyone's standing was loaded")
-    corrections = group.value.filter(counted => counted.month != month)
-    line_for(
-      Entry.sum_of(group.key, group.value.map(counted => counted.entry)),
-      corrections.sum(counted => counted.entry.part_cents()),
-      standing,
-    )
-  })
+    lines.push(combine(month, group.key, group.value, standing))
+  }
+
+  proof sum_by_groups(entries, credit_of, by_credit, counted => counted.entry.total())
+  prove every credit: Credit {
+    lines.sum(line => line.settled_with(credit))
+      == entries.sum(counted => counted.entry.part_of(credit))
+  } by {
+    sum_by_groups(entries, credit_of, by_credit, counted => counted.entry.part_of(credit))
+  }
+
+  lines
+}
+
+fn combine(month: YearMonth, credit: Credit, own: [MonthEntry], standing: Standing) -> Line {
+  proved require every counted in own { counted.entry.credit == credit }
+  claim result.entry.credit == credit and result.is_right_for(standing)
+  claim result.total() == own.sum(counted => counted.entry.total())
+  claim every whose: Credit {
+    result.settled_with(whose) == own.sum(counted => counted.entry.part_of(whose))
+  }
+
+  corrections = own.filter(counted => counted.month != month)
+  line_for(
+    Entry.sum_of(credit, own.map(counted => counted.entry)),
+    corrections.sum(counted => counted.entry.part_cents()),
+    standing,
+  )
 }
 
 fn credit_of(counted: MonthEntry) -> Credit { counted.entry.credit }

@@ -28,7 +28,7 @@ pub fn differences(counted: Counted, now: Reckoning) -> Differences {
 
   // The differences only move money about, so the settlement that they're added to still adds up.
   claim if adds_up(counted.allocations, counted.entries) and adds_up(now.allocations, now.entries) {
-    result.entries.sum(entry => entry.total()) + result.unused_cents == 0
+    total_of(result.entries) + result.unused_cents == 0
   }
 
   // If nothing has changed, no money moves.
@@ -40,8 +40,7 @@ pub fn differences(counted: Counted, now: Reckoning) -> Differences {
   moved = with_changed_pictures(reallocations)
   Differences {
     reallocations,
-    entries: subtract(now.entries, counted.entries)
-      .filter(entry => not entry.is_zero() or moved.has(entry.credit)),
+    entries: without_zeros(subtract(now.entries, counted.entries), except: moved),
     // The receipts are the same, so whatever more the pictures get was unused until now.
     unused_cents: allocated(counted.allocations) - allocated(now.allocations),
   }
@@ -83,8 +82,55 @@ fn with_changed_pictures(reallocations: [Reallocation]) -> Set<Credit> {
 
 // Returns an entry for each credit that's in either list.
 fn subtract(now: [Entry], counted: [Entry]) -> List<Entry> {
-  both = now + counted.map(entry => entry.negated())
-  both.group_by(credit_of).entry_list().map(own => Entry.sum_of(own.key, own.value))
+  claim every credit: Credit {
+    part_of(result, credit) == part_of(now, credit) - part_of(counted, credit)
+  }
+
+  claim total_of(result) == total_of(now) - total_of(counted)
+  claim if now == counted {
+    every entry in result { entry.is_zero() }
+  }
+
+  undone = counted.map(entry => entry.negated())
+  add_up(now + undone)
+}
+
+// Returns one entry for each credit.
+fn add_up(entries: [Entry]) -> List<Entry> {
+  claim every credit: Credit { part_of(result, credit) == part_of(entries, credit) }
+  claim total_of(result) == total_of(entries)
+  claim every sum in result {
+    is_sum_of(sum, entries.filter(entry => entry.credit == sum.credit))
+  }
+
+  by_credit = entries.group_by(credit_of)
+  groups = by_credit.entry_list()
+  var sums = List<Entry>()
+  for at, group in groups {
+    invariant total_of(sums) == groups[..at].sum(done => total_of(done.value))
+    invariant every credit: Credit {
+      part_of(sums, credit) == groups[..at].sum(done => part_of(done.value, credit))
+    }
+
+    sum = Entry.sum_of(group.key, group.value)
+    prove every credit: Credit { sum.part_of(credit) == part_of(group.value, credit) }
+    sums.push(sum)
+  }
+
+  proof sum_by_groups(entries, credit_of, by_credit, entry => entry.total())
+  prove every credit: Credit { part_of(sums, credit) == part_of(entries, credit) } by {
+    sum_by_groups(entries, credit_of, by_credit, entry => entry.part_of(credit))
+  }
+
+  sums
+}
+
+fn without_zeros(entries: [Entry], except: Set<Credit>) -> List<Entry> {
+  claim every credit: Credit { part_of(result, credit) == part_of(entries, credit) }
+  claim total_of(result) == total_of(entries)
+  claim every entry in result { entries.has(entry) }
+
+  entries.filter(entry => not entry.is_zero() or except.has(entry.credit))
 }
 
 fn credit_of(entry: Entry) -> Credit { entry.credit }
@@ -95,7 +141,16 @@ spec fn part_of(entries: [Entry], credit: Credit) -> Int {
   entries.sum(entry => entry.part_of(credit))
 }
 
+spec fn total_of(entries: [Entry]) -> Int { entries.sum(entry => entry.total()) }
+
+spec fn is_sum_of(sum: Entry, entries: [Entry]) -> Bool {
+  sum.total() == total_of(entries)
+    and sum.commission_cents == entries.sum(entry => entry.commission_cents)
+    and sum.earned_cents == entries.sum(entry => entry.earned_cents)
+    and sum.to_pool_cents == entries.sum(entry => entry.to_pool_cents)
+}
+
 // Whether the entries share out just what the pictures earned.
 spec fn adds_up(allocations: [Allocation], entries: [Entry]) -> Bool {
-  entries.sum(entry => entry.total()) == allocations.sum(part => part.cents)
+  total_of(entries) == allocations.sum(part => part.cents)
 }

@@ -337,11 +337,15 @@ fn list_payouts(
 ) -> Page<Payout> {
   check_settled(treasurer, edit tx, month)
   payouts: sql.Rows<Payout> = """
-    select photographer_id, sum(recovered_cents)::bigint as recovered_cents,
-      sum(payout_cents)::bigint as payout_cents, to_pay_cents, overpaid_cents
-    from {access.all_lines(treasurer)}
-    join {access.all_transfers(treasurer)} using (settled_in, photographer_id)
-    where settled_in = {month} group by photographer_id, to_pay_cents, overpaid_cents
+    select transfer.photographer_id, recovered_cents, payout_cents, to_pay_cents, overpaid_cents
+    from {access.all_transfers(treasurer)},
+      lateral (
+        select coalesce(sum(line.recovered_cents), 0)::bigint as recovered_cents,
+          coalesce(sum(line.payout_cents), 0)::bigint as payout_cents
+        from {access.all_lines(treasurer)}
+        where line.photographer_id = transfer.photographer_id and line.settled_in = {month}
+      ) lines
+    where transfer.settled_in = {month}
     """
   tx.page<Payout>(payouts, "photographer_id", paging.page())
 }

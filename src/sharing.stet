@@ -24,6 +24,12 @@ pub data Entry is Row {
 }
 
 pub fn Entry.sum_of(credit: Credit, entries: [Entry]) -> Entry {
+  claim result.credit == credit
+  claim result.total() == entries.sum(entry => entry.total())
+  claim result.commission_cents == entries.sum(entry => entry.commission_cents)
+  claim result.earned_cents == entries.sum(entry => entry.earned_cents)
+  claim result.to_pool_cents == entries.sum(entry => entry.to_pool_cents)
+
   Entry {
     credit,
     earned_cents: entries.sum(entry => entry.earned_cents),
