@@ -53,6 +53,8 @@ pub fn draw_up(
   for at, group in groups {
     invariant lines.sum(line => line.total())
       == groups[..at].sum(done => done.value.sum(counted => counted.entry.total()))
+
+    // The same holds for each photographer's part of each match, as for the total.
     invariant every credit: Credit {
       lines.sum(line => line.settled_with(credit))
         == groups[..at].sum(done => done.value.sum(counted => counted.entry.part_of(credit)))

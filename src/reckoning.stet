@@ -189,6 +189,12 @@ fn share_match(
   paid = entries.filter(entry => entry.earned_cents > 0 or entry.from_pool_cents > 0)
   prove every credit: Credit { pooled_to(paid, credit) == pooled_to(entries, credit) }
   prove every id: Int { pool_at(paid, id) == pool_at(entries, id) }
+  prove every id: Int { total_at(paid, id) == allocated_at(earnings, id) } by {
+    prove total_at(paid, id) == if id == match_id { paid.sum(entry => entry.total()) } else { 0 }
+    prove allocated_at(earnings, id)
+      == if id == match_id { earnings.sum(part => part.cents) } else { 0 }
+  }
+
   paid
 }
 
@@ -316,7 +322,6 @@ proof fn team_is_fair(entries: [Entry], team: [Member], match_id: Int) {
 
   claim pools_are_fair(entries, team)
 
-  prove shares_at(team, match_id) == all_shares
   prove pool_at(entries, match_id) == pool
   prove has_one_entry_each(entries)
 }

@@ -98,14 +98,7 @@ pub fn share(team: [Earner], rate: BasisPoints) -> List<Entry> {
 
   parts = divide_pool(team, rate)
   var entries = List<Entry>()
-  for at, earner in team {
-    invariant entries.sum(entry => entry.to_pool_cents)
-      == team[..at].sum(done => done.to_pool(rate))
-    invariant entries.sum(entry => entry.total()) + entries.sum(entry => entry.to_pool_cents)
-      == team[..at].sum(done => done.cents) + parts[..at].sum()
-
-    entries.push(earner.entry(rate, parts[at]))
-  }
+  for at, earner in team { entries.push(earner.entry(rate, parts[at])) }
 
   prove entries.sum(entry => entry.to_pool_cents) == parts.sum()
   prove every at, entry in entries { entry.from_pool_cents == parts[at] }
