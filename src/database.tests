@@ -419,3 +419,117 @@ test "the database refuses an entry for a settled month, even one that changes n
     )
   })
 }
+
+// ## Reworks
+
+// February's settlement, which reworks `settle_a_fee`'s January now that picture 1 is Bo's.
+data Rework {
+  reworked: List<Text> = ["2027-01"],
+  closes_january: Bool = true,
+  moves_picture: Bool = true,
+  anns_payout: Int = -700,  // The rest of her 1000 is owed again.
+  anns_overpaid: Int = 700,
+  bos_commission: Int = 0,
+}
+
+fn reopen_with_wrong_credit() -> scenarios.TestClient {
+  settle_a_fee()
+  editor = add_person("ed", :editor).api
+  expect editor.put("/pictures/1", scene.picture_json(1, 4)).status() == 204
+  expect scene.reopen("2027-01").status() == 204
+  editor
+}
+
+// Returns why it was refused, or "saved".
+fn save_rework(rework: Rework) -> Text {
+  Rework { anns_payout, bos_commission, .. } = rework
+  (undone, bos_payout) = (-1000 - anns_payout, 1000 - bos_commission)
+  with db.Pool = db.new_pool(), db.Db = test_db.of_scene() {
+    db.transaction(tx => {
+      (payout, recovered) = if rework.moves_picture {
+        (anns_payout + bos_payout, undone)
+      } else {
+        (0, 0)
+      }
+
+      tx.execute("""
+        insert into settlement values ('2027-02', 2000, 0, {payout}, {recovered}, {bos_commission},
+          0, now(), 0, array[]::bigint[], {rework.reworked}::text[])
+        """)
+      if rework.moves_picture {
+        tx.execute("""
+          insert into allocation values (1, 1, '2027-02', 1, 3, -20, -1000, '2027-01'),
+            (1, 1, '2027-02', 1, 4, 20, 1000, '2027-01')
+          """)
+        tx.execute("""
+          insert into line values
+            ('2027-02', 1, 3, -1000, 0, 0, 0, {undone}, {anns_payout}, {-undone}, -1000),
+            ('2027-02', 1, 4, 1000, {bos_commission}, 0, 0, 0, {bos_payout}, 0, {bos_payout})
+          """)
+        tx.execute("""
+          insert into entry values ('2027-02', '2027-01', 1, 3, -1000, 0, 0, 0),
+            ('2027-02', '2027-01', 1, 4, 1000, {bos_commission}, 0, 0)
+          """)
+        tx.execute("""
+          insert into transfer
+          values ('2027-02', 3, 0, {rework.anns_overpaid}), ('2027-02', 4, {bos_payout}, 0)
+          """)
+      }
+
+      if rework.closes_january { tx.execute("delete from reopened") }
+    }) catch e {
+      return "{e.detail()}"
+    }
+  }
+
+  "saved"
+}
+
+test "the database refuses a rework that's skipped, at the new rate, or takes back the wrong money" {
+  with_server(() => {
+    _ = reopen_with_wrong_credit()
+    wrong = [
+      ("settlement_closes_reopened", Rework { closes_january: false }),
+      ("allocation_comes_with_its_settlement", Rework { reworked: [] }),
+      ("rework_follows_credit", Rework { moves_picture: false }),
+      ("line_follows_terms", Rework { bos_commission: 200 }),
+      ("advance_is_repaid_first_undone_last", Rework { anns_payout: -699, anns_overpaid: 699 }),
+      ("advance_is_repaid_first_undone_last", Rework { anns_payout: -701, anns_overpaid: 701 }),
+      ("overpayment_is_withheld_once", Rework { anns_overpaid: 0 }),
+    ]
+    for (rule, rework) in wrong { expect save_rework(rework).contains(rule) }
+    expect save_rework(Rework {}) == "saved"
+  })
+}
+
+test "the database refuses a rework that leaves out a pool or a use" {
+  with_server(() => {
+    editor = reopen_with_wrong_credit()
+    pool = `{"members":[{"photographer_id":3,"shares":1},{"photographer_id":4,"shares":1}]}`
+    expect editor.put("/matches/1/pool", pool).status() == 204
+    expect save_rework(Rework {}).contains("line_follows_terms")
+    expect editor.delete("/matches/1/pool").status() == 204
+
+    with db.Pool = db.new_pool(), db.Db = test_db.of_scene() {
+      _ = db.execute(
+        "insert into picture_use values (9, 5, 2, 'back_page', 12, '2027-01-10', '2027-01')"
+      )
+    }
+
+    expect save_rework(Rework {}).contains("allocation_was_used_by_weight")
+    expect_refused("allocation_was_used_by_weight", "delete from reopened")
+  })
+}
+
+test "the database refuses to add to a reopened month, or to leave a divided fee with no use" {
+  with_server(() => {
+    _ = reopen_with_wrong_credit()
+    rule = "allocation_comes_with_its_settlement"
+    expect_refused(rule, "insert into allocation values (1, 2, '2027-01', 1, 4, 1, 0)")
+    expect_refused("receipt_is_allocated", "delete from picture_use where id = 1")
+
+    expect save_rework(Rework {}) == "saved"
+    expect scene.reopen("2027-01").status() == 204
+    expect_refused(rule, "insert into allocation values (1, 2, '2027-02', 1, 4, 1, 0, '2027-01')")
+  })
+}
