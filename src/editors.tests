@@ -21,7 +21,7 @@ type Edit =
   | pool(is_derby: Bool, anns_shares: Amount)
   | end_pool(is_derby: Bool)
 
-type Money = advance(Seat, Amount) | sale(Amount) | fee(Amount) | settle
+type Money = advance(Seat, Amount) | sale(Amount) | fee(Amount) | settle | rework
 type Step = editor(Edit) | money(Money)
 
 data World { coop: Coop, client: Person, picture: Int, months_settled: Int = 0 }
@@ -72,6 +72,13 @@ fn World.record(edit self, money: Money) {
     :settle => {
       expect scene.settle(month).status() == 201
       @months_settled += 1
+    }
+    :rework => {
+      for earlier in 0..@months_settled {
+        expect scene.reopen("{2000 + earlier}-01").status() == 204
+      }
+
+      @record(:settle)
     }
   }
 }

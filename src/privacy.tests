@@ -86,6 +86,28 @@ test "nobody else can tell that a photographer repaid an advance, even in their 
   })
 }
 
+test "nobody else can tell that a rework left a photographer overpaid, even whoever it paid" {
+  set_time_limit(5m)
+  two_worlds.run(with_server, worlds => {
+    coop = add_coop()
+    echo = add_echo(coop)
+    outsiders = [coop.bo.api, echo.api, coop.editor]
+    _ = worlds.secretly(owner: coop.ann.api, outsiders, () => advance(coop.derby, coop.ann, 2500))
+
+    // The Echo's picture is settled as Ann's, and then goes back to Bo.
+    for (credited, month) in [(coop.ann.id, "2027-01"), (coop.bo.id, "2027-02")] {
+      expect coop.editor.put("/pictures/1", scene.picture_json(coop.derby, credited)).status()
+        == 204
+      scenarios.wait(3h)
+      expect settle(month, 1000).status() == 201
+      expect scene.reopen("2027-01").status() == 204
+    }
+
+    probe(coop, outsiders)
+    worlds.also_get([coop.ann, coop.bo].map(of => "/photographers/{of.id}/statements/2027-02"))
+  })
+}
+
 // The ids of later rows do show that a row exists (NOTES.md). Here both worlds have as many rows,
 // to see that they show no more than that.
 test "later ids tell nothing of whose money it is, or how much" {

@@ -1,7 +1,8 @@
 // The treasurer reopens a settled month, and the next settlement puts it right.
 import json { Json }
 import keys
-import server/scenarios
+import tasks
+import server/scenarios { Reply, wait }
 import ./scene {
   Coop, Person, add_coop, add_person, added, advance, buy, pay_fee, picture_json, reopen, report,
   settle, treasurer, with_server,
@@ -70,7 +71,7 @@ data AtMatch is Json {
   pictures: List<Earned> = [],
 }
 
-fn statement(of: Person, month: Str) -> scenarios.Reply {
+fn statement(of: Person, month: Str) -> Reply {
   of.api.get("/photographers/{of.id}/statements/{month}")
 }
 
@@ -324,5 +325,95 @@ test "a month that an older build settled can be reworked" {
     expect reopen("2026-09").status() == 204
     expect settle_later("2026-11") == advance_undone()
     expect scene.payouts("2026-11") == [(2, -12_000, -33_000), (3, 0, 45_000)]
+  })
+}
+
+// ## Races and crashes
+
+// Sends `other` at one of many moments from the start of October's settlement to after its end, and
+// returns that settlement's totals and the other reply.
+fn race_october(other: concurrent fn() -> Reply) -> (Totals, Reply) {
+  (delay, began) = (12ms * each(0..=27), Clock.monotonic())
+  replies = tasks.map_index(2, at => {
+    if at == 1 {
+      wait(delay)
+      return other()
+    }
+
+    settled = settle("2026-10", 2000)
+
+    // Otherwise the delays would no longer reach the commit.
+    if delay == 324ms { expect Clock.monotonic() - began < delay }
+    settled
+  })
+
+  expect replies[0].status() == 201
+  (json.decode<Totals>(replies[0].body), replies[1])
+}
+
+test "a use that's reported during a rework is either paid for or refused" {
+  with_server(() => {
+    September { echo, .. } = settle_september()
+    expect reopen("2026-09").status() == 204
+    (october, reported) = race_october(() => report(echo, 2, "web_article", "2026-09-07"))
+    expect (reported.status(), october.payout_cents) is (201, 27_000) | (409, 0)
+  })
+}
+
+test "a use that's withdrawn during a rework is either paid for or gone" {
+  with_server(() => {
+    September { echo, .. } = settle_september()
+    expect reopen("2026-09").status() == 204
+    use = added(report(echo, 2, "web_article", "2026-09-07"))
+    (october, withdrawn) = race_october(() => echo.api.delete("/uses/{use}"))
+    expect (withdrawn.status(), october.payout_cents) is (204, 0) | (409, 27_000)
+  })
+}
+
+test "a month that's reopened during a settlement is reworked once, then or next time" {
+  with_server(() => {
+    September { coop, bob, .. } = settle_september()
+    expect coop.editor.put("/pictures/1", picture_json(1, bob.id)).status() == 204
+    (october, reopened) = race_october(() => reopen("2026-09"))
+    expect reopened.status() == 204
+    both = [october, settle_later("2026-11")]
+    expect both.has(advance_undone()) and both.has(Totals {})
+  })
+}
+
+test "two withdrawals at once leave a divided fee with one use" {
+  with_server(() => {
+    September { post, .. } = settle_september()
+    expect reopen("2026-09").status() == 204
+    uses = [1, added(report(post, 2, "back_page", "2026-09-07"))]
+    replies = simulate(only: [], () => tasks.map(uses, id => post.api.delete("/uses/{id}")))
+    expect replies.count(reply => reply.status() == 204) == 1
+    expect replies.count(reply => reply.status() == 409 and reply.contains("last_use")) == 1
+  })
+}
+
+test "two settlements at once rework a month once" {
+  with_server(() => {
+    September { coop, bob, .. } = settle_september()
+    expect coop.editor.put("/pictures/1", picture_json(1, bob.id)).status() == 204
+    expect reopen("2026-09").status() == 204
+    replies = simulate(only: [], () => tasks.map_index(2, at => settle(["2026-10", "2026-11"][at])))
+    expect replies.all(reply => reply.status() is 201 | 409)
+    saved =
+      replies.filter(reply => reply.status() == 201).map(reply => json.decode<Totals>(reply.body))
+    expect saved.filter(totals => totals != Totals {}) == [advance_undone()]
+  })
+}
+
+test "a rework is saved whole and once, whatever fails while it's made" {
+  with_server(() => {
+    September { coop, ann, bob, .. } = settle_september()
+    expect coop.editor.put("/pictures/1", picture_json(1, bob.id)).status() == 204
+    expect reopen("2026-09").status() == 204
+    first = simulate(() => settle("2026-10", 2000))
+    again = settle("2026-10", 2000).status()
+    expect again == 409 or (again == 201 and first.end is not :status(201))
+    expect matches(ann, "2026-10") == [lost()] and paid(bob, "2026-10") == (45_000, 45_000, 0)
+    expect settle_later("2026-11") == Totals {}
   })
 }
