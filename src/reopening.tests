@@ -319,6 +319,8 @@ test "a picture's money moves to the right match only once the treasurer reopens
 
 test "a month that an older build settled can be reworked" {
   scene.with_old_september(() => {
+    post = scene.with_token("post", treasurer().post("/accounts/4/token", "").text_at("token"))
+    expect post.delete("/uses/1").status() == 409
     expect reopen("2026-09").status() == 204
     expect settle_later("2026-10") == Totals { reworked: ["2026-09"] }
     expect add_person("eve", :editor).api.put("/pictures/1", picture_json(1, 3)).status() == 204
