@@ -9,6 +9,14 @@ An HTTP service, on Postgres, for a cooperative of stadium photographers. Editor
 
 A fee is **waiting** while it's unsettled and its client has no use recorded in its month. A settlement leaves it unsettled, so the client can still report, and the treasurer can still remove it. If the treasurer knows that the client used nothing, they name the fee in `unused_fees`, and it goes to the cooperative, unless it has a use by then. An id there that isn't an unsettled fee for that month or an earlier one gets 400 `unknown_fee`. A settlement's `waiting_cents` is the fees up to its month that it left waiting, which are in none of its other totals.
 
+To put a settled month right, the treasurer **reopens** it. Clients can then report and withdraw uses for the fees that were settled in it, though withdrawing the last use of a fee that's divided among pictures gets 409 `last_use`. The next settlement **reworks** every reopened month, lists them in `reworked`, and closes them:
+
+1. The month's receipts are worked out again at its own commission rate, by the uses, credits and agreements as they now stand.
+2. The differences from what has been counted for it so far are added to the new settlement, so any figure there but `receipts_cents` and `waiting_cents` may be negative. Earlier settlements and statements stay as they were, and a receipt's allocations show its latest division.
+3. A statement's `correction_cents` is how much that changed the photographer's part of a match. If their part is negative with it, it's a negative payout, up to their earlier payouts for that match, and the rest of it makes their advance owed again.
+
+Nobody sends money back. The treasurer transfers **`to_pay_cents`**, which is a photographer's payout less what they were overpaid before. If that's negative, nothing is paid, and it's the `overpaid_cents` that's withheld from their later payouts, for any match.
+
 NOTES.md has the open questions and the finer rules.
 
 ## Running it
@@ -20,7 +28,7 @@ It needs Postgres 14 or later. Copies of the server can share one database.
 
 `ADMIN_TOKEN` signs in the first treasurer, account 1, until that account's token is replaced or revoked. From then on it gets 401, whatever it's set to, though the server still needs it to start. The server listens on `HOST` and `PORT`, which are 127.0.0.1 and 8080 by default, and `HOSTS` lists the names that it answers to. To try it on a development database, run `kit/bin/with-database tmp/main` as the last line.
 
-Stop any copy of an older build before you rely on a revocation, since it would go on accepting `ADMIN_TOKEN`. An older build won't start on an upgraded database.
+Stop any copy of an older build before you rely on a revocation, since it would go on accepting `ADMIN_TOKEN`. One from before months could be reopened can't settle any earnings on an upgraded database, and would show a reworked receipt's differences as its allocations. An older build won't start on an upgraded database.
 
 **If every treasurer's token is lost,** whoever runs the database can let `ADMIN_TOKEN` in again. First restart every copy with a new `ADMIN_TOKEN`, or whoever knows the old one gets back in too. Then run this, which also ends any token that was handed out for account 1:
 
@@ -80,37 +88,50 @@ Amounts are whole cents. A list has `items`, up to 100 at a time, and a `next` t
 | `POST /advances`*, `DELETE /advances/:id` | Treasurer | `match_id`, `photographer_id`, `cents` |
 | `GET /advances` | Own | `?match_id`, `?photographer_id` |
 | `POST /settlements` | Treasurer | `month`, `commission_basis_points` (1500 is 15%), and optionally `unused_fees`, a list of receipt ids |
-| `GET /settlements`, `GET /settlements/:month/payouts` | Treasurer | The totals, and whom to pay |
+| `POST /settlements/:month/reopen` | Treasurer | Gives 204, even if it's already reopened, or 404 if it has no settlement |
+| `GET /settlements`, `GET /settlements/:month/payouts` | Treasurer | The totals, with `reopened` and `reworked`, and whom to pay |
 | `GET /photographers/:id/statements`, and with `/:month` | Own | By month, and then by match and picture |
 | `GET /coverage` | Treasurer | `?status` of `repaid`, `owing` or `no_advance` |
 | `GET /healthz` | Anyone | |
 
 ## What's proved, checked and tested
-**Proved,** of `reckon` (src/reckoning.stet), which does all of a settlement's sums:
+**Proved,** of `reckon` (src/reckoning.stet), which works out a month, whether it's new or reworked:
 - A fee goes whole to the pictures listed as used for it. Each gets one part, within a cent of its weighted share.
 - A fee with no picture listed goes to the cooperative if it's marked as named by the treasurer, and is otherwise counted whole as waiting.
-- Payouts, recovered advances and the cooperative's share equal receipts, less the waiting fees, to the cent.
-- What's paid, recovered and taken as commission for a match equals what that match's pictures earned, and each photographer is credited with just what their own earned.
-- A photographer has at most one line for a match. They repay the lesser of what they owe for it and their own part of it, and are paid the rest.
+- The photographers' parts and the cooperative's share equal receipts, less the waiting fees, to the cent.
+- The parts and the commission for a match equal what that match's pictures earned, and each photographer is credited with just what their own earned.
 - Each member of a pool gets within a cent of their agreed share of it. Someone outside a pool neither gives to it nor gets from it.
 
-These suppose that nothing is listed twice: no receipt, no picture for a receipt, and no photographer for a match. The proofs cover the calls that finish: one that's given a picture without its photographer panics, and saves nothing. They stop at `reckon`'s arguments and result, so they say nothing of loading, saving or any reply.
+Of `differences` (src/reworking.stet), which compares that with what has been counted for the month:
+- A photographer's correction at a match is just what brings their counted part to what it would be now. So it's 0 if that hasn't changed.
+- The differences in parts, commission and unused fees add up to 0, if both the old and the new figures added up.
+
+Of `draw_up` (src/paying.stet) and `withhold` (src/withholding.stet), which turn parts into what's paid:
+- A photographer has at most one line for a match. Its payout and recovered advance come to their own part of that match with its corrections, and no cent is made or lost.
+- If that's positive, they repay the lesser of it and what they owe for the match, and are paid the rest. If it's negative, it comes out of their earlier payouts for the match first, and never takes more than those.
+- Everyone with a line has one amount to pay and one overpaid, of which at least one is 0. The first less the second is their payout less their previous overpayment, and nobody is sent more than their payout.
+
+These suppose that nothing is listed twice: no receipt, no picture for a receipt, and no photographer for a match. The proofs cover the calls that finish: one that's given a picture without its photographer panics, and saves nothing. They stop at each function's arguments and result, so they say nothing of loading, of passing one's result to the next, of saving or of any reply. Nor do they cover a picture's own difference, or the `correction_cents` that a line shows.
 
 **Checked by the database at run time** (src/database.stet), whichever program writes:
-- A settlement's totals add up, and match its receipts and lines. Its unused money is just fees that have no use, and that it records the treasurer as having named.
-- A settled receipt is divided whole among exactly the pictures that its client used or bought, each within a cent of what the recorded weights give it.
-- A line's earnings are the allocations of its own match and photographer, and each match's pool pays out what went into it.
+- A settlement's totals add up, and match its receipts and lines. Its unused money is just fees that have no use, and that it records the treasurer as having named, less what its reworks gave to pictures.
+- A settled receipt is divided whole among exactly the pictures that its client used or bought, each within a cent of what the recorded weights give it. The uses may differ while its month is reopened, but a divided fee always keeps one.
+- A line's earnings are the allocations of its own match and photographer, its correction is what reworking added to its part, and each match's pool pays out what went into it.
 - No more is recovered than was advanced to that photographer for that match.
-- As a month is saved, it has to agree with the pictures' credits, its commission rate, the pooling agreements and the advances as they then stand. Nobody is paid for a match while they still owe for it.
+- As a month is settled or reworked, what's counted for it has to agree with its own commission rate, and with the pictures' credits and the pooling agreements as they then stand. A settlement leaves no month reopened.
+- Nobody is paid for a match while they still owe for it. No more is taken back than was paid or recovered for it, and payouts go first.
+- What's to pay and what's overpaid follow from the photographer's payout and their previous overpayment.
 - What has been settled isn't edited, deleted or added to.
 
-Months that were settled before these checks existed weren't compared with their credits, rate, agreements, advances or unused fees.
+Months that were settled before these checks existed weren't compared with their credits, rate, agreements, advances or unused fees. They can be reopened like any other.
 
 **Only tested:**
-- Which receipts a settlement takes, which ids it accepts as unused fees, the saved `waiting_cents`, the list of waiting fees, who gets a spare cent, statements and the coverage report. src/model.tests plays generated histories of reports, payments, advances, pools, corrections, removals and settlements, and compares what each person is shown with plain books.
+- Which receipts a settlement takes, which ids it accepts as unused fees, the saved `waiting_cents`, the list of waiting fees, who gets a spare cent, which months a settlement reworks, statements and the coverage report. src/model.tests plays generated histories of reports, payments, advances, pools, corrections, removals, reopenings and settlements, and compares what each person is shown with plain books.
 - Who may see and do what. src/access.tests tries each route as each role, though it can't judge `GET /receipts` or `GET /uses`. src/privacy.tests covers those too: it changes one person's money, and expects the same replies and refusals for other clients, teammates, editors and strangers. src/editors.tests plays generated histories with their money and without, and expects an editor's writes to get the same replies. Neither compares timing, and NOTES.md lists what can still be inferred.
 - That an ended token signs nobody in, and that some treasurer always can. src/tokens.tests plays generated histories of replacements, revocations and restarts, and test/admin_token.py tries two copies, a changed setting and the recovery above.
-- Retries, races with a settlement, and crashes.
-- Size. test/busy_month.py settles 100,000 uses on the built server, and slow/limits.py, which the gate doesn't run, a pool of 1,400.
+- Retries, races with a settlement or a rework, and crashes.
+- Size. test/busy_month.py settles and reworks 100,000 uses on the built server, and slow/limits.py, which the gate doesn't run, a pool of 1,400.
 
 A settlement takes 10 to 15 seconds for each 100,000 pairs of a client and a picture. Other writes may wait for it meanwhile, for up to two minutes, so settle a larger month than about 600,000 pairs when nobody is writing. While others are writing it may have to start again, which can make it three times as slow, or six times straight after another settlement.
+
+Reworking a month adds about 2 seconds for each 100,000 of its pairs, and up to 25 if every picture's credit has changed. A reopening can't be undone, and a settlement has 10 minutes in all, so spread very large reworks over several settlements.
