@@ -3,8 +3,8 @@
 ## Open questions
 Each has the answer that the program gives today.
 
-- **Is a match or picture on a statement if two months' differences cancel out?** It is, with 0, since the ticket says "any difference", and each month is compared separately.
-- **What if an overpaid photographer never earns again?** They stay overpaid, since nobody is asked to send money back, and nothing writes it off. Only their last statement, and that month's payouts, show it.
+- **What becomes of the uses and sales that a picture had before it was removed?** They stand, and it goes on earning by them, in later settlements and reworks too. So it's still on statements, with its caption, and in the lists of uses, receipts and allocations. The ticket says "as if the picture had never been recorded", but dropping them would break rules 1 and 5, and refusing the removal would tell the editor who has earned, against rule 6. The client can withdraw such a use, and the treasurer remove such a sale, as for any picture.
+- **Can a removed picture's credit be put right?** No, since correcting it gets 404. So what it earns goes to whoever had the credit when it was removed, even if the picture is recorded again under another name. An editor should correct a wrong credit first.
 
 ## Rules that must always hold
 1. A client's fee goes only to pictures that client used in that month, in proportion to their weighted use. It goes to the cooperative only if its client has no use in that month and the treasurer has named it as unused.
@@ -17,6 +17,8 @@ Each has the answer that the program gives today.
 8. A revocation never leaves the cooperative with no treasurer who can sign in.
 9. After a rework, my payouts and recovered advances for a match come to the same sum as if that month had been right the first time. Reworking a month in which nothing changed moves no money.
 10. An overpayment is withheld once: all my `to_pay_cents`, less my latest `overpaid_cents`, equal all my `payout_cents`.
+11. A picture that I've removed never comes back, and no new use or sale of it is accepted. Its id is never given to another.
+12. Removing a picture leaves every other picture, every assignment and every pooling agreement as it was.
 
 ## Other rules
 - The service doesn't bill. A fee counts once the treasurer records it as received, and a client has one for each month.
@@ -35,8 +37,11 @@ Each has the answer that the program gives today.
 - A fixture has repaid its coverage when all of its advances have been recovered. The report also shows what it earned.
 - A settlement uses the pictures' credits, the pooling agreements and the advances that are recorded when it's made. Correcting those later moves no settled money unless the month is reopened, though old statements show a corrected caption, match name or date.
 - A rework uses every credit and agreement as it now stands, even one that was changed for a later month's sake. An advance that was recorded since is recovered only from what the new settlement adds.
+- If two reworked months' differences cancel out, the match or picture is still on the statement, with 0.
+- Nothing writes off an overpayment, so a photographer who never earns again stays overpaid. Only their last statement, and that month's payouts, show it.
 - A receipt can be removed until it's settled. An advance can be removed if that photographer's other advances for the match cover what has been recovered.
-- A photographer can't be unassigned from a match while they have a picture or a place in the pool there. Their advances and settled earnings don't prevent it, and stay as they are. What they still owe is recovered if they earn at that match again.
+- A photographer can't be unassigned from a match while they have a place in its pool, or a picture there that hasn't been removed. Their advances and earnings don't prevent it, and stay as they are. They're still paid what a removed picture earns, and what they still owe is recovered if they earn at that match again.
+- Correcting a picture that was removed or never recorded gets 404, even if the photographer that it names isn't assigned.
 - My own figures can imply someone else's. A pool's member can work out the pool's total, which in a pool of two shows what the other earned, and a picture's earnings can show what it was sold for.
 - Uses, receipts and advances are each numbered in one series, so gaps in my own ids count everyone else's together. They don't show whose they are, or any amount.
 - A photographer has no statement for a month in which they earned nothing and nothing of theirs was corrected, even if they're overpaid.
