@@ -132,8 +132,6 @@ pub fn assignments_to_change(_: Editor) -> sql.Writable<Assignments, sql.Everyon
   Assignments.rows()
 }
 
-pub fn all_assignments(_: Treasurer) -> sql.Rows<Assignments> { Assignments.rows().read_only() }
-
 // A photographer sees the whole team of each match that they're assigned to.
 pub fn visible_assignments(user: User) -> sql.Rows<Assignments> {
   all = Assignments.rows().read_only()

@@ -10,7 +10,8 @@ pub data Reckoning {
   waiting_cents: Cents,  // the fees that are left unsettled
 }
 
-// `members` has to list the whole team of each match that has a picture in `receipts`, once each.
+// `members` has to list whoever is credited with a picture in `receipts`, and the whole of each
+// pool at those matches, once each.
 pub fn reckon(receipts: [Receipt], members: [Member], rate: BasisPoints) -> Reckoning {
   // The photographers' parts and the cooperative's share equal the receipts that are settled.
   claim result.entries.sum(entry => entry.total()) + result.unused_cents
@@ -213,7 +214,7 @@ fn add_up(earnings: [Allocation], team: [Member]) -> List<Earner> {
     }
 
     at = team.find_where(member => member.credit == allocation.usage.credit)
-      else panic("a picture's photographer is assigned to its match")
+      else panic("a picture's photographer is among the members")
     earners[at].cents += allocation.cents
   }
 

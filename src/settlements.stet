@@ -190,16 +190,22 @@ fn load_uses(
   used
 }
 
-// Returns the whole team of each match that the receipts paid for a picture of.
+// Returns whoever is credited with a picture that the receipts paid for, whether or not they're
+// still assigned, and everyone in those matches' pools.
 fn load_members(treasurer: Treasurer, edit tx: Tx, receipts: [Receipt]) -> List<Member> {
-  match_ids = Set.of(receipts.flat_map(receipt => receipt.used.map(usage => usage.credit.match_id)))
+  credits = Set.of(receipts.flat_map(receipt => receipt.used.map(usage => usage.credit))).keys()
+  match_ids = credits.map(credit => credit.match_id)
+  photographer_ids = credits.map(credit => credit.photographer_id)
   tx.all<Member>("""
-    select team.match_id, team.photographer_id, coalesce(pooled.shares, 0) as pool_shares
-    from {access.all_assignments(treasurer)} team
-    left join {access.all_pool_members(treasurer)} pooled
-      on pooled.match_id = team.match_id and pooled.photographer_id = team.photographer_id
-    where team.match_id = any({match_ids.keys()})
-    order by team.match_id, team.photographer_id
+    select match_id, photographer_id, max(shares) as pool_shares
+    from (
+      select match_id, photographer_id, 0 as shares
+      from unnest({match_ids}::bigint[], {photographer_ids}::bigint[]) credit (match_id, photographer_id)
+      union all
+      select match_id, photographer_id, shares from {access.all_pool_members(treasurer)}
+      where match_id = any({match_ids})
+    ) team
+    group by match_id, photographer_id order by match_id, photographer_id
     """)
 }
 
