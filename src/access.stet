@@ -174,8 +174,14 @@ pub fn visible_pool_members(user: User) -> sql.Rows<PoolMembers> {
 pub type Pictures {}
 Pictures is tables.Shared { name = "picture" }
 
-pub fn pictures() -> sql.Rows<Pictures> { Pictures.rows().read_only() }
-pub fn pictures_to_change(_: Editor) -> sql.Writable<Pictures, sql.Everyone> { Pictures.rows() }
+fn listed_pictures() -> sql.Writable<Pictures, sql.Everyone> { Pictures.rows().where("is_listed") }
+
+pub fn pictures() -> sql.Rows<Pictures> { listed_pictures().read_only() }
+pub fn pictures_to_change(_: Editor) -> sql.Writable<Pictures, sql.Everyone> { listed_pictures() }
+
+// For settlements and statements alone. A removed picture still earns by its earlier uses and
+// sales.
+pub fn pictures_even_if_removed() -> sql.Rows<Pictures> { Pictures.rows().read_only() }
 
 // ## Advances
 

@@ -46,6 +46,7 @@ fn set_up(name: Str) -> Customer {
       "DELETE /matches/*",
       "POST /pictures",
       "PUT /pictures/:id",
+      "DELETE /pictures/:id",
       "POST /advances",
       "DELETE /advances/:id",
       "/fees",
@@ -54,7 +55,7 @@ fn set_up(name: Str) -> Customer {
       "/settlements/*",
       "/coverage",
     ],
-    refused: [(editor, "/settlements/*"), (editor, "POST DELETE /* except /matches/* /pictures")],
+    refused: [(editor, "/settlements/*"), (editor, "POST DELETE /* except /matches/* /pictures/*")],
   }
 }
 

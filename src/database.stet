@@ -773,5 +773,12 @@ pub Migrations is db.Schema {
           execute function check_reworked_credits()
         """,
     ),
+
+    // A removed picture keeps its row, since uses, sales and statements may refer to it. Its
+    // `is_listed` is null. An older build would list it again, so it must not start.
+    db.step(
+      "add_is_listed",
+      "alter table picture add column is_listed boolean default true check (is_listed)",
+    ).block_rollback(),
   ]
 }

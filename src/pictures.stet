@@ -1,4 +1,4 @@
-// Editors record pictures, and everyone who's signed in can look them up.
+// Editors record, correct and remove pictures, and everyone who's signed in can look them up.
 import error
 import json { Json }
 import sql { Row }
@@ -14,6 +14,7 @@ import ./wire { Added, CreditFilter, Paging }
 pub fn add_routes(edit router: http.Router<Text>) {
   router.change("POST /pictures", add_picture)
   router.change("PUT /pictures/:id", correct_picture)
+  router.change("DELETE /pictures/:id", remove_picture)
   router.read("GET /pictures", list_pictures)
   router.read("GET /pictures/:id", show_picture)
 }
@@ -36,6 +37,7 @@ fn add_picture(editor: Editor, edit tx: Tx, new: PictureDetails) -> Created<Adde
 }
 
 fn correct_picture(editor: Editor, edit tx: Tx, id: Int, details: PictureDetails) {
+  _ = error.found(tx.find<Picture>(access.pictures(), id))
   matches.check_assigned(edit tx, details.credit())
   tx.must_change("""
     update {access.pictures_to_change(editor)}
@@ -43,6 +45,11 @@ fn correct_picture(editor: Editor, edit tx: Tx, id: Int, details: PictureDetails
       caption = {details.caption}
     where id = {id}
     """)
+}
+
+// This succeeds even if the picture has been used or sold, since an editor mustn't learn that.
+fn remove_picture(editor: Editor, edit tx: Tx, id: Int) {
+  tx.must_change("update {access.pictures_to_change(editor)} set is_listed = null where id = {id}")
 }
 
 pub fn check_known(edit tx: Tx, id: Int) {

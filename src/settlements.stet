@@ -167,13 +167,14 @@ fn load_uses(
   edit tx: Tx,
   receipts: sql.Rows<access.Receipts>,
 ) -> Map<Int, List<Usage>> {
+  pictures = access.pictures_even_if_removed()
   reported = tx.all<ReceiptUsage>("""
     select fee.id as receipt_id, picture.id as picture_id, picture.match_id,
       picture.photographer_id, sum(used.weight)::bigint as weight
     from {receipts} fee
     join {access.all_uses(treasurer)} used
       on used.client_id = fee.client_id and used.month = fee.month
-    join {access.pictures()} picture on picture.id = used.picture_id
+    join {pictures} picture on picture.id = used.picture_id
     where fee.picture_id is null
     group by fee.id, picture.id, picture.match_id, picture.photographer_id
     order by fee.id, picture.id
@@ -181,7 +182,7 @@ fn load_uses(
   bought = tx.all<ReceiptUsage>("""
     select sale.id as receipt_id, picture.id as picture_id, picture.match_id,
       picture.photographer_id, 1::bigint as weight
-    from {receipts} sale join {access.pictures()} picture on picture.id = sale.picture_id
+    from {receipts} sale join {pictures} picture on picture.id = sale.picture_id
     """)
 
   var used = Map<Int, List<Usage>>()

@@ -86,7 +86,8 @@ fn show_statement(viewer: Viewer, edit tx: Tx, id: Int, month: YearMonth) -> Sta
         group by match_id, picture_id, reworked having reworked is null or sum(cents) <> 0
       ) by_month group by match_id, picture_id
     ) earned
-    join {access.pictures()} on picture.id = earned.picture_id order by earned.picture_id
+    join {access.pictures_even_if_removed()} on picture.id = earned.picture_id
+    order by earned.picture_id
     """)
 
   var pictures = Map<Int, List<PictureLine>>()

@@ -1,0 +1,187 @@
+// An editor removes a picture that was recorded by mistake.
+import json { Json }
+import keys
+import server/scenarios { Reply, TestClient, anonymous, kill, start }
+import ./scene {
+  Coop, Person, add_person, added, buy, pay_fee, payouts, picture_json, reopen, report, settle,
+  treasurer, with_server,
+}
+
+with scenarios, Keys, keys.KeyChecks = scene.fake_keys()
+
+data Night { coop: Coop, ann: Person, bob: Person, post: Person }
+
+// Pictures 1 and 2 are Ann's and picture 3 is Bob's, all at match 1.
+fn match_night() -> Night {
+  coop = scene.add_coop()
+  for by in [coop.ann, coop.ann, coop.bo] { _ = coop.add_picture(1, by) }
+  Night { ann: coop.ann, bob: coop.bo, coop, post: add_person("post", :client) }
+}
+
+fn remove(coop: Coop, id: Int) -> Int { coop.editor.delete("/pictures/{id}").status() }
+
+data Listed is Json { id: Int }
+
+fn listed(viewer: TestClient, query: Str = "") -> List<Int> {
+  json.decode<List<Listed>>(viewer.get("/pictures{query}").json_at("items")).map(item => item.id)
+}
+
+fn is_unknown(reply: Reply) -> Bool {
+  reply.status() == 400 and reply.text_at("code") == "unknown_picture"
+}
+
+fn to_pay(to: Person, month: Str) -> Int { statement(to, month).int_at("to_pay_cents") }
+
+fn statement(of: Person, month: Str) -> Reply {
+  of.api.get("/photographers/{of.id}/statements/{month}")
+}
+
+test "a removed duplicate is in nobody's list, and can't be shown, corrected or removed again" {
+  with_server(() => {
+    Night { coop, ann, post, .. } = match_night()
+    expect remove(coop, 2) == 204
+    for viewer in [coop.editor, treasurer(), ann.api, post.api] {
+      expect listed(viewer) == [1, 3] and listed(viewer, "?match_id=1") == [1, 3]
+      expect listed(viewer, "?photographer_id={ann.id}") == [1]
+      expect viewer.get("/pictures/2").status() == 404
+    }
+
+    expect coop.editor.put("/pictures/2", picture_json(1, ann.id, "A save")).status() == 404
+    expect remove(coop, 2) == 404
+  })
+}
+
+test "correcting a removed picture gets 404 whoever it names, like one that was never recorded" {
+  with_server(() => {
+    Night { coop, bob, .. } = match_night()
+    expect remove(coop, 3) == 204
+    unassigned = picture_json(coop.final, bob.id)
+    removed = coop.editor.put("/pictures/3", unassigned)
+    expect removed.status() == 404
+    expect removed.body == coop.editor.put("/pictures/99", unassigned).body
+  })
+}
+
+test "only an editor may remove a picture" {
+  with_server(() => {
+    Night { coop, ann, post, .. } = match_night()
+    for other in [treasurer(), ann.api, post.api] {
+      expect other.delete("/pictures/2").status() == 403
+    }
+
+    expect anonymous().delete("/pictures/2").status() == 401
+    expect remove(coop, 99) == 404
+    expect listed(coop.editor) == [1, 2, 3]
+  })
+}
+
+test "the month goes on without a removed picture" {
+  with_server(() => {
+    Night { coop, ann, bob, post } = match_night()
+    expect remove(coop, 2) == 204
+    expect is_unknown(report(post, 2, "front_page", "2026-09-06"))
+    expect is_unknown(buy(post, 2, "2026-09", 10_000))
+    _ = added(report(post, 1, "front_page", "2026-09-06"))
+    _ = added(report(post, 3, "back_page", "2026-09-06"))
+    _ = added(pay_fee(post, "2026-09", 32_000))
+
+    settled = settle("2026-09", 1000)
+    expect settled.int_at("receipts_cents") == 32_000 and settled.int_at("payout_cents") == 28_800
+    expect settled.int_at("commission_cents") == 3200
+    expect to_pay(ann, "2026-09") == 18_000 and to_pay(bob, "2026-09") == 10_800
+  })
+}
+
+test "a photographer whose only picture is removed stays in the pool, and gets their share" {
+  with_server(() => {
+    Night { coop, ann, bob, post } = match_night()
+    expect coop.set_pool(1, [(ann.id, 1), (bob.id, 1)]).status() == 204
+    agreement = coop.editor.get("/matches/1/pool").body
+    expect remove(coop, 3) == 204
+    expect coop.editor.get("/matches/1/pool").body == agreement
+    expect coop.editor.delete("/matches/1/photographers/{bob.id}").status() == 409
+
+    _ = added(buy(post, 1, "2026-09", 10_000))
+    expect settle("2026-09", 1000).status() == 201
+    expect to_pay(ann, "2026-09") == 4500 and to_pay(bob, "2026-09") == 4500
+  })
+}
+
+test "a removal doesn't upset paging, outlasts a restart, and frees no id" {
+  with_server(() => {
+    Night { coop, ann, .. } = match_night()
+    expect listed(coop.editor, "?limit=2") == [1, 2]
+    next = coop.editor.get("/pictures?limit=2").text_at("next")
+    expect remove(coop, 2) == 204
+    expect listed(coop.editor, "?limit=2&after={next}") == [3]
+    expect remove(coop, 3) == 204
+
+    kill()
+    start([])
+    id = coop.add_picture(1, ann)
+    expect id > 3 and listed(coop.editor) == [1, id]
+  })
+}
+
+// ## Pictures that have been used or sold
+
+// The Post's fee pays 20000 for picture 2 and 12000 for picture 3, and it buys picture 2 for 5000.
+fn pay_for_september(post: Person) {
+  _ = added(report(post, 2, "front_page", "2026-09-06"))
+  _ = added(report(post, 3, "back_page", "2026-09-06"))
+  _ = added(pay_fee(post, "2026-09", 32_000))
+  _ = added(buy(post, 2, "2026-09", 5000))
+}
+
+test "a removed picture is paid for the uses and sales that it already had, and gets no more" {
+  with_server(() => {
+    Night { coop, ann, bob, post } = match_night()
+    pay_for_september(post)
+    expect remove(coop, 2) == 204
+    expect is_unknown(report(post, 2, "front_page", "2026-09-07"))
+    expect is_unknown(buy(post, 2, "2026-09", 5000))
+
+    expect settle("2026-09", 1000).int_at("receipts_cents") == 37_000
+    expect payouts("2026-09") == [(ann.id, 0, 22_500), (bob.id, 0, 10_800)]
+    expect statement(ann, "2026-09").json_at("matches.0.pictures")
+      == `[{"picture_id":2,"caption":"A goal","earned_cents":25000}]`
+  })
+}
+
+test "a removed picture's use can still be withdrawn, and its sale removed" {
+  with_server(() => {
+    Night { coop, bob, post, .. } = match_night()
+    pay_for_september(post)
+    expect remove(coop, 2) == 204
+    expect post.api.delete("/uses/1").status() == 204
+    expect treasurer().delete("/receipts/2").status() == 204
+    expect settle("2026-09", 1000).status() == 201
+    expect payouts("2026-09") == [(bob.id, 0, 28_800)]
+  })
+}
+
+test "removing a settled picture changes no statement, and reworking its month moves no money" {
+  with_server(() => {
+    Night { coop, ann, post, .. } = match_night()
+    pay_for_september(post)
+    expect settle("2026-09", 1000).status() == 201
+    before = statement(ann, "2026-09").body
+    expect remove(coop, 2) == 204
+
+    expect reopen("2026-09").status() == 204
+    expect is_unknown(report(post, 2, "front_page", "2026-09-07"))
+    expect settle("2026-10").status() == 201
+    expect payouts("2026-10").is_empty() and statement(ann, "2026-09").body == before
+  })
+}
+
+test "a picture that an older build recorded can be removed" {
+  scene.with_old_september(() => {
+    editor = add_person("eve", :editor).api
+    before = treasurer().get("/photographers/2/statements/2026-09").body
+    expect listed(editor) == [1]
+    expect editor.delete("/pictures/1").status() == 204
+    expect listed(editor).is_empty()
+    expect treasurer().get("/photographers/2/statements/2026-09").body == before
+  })
+}
