@@ -780,5 +780,23 @@ pub Migrations is db.Schema {
       "add_is_listed",
       "alter table picture add column is_listed boolean default true check (is_listed)",
     ).block_rollback(),
+    // A foreign key asks nothing of a row that has a null in it. So with `is_listed` in the key,
+    // only a listed picture needs its assignment. `is_current` is just there to match that column.
+    db.step(
+      "add_is_current",
+      """
+        alter table assignment add column is_current boolean not null default true check (is_current),
+          add unique (match_id, photographer_id, is_current)
+        """,
+    ),
+    db.step(
+      "removed_picture_outlasts_assignment",
+      """
+        alter table picture drop constraint picture_match_id_photographer_id_fkey,
+          add constraint picture_match_id_photographer_id_fkey
+            foreign key (match_id, photographer_id, is_listed)
+            references assignment (match_id, photographer_id, is_current)
+        """,
+    ),
   ]
 }

@@ -11,12 +11,13 @@ data Seat { is_ann: Bool, is_derby: Bool }
 
 type Amount = Int where 1 <= it <= 1000
 
-// The picture that earns, and whose credit is corrected, starts as Ann's at the derby.
+// The picture that earns, and that's corrected or removed, starts as Ann's at the derby.
 type Edit =
   | assign(Seat)
   | unassign(Seat)
   | add_picture(Seat)
   | correct_credit(Seat)
+  | remove_picture
   | correct_match(is_derby: Bool)
   | pool(is_derby: Bool, anns_shares: Amount)
   | end_pool(is_derby: Bool)
@@ -24,7 +25,13 @@ type Edit =
 type Money = advance(Seat, Amount) | sale(Amount) | fee(Amount) | settle | rework
 type Step = editor(Edit) | money(Money)
 
-data World { coop: Coop, client: Person, picture: Int, months_settled: Int = 0 }
+data World {
+  coop: Coop,
+  client: Person,
+  picture: Int,
+  months_settled: Int = 0,
+  is_removed: Bool = false,
+}
 
 fn World.match_id(self, is_derby: Bool) -> Int {
   if is_derby { @coop.derby } else { @coop.final }
@@ -48,6 +55,7 @@ fn World.send(self, change: Edit) -> Reply {
     :unassign(seat) => @coop.editor.delete(@assignment(seat))
     :add_picture(seat) => @coop.editor.post("/pictures", @picture_at(seat))
     :correct_credit(seat) => @coop.editor.put("/pictures/{@picture}", @picture_at(seat))
+    :remove_picture => @coop.editor.delete("/pictures/{@picture}")
     :correct_match(is_derby) => @coop.editor.put(
       "/matches/{@match_id(is_derby)}",
       `{"name":"Replay","played_on":"2027-01-16"}`,
@@ -60,13 +68,14 @@ fn World.send(self, change: Edit) -> Reply {
 
 fn World.record(edit self, money: Money) {
   month = "{2000 + @months_settled}-01"
+  picture_status = if @is_removed { 400 } else { 201 }
   match money {
     :advance(seat, cents) => {
       expect scene.advance(@match_id(seat.is_derby), @person(seat), cents).status() is 201 | 400
     }
-    :sale(cents) => _ = added(scene.buy(@client, @picture, month, cents))
+    :sale(cents) => expect scene.buy(@client, @picture, month, cents).status() == picture_status
     :fee(cents) => {
-      _ = added(scene.report(@client, @picture, "front_page", "{month}-10"))
+      expect scene.report(@client, @picture, "front_page", "{month}-10").status() == picture_status
       expect scene.pay_fee(@client, month, cents).status() is 201 | 409
     }
     :settle => {
@@ -83,7 +92,8 @@ fn World.record(edit self, money: Money) {
   }
 }
 
-// Ends the pools and tries to unassign everyone, to meet any refusal that money would cause.
+// Ends the pools, and tries to unassign everyone and to remove the picture, to meet any refusal
+// that money would cause.
 fn clearing_up() -> List<Edit> {
   var edits: List<Edit> = [:end_pool(true), :end_pool(false)]
   for is_derby in [true, false] {
@@ -92,6 +102,7 @@ fn clearing_up() -> List<Edit> {
     for is_ann in [true, false] { edits.push(:unassign(Seat { is_ann, is_derby })) }
   }
 
+  edits.extend([Edit.remove_picture, Edit.unassign(Seat { is_ann: true, is_derby: true })])
   edits
 }
 
@@ -106,8 +117,10 @@ fn editors_replies(history: [Step]) -> List<Text> {
         :money(money) => world.record(money)
         :editor(change) => {
           reply = world.send(change)
+          if change is :remove_picture { world.is_removed = true }
           replies.push("{change}: {reply.status()} {reply.body}")
           replies.push(world.coop.editor.get("/assignments").body)
+          replies.push(world.coop.editor.get("/pictures").body)
         }
       }
     }

@@ -51,7 +51,7 @@ fn assign(editor: Editor, edit tx: Tx, id: Int, photographer_id: Int) {
 
   tx.execute("""
     insert into {access.assignments_to_change(editor)} (match_id, photographer_id)
-    values ({id}, {photographer_id}) on conflict (match_id, photographer_id) do nothing
+    values ({id}, {photographer_id}) on conflict do nothing
     """)
 }
 
@@ -61,8 +61,8 @@ pub fn check_assigned(edit tx: Tx, credit: Credit) {
   }
 }
 
-// Foreign keys refuse this, with 409, while they have a picture at the match or a place in its
-// pool. Their advances and earnings stay as they are.
+// Foreign keys refuse this, with 409, while they have a listed picture at the match or a place in
+// its pool. Their advances and earnings stay as they are.
 fn unassign(editor: Editor, edit tx: Tx, id: Int, photographer_id: Int) {
   tx.must_change("""
     delete from {access.assignments_to_change(editor)}

@@ -20,6 +20,8 @@ fn match_night() -> Night {
 
 fn remove(coop: Coop, id: Int) -> Int { coop.editor.delete("/pictures/{id}").status() }
 
+fn assignment(of: Person) -> Text { "/matches/1/photographers/{of.id}" }
+
 data Listed is Json { id: Int }
 
 fn listed(viewer: TestClient, query: Str = "") -> List<Int> {
@@ -92,6 +94,20 @@ test "the month goes on without a removed picture" {
   })
 }
 
+test "a photographer can be unassigned once all of their pictures there are removed" {
+  with_server(() => {
+    Night { coop, ann, .. } = match_night()
+    assignments = coop.editor.get("/assignments").body
+    expect remove(coop, 1) == 204
+    expect coop.editor.delete(assignment(ann)).status() == 409
+    expect remove(coop, 2) == 204
+    expect coop.editor.get("/assignments").body == assignments
+    expect coop.editor.delete(assignment(ann)).status() == 204
+    expect coop.editor.put(assignment(ann), "").status() == 204
+    expect listed(coop.editor) == [3]
+  })
+}
+
 test "a photographer whose only picture is removed stays in the pool, and gets their share" {
   with_server(() => {
     Night { coop, ann, bob, post } = match_night()
@@ -99,7 +115,7 @@ test "a photographer whose only picture is removed stays in the pool, and gets t
     agreement = coop.editor.get("/matches/1/pool").body
     expect remove(coop, 3) == 204
     expect coop.editor.get("/matches/1/pool").body == agreement
-    expect coop.editor.delete("/matches/1/photographers/{bob.id}").status() == 409
+    expect coop.editor.delete(assignment(bob)).status() == 409
 
     _ = added(buy(post, 1, "2026-09", 10_000))
     expect settle("2026-09", 1000).status() == 201
@@ -148,6 +164,37 @@ test "a removed picture is paid for the uses and sales that it already had, and 
   })
 }
 
+test "an unassigned photographer's removed picture still repays their advance, and is reworked" {
+  with_server(() => {
+    Night { coop, ann, bob, post } = match_night()
+    pay_for_september(post)
+    _ = added(scene.advance(1, ann, 2000))
+    expect remove(coop, 1) == 204 and remove(coop, 2) == 204
+    expect coop.editor.delete(assignment(ann)).status() == 204
+    expect settle("2026-09", 1000).status() == 201
+    expect payouts("2026-09") == [(ann.id, 2000, 20_500), (bob.id, 0, 10_800)]
+
+    expect reopen("2026-09").status() == 204
+    expect post.api.delete("/uses/2").status() == 204
+    expect settle("2026-10").status() == 201
+    expect payouts("2026-10") == [(ann.id, 0, 10_800), (bob.id, 0, -10_800)]
+  })
+}
+
+test "a removed picture is settled even if nobody is left on its match's team" {
+  with_server(() => {
+    Night { coop, ann, bob, post } = match_night()
+    pay_for_september(post)
+    for id in 1..=3 { expect remove(coop, id) == 204 }
+    for member in [ann, bob] {
+      expect coop.editor.delete(assignment(member)).status() == 204
+    }
+
+    expect settle("2026-09", 1000).status() == 201
+    expect payouts("2026-09") == [(ann.id, 0, 22_500), (bob.id, 0, 10_800)]
+  })
+}
+
 test "a removed picture's use can still be withdrawn, and its sale removed" {
   with_server(() => {
     Night { coop, bob, post, .. } = match_night()
@@ -180,7 +227,9 @@ test "a picture that an older build recorded can be removed" {
     editor = add_person("eve", :editor).api
     before = treasurer().get("/photographers/2/statements/2026-09").body
     expect listed(editor) == [1]
+    expect editor.delete("/matches/1/photographers/2").status() == 409
     expect editor.delete("/pictures/1").status() == 204
+    expect editor.delete("/matches/1/photographers/2").status() == 204
     expect listed(editor).is_empty()
     expect treasurer().get("/photographers/2/statements/2026-09").body == before
   })
