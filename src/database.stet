@@ -798,5 +798,32 @@ pub Migrations is db.Schema {
             references assignment (match_id, photographer_id, is_current)
         """,
     ),
+    db_rules.on_update("removed_picture_is_final", "picture", "old.is_listed is not null"),
+    db_rules.on_delete("removed_picture_is_kept", "picture", "old.is_listed is not null"),
+    // Without the lock, a use that began first could be saved after a removal has been answered.
+    // It's shared, and taken at the commit, so clients don't wait for each other.
+    db.step(
+      "use_needs_listed_picture",
+      """
+        create function check_listed() returns trigger language plpgsql as $$ begin
+          perform 1 from picture where picture.id = new.picture_id and picture.is_listed for share;
+          if not found then
+            raise check_violation using constraint = 'picture_is_listed',
+              message = 'the transaction would break the rule picture_is_listed';
+          end if;
+          return null;
+        end $$;
+        create constraint trigger use_needs_listed_picture after insert on picture_use
+          initially deferred for each row execute function check_listed()
+        """,
+    ),
+    db.step(
+      "sale_needs_listed_picture",
+      """
+        create constraint trigger sale_needs_listed_picture after insert on receipt
+          initially deferred for each row when (new.picture_id is not null)
+          execute function check_listed()
+        """,
+    ),
   ]
 }

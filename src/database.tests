@@ -103,6 +103,26 @@ test "the database refuses to recover more than that photographer was advanced f
   })
 }
 
+test "the database refuses to bring a removed picture back, or to take a new use or sale of it" {
+  with_server(() => {
+    settle_a_fee()
+    editor = add_person("ed", :editor).api
+    unused = added(editor.post("/pictures", scene.picture_json(1, 3)))
+    for id in [2, unused] { expect editor.delete("/pictures/{id}").status() == 204 }
+    expect_refused("removed_picture_is_final", "update picture set is_listed = true where id = 2")
+    expect_refused(
+      "removed_picture_is_final",
+      "update picture set photographer_id = 3 where id = 2",
+    )
+    expect_refused("removed_picture_is_kept", "delete from picture where id = {unused}")
+    expect_refused(
+      "picture_is_listed",
+      "insert into picture_use values (9, 5, 2, 'back_page', 12, '2027-02-10', '2027-02')",
+    )
+    expect_refused("picture_is_listed", "insert into receipt values (9, 5, '2027-02', 2, 100)")
+  })
+}
+
 // ## Settlements that add up, and are still wrong
 
 const ann_at_derby = Credit { match_id: 1, photographer_id: 3 }

@@ -1,7 +1,8 @@
 // An editor removes a picture that was recorded by mistake.
 import json { Json }
 import keys
-import server/scenarios { Reply, TestClient, anonymous, kill, start }
+import tasks
+import server/scenarios { Reply, TestClient, anonymous, kill, start, wait }
 import ./scene {
   Coop, Person, add_person, added, buy, pay_fee, payouts, picture_json, reopen, report, settle,
   treasurer, with_server,
@@ -232,5 +233,73 @@ test "a picture that an older build recorded can be removed" {
     expect editor.delete("/matches/1/photographers/2").status() == 204
     expect listed(editor).is_empty()
     expect treasurer().get("/photographers/2/statements/2026-09").body == before
+  })
+}
+
+// ## Races and crashes
+
+// Sends both at once, each first by one of many margins. Returns their replies in that order.
+fn race(one: concurrent fn() -> Reply, other: concurrent fn() -> Reply) -> (Reply, Reply) {
+  delays = [24ms, 2ms * each(0..=24)]
+  replies = tasks.map_index(2, at => {
+    wait(delays[at])
+    if at == 0 { one() } else { other() }
+  })
+
+  (replies[0], replies[1])
+}
+
+test "a use or a sale that races a removal is either refused, or saved before it and paid for" {
+  with_server(() => {
+    Night { coop, ann, post, .. } = match_night()
+    is_sale = each(true, false)
+    rows = if is_sale { "/receipts" } else { "/uses" }
+    (accepted, after_removal) = race(
+      () => if is_sale {
+        buy(post, 2, "2026-09", 1000)
+      } else {
+        report(post, 2, "front_page", "2026-09-06")
+      },
+      () => {
+        expect remove(coop, 2) == 204
+        post.api.get(rows)
+      },
+    )
+
+    expect post.api.get(rows).body == after_removal.body
+    expect accepted.status() == 201 or is_unknown(accepted)
+    _ = added(pay_fee(post, "2026-09", 1000))
+    expect settle("2026-09").status() == 201
+    expect payouts("2026-09") == if accepted.status() == 201 { [(ann.id, 0, 1000)] } else { [] }
+  })
+}
+
+test "a correction that races a removal doesn't bring the picture back" {
+  with_server(() => {
+    Night { coop, bob, .. } = match_night()
+    (corrected, removed) = race(
+      () => coop.editor.put("/pictures/2", picture_json(1, bob.id)),
+      () => coop.editor.delete("/pictures/2"),
+    )
+    expect (corrected.status(), removed.status()) is (204, 204) | (404, 204)
+    expect listed(coop.editor) == [1, 3]
+  })
+}
+
+test "of two removals at once, one gets 404" {
+  with_server(() => {
+    coop = match_night().coop
+    statuses = simulate(only: [], () => tasks.map_index(2, _ => remove(coop, 2)))
+    expect statuses.sorted() == [204, 404]
+  })
+}
+
+test "a removal that was answered is kept, whatever fails while it's made" {
+  with_server(() => {
+    coop = match_night().coop
+    first = simulate(() => coop.editor.delete("/pictures/2"))
+    again = remove(coop, 2)
+    expect again == 404 or (again == 204 and first.end is not :status(204))
+    expect listed(coop.editor) == [1, 3]
   })
 }

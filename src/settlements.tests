@@ -227,6 +227,21 @@ test "an advance that's removed during a settlement is either recovered or gone"
   })
 }
 
+test "a picture that's removed during a settlement is paid for, though its photographer has left" {
+  with_server(() => {
+    (coop, club) = (add_coop(), add_person("club", :client))
+    picture = coop.add_picture(coop.derby, coop.ann)
+    _ = added(buy(club, picture, "2027-01", 1000))
+    (settled, unassigned) = race_settlement(() => {
+      expect coop.editor.delete("/pictures/{picture}").status() == 204
+      coop.editor.delete("/matches/{coop.derby}/photographers/{coop.ann.id}")
+    })
+
+    expect settled.status() == 201 and unassigned.status() == 204
+    expect payouts("2027-01") == [(coop.ann.id, 0, 1000)]
+  })
+}
+
 test "a settlement sees all or none of a correction that races it" {
   with_server(() => {
     (coop, club) = (add_coop(), add_person("club", :client))
