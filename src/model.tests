@@ -8,8 +8,8 @@ import ./scene { Coop, Person, add_coop, add_person, added, treasurer, with_serv
 with scenarios, Keys, keys.KeyChecks = scene.fake_keys()
 
 // There are two clients, two matches, three photographers and three months, each known by its
-// position. All three photographers cover both matches, and a seat is one of them at one match.
-// Each seat starts with the picture of the same number.
+// position. A seat is one photographer at one match. Each seat starts assigned, and with the
+// picture of the same number.
 type Two = Int where 0 <= it < 2
 type Three = Int where 0 <= it < 3
 type Seat = Int where 0 <= it < 6
@@ -40,6 +40,9 @@ type Action =
   | advance(seat: Seat, cents: Amount)
   | remove_advance(Pick)
   | correct_credit(picture: Picture, seat: Seat)
+  | remove_picture(Picture)
+  | assign(Seat)
+  | unassign(Seat)
   | pool(fixture: Two, shares: [Three; 3])
   | end_pool(fixture: Two)
   | settle(month: Three, rate: Rate, idle: Idle)
@@ -94,6 +97,8 @@ data Books {
   advanced: List<Advanced> = [],
   settled: List<Settled> = [],
   seats: [Int; 6] = [0, 1, 2, 3, 4, 5],  // by picture
+  is_removed: [Bool; 6] = [false; 6],    // by picture
+  is_assigned: [Bool; 6] = [true; 6],
   shares: [Int; 6] = [0; 6],
 }
 
@@ -127,6 +132,10 @@ fn Books.can_change(self, use: Use) -> Bool {
   fee = @fee(use.client, use.month) else return true
   fee.settled_in is none
     or @settled.any(settled => settled.is_reopened and fee.settled_in == settled.month)
+}
+
+fn Books.listed_pictures(self) -> List<Int> {
+  [0, 1, 2, 3, 4, 5].filter(picture => not @is_removed[picture])
 }
 
 fn Books.is_last_use(self, use: Use) -> Bool {
@@ -356,6 +365,10 @@ fn add_world() -> World {
   World { coop, clients, team: copy team[..], matches, pictures }
 }
 
+fn World.assignment(self, seat: Int) -> Text {
+  "/matches/{@matches[match_of(seat)]}/photographers/{@team[seat % 3].id}"
+}
+
 fn World.settle_both(self, edit books: Books, month: Int, rate: Int, unused_fees: [Int]) {
   reply = scene.settle(months[month], rate, unused_fees)
   is_later = books.settled.all(settled => settled.month < month)
@@ -386,8 +399,9 @@ fn World.act(self, edit books: Books, action: Action) {
         kinds[use.kind],
         "{months[use.month]}-28",
       )
-      expect reply.status() == if is_open { 201 } else { 409 }
-      if is_open { books.reported.push(Reported { id: added(reply), use }) }
+      status = if books.is_removed[use.picture] { 400 } else if is_open { 201 } else { 409 }
+      expect reply.status() == status
+      if status == 201 { books.reported.push(Reported { id: added(reply), use }) }
     }
     :withdraw(pick, client) => if not books.reported.is_empty() {
       at = pick % books.reported.size
@@ -407,8 +421,10 @@ fn World.act(self, edit books: Books, action: Action) {
         none => scene.pay_fee(client, month, paid.cents)
       }
 
-      expect reply.status() == if is_new { 201 } else { 409 }
-      if is_new { books.received.push(Received { id: added(reply), paid }) }
+      is_unknown = paid.bought is some(bought) and books.is_removed[bought]
+      status = if is_unknown { 400 } else if is_new { 201 } else { 409 }
+      expect reply.status() == status
+      if status == 201 { books.received.push(Received { id: added(reply), paid }) }
     }
     :remove_receipt(pick) => if not books.received.is_empty() {
       at = pick % books.received.size
@@ -418,8 +434,11 @@ fn World.act(self, edit books: Books, action: Action) {
       if is_open { books.received.remove(at) }
     }
     :advance(seat, cents) => {
-      id = added(scene.advance(@matches[match_of(seat)], @team[seat % 3], cents))
-      books.advanced.push(Advanced { id, seat, cents })
+      reply = scene.advance(@matches[match_of(seat)], @team[seat % 3], cents)
+      expect reply.status() == if books.is_assigned[seat] { 201 } else { 400 }
+      if books.is_assigned[seat] {
+        books.advanced.push(Advanced { id: added(reply), seat, cents })
+      }
     }
     :remove_advance(pick) => if not books.advanced.is_empty() {
       at = pick % books.advanced.size
@@ -430,15 +449,40 @@ fn World.act(self, edit books: Books, action: Action) {
     }
     :correct_credit(picture, seat) => {
       body = scene.picture_json(@matches[match_of(seat)], @team[seat % 3].id)
-      expect @coop.editor.put("/pictures/{@pictures[picture]}", body).status() == 204
-      books.seats[picture] = seat
+      status = if books.is_removed[picture] {
+        404
+      } else if books.is_assigned[seat] {
+        204
+      } else {
+        400
+      }
+
+      expect @coop.editor.put("/pictures/{@pictures[picture]}", body).status() == status
+      if status == 204 { books.seats[picture] = seat }
+    }
+    :remove_picture(picture) => {
+      expect @coop.editor.delete("/pictures/{@pictures[picture]}").status()
+        == if books.is_removed[picture] { 404 } else { 204 }
+      books.is_removed[picture] = true
+    }
+    :assign(seat) => {
+      expect @coop.editor.put(@assignment(seat), "").status() == 204
+      books.is_assigned[seat] = true
+    }
+    :unassign(seat) => {
+      is_needed = books.shares[seat] > 0
+        or books.listed_pictures().any(picture => books.seats[picture] == seat)
+      status = if not books.is_assigned[seat] { 404 } else if is_needed { 409 } else { 204 }
+      expect @coop.editor.delete(@assignment(seat)).status() == status
+      if status == 204 { books.is_assigned[seat] = false }
     }
     :pool(fixture, shares) => {
       members =
         List.filled_by(3, at => (@team[at].id, Int(shares[at]))).filter(member => member.1 > 0)
-      expect @coop.set_pool(@matches[fixture], members).status()
-        == if members.size >= 2 { 204 } else { 400 }
-      if members.size >= 2 {
+      is_valid = members.size >= 2
+        and [0, 1, 2].all(at => shares[at] == 0 or books.is_assigned[fixture * 3 + at])
+      expect @coop.set_pool(@matches[fixture], members).status() == if is_valid { 204 } else { 400 }
+      if is_valid {
         for at in 0..3 { books.shares[fixture * 3 + at] = shares[at] }
       }
     }
@@ -468,6 +512,8 @@ data ShownSummary is Json { month: Text, totals: format.Flat<Totals> }
 data ShownPayout is Json { photographer_id: Int, totals: format.Flat<Totals> }
 data ShownLine is Json { match_id: Int, recovered_cents: Int, payout_cents: Int }
 data ShownPicture is Json { picture_id: Int, earned_cents: Int }
+data ShownCredit is Json { id: Int, match_id: Int, photographer_id: Int }
+data ShownMember is Json { photographer_id: Int, shares: Int = 0 }
 data ShownPart is Json { picture_id: Int, weight: Int, cents: Int }
 
 data ShownTotals is Json {
@@ -570,6 +616,36 @@ fn World.check_client(self, books: Books, client: Int) {
   }
 }
 
+fn World.check_pictures(self, books: Books) {
+  expect listed<ShownCredit>(@clients[0].api, "/pictures")
+    == books.listed_pictures().map(picture => {
+      seat = books.seats[picture]
+      ShownCredit {
+        id: @pictures[picture],
+        match_id: @matches[match_of(seat)],
+        photographer_id: @team[seat % 3].id,
+      }
+    })
+}
+
+fn World.check_team(self, books: Books, fixture: Int) {
+  seats = [0, 1, 2].map(at => fixture * 3 + at)
+  expect listed<ShownMember>(@coop.editor, "/assignments?match_id={@matches[fixture]}")
+    == seats
+      .filter(seat => books.is_assigned[seat])
+      .map(seat => ShownMember { photographer_id: @team[seat % 3].id })
+
+  agreed = seats.filter(seat => books.shares[seat] > 0).map(seat => {
+    ShownMember { photographer_id: @team[seat % 3].id, shares: books.shares[seat] }
+  })
+
+  pool = @coop.editor.get("/matches/{@matches[fixture]}/pool")
+  expect pool.status() == if agreed.is_empty() { 404 } else { 200 }
+  if not agreed.is_empty() {
+    expect json.decode<List<ShownMember>>(pool.json_at("members")) == agreed
+  }
+}
+
 fn World.check_coverage(self, books: Books, fixture: Int) {
   seats = [0, 1, 2].map(at => fixture * 3 + at)
   (advanced, owed) =
@@ -635,6 +711,8 @@ fn play(history: [Action], fee: Amount, rate: Rate) {
     for photographer in 0..3 { world.check_balances(books, photographer) }
     for client in 0..2 { world.check_client(books, client) }
     for fixture in 0..2 { world.check_coverage(books, fixture) }
+    for fixture in 0..2 { world.check_team(books, fixture) }
+    world.check_pictures(books)
   })
 }
 
@@ -707,6 +785,35 @@ test "the server agrees with plain books through reworks" (
     history.push(:correct_credit(round.credit.0, round.credit.1))
     history.push(:report(round.forgotten))
     history.extend(round.others)
+  }
+
+  play(history, fee, rate)
+}
+
+// A history seldom unassigns anyone by chance. Here photographers try to leave with uses still to
+// be paid for, both before a month is settled and before it's reworked.
+test "the server agrees with plain books when used pictures are removed" (
+  opening: [Use; 8],
+  advances: [(Seat, Amount); 3],
+  rounds: [([Seat; 2], [Action; 4]); 2],
+  fee: Amount,
+  rate: Rate,
+) {
+  set_time_limit(120s)
+  var history = reports(opening)
+  for (seat, cents) in advances { history.push(:advance(seat, cents)) }
+  history.push(:pool(0, [1, 2, 0]))
+  for month, (leavers, others) in rounds {
+    for client in 0..2 {
+      history.push(:pay(Paid { client, month, bought: none, cents: fee }))
+    }
+
+    for seat in leavers {
+      history.extend([Action.remove_picture(seat), Action.unassign(seat)])
+    }
+
+    history.extend([Action.settle(month, rate, [true, false]), Action.reopen(month)])
+    history.extend(others)
   }
 
   play(history, fee, rate)
