@@ -1,12 +1,13 @@
 #!/usr/bin/env python3
 """Settles a large month on the built server while clients go on reporting, and checks the money.
-Then reworks it, with some of the pictures credited to someone else.
+Then reworks it, with some of the pictures credited to someone else. One match's pictures are
+removed first, and its team unassigned.
 
 The month is loaded by SQL, since that many requests would take minutes. CLIENTS sets its size,
 and MISCREDITED the percentage of pictures that are corrected.
 """
 import os, threading, time
-from served import run_sql, server, sign_in
+from served import add_account, run_sql, server, sign_in
 
 CLIENTS = int(os.environ.get("CLIENTS", 50))
 MISCREDITED = int(os.environ.get("MISCREDITED", 10))
@@ -15,6 +16,7 @@ LARGEST_PAYMENT = 10_000_000_000
 
 # Account 1 is the admin's. The photographers come next, and then the clients.
 FIRST_CLIENT = PHOTOGRAPHERS + 2
+CLEARED_MATCH = 999  # It has advances, and no pool.
 
 
 def load_month():
@@ -42,6 +44,16 @@ def load_month():
         analyze account, match, assignment, pool_member, advance, picture, receipt, picture_use;
     """
     run_sql(statements)
+
+
+def clear_match(treasurer):
+    editor = sign_in(treasurer, add_account(treasurer, "editor"))
+    pictures = f"/pictures?match_id={CLEARED_MATCH}"
+    for picture in editor.ok("GET", pictures)["items"]:
+        editor.ok("DELETE", f"/pictures/{picture['id']}")
+    assert editor.ok("GET", pictures)["items"] == []
+    for member in editor.ok("GET", f"/assignments?match_id={CLEARED_MATCH}")["items"]:
+        editor.ok("DELETE", f"/matches/{CLEARED_MATCH}/photographers/{member['photographer_id']}")
 
 
 def keep_reporting(client, until, statuses):
@@ -87,6 +99,7 @@ def check_money(treasurer, settlement):
     coverage = list(treasurer.every_item("/coverage"))
     assert len(coverage) == MATCHES and total(coverage, "earned_cents") == received
     assert total(coverage, "recovered_cents") == recovered
+    assert coverage[CLEARED_MATCH - 1]["recovered_cents"] > 0
     check_statements(treasurer, "2026-01", payouts)
 
 
@@ -104,7 +117,8 @@ def check_rework(treasurer):
 
     # A picture goes to the next of its match's team of three.
     teammate = f"2 + (match_id * 3 + (photographer_id - 1) % 3) % {PHOTOGRAPHERS}"
-    run_sql(f"update picture set photographer_id = {teammate} where id % 100 < {MISCREDITED}")
+    corrected = f"is_listed and id % 100 < {MISCREDITED}"
+    run_sql(f"update picture set photographer_id = {teammate} where {corrected}")
     settlement = settle_while_clients_report(treasurer, "2026-02")
     assert settlement["reworked"] == ["2026-01"] and settlement["receipts_cents"] == 0
 
@@ -119,5 +133,6 @@ def check_rework(treasurer):
 
 with server() as treasurer:
     load_month()
+    clear_match(treasurer)
     check_money(treasurer, settle_while_clients_report(treasurer, "2026-01"))
     check_rework(treasurer)
