@@ -17,6 +17,8 @@ To put a settled month right, the treasurer **reopens** it. Clients can then rep
 
 Nobody sends money back. The treasurer transfers **`to_pay_cents`**, which is a photographer's payout less what they were overpaid before. If that's negative, nothing is paid, and it's the `overpaid_cents` that's withheld from their later payouts, for any match.
 
+An editor can **remove** a picture, for good. Nobody can then look it up, correct it, report a use of it or record a sale of it, and it doesn't keep its photographer assigned. Any uses and sales that it already had still stand, so its photographer is paid for those, and sees it on their statements.
+
 NOTES.md has the open questions and the finer rules.
 
 ## Running it
@@ -28,7 +30,7 @@ It needs Postgres 14 or later. Copies of the server can share one database.
 
 `ADMIN_TOKEN` signs in the first treasurer, account 1, until that account's token is replaced or revoked. From then on it gets 401, whatever it's set to, though the server still needs it to start. The server listens on `HOST` and `PORT`, which are 127.0.0.1 and 8080 by default, and `HOSTS` lists the names that it answers to. To try it on a development database, run `kit/bin/with-database tmp/main` as the last line.
 
-Stop any copy of an older build before you rely on a revocation, since it would go on accepting `ADMIN_TOKEN`. One from before months could be reopened can't settle any earnings on an upgraded database, and would show a reworked receipt's differences as its allocations. An older build won't start on an upgraded database.
+Stop any copy of an older build before you rely on a revocation, since it would go on accepting `ADMIN_TOKEN`. One from before months could be reopened can't settle any earnings on an upgraded database, and would show a reworked receipt's differences as its allocations. One from before pictures could be removed would go on listing them, and can't settle one whose photographer has been unassigned. An older build won't start on an upgraded database.
 
 **If every treasurer's token is lost,** whoever runs the database can let `ADMIN_TOKEN` in again. First restart every copy with a new `ADMIN_TOKEN`, or whoever knows the old one gets back in too. Then run this, which also ends any token that was handed out for account 1:
 
@@ -76,6 +78,7 @@ Amounts are whole cents. A list has `items`, up to 100 at a time, and a `next` t
 | `PUT`, `DELETE /matches/:id/pool` | Editor | `members`, each with `photographer_id` and `shares` |
 | `GET /matches/:id/pool` | Treasurer, editor, the match's team | |
 | `POST /pictures`, `PUT /pictures/:id` | Editor | `match_id`, `photographer_id`, `caption` |
+| `DELETE /pictures/:id` | Editor | Gives 204, even if it has been used or sold, or 404 if it's unknown or already removed |
 | `GET /pictures`, `GET /pictures/:id` | Any account | `?match_id`, `?photographer_id` |
 | `GET /weights` | Any account | The kinds of use, and their weights |
 | `POST /uses`*, `DELETE /uses/:id` | Client | `picture_id`, `kind`, `used_on` |
@@ -122,14 +125,16 @@ These suppose that nothing is listed twice: no receipt, no picture for a receipt
 - Nobody is paid for a match while they still owe for it. No more is taken back than was paid or recovered for it, and payouts go first.
 - What's to pay and what's overpaid follow from the photographer's payout and their previous overpayment.
 - What has been settled isn't edited, deleted or added to.
+- A removed picture isn't edited, deleted or listed again, and gets no new use or sale. Every other picture's photographer is assigned to its match.
 
 Months that were settled before these checks existed weren't compared with their credits, rate, agreements, advances or unused fees. They can be reopened like any other.
 
 **Only tested:**
-- Which receipts a settlement takes, which ids it accepts as unused fees, the saved `waiting_cents`, the list of waiting fees, who gets a spare cent, which months a settlement reworks, statements and the coverage report. src/model.tests plays generated histories of reports, payments, advances, pools, corrections, removals, reopenings and settlements, and compares what each person is shown with plain books.
+- Which receipts a settlement takes, which ids it accepts as unused fees, the saved `waiting_cents`, the list of waiting fees, who gets a spare cent, which months a settlement reworks, statements and the coverage report. src/model.tests plays generated histories of reports, payments, advances, pools, assignments, corrections, removals, reopenings and settlements, and compares what each person is shown with plain books.
+- That a removed picture can't be looked up, that its earlier uses and sales are still paid for, and that removing it changes no other picture, assignment or agreement. src/removal.tests has the cases, and the generated histories cover these too.
 - Who may see and do what. src/access.tests tries each route as each role, though it can't judge `GET /receipts` or `GET /uses`. src/privacy.tests covers those too: it changes one person's money, and expects the same replies and refusals for other clients, teammates, editors and strangers. src/editors.tests plays generated histories with their money and without, and expects an editor's writes to get the same replies. Neither compares timing, and NOTES.md lists what can still be inferred.
 - That an ended token signs nobody in, and that some treasurer always can. src/tokens.tests plays generated histories of replacements, revocations and restarts, and test/admin_token.py tries two copies, a changed setting and the recovery above.
-- Retries, races with a settlement or a rework, and crashes.
+- Retries, races with a settlement, a rework or a removal, and crashes.
 - Size. test/busy_month.py settles and reworks 100,000 uses on the built server, and slow/limits.py, which the gate doesn't run, a pool of 1,400.
 
 A settlement takes 10 to 15 seconds for each 100,000 pairs of a client and a picture. Other writes may wait for it meanwhile, for up to two minutes, so settle a larger month than about 600,000 pairs when nobody is writing. While others are writing it may have to start again, which can make it three times as slow, or six times straight after another settlement.
