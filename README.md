@@ -98,23 +98,29 @@ Amounts are whole cents. A list has `items`, up to 100 at a time, and a `next` t
 | `GET /healthz` | Anyone | |
 
 ## What's proved, checked and tested
-**Proved,** of `reckon` (src/reckoning.stet), which works out a month, whether it's new or reworked:
-- A fee goes whole to the pictures listed as used for it. Each gets one part, within a cent of its weighted share.
-- A fee with no picture listed goes to the cooperative if it's marked as named by the treasurer, and is otherwise counted whole as waiting.
+**Proved** of a settlement's sums. A photographer's **part** of a match is what's theirs after commission and pooling.
+
+Working out a month, whether it's new or reworked (`reckon` in src/reckoning.stet):
+- A fee goes whole to the pictures that were found as used for it. Each is paid once, within a cent of its weighted share.
+- A fee with no use found goes to the cooperative if it's marked as unused. Otherwise all of it waits.
 - The photographers' parts and the cooperative's share equal receipts, less the waiting fees, to the cent.
-- The parts and the commission for a match equal what that match's pictures earned, and each photographer is credited with just what their own earned.
+- Each photographer is credited with just what their own pictures earned. The parts and the commission for a match equal what that match's pictures earned.
 - Each member of a pool gets within a cent of their agreed share of it. Someone outside a pool neither gives to it nor gets from it.
 
-Of `differences` (src/reworking.stet), which compares that with what has been counted for the month:
-- A photographer's correction at a match is just what brings their counted part to what it would be now. So it's 0 if that hasn't changed.
-- The differences in parts, commission and unused fees add up to 0, if both the old and the new figures added up.
+Reworking a month (`differences` in src/reworking.stet):
+- A correction brings a photographer's part of a match to what it would be if the month were settled now. If their part hasn't changed, it's 0.
+- A rework only moves money between photographers and the cooperative. It makes and loses no cent, provided that the month's earlier figures added up.
 
-Of `draw_up` (src/paying.stet) and `withhold` (src/withholding.stet), which turn parts into what's paid:
-- A photographer has at most one line for a match. Its payout and recovered advance come to their own part of that match with its corrections, and no cent is made or lost.
-- If that's positive, they repay the lesser of it and what they owe for the match, and are paid the rest. If it's negative, it comes out of their earlier payouts for the match first, and never takes more than those.
-- Everyone with a line has one amount to pay and one overpaid, of which at least one is 0. The first less the second is their payout less their previous overpayment, and nobody is sent more than their payout.
+Paying (`draw_up` in src/paying.stet, and `withhold` in src/withholding.stet):
+- A photographer's payout and recovered advance for a match come to their own part of it, with any corrections. No cent is made or lost.
+- If that amount is positive, it first repays what they owe for that match, and the rest is their payout.
+- If it's negative, it's taken from their earlier payouts for that match, as far as those go. The rest is owed again as an advance.
+- A photographer is sent their payout less any earlier overpayment. If that's negative, they're sent nothing and are overpaid by that much. Nobody is sent more than their payout.
 
-These suppose that nothing is listed twice: no receipt, no picture for a receipt, and no photographer for a match. The proofs cover the calls that finish: one that's given a picture without its photographer panics, and saves nothing. They stop at each function's arguments and result, so they say nothing of loading, of passing one's result to the next, of saving or of any reply. Nor do they cover a picture's own difference, or the `correction_cents` that a line shows.
+The proofs leave these to the checks and tests below:
+- **Finding the records:** the receipts, uses, credits, agreements, advances, earlier payouts and overpayments. The proofs suppose that those are right, and that none is listed twice. If a picture's photographer is missing from them, the settlement fails and saves nothing.
+- **Passing each step's answer to the next, saving it and showing it.** So no reply is proved.
+- **How a statement breaks a payout down:** by picture, and into earnings, pool figures and `correction_cents`.
 
 **Checked by the database at run time** (src/database.stet), whichever program writes:
 - A settlement's totals add up, and match its receipts and lines. Its unused money is just fees that have no use, and that it records the treasurer as having named, less what its reworks gave to pictures.
