@@ -112,7 +112,7 @@ Reworking a month (`differences` in src/reworking.stet):
 - A rework only moves money between photographers and the cooperative. It makes and loses no cent, provided that the month's earlier figures added up.
 
 Paying (`draw_up` in src/paying.stet, and `withhold` in src/withholding.stet):
-- A photographer's payout and recovered advance for a match come to their own part of it, with any corrections. No cent is made or lost.
+- A photographer has at most one **line** for each match. Its payout and recovered advance come to their own part of that match, with any corrections. No cent is made or lost.
 - If that amount is positive, it first repays what they owe for that match, and the rest is their payout.
 - If it's negative, it's taken from their earlier payouts for that match, as far as those go. The rest is owed again as an advance.
 - A photographer is sent their payout less any earlier overpayment. If that's negative, they're sent nothing and are overpaid by that much. Nobody is sent more than their payout.
