@@ -22,3 +22,37 @@ Each of these follows README.md or NOTES.md, and each was seen to hurt someone. 
 7. **An overpayment may never come back.** After a rework moved 45,000 from Ann to Bob, the cooperative had paid it twice. Ann earned nothing the next month, so that month's payouts didn't show her debt. Should the treasurer have a list of who is overpaid?
 8. **A treasurer who leaves can keep a way in.** One adds a second treasurer's account and keeps its token, which still reads the books after their own is revoked. `GET /accounts` doesn't show who has a token, or who handed it out. Should it?
 9. **Reopening too much stops every settlement.** Twelve months of 500,000 pairs were reopened, and every picture's credit changed. Settling the next month got 503 after 10 minutes, and so did the retry, with all twelve still reopened. No route closes a month, or reworks only some. It takes an extreme case: with nothing changed, the same twelve took 60 s. Should a reopening be undoable?
+
+## 2027-01-07, a second review, of cf69ac2
+**One bug found.** It looked where the review above didn't.
+
+### The bug: handing out a token isn't safe to retry, and can lock out the only treasurer
+README.md says "Any write may have an `Idempotency-Key` header, which makes a retry safe for a day". Neither it nor NOTES.md makes an exception. Every other write kept that promise, but `POST /accounts/:id/token` didn't.
+
+**The treasurer's own token**
+- **Input.** With account 1 as the only treasurer, send `POST /accounts/1/token` with `ADMIN_TOKEN` and a key. Close the connection 0.3 s later, without reading the reply. Send the same request again, with the same key.
+- **Right answer.** The treasurer ends up with a token that works, since the retry is said to be safe. README.md also lists as tested that "some treasurer always can" sign in.
+- **What it did.** The retry got 401, and so did `GET /settlements`, even after a restart. Nobody had the new token, so nobody could record money, settle or hand out tokens. It took README.md's `update` on the database to get back in.
+
+**Someone else's token**
+- **Input.** The treasurer sends `POST /accounts/6/token`, for a client, twice with one key.
+- **Right answer.** The repeat changes nothing, so the first reply's token still signs in. The treasurer asked for one replacement.
+- **What it did.** Both got 201, with different tokens, and the first token then got 401. So if a request and its retry overlap, the treasurer can hand out a token that's already dead. Of 200 pairs sent at once, the second request's token was the dead one in 75.
+
+A comment in src/accounts.stet shows that a new token for each retry is deliberate, but users aren't told, and it doesn't allow for replacing one's own. Rule 7 also bears on the first case, since the retry comes with a replaced token.
+
+### What else was tried
+All of it was on built servers, with Postgres 15, and none of it broke a rule.
+- **Upgrades and a restore.** Ten random histories of eight months began on 4972d50. Half went through 29b88e6, d77a156, 552b200 and ff3c571, and half straight to today's build. Each was then restored from `pg_dump`, and had every earlier month reworked. No upgrade or restore changed a figure, and each ended just as the same history did on today's build alone. Upgrading 24 settled months, with 600,000 uses, took 9 s, and lists and statements then took under 0.1 s.
+- **Repeats and lost connections.** Each write was sent twice with one key. Then 1,116 writes, with twelve settlements, were retried while the database's connections were cut about three times a second. There were 328 replies of 503, and nothing was lost or counted twice. A settlement whose caller hung up three times was saved once.
+- **Waiting for a settlement.** 200,000 pairs were settled, with a rework, while 50 clients reported, an editor changed credits and the treasurer revoked a token. Writes waited up to 13 s, reads under 0.1 s, and none got a 5xx.
+- **Other shapes of month.** 40,000 uses and 3,000 sales, all sent over HTTP after a tiny first month, settled in 3 s. A statement of 60,000 pictures with the longest captions took 0.9 s. A client with 5,000 sales in a month could still report in 0.04 s.
+
+### For the owner to decide
+These go on from the nine above, with the same units. Each was seen, and none breaks a written rule.
+
+10. **A fee that was settled too small can't be topped up.** The Post's 50,000 is typed as 5,000, or it pays 5,000 first, and the month is settled. Even with the month reopened, removing the fee gets 409, and so does recording the other 45,000. Ann gets 4,500 of her 45,000. Should a month take a second payment?
+11. **After a rework, another match's payout can make good an advance.** Ann is paid 9,000 for match 1, and is then advanced 9,000 for it. October recovers that from a picture that's really Bob's. The rework leaves the advance recovered, takes back her earlier payout, and withholds it from her 9,000 for match 2. So she's sent 9,000 in all, and match 1 is `repaid`. Had October been right at first, she'd be sent 18,000, and it would be `owing`. The reopening ticket asks for this order, but SPEC.md means an advance to cost her only its own match's earnings. Should a rework first undo what that month recovered?
+12. **A mistyped year moves money with no warning.** The Post dates Ann's front page 2025-09-06, a year before the match, and gets 201. Its whole September fee then goes to Bob's one thumbnail, and pays him 45,000. A sale typed for 2062-09 is left out of September's settlement, and isn't shown as waiting. Both can be put right if someone notices. Should a use before its match, or a sale for a month that hasn't begun, be refused?
+13. **Reopening lets every client rewrite its month.** Once September is reopened, for any reason, the Post can report Bob's thumbnail and withdraw Ann's front page. The rework then moves 45,000 from Ann to Bob. The withdrawn use is gone for good, and the treasurer gets 403 for withdrawing the new one. Should a month be reopened for one client at a time?
+14. **`GET /healthz` says `ok` without the database.** With the database unreachable for 15 s, it gave 200 while `GET /accounts` got 503. A monitor wouldn't notice, and a load balancer would go on using that copy. Should it ask the database?
