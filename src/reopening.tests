@@ -7,6 +7,7 @@ import ./scene {
   Coop, Person, add_coop, add_person, added, advance, buy, pay_fee, picture_json, reopen, report,
   settle, treasurer, with_server,
 }
+import ./shown { AtMatch, Totals, earned, matches, paid, statement }
 
 with scenarios, Keys, keys.KeyChecks = scene.fake_keys()
 
@@ -28,16 +29,6 @@ fn settle_september() -> September {
   September { ann: coop.ann, bob: coop.bo, coop, post, echo }
 }
 
-data Totals is Json {
-  receipts_cents: Int = 0,
-  payout_cents: Int = 0,
-  recovered_cents: Int = 0,
-  commission_cents: Int = 0,
-  unused_cents: Int = 0,
-  waiting_cents: Int = 0,
-  reworked: List<Text> = [],
-}
-
 fn september_totals() -> Totals {
   Totals {
     receipts_cents: 80_000,
@@ -52,53 +43,6 @@ fn settle_later(month: Str) -> Totals {
   settled = settle(month, 2000)
   expect settled.status() == 201 and settled.json_at("reopened") == "false"
   json.decode<Totals>(settled.body)
-}
-
-data Earned is Json { picture_id: Int, earned_cents: Int }
-
-fn earned(picture_id: Int, earned_cents: Int) -> Earned { Earned { picture_id, earned_cents } }
-
-data AtMatch is Json {
-  match_id: Int = 1,
-  earned_cents: Int = 0,
-  commission_cents: Int = 0,
-  to_pool_cents: Int = 0,
-  from_pool_cents: Int = 0,
-  correction_cents: Int = 0,
-  recovered_cents: Int = 0,
-  payout_cents: Int = 0,
-  still_owed_cents: Int = 0,
-  pictures: List<Earned> = [],
-}
-
-fn statement(of: Person, month: Str) -> Reply {
-  of.api.get("/photographers/{of.id}/statements/{month}")
-}
-
-fn matches(of: Person, month: Str) -> List<AtMatch> {
-  json.decode<List<AtMatch>>(statement(of, month).json_at("matches"))
-}
-
-data Paid is Json {
-  photographer_id: Int? = none,
-  month: Text? = none,
-  payout_cents: Int,
-  to_pay_cents: Int,
-  overpaid_cents: Int,
-}
-
-fn Paid.amounts(self) -> (Int, Int, Int) { (@payout_cents, @to_pay_cents, @overpaid_cents) }
-
-// Their payout, what they're to be paid and what they're overpaid. Both lists have to agree.
-fn paid(to: Person, month: Str) -> (Int, Int, Int) {
-  amounts = json.decode<Paid>(statement(to, month).body).amounts()
-  for path in ["/settlements/{month}/payouts", "/photographers/{to.id}/statements"] {
-    items = json.decode<List<Paid>>(treasurer().get(path).json_at("items"))
-    own = items.filter(item => item.photographer_id == to.id or item.month == month)
-    expect own.map(item => item.amounts()) == [amounts]
-  }
-
-  amounts
 }
 
 // Picture 1 has become someone's, at that match.
