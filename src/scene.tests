@@ -105,6 +105,15 @@ pub fn Coop.add_picture(self, match_id: Int, by: Person) -> Int {
   added(@editor.post("/pictures", picture_json(match_id, by.id)))
 }
 
+pub data Season { coop: Coop, ann: Person, bob: Person, post: Person }
+
+// Pictures 1 and 2 are Ann's at match 1, and picture 3 is hers at match 2.
+pub fn begin_season() -> Season {
+  coop = add_coop()
+  for match_id in [1, 1, 2] { _ = coop.add_picture(match_id, coop.ann) }
+  Season { ann: coop.ann, bob: coop.bo, coop, post: add_person("post", :client) }
+}
+
 // Each member is a photographer's id and their shares.
 pub fn Coop.set_pool(self, match_id: Int, members: [(Int, Int)]) -> Reply {
   listed = members.map(

@@ -1,0 +1,111 @@
+// An advance turns out to have been recovered wrongly, and the next settlement puts it right.
+import json { Json }
+import keys
+import server/scenarios
+import ./scene {
+  Season, added, advance, begin_season, buy, payouts, picture_json, reopen, settle, treasurer,
+  with_server,
+}
+import ./shown { AtMatch, Totals, earned, matches, paid, statement }
+
+with scenarios, Keys, keys.KeyChecks = scene.fake_keys()
+
+fn settled(month: Str) -> Totals {
+  reply = settle(month, 1000)
+  expect reply.status() == 201
+  json.decode<Totals>(reply.body)
+}
+
+fn remove_advance(id: Int) { expect treasurer().delete("/advances/{id}").status() == 204 }
+
+// Match 1's status, and what's advanced, recovered and still owed.
+fn coverage() -> (Text, Int, Int, Int) {
+  report = treasurer().get("/coverage")
+  (
+    report.text_at("items.0.status"),
+    report.int_at("items.0.advanced_cents"),
+    report.int_at("items.0.recovered_cents"),
+    report.int_at("items.0.still_owed_cents"),
+  )
+}
+
+// ## The advance was wrong
+
+// Advance 1 is Ann's, of 120000, and September recovers 45000 of it.
+fn recover_mistyped_advance() -> Season {
+  season = begin_season()
+  _ = added(advance(1, season.ann, 120_000))
+  _ = added(buy(season.post, 1, "2026-09", 50_000))
+  expect settled("2026-09").recovered_cents == 45_000
+  season
+}
+
+fn given_back(cents: Int) -> Totals { Totals { payout_cents: cents, recovered_cents: -cents } }
+
+test "what a mistyped advance recovered beyond the right one is given back, once" {
+  with_server(() => {
+    Season { ann, bob, .. } = recover_mistyped_advance()
+    _ = added(advance(1, bob, 5000))
+    _ = added(advance(1, ann, 12_000))
+    remove_advance(1)
+    expect coverage() == ("owing", 17_000, 12_000, 5000)
+
+    expect settled("2026-10") == given_back(33_000)
+    expect matches(ann, "2026-10") == [AtMatch { recovered_cents: -33_000, payout_cents: 33_000 }]
+    expect paid(ann, "2026-10") == (33_000, 33_000, 0)
+    expect coverage() == ("owing", 17_000, 12_000, 5000)
+    expect matches(ann, "2026-09").map(line => (line.recovered_cents, line.still_owed_cents))
+      == [(45_000, 75_000)]
+
+    expect settled("2026-11") == Totals {} and payouts("2026-11").is_empty()
+  })
+}
+
+// One of Ann's pictures at match 1, which was sold for 10000, has become Bob's.
+fn lost(picture_id: Int) -> AtMatch {
+  AtMatch {
+    earned_cents: -10_000,
+    commission_cents: -1000,
+    correction_cents: -9000,
+    pictures: [earned(picture_id, -10_000)],
+  }
+}
+
+test "a rework's correction comes out of what's given back" {
+  with_server(() => {
+    Season { coop, ann, bob, post } = begin_season()
+    _ = added(advance(1, ann, 120_000))
+    _ = added(buy(post, 1, "2026-09", 40_000))
+    _ = added(buy(post, 2, "2026-09", 10_000))
+    _ = settled("2026-09")
+    _ = added(advance(1, ann, 12_000))
+    remove_advance(1)
+    expect reopen("2026-09").status() == 204
+    expect coop.editor.put("/pictures/2", picture_json(1, bob.id)).status() == 204
+
+    expect settled("2026-10") == Totals { ..given_back(33_000), reworked: ["2026-09"] }
+    expect matches(ann, "2026-10")
+      == [AtMatch { ..lost(2), recovered_cents: -33_000, payout_cents: 24_000 }]
+    expect paid(ann, "2026-10") == (24_000, 24_000, 0) and paid(bob, "2026-10") == (9000, 9000, 0)
+    expect coverage() == ("repaid", 12_000, 12_000, 0)
+  })
+}
+
+test "nothing is given back if a removed advance is recorded again before the next settlement" {
+  with_server(() => {
+    ann = recover_mistyped_advance().ann
+    remove_advance(1)
+    expect coverage() == ("no_advance", 0, 0, 0)
+    _ = added(advance(1, ann, 45_000))
+    expect settled("2026-10") == Totals {} and statement(ann, "2026-10").status() == 404
+    expect coverage() == ("repaid", 45_000, 45_000, 0)
+  })
+}
+
+test "what an older build recovered is given back too" {
+  scene.with_old_september(() => {
+    remove_advance(1)
+    expect settled("2026-10") == given_back(12_000)
+    expect payouts("2026-10") == [(2, -12_000, 12_000)]
+  })
+}
