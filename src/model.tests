@@ -166,9 +166,11 @@ fn Books.advanced_to(self, seat: Int) -> Int {
   @advanced.filter(advance => advance.seat == seat).sum(advance => advance.cents)
 }
 
-fn Books.owed(self, seat: Int) -> Int {
-  @advanced_to(seat) - @settled.sum(settled => settled.seats[seat].sums.recovered_cents)
+fn Books.recovered_from(self, seat: Int) -> Int {
+  @settled.sum(settled => settled.seats[seat].sums.recovered_cents)
 }
+
+fn Books.owed(self, seat: Int) -> Int { max(@advanced_to(seat) - @recovered_from(seat), 0) }
 
 fn Books.paid_for(self, seat: Int) -> Int {
   @settled.sum(settled => settled.seats[seat].sums.payout_cents)
@@ -258,9 +260,16 @@ fn Books.line(self, seat: Int, month: Int, own: Figures, reworks: [Reworked]) ->
   }
 
   due = sum.part()
-  payout = if due > 0 { due - min(due, @owed(seat)) } else { -min(-due, @paid_for(seat)) }
+  given_back = max(@recovered_from(seat) - @advanced_to(seat), 0)
+  var payout = given_back
+  if due >= 0 {
+    payout += due - min(due, @owed(seat))
+  } else {
+    payout -= min(-due, @paid_for(seat) + given_back)
+  }
+
   SeatLine {
-    is_listed,
+    is_listed: is_listed or given_back > 0,
     sums: Sums {
       earned_cents: sum.earned,
       commission_cents: sum.commission,
@@ -269,7 +278,7 @@ fn Books.line(self, seat: Int, month: Int, own: Figures, reworks: [Reworked]) ->
       correction_cents: due - own.part(),
       recovered_cents: due - payout,
       payout_cents: payout,
-      still_owed_cents: @owed(seat) - (due - payout),
+      still_owed_cents: @advanced_to(seat) - @recovered_from(seat) - (due - payout),
     },
     pictures: List.filled_by(6, at => if has_picture[at] { some(sum.pictures[at]) } else { none }),
   }
@@ -441,11 +450,8 @@ fn World.act(self, edit books: Books, action: Action) {
       }
     }
     :remove_advance(pick) => if not books.advanced.is_empty() {
-      at = pick % books.advanced.size
-      Advanced { id, seat, cents } = books.advanced[at]
-      is_spare = cents <= books.owed(seat)
-      expect treasurer().delete("/advances/{id}").status() == if is_spare { 204 } else { 409 }
-      if is_spare { books.advanced.remove(at) }
+      removed = books.advanced.remove(pick % books.advanced.size)
+      expect treasurer().delete("/advances/{removed.id}").status() == 204
     }
     :correct_credit(picture, seat) => {
       body = scene.picture_json(@matches[match_of(seat)], @team[seat % 3].id)
@@ -510,7 +516,14 @@ fn World.act(self, edit books: Books, action: Action) {
 data ShownRow is Json { id: Int }
 data ShownSummary is Json { month: Text, totals: format.Flat<Totals> }
 data ShownPayout is Json { photographer_id: Int, totals: format.Flat<Totals> }
-data ShownLine is Json { match_id: Int, recovered_cents: Int, payout_cents: Int }
+
+data ShownLine is Json {
+  match_id: Int,
+  recovered_cents: Int,
+  payout_cents: Int,
+  still_owed_cents: Int,
+}
+
 data ShownPicture is Json { picture_id: Int, earned_cents: Int }
 data ShownCredit is Json { id: Int, match_id: Int, photographer_id: Int }
 data ShownMember is Json { photographer_id: Int, shares: Int = 0 }
@@ -677,6 +690,7 @@ fn World.check_balances(self, books: Books, photographer: Int) {
     )
   })
 
+  expect lines.all(line => line.still_owed_cents >= 0)
   for seat in [photographer, photographer + 3] {
     own = lines.filter(line => line.match_id == @matches[match_of(seat)])
     expect own.sum(line => line.payout_cents + line.recovered_cents)
@@ -819,6 +833,37 @@ test "the server agrees with plain books when used pictures are removed" (
   play(history, fee, rate)
 }
 
+// A month at the first two seats. The advance and the sales come before its settlement.
+data Turn {
+  advance: (Two, Amount),
+  sales: [(Two, Amount); 2],
+  removed: Pick?,
+  credit: (Two, Two),
+  left_closed: Three?,
+}
+
+// A history seldom removes an advance that has been recovered. Here two photographers have all of
+// the money, so that it often happens, with or without new earnings, a new advance or a rework.
+test "the server agrees with plain books when advances come and go" (turns: [Turn; 3], rate: Rate) {
+  set_time_limit(120s)
+  var history = List<Action>()
+  for month, turn in turns {
+    history.push(:advance(turn.advance.0, turn.advance.1))
+    for (picture, cents) in turn.sales {
+      history.push(:pay(Paid { client: 0, month, bought: picture, cents }))
+    }
+
+    history.push(:settle(month, rate, [false, false]))
+    if turn.removed is some(pick) { history.push(:remove_advance(pick)) }
+    history.push(:correct_credit(turn.credit.0, turn.credit.1))
+    for earlier in 0..=month {
+      if turn.left_closed != earlier { history.push(:reopen(earlier)) }
+    }
+  }
+
+  play(history, 1, rate)
+}
+
 test "the server agrees with plain books when two months' differences cancel out" {
   sale = Paid { client: 0, month: 0, bought: 0, cents: 500 }
   history: List<Action> = [
@@ -852,8 +897,8 @@ test "the server agrees with plain books when each kind of record is corrected" 
     :pool(0, [1, 1, 1]),
     :settle(0, 1250, [false, false]),
     :withdraw(0, 0),     // It has been paid for,
-    :remove_receipt(0),  // this has been settled,
-    :remove_advance(0),  // and this was needed.
+    :remove_receipt(0),  // and this has been settled.
+    :remove_advance(0),
     :remove_advance(1),
     :end_pool(0),
     :end_pool(0),
