@@ -9,7 +9,7 @@ Each has the answer that the program gives today.
 ## Rules that must always hold
 1. A client's fee goes only to pictures that client used in that month, in proportion to their weighted use. It goes to the cooperative only if its client has no use in that month and the treasurer has named it as unused.
 2. In every settlement, payouts, recovered advances and the cooperative's share equal settled receipts to the cent.
-3. My advance is recovered only from my earnings from its own match, and never more than I was advanced.
+3. My advance is recovered only from my earnings from its own match. After every settlement, no more stands recovered from me for a match than my advances for it, and nothing is given back twice.
 4. If I'm in a pool I get my agreed share of it, and if I'm not, it neither takes from me nor gives to me.
 5. No receipt is lost or paid out twice: each is either unsettled or counted whole in exactly one settlement. The amounts in a settlement's totals, payouts and statements never change.
 6. Only I and the treasurer see my money, whether I'm a photographer or a client.
@@ -39,12 +39,13 @@ Each has the answer that the program gives today.
 - A rework uses every credit and agreement as it now stands, even one that was changed for a later month's sake. An advance that was recorded since is recovered only from what the new settlement adds.
 - If two reworked months' differences cancel out, the match or picture is still on the statement, with 0.
 - Nothing writes off an overpayment, so a photographer who never earns again stays overpaid. Only their last statement, and that month's payouts, show it.
-- A receipt can be removed until it's settled. An advance can be removed if that photographer's other advances for the match cover what has been recovered.
+- A receipt can be removed until it's settled.
+- What's given back goes by the advances that are recorded at the next settlement. It's a payout like any other, so a negative part or an overpayment can use it up.
 - A photographer can't be unassigned from a match while they have a place in its pool, or a picture there that hasn't been removed. Their advances and earnings don't prevent it, and stay as they are. They're still paid what a removed picture earns, and what they still owe is recovered if they earn at that match again.
 - Correcting a picture that was removed or never recorded gets 404, even if the photographer that it names isn't assigned.
 - My own figures can imply someone else's. A pool's member can work out the pool's total, which in a pool of two shows what the other earned, and a picture's earnings can show what it was sold for.
 - Uses, receipts and advances are each numbered in one series, so gaps in my own ids count everyone else's together. They don't show whose they are, or any amount.
-- A photographer has no statement for a month in which they earned nothing and nothing of theirs was corrected, even if they're overpaid.
+- A photographer has no statement for a month in which they earned nothing and nothing of theirs was corrected or given back, even if they're overpaid.
 - A write that signed in just before its token ended may still be saved, even after waiting for a settlement. Tokens that a treasurer handed out for other accounts outlast the treasurer's own.
 - A revocation from before `ADMIN_TOKEN` could be stopped doesn't stop it. If account 1 was handed a token back then, both work until its token is next replaced or revoked.
 - If `ADMIN_TOKEN` is set to a token that was handed out, that token still signs in its own account once the setting has been stopped, until it's replaced or revoked in turn.

@@ -17,7 +17,7 @@ fn set_up(name: Str) -> Customer {
   coop = scene.Coop { editor, ann: photographer, bo: spare, derby: match_id, final: match_id }
   expect coop.set_pool(match_id, [(photographer.id, 1), (spare.id, 1)]).status() == 204
 
-  // Only an advance that hasn't been recovered can be removed, so the test needs one of those.
+  // The friendly earns nothing, so its advance is never recovered.
   friendly = scene.add_match(editor, "Friendly", [photographer.id, spare.id])
   _ = added(scene.advance(friendly, photographer, 100))
   _ = treasurer().delete("/advances/{added(scene.advance(friendly, spare, 100))}")

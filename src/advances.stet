@@ -33,7 +33,7 @@ fn add_advance(treasurer: Treasurer, edit tx: Tx, new: NewAdvance) -> Created<Ad
     """)))
 }
 
-// The database refuses this if more has been recovered than the other advances come to.
+// If more has been recovered than the other advances come to, the next settlement gives it back.
 fn remove_advance(treasurer: Treasurer, edit tx: Tx, id: Int) {
   tx.must_change("delete from {access.all_advances(treasurer)} where id = {id}")
 }

@@ -61,11 +61,17 @@ test "an unassigned photographer keeps their statement and their debt, and repay
     expect scene.payouts("2026-12") == [(coop.ann.id, 0, 5000)]
     expect coop.bo.api.get("/photographers/{bo}/statements/2026-11").body == statement
     expect treasurer().get("/coverage").int_at("items.0.still_owed_cents") == 700
-    expect treasurer().delete("/advances/{id}").status() == 409
 
     expect coop.editor.put(assignment, "").status() == 204
     _ = added(scene.buy(club, coop.add_picture(coop.derby, coop.bo), "2027-01", 900))
     expect scene.settle("2027-01").status() == 201
     expect scene.payouts("2027-01") == [(bo, 700, 200)]
+
+    // He leaves again, and is still given back what a removed advance had taken.
+    for path in ["/pictures/2", assignment] { expect coop.editor.delete(path).status() == 204 }
+    expect treasurer().delete("/advances/{id}").status() == 204
+    scenarios.wait(3h)
+    expect scene.settle("2027-02").status() == 201
+    expect scene.payouts("2027-02") == [(bo, -1000, 1000)]
   })
 }

@@ -28,6 +28,7 @@ data Coverage is Json, Row {
 
 data Filter is http.Query { status: Status? = none }
 
+// What was recovered beyond a photographer's advances is theirs again, so it isn't counted.
 fn list_coverage(treasurer: Treasurer, filter: Filter, paging: Paging) -> Page<Coverage> {
   var rows: sql.Rows<Coverage> = """
     select match.id as match_id, match.name, match.played_on,
@@ -41,9 +42,16 @@ fn list_coverage(treasurer: Treasurer, filter: Filter, paging: Paging) -> Page<C
         from {access.all_advances(treasurer)} where advance.match_id = match.id
       ) advanced,
       lateral (
-        select coalesce(sum(line.earned_cents), 0)::bigint as earned_cents,
-          coalesce(sum(line.recovered_cents), 0)::bigint as recovered_cents
-        from {access.all_lines(treasurer)} where line.match_id = match.id
+        select coalesce(sum(own.earned), 0)::bigint as earned_cents,
+          coalesce(sum(own.recovered), 0)::bigint as recovered_cents
+        from (
+          select sum(line.earned_cents) as earned, least(sum(line.recovered_cents), (
+              select coalesce(sum(advance.cents), 0) from {access.all_advances(treasurer)}
+              where advance.match_id = match.id and advance.photographer_id = line.photographer_id
+            )) as recovered
+          from {access.all_lines(treasurer)} where line.match_id = match.id
+          group by line.photographer_id
+        ) own
       ) settled
     """
   if filter.status is some(status) { rows = rows.where("status = {status}") }

@@ -825,5 +825,73 @@ pub Migrations is db.Schema {
           execute function check_listed()
         """,
     ),
+
+    // Any advance may be removed, so too much may stand recovered until the next settlement. An
+    // older build wouldn't give that back, so it must not start.
+    db_rules.on_insert(
+      "excess_is_given_back",
+      "settlement",
+      """
+        not exists (select 1 from line where line.recovered_cents <> 0
+          group by line.match_id, line.photographer_id
+          having sum(line.recovered_cents) > (select coalesce(sum(cents), 0) from advance
+            where advance.match_id = line.match_id and advance.photographer_id = line.photographer_id))
+        """,
+    ).block_rollback(),
+    db_rules.on_update(
+      "edited_advance_covers_recovered",
+      "advance",
+      """
+        (select coalesce(sum(recovered_cents), 0) from line
+          where line.match_id = old.match_id and line.photographer_id = old.photographer_id)
+        <= (select coalesce(sum(kept.cents), 0) from advance kept
+          where kept.match_id = old.match_id and kept.photographer_id = old.photographer_id)
+        """,
+    ),
+    db_rules.drop("match_recovers_only_advances"),
+    // A line that only gives something back has no entries.
+    db_rules.on_insert(
+      "line_is_its_entries_or_gives_back",
+      "line",
+      """
+        (select (count(*) > 0 or new.recovered_cents < 0)
+            and coalesce(sum(entry.earned_cents), 0) = new.earned_cents
+            and coalesce(sum(entry.commission_cents), 0) = new.commission_cents
+            and coalesce(sum(entry.to_pool_cents), 0) = new.to_pool_cents
+            and coalesce(sum(entry.from_pool_cents), 0) = new.from_pool_cents
+            and coalesce(sum(case when entry.month = entry.settled_in then 0 else entry.earned_cents
+                - entry.commission_cents - entry.to_pool_cents + entry.from_pool_cents end), 0)
+              = new.correction_cents
+          from entry where entry.settled_in = new.settled_in and entry.match_id = new.match_id
+            and entry.photographer_id = new.photographer_id)
+        """,
+    ),
+    db_rules.drop("line_is_its_entries"),
+    db_rules.on_insert(
+      "advance_is_repaid_first_or_given_back",
+      "line",
+      """
+        (new.payout_cents <= 0 or new.still_owed_cents = 0)
+          and (new.payout_cents >= 0 or new.recovered_cents <= 0)
+          and new.still_owed_cents
+            = (select coalesce(sum(cents), 0) from advance
+              where advance.match_id = new.match_id and advance.photographer_id = new.photographer_id)
+            - (select sum(own.recovered_cents) from line own
+              where own.match_id = new.match_id and own.photographer_id = new.photographer_id)
+        """,
+    ),
+    // A negative part comes out of earlier payouts, and only then out of what was recovered.
+    db_rules.on_insert(
+      "loss_is_taken_back_in_order",
+      "line",
+      """
+        new.payout_cents + new.recovered_cents >= 0
+          or (select sum(own.recovered_cents) >= 0
+              and least(sum(own.payout_cents), -new.recovered_cents, new.still_owed_cents) = 0
+            from line own
+            where own.match_id = new.match_id and own.photographer_id = new.photographer_id)
+        """,
+    ),
+    db_rules.drop("advance_is_repaid_first_undone_last"),
   ]
 }

@@ -88,18 +88,50 @@ test "the database refuses money that doesn't add up, or that goes to an unused 
 test "the database refuses to recover more than that photographer was advanced for that match" {
   with_server(() => {
     settle_a_fee()
-    rule = "More would have been recovered than was advanced"
+    rule = "edited_advance_covers_recovered"
     expect_refused(rule, "update advance set cents = 299")
     expect_refused(rule, "update advance set photographer_id = 4")
     expect_refused(rule, "update advance set match_id = 2")
 
     // Bo, who had no advance, repays all that he earned.
-    expect_refused(rule, """
-      with added as (insert into settlement values ('2027-02', 0, 1000, 0, 1000, 0, 0)),
-        settled as (update receipt set settled_in = '2027-02' where id = 2),
-        divided as (insert into allocation values (2, 2, '2027-02', 1, 4, 20, 1000))
-      insert into line values ('2027-02', 1, 4, 1000, 0, 0, 0, 1000, 0, -1000)
-      """)
+    expect_refused(
+      "excess_is_given_back",
+      """
+        with added as (insert into settlement values ('2027-02', 0, 1000, 0, 1000, 0, 0)),
+          settled as (update receipt set settled_in = '2027-02' where id = 2),
+          divided as (insert into allocation values (2, 2, '2027-02', 1, 4, 20, 1000)),
+          counted as (insert into entry values ('2027-02', '2027-02', 1, 4, 1000, 0, 0, 0)),
+          sent as (insert into transfer values ('2027-02', 4, 0, 0))
+        insert into line values ('2027-02', 1, 4, 1000, 0, 0, 0, 1000, 0, -1000)
+        """,
+    )
+  })
+}
+
+fn giving_back(cents: Int, still_owed: Int) -> sql.Statement {
+  """
+    with added as (insert into settlement values ('2027-02', 0, 0, {cents}, {-cents}, 0, 0)),
+      sent as (insert into transfer values ('2027-02', 3, {cents}, 0))
+    insert into line values ('2027-02', 1, 3, 0, 0, 0, 0, {-cents}, {cents}, {still_owed})
+    """
+}
+
+test "the database refuses a settlement that doesn't give back just what was recovered in excess" {
+  with_server(() => {
+    settle_a_fee()
+    treasurer = scene.treasurer()
+    expect treasurer.delete("/advances/1").status() == 204
+    _ = added(scene.with_new_key(treasurer).post("/advances", scene.advance_json(1, 3, 100)))
+    rule = "excess_is_given_back"
+    expect_refused(rule, "insert into settlement values ('2027-02', 0, 0, 0, 0, 0, 0)")
+    expect_refused(rule, giving_back(199, still_owed: -1))
+    for still_owed in [0, 1] {
+      expect_refused("advance_is_repaid_first", giving_back(201, still_owed))
+    }
+
+    with db.Pool = db.new_pool(), db.Db = test_db.of_scene() {
+      _ = db.execute(giving_back(200, still_owed: 0))
+    }
   })
 }
 
@@ -159,7 +191,7 @@ fn Loaded.reckon(self) -> Sums {
 }
 
 fn Loaded.set_owed(edit self, credit: Credit, owed: Int) {
-  @standings[credit] = Standing { owed, paid: 0 }
+  @standings[credit] = Standing { advanced: owed, recovered: 0, paid: 0 }
 }
 
 // Records a January that's ready to settle. Its lines will be in the order of the members.
@@ -194,7 +226,11 @@ fn record_january() -> Loaded {
     standings: Map.of(used, usage => {
       (
         usage.credit,
-        Standing { owed: if usage.credit == ann_at_derby { 1000 } else { 0 }, paid: 0 },
+        Standing {
+          advanced: if usage.credit == ann_at_derby { 1000 } else { 0 },
+          recovered: 0,
+          paid: 0,
+        },
       )
     }),
   }
@@ -390,11 +426,7 @@ test "the database refuses lines that ignore the rate, the agreement or an advan
     })
 
     // Her earnings at the final repay her advance for the derby.
-    expect_load_refused(
-      "More would have been recovered than was advanced",
-      january,
-      wrong => wrong.set_owed(ann_at_final, 220),
-    )
+    expect_load_refused("excess_is_given_back", january, wrong => wrong.set_owed(ann_at_final, 220))
 
     expect save_january(january.reckon()) == "saved"
   })
@@ -420,11 +452,11 @@ test "the database refuses a line for a settled month, even one that changes no 
     settle_a_fee()
     expect_refused(
       "line_is_its_entries",
-      "insert into line values ('2027-01', 1, 4, 0, 0, 0, 0, 0, 0, 0)",
+      "insert into line values ('2027-01', 2, 3, 0, 0, 0, 0, 0, 0, 0)",
     )
     expect_refused(
       "line_is_its_entries",
-      "insert into line values ('2027-01', 1, 4, 0, 0, 5, 5, 0, 0, 0)",
+      "insert into line values ('2027-01', 2, 3, 0, 0, 5, 5, 0, 0, 0)",
     )
   })
 }
@@ -513,8 +545,8 @@ test "the database refuses a rework that's skipped, at the new rate, or takes ba
       ("allocation_comes_with_its_settlement", Rework { reworked: [] }),
       ("rework_follows_credit", Rework { moves_picture: false }),
       ("line_follows_terms", Rework { bos_commission: 200 }),
-      ("advance_is_repaid_first_undone_last", Rework { anns_payout: -699, anns_overpaid: 699 }),
-      ("advance_is_repaid_first_undone_last", Rework { anns_payout: -701, anns_overpaid: 701 }),
+      ("loss_is_taken_back_in_order", Rework { anns_payout: -699, anns_overpaid: 699 }),
+      ("loss_is_taken_back_in_order", Rework { anns_payout: -701, anns_overpaid: 701 }),
       ("overpayment_is_withheld_once", Rework { anns_overpaid: 0 }),
     ]
     for (rule, rework) in wrong { expect save_rework(rework).contains(rule) }

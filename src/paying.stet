@@ -1,5 +1,6 @@
 // Turns each photographer's part of a match into a payout. It repays their own advances for that
 // match first. A correction may make it negative, and then it takes back what they were paid first.
+// Before either, they're given back whatever was recovered beyond their advances.
 import sql { Row }
 import time { YearMonth }
 import ./division { Credit }
@@ -10,9 +11,11 @@ import ./sharing { Entry }
 // it's a correction: the difference that reworking that month made.
 pub data MonthEntry is Row { month: YearMonth, entry: Entry }
 
-// `owed` is what's still to be recovered of a photographer's advances for a match, and `paid` is
-// the sum of their payouts for it.
-pub data Standing is Row { owed: Cents, paid: Cents }
+// The sums of a photographer's advances for a match, and of their earlier lines for it.
+pub data Standing is Row { advanced: Cents, recovered: Cents, paid: Cents }
+
+// Removing an advance may leave more recovered than was advanced.
+fn Standing.excess(self) -> Cents { max(@recovered - @advanced, 0) }
 
 // How a photographer's entries at one match became their payout. `entry` is the sum of them.
 pub data Line is Row {
@@ -47,7 +50,19 @@ pub fn draw_up(
     standings.get(line.entry.credit) is some(standing) and line.is_right_for(standing)
   }
 
-  by_credit = entries.group_by(credit_of)
+  // If too much has been recovered from me, I have a line, even with no entry.
+  claim every credit, standing in standings {
+    if standing.recovered > standing.advanced {
+      any line in result { line.entry.credit == credit }
+    }
+  }
+
+  all = entries + blank_entries(month, standings)
+  by_credit = all.group_by(credit_of)
+  prove every credit, standing in standings {
+    if standing.excess() > 0 { by_credit.has(credit) }
+  }
+
   groups = by_credit.entry_list()
   var lines = List<Line>()
   for at, group in groups {
@@ -67,15 +82,28 @@ pub fn draw_up(
     lines.push(combine(month, group.key, group.value, standing))
   }
 
-  proof sum_by_groups(entries, credit_of, by_credit, counted => counted.entry.total())
+  proof sum_by_groups(all, credit_of, by_credit, counted => counted.entry.total())
   prove every credit: Credit {
     lines.sum(line => line.settled_with(credit))
       == entries.sum(counted => counted.entry.part_of(credit))
   } by {
-    sum_by_groups(entries, credit_of, by_credit, counted => counted.entry.part_of(credit))
+    sum_by_groups(all, credit_of, by_credit, counted => counted.entry.part_of(credit))
   }
 
   lines
+}
+
+// Returns an entry of nothing for each photographer who has an excess to be given back.
+fn blank_entries(month: YearMonth, standings: Map<Credit, Standing>) -> List<MonthEntry> {
+  claim every credit, standing in standings {
+    if standing.excess() > 0 {
+      any blank in result { credit_of(blank) == credit }
+    }
+  }
+
+  standings.entry_list()
+    .filter(own => own.value.excess() > 0)
+    .map(own => MonthEntry { month, entry: Entry.sum_of(own.key, []) })
 }
 
 fn combine(month: YearMonth, credit: Credit, own: [MonthEntry], standing: Standing) -> Line {
@@ -97,22 +125,25 @@ fn combine(month: YearMonth, credit: Credit, own: [MonthEntry], standing: Standi
 fn credit_of(counted: MonthEntry) -> Credit { counted.entry.credit }
 
 fn line_for(entry: Entry, correction_cents: Int, standing: Standing) -> Line {
-  // Nobody repays more than they owe, or is paid while they still owe.
-  claim result.recovered_cents <= standing.owed
-  claim result.payout_cents <= 0 or result.recovered_cents == standing.owed
+  // Nobody is left having repaid more than their advances, or is paid while they still owe. So
+  // nothing is given back twice.
+  claim standing.recovered + result.recovered_cents <= standing.advanced
+  claim result.payout_cents <= 0 or standing.recovered + result.recovered_cents == standing.advanced
 
   // Nobody gives back more than they were paid, or owes an advance again before they've given that.
   claim standing.paid + result.payout_cents >= 0
-  claim result.recovered_cents >= 0 or standing.paid + result.payout_cents == 0
+  claim result.still_owed_cents <= max(standing.advanced - standing.recovered, 0)
+    or standing.paid + result.payout_cents == 0
 
-  due = entry.part_cents()
-  recovered = if due >= 0 { min(due, standing.owed) } else { min(due + standing.paid, 0) }
+  (due, given_back) = (entry.part_cents(), standing.excess())
+  owed = standing.advanced - (standing.recovered - given_back)
+  repaid = if due >= 0 { min(due, owed) } else { min(due + standing.paid + given_back, 0) }
   Line {
     entry,
     correction_cents,
-    recovered_cents: recovered,
-    payout_cents: due - recovered,
-    still_owed_cents: standing.owed - recovered,
+    recovered_cents: repaid - given_back,
+    payout_cents: due - repaid + given_back,
+    still_owed_cents: owed - repaid,
   }
 }
 
@@ -124,7 +155,10 @@ spec fn Line.settled_with(self, credit: Credit) -> Int {
 
 spec fn Line.is_right_for(self, standing: Standing) -> Bool {
   due = @entry.total() - @entry.commission_cents
-  @payout_cents == (if due >= 0 { max(due - standing.owed, 0) } else { -min(-due, standing.paid) })
+  given_back = max(standing.recovered - standing.advanced, 0)
+  owed = max(standing.advanced - standing.recovered, 0)
+  rest = if due >= 0 { max(due - owed, 0) } else { -min(-due, standing.paid + given_back) }
+  @payout_cents == given_back + rest
     and @recovered_cents == due - @payout_cents
-    and @still_owed_cents == standing.owed - @recovered_cents
+    and @still_owed_cents == standing.advanced - standing.recovered - @recovered_cents
 }

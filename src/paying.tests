@@ -17,7 +17,10 @@ fn sale(id: Int, credit: Credit, cents: Int) -> Receipt {
 // recovered and what it paid.
 fn outcomes(receipts: [Receipt], team: [(Credit, Int, Int)]) -> List<(Credit, Int, Int)> {
   members = team.map(((credit, pool_shares, _)) => Member { credit, pool_shares })
-  standings = Map.of(team, ((credit, _, owed)) => (credit, Standing { owed, paid: 0 }))
+  standings = Map.of(
+    team,
+    ((credit, _, owed)) => (credit, Standing { advanced: owed, recovered: 0, paid: 0 }),
+  )
   january = month("2027-01")
   entries = reckon(receipts, members, 0).entries.map(entry => MonthEntry { month: january, entry })
   draw_up(january, entries, standings)
@@ -53,15 +56,16 @@ test "a month with no receipts recovers nothing" {
   expect outcomes([], [(ann_at_derby, 0, 500)]).is_empty()
 }
 
-// Ann's parts at the derby are from January and the months before it. Returns her correction, what
-// she repaid, her payout and what she still owes.
-fn corrected(parts: [Int], owed: Cents, paid: Cents) -> (Int, Int, Int, Int) {
+// Ann's parts at the derby are from January and the months before it, and she has repaid 1000.
+// Returns her correction, what she repaid, her payout and what she still owes.
+fn corrected(parts: [Int], owed: Int, paid: Cents) -> (Int, Int, Int, Int) {
   entries = List.filled_by(parts.size, at => MonthEntry {
     month: month(["2027-01", "2026-12", "2026-11"][at]),
     entry: Entry { ..Entry.sum_of(ann_at_derby, []), earned_cents: parts[at] },
   })
 
-  standings = Map.of_pairs([(ann_at_derby, Standing { owed, paid })])
+  standings =
+    Map.of_pairs([(ann_at_derby, Standing { advanced: 1000 + owed, recovered: 1000, paid })])
   [line] = draw_up(month("2027-01"), entries, standings) else panic("she has one line")
   (line.correction_cents, line.recovered_cents, line.payout_cents, line.still_owed_cents)
 }
@@ -76,4 +80,11 @@ test "a negative part takes back payouts, and then makes the advance owed again"
   expect corrected([0, -300], owed: 50, paid: 300) == (-300, 0, -300, 50)
   expect corrected([0, -301], owed: 50, paid: 300) == (-301, -1, -300, 51)
   expect corrected([100, -300], owed: 0, paid: 0) == (-300, -200, 0, 200)
+}
+
+test "an excess is given back first, and a negative part can then take it like any payout" {
+  expect corrected([], owed: -400, paid: 0) == (0, -400, 400, 0)
+  expect corrected([70], owed: -400, paid: 0) == (0, -400, 470, 0)
+  expect corrected([0, -450], owed: -400, paid: 50) == (-450, -400, -50, 0)
+  expect corrected([0, -451], owed: -400, paid: 50) == (-451, -401, -50, 1)
 }

@@ -1,6 +1,7 @@
 // An advance turns out to have been recovered wrongly, and the next settlement puts it right.
 import json { Json }
 import keys
+import tasks
 import server/scenarios
 import ./scene {
   Season, added, advance, begin_season, buy, payouts, picture_json, reopen, settle, treasurer,
@@ -107,5 +108,17 @@ test "what an older build recovered is given back too" {
     remove_advance(1)
     expect settled("2026-10") == given_back(12_000)
     expect payouts("2026-10") == [(2, -12_000, 12_000)]
+  })
+}
+
+test "two settlements at once give an excess back once" {
+  with_server(() => {
+    _ = recover_mistyped_advance()
+    remove_advance(1)
+    replies = simulate(only: [], () => tasks.map_index(2, at => settle(["2026-10", "2026-11"][at])))
+    expect replies.all(reply => reply.status() is 201 | 409)
+    saved =
+      replies.filter(reply => reply.status() == 201).map(reply => json.decode<Totals>(reply.body))
+    expect saved.filter(totals => totals != Totals {}) == [given_back(45_000)]
   })
 }

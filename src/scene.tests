@@ -22,7 +22,18 @@ pub fn with_server(scene: fn()) { test_db.run(main.main, database.Migrations.ste
 
 // Starts the server on a database that has had only the first migrations, and has those rows.
 pub fn with_upgraded_server(migrations: Size, inserts: [Sql], scene: fn()) {
-  test_db.run(main.main, database.Migrations.steps[..migrations], inserts: inserts, scene)
+  test_db.run(
+    main.main,
+    database.Migrations.steps[..migrations],
+    autostart: false,
+    inserts: inserts,
+    () => {
+      // The migrations take longer, on the simulated network, than a start waits.
+      scenarios.start([])
+      expect scenarios.becomes_true(1m, () => treasurer().get("/healthz").end is :status(200))
+      scene()
+    },
+  )
 }
 
 // Upgrades a database in which a build that couldn't reopen a month settled 2026-09. Ann, account

@@ -210,14 +210,24 @@ fn load_members(treasurer: Treasurer, edit tx: Tx, receipts: [Receipt]) -> List<
     """)
 }
 
+// Returns whoever has repaid more for a match than their advances for it now come to.
+fn load_over_recovered(treasurer: Treasurer, edit tx: Tx) -> List<Credit> {
+  tx.all<Credit>("""
+    select line.match_id, line.photographer_id from {access.all_lines(treasurer)}
+    where line.recovered_cents <> 0 group by line.match_id, line.photographer_id
+    having sum(line.recovered_cents) > (
+      select coalesce(sum(advance.cents), 0) from {access.all_advances(treasurer)}
+      where advance.match_id = line.match_id and advance.photographer_id = line.photographer_id)
+    """)
+}
+
 data CreditStanding is Row { credit: Credit, standing: Standing }
 
 fn load_standings(treasurer: Treasurer, edit tx: Tx, credits: [Credit]) -> Map<Credit, Standing> {
   match_ids = credits.map(credit => credit.match_id)
   photographer_ids = credits.map(credit => credit.photographer_id)
   found = tx.all<CreditStanding>("""
-    select credit.match_id, credit.photographer_id, (advanced - recovered)::bigint as owed,
-      paid::bigint
+    select credit.match_id, credit.photographer_id, advanced::bigint, recovered::bigint, paid::bigint
     from unnest({match_ids}::bigint[], {photographer_ids}::bigint[]) credit (match_id, photographer_id),
       lateral (
         select coalesce(sum(advance.cents), 0) as advanced from {access.all_advances(treasurer)}
@@ -268,7 +278,8 @@ fn save(
     }
   }
 
-  credits = Set.of(entries.map(counted => counted.entry.credit))
+  credits =
+    Set.of(entries.map(counted => counted.entry.credit) + load_over_recovered(treasurer, edit tx))
   lines = draw_up(settled_in, entries, load_standings(treasurer, edit tx, credits.keys()))
   transfers = withhold(lines, load_overpaid(treasurer, edit tx))
   settled = receipts.filter(receipt => not receipt.is_left_waiting())

@@ -111,15 +111,17 @@ test "once a fee is divided, it and its uses are fixed, but an unpaid month's ar
   })
 }
 
-test "an advance can't be removed if it was needed for what has been recovered" {
+test "removing one of two advances gives back only what the other doesn't cover" {
   with_server(() => {
     (coop, club) = (add_coop(), add_person("club", :client))
     (large, small) =
       (added(advance(coop.derby, coop.ann, 500)), added(advance(coop.derby, coop.ann, 50)))
     _ = added(buy(club, coop.add_picture(coop.derby, coop.ann), "2027-01", 100))
     expect settle("2027-01").int_at("recovered_cents") == 100
-    expect treasurer().delete("/advances/{large}").status() == 409
-    expect treasurer().delete("/advances/{small}").status() == 204
+    (removed, excess) = each((large, 50), (small, 0))
+    expect treasurer().delete("/advances/{removed}").status() == 204
+    wait(3h)
+    expect settle("2027-02").int_at("payout_cents") == excess
   })
 }
 
@@ -154,7 +156,7 @@ test "a use that races a settlement is either paid for or refused" {
 // Sends `other` at one of many moments from the start of January's settlement to after its end, and
 // returns both replies.
 fn race_settlement(unused_fees: [Int] = [], other: concurrent fn() -> Reply) -> (Reply, Reply) {
-  (delay, began) = (8ms * each(0..=26), Clock.monotonic())
+  (delay, began) = (8ms * each(0..=28), Clock.monotonic())
   replies = tasks.map_index(2, at => {
     if at == 1 {
       wait(delay)
@@ -164,7 +166,7 @@ fn race_settlement(unused_fees: [Int] = [], other: concurrent fn() -> Reply) -> 
     settled = settle("2027-01", unused_fees: unused_fees)
 
     // Otherwise the delays would no longer reach the commit.
-    if delay == 208ms { expect Clock.monotonic() - began < delay }
+    if delay == 224ms { expect Clock.monotonic() - began < delay }
     settled
   })
 
@@ -217,13 +219,17 @@ test "a receipt that's removed during a settlement is either paid out or gone" {
   })
 }
 
-test "an advance that's removed during a settlement is either recovered or gone" {
+test "an advance that's removed during a settlement is either gone or given back next time" {
   with_server(() => {
     (coop, club) = (add_coop(), add_person("club", :client))
     id = added(advance(coop.derby, coop.ann, 300))
     _ = added(buy(club, coop.add_picture(coop.derby, coop.ann), "2027-01", 1000))
     (settled, removed) = race_settlement(() => treasurer().delete("/advances/{id}"))
-    expect (removed.status(), settled.int_at("recovered_cents")) is (204, 0) | (409, 300)
+    expect removed.status() == 204
+    wait(3h)
+    next = settle("2027-02")
+    expect (settled.int_at("recovered_cents"), next.int_at("recovered_cents")) is (0, 0)
+      | (300, -300)
   })
 }
 

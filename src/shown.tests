@@ -1,4 +1,4 @@
-// Helpers that read a settlement's totals and its statements. An amount that a test leaves out is 0.
+// Helpers that read a settlement and its statements. An amount that a test leaves out is 0.
 import json { Json }
 import server/scenarios { Reply }
 import ./scene { Person, treasurer }
