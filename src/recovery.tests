@@ -122,3 +122,63 @@ test "two settlements at once give an excess back once" {
     expect saved.filter(totals => totals != Totals {}) == [given_back(45_000)]
   })
 }
+
+// ## The earnings that repaid it were wrong
+
+// Picture 1 earns Ann 9000 in September, picture 2 does in October, and picture 3 will in November.
+// She is advanced 9000 for match 1 just before one of the first two is settled.
+fn settle_two_months(advanced_in: Str) -> Season {
+  season = begin_season()
+  for at, month in ["2026-09", "2026-10"] {
+    if month == advanced_in { _ = added(advance(1, season.ann, 9000)) }
+    _ = added(buy(season.post, at + 1, month, 10_000))
+    expect settled(month).recovered_cents == if month == advanced_in { 9000 } else { 0 }
+  }
+
+  _ = added(buy(season.post, 3, "2026-11", 10_000))
+  season
+}
+
+fn give_to_bob(season: Season, picture_id: Int, sold_in: Str) {
+  expect season.coop.editor.put("/pictures/{picture_id}", picture_json(1, season.bob.id)).status()
+    == 204
+  expect reopen(sold_in).status() == 204
+}
+
+test "an advance that someone else's picture repaid is owed again, and costs no other match's payout" {
+  with_server(() => {
+    season = settle_two_months(advanced_in: "2026-10")
+    give_to_bob(season, 2, sold_in: "2026-10")
+    expect settled("2026-11") == Totals {
+      receipts_cents: 10_000,
+      payout_cents: 18_000,
+      recovered_cents: -9000,
+      commission_cents: 1000,
+      reworked: ["2026-10"],
+    }
+
+    expect matches(season.ann, "2026-11")[0]
+      == AtMatch { ..lost(2), recovered_cents: -9000, still_owed_cents: 9000 }
+    for person in [season.ann, season.bob] { expect paid(person, "2026-11") == (9000, 9000, 0) }
+    expect coverage() == ("owing", 9000, 0, 9000)
+  })
+}
+
+test "an advance stays repaid if her own picture has earned enough since it was made" {
+  with_server(() => {
+    (advanced_in, picture_id, sold_in) = each(("2026-10", 1, "2026-09"), ("2026-09", 2, "2026-10"))
+    season = settle_two_months(advanced_in)
+    give_to_bob(season, picture_id, sold_in)
+    expect settled("2026-11") == Totals {
+      receipts_cents: 10_000,
+      payout_cents: 9000,
+      commission_cents: 1000,
+      reworked: [sold_in],
+    }
+
+    expect matches(season.ann, "2026-11")[0] == AtMatch { ..lost(picture_id), payout_cents: -9000 }
+    expect paid(season.ann, "2026-11") == (0, 0, 0)
+    expect paid(season.bob, "2026-11") == (9000, 9000, 0)
+    expect coverage() == ("repaid", 9000, 9000, 0)
+  })
+}
