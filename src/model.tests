@@ -87,6 +87,7 @@ data Settled {
   unused_cents: Int,
   waiting_cents: Int,
   reworked: List<Int>,
+  advanced: List<Int>,     // by seat
   counted: List<Figures>,  // by seat
   is_reopened: Bool = false,
 }
@@ -240,6 +241,14 @@ fn Books.work_out(edit self, month: Int, rate: Int) -> List<Figures> {
 // A month's figures by seat, before and after it was reworked.
 data Reworked { month: Int, before: List<Figures>, after: List<Figures> }
 
+// For each earlier statement, the advances of that time and the parts of all later months.
+fn Books.recovery_limits(self, seat: Int, new: Figures) -> List<Int> {
+  @settled.filter(earlier => earlier.seats[seat].is_listed).map(earlier => {
+    later = @settled.filter(settled => settled.month > earlier.month)
+    earlier.advanced[seat] + later.sum(settled => settled.counted[seat].part()) + new.part()
+  })
+}
+
 fn Books.line(self, seat: Int, month: Int, own: Figures, reworks: [Reworked]) -> SeatLine {
   var sum = copy own, is_listed = own.earned > 0 or own.from_pool > 0
   var has_picture = List.filled_by(6, picture => {
@@ -265,7 +274,9 @@ fn Books.line(self, seat: Int, month: Int, own: Figures, reworks: [Reworked]) ->
   if due >= 0 {
     payout += due - min(due, @owed(seat))
   } else {
-    payout -= min(-due, @paid_for(seat) + given_back)
+    standing = @recovered_from(seat) - given_back
+    excess = standing - (@recovery_limits(seat, own) + [standing]).sorted()[0]
+    payout -= min(-due - min(-due, excess), @paid_for(seat) + given_back)
   }
 
   SeatLine {
@@ -321,6 +332,7 @@ fn Books.settle(edit self, month: Int, rate: Int, unused_fees: [Int]) {
     unused_cents,
     waiting_cents,
     reworked,
+    advanced: List.filled_by(6, seat => @advanced_to(seat)),
     counted,
   })
 }

@@ -182,3 +182,54 @@ test "an advance stays repaid if her own picture has earned enough since it was 
     expect coverage() == ("repaid", 9000, 9000, 0)
   })
 }
+
+// What happens at match 1 before a month is settled.
+type Amount = Int where 1 <= it <= 1000
+data Month { advance: Amount?, anns_sale: Amount?, bobs_sale: Amount? }
+
+const months: List<Text> = ["2026-09", "2026-10", "2026-11"]
+
+// Picture 2 is Bob's. If that's only found out afterwards, each month is reworked in December or,
+// if it's late, in January. Returns all that Ann is sent, and what she still owes.
+fn outcome(history: [Month; 3], is_late: [Bool; 3], is_right_at_first: Bool) -> (Int, Int) {
+  var sent = 0, owed = 0
+  with_server(() => {
+    season = begin_season()
+    Season { coop, ann, bob, post } = season
+    if is_right_at_first {
+      expect coop.editor.put("/pictures/2", picture_json(1, bob.id)).status() == 204
+    }
+
+    for at, month in history {
+      if month.advance is some(cents) { _ = added(advance(1, ann, cents)) }
+      if month.anns_sale is some(cents) { _ = added(buy(post, 1, months[at], cents)) }
+      if month.bobs_sale is some(cents) { _ = added(buy(post, 2, months[at], cents)) }
+      _ = settled(months[at])
+    }
+
+    // Match 2 earns more than could ever be withheld.
+    _ = added(buy(post, 3, "2027-01", 10_000))
+    for (later, is_january) in [("2026-12", false), ("2027-01", true)] {
+      for at, month in months {
+        if not is_right_at_first and is_late[at] == is_january { give_to_bob(season, 2, month) }
+      }
+
+      _ = settled(later)
+    }
+
+    page = ann.api.get("/photographers/{ann.id}/statements")
+    for at in 0..page.int_at("items.size") { sent += page.int_at("items.{at}.to_pay_cents") }
+    owed = coverage().3
+  })
+
+  (sent, owed)
+}
+
+test "once she loses what was never hers, she's sent and owes what she would have all along" (
+  history: [Month; 3],
+  is_late: [Bool; 3],
+) {
+  set_time_limit(120s)
+  expect outcome(history, is_late, is_right_at_first: false)
+    == outcome(history, is_late, is_right_at_first: true)
+}
