@@ -5,6 +5,7 @@ Each has the answer that the program gives today.
 
 - **What becomes of the uses and sales that a picture had before it was removed?** They stand, and it goes on earning by them, in later settlements and reworks too. So it's still on statements, with its caption, and in the lists of uses, receipts and allocations. The ticket says "as if the picture had never been recorded", but dropping them would break rules 1 and 5, and refusing the removal would tell the editor who has earned, against rule 6. The client can withdraw such a use, and the treasurer remove such a sale, as for any picture.
 - **Can a removed picture's credit be put right?** No, since correcting it gets 404. So what it earns goes to whoever had the credit when it was removed, even if the picture is recorded again under another name. An editor should correct a wrong credit first.
+- **Can I be given an excess back while I owe for the same match?** Yes, if that settlement also makes my advance owed again. The excess comes first, so a statement can show a payout of 5000 beside 900 still owed. It takes a removed advance and a rework together. The other choice is to pay 4100, and leave nothing owed.
 
 ## Rules that must always hold
 1. A client's fee goes only to pictures that client used in that month, in proportion to their weighted use. It goes to the cooperative only if its client has no use in that month and the treasurer has named it as unused.

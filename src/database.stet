@@ -871,8 +871,8 @@ pub Migrations is db.Schema {
       "advance_is_repaid_first_or_given_back",
       "line",
       """
-        (new.payout_cents <= 0 or new.still_owed_cents = 0)
-          and (new.payout_cents >= 0 or new.recovered_cents <= 0)
+        (new.payout_cents + new.recovered_cents < 0
+            or least(new.payout_cents, new.still_owed_cents) = 0)
           and new.still_owed_cents
             = (select coalesce(sum(cents), 0) from advance
               where advance.match_id = new.match_id and advance.photographer_id = new.photographer_id)
@@ -880,16 +880,38 @@ pub Migrations is db.Schema {
               where own.match_id = new.match_id and own.photographer_id = new.photographer_id)
         """,
     ),
-    // A negative part comes out of earlier payouts, and only then out of what was recovered.
+    db.step(
+      "index_entry_by_match",
+      "create index concurrently if not exists entry_by_match on entry (match_id, photographer_id, month)",
+    ),
+    // A negative part leaves as much recovered as it can. That's no more than all of the parts,
+    // what stood recovered, or the advances. If it takes back any payout, it's also no more than an
+    // earlier line's advances and the parts of all months since.
     db_rules.on_insert(
       "loss_is_taken_back_in_order",
       "line",
       """
         new.payout_cents + new.recovered_cents >= 0
-          or (select sum(own.recovered_cents) >= 0
-              and least(sum(own.payout_cents), -new.recovered_cents, new.still_owed_cents) = 0
-            from line own
-            where own.match_id = new.match_id and own.photographer_id = new.photographer_id)
+          or (select total.recovered >= 0 and total.recovered = least(total.parts, total.kept,
+              greatest(total.kept + new.payout_cents + new.recovered_cents, (
+                select min(earlier.advanced + (
+                    select coalesce(sum(entry.earned_cents - entry.commission_cents
+                      - entry.to_pool_cents + entry.from_pool_cents), 0)
+                    from entry where entry.match_id = new.match_id
+                      and entry.photographer_id = new.photographer_id
+                      and entry.month > earlier.settled_in))
+                from (
+                  select past.settled_in, past.still_owed_cents
+                    + sum(past.recovered_cents) over (order by past.settled_in) as advanced
+                  from line past where past.match_id = new.match_id
+                    and past.photographer_id = new.photographer_id
+                    and past.settled_in < new.settled_in) earlier)))
+            from (
+              select sum(own.recovered_cents) as recovered,
+                sum(own.recovered_cents + own.payout_cents) as parts,
+                sum(own.recovered_cents) + least(-new.recovered_cents, new.still_owed_cents) as kept
+              from line own
+              where own.match_id = new.match_id and own.photographer_id = new.photographer_id) total)
         """,
     ),
     db_rules.drop("advance_is_repaid_first_undone_last"),

@@ -585,3 +585,39 @@ test "the database refuses to add to a reopened month, or to leave a divided fee
     expect_refused(rule, "insert into allocation values (1, 2, '2027-02', 1, 4, 1, 0, '2027-01')")
   })
 }
+
+// Reworks December, whose sale of picture 2 for 1000 was Bo's and not Ann's.
+fn taking_back(payout: Int) -> sql.Statement {
+  owed = 1000 - payout
+  """
+    with added as (insert into settlement values ('2027-01', 0, 0, {owed}, {-owed}, 0, 0,
+        now(), 0, array[]::bigint[], array['2026-12'])),
+      closed as (delete from reopened),
+      moved as (insert into allocation values (2, 2, '2027-01', 1, 3, -1, -1000, '2026-12'),
+        (2, 2, '2027-01', 1, 4, 1, 1000, '2026-12')),
+      counted as (insert into entry values ('2027-01', '2026-12', 1, 3, -1000, 0, 0, 0),
+        ('2027-01', '2026-12', 1, 4, 1000, 0, 0, 0)),
+      sent as (insert into transfer values ('2027-01', 3, 0, {payout}), ('2027-01', 4, 1000, 0))
+    insert into line values ('2027-01', 1, 3, -1000, 0, 0, 0, {-owed}, {-payout}, {owed}, -1000),
+      ('2027-01', 1, 4, 1000, 0, 0, 0, 0, 1000, 0, 1000)
+    """
+}
+
+test "the database refuses to leave an advance repaid by what was earned before it" {
+  with_server(() => {
+    scene.Season { coop, ann, bob, post } = scene.begin_season()
+    for at, month in ["2026-11", "2026-12"] {
+      _ = added(advance(1, ann, [100, 300][at]))
+      _ = added(scene.buy(post, at + 1, month, 1000))
+      expect settle(month).status() == 201
+    }
+
+    expect coop.editor.put("/pictures/2", scene.picture_json(1, bob.id)).status() == 204
+    expect scene.reopen("2026-12").status() == 204
+    for payout in [0, 699, 701, 1000] {
+      expect_refused("loss_is_taken_back_in_order", taking_back(payout))
+    }
+
+    with db.Pool = db.new_pool(), db.Db = test_db.of_scene() { _ = db.execute(taking_back(700)) }
+  })
+}

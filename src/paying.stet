@@ -1,6 +1,6 @@
 // Turns each photographer's part of a match into a payout. It repays their own advances for that
-// match first. A correction may make it negative, and then it takes back what they were paid first.
-// Before either, they're given back whatever was recovered beyond their advances.
+// match first. A correction may make it negative, and then it undoes earlier recoveries and
+// payouts. Before either, they're given back whatever was recovered beyond their advances.
 import sql { Row }
 import time { YearMonth }
 import ./division { Credit }
@@ -11,8 +11,18 @@ import ./sharing { Entry }
 // it's a correction: the difference that reworking that month made.
 pub data MonthEntry is Row { month: YearMonth, entry: Entry }
 
-// The sums of a photographer's advances for a match, and of their earlier lines for it.
-pub data Standing is Row { advanced: Cents, recovered: Cents, paid: Cents }
+// A month in which a match was on a photographer's statement. It has their advances for the match
+// at that time, and their parts of it from all later months, as those have been counted so far.
+pub data Statement is Row { month: YearMonth, advanced: Cents, later_parts: Cents }
+
+// The sums of a photographer's advances for a match, and of their earlier lines for it. Only a
+// negative part needs `statements`.
+pub data Standing {
+  advanced: Cents,
+  recovered: Cents,
+  paid: Cents,
+  statements: List<Statement> = [],
+}
 
 // Removing an advance may leave more recovered than was advanced.
 fn Standing.excess(self) -> Cents { max(@recovered - @advanced, 0) }
@@ -47,7 +57,7 @@ pub fn draw_up(
   // Nobody has two lines for a match, so nothing is recovered or taken back twice.
   claim result.all_distinct(line => line.entry.credit)
   claim every line in result {
-    standings.get(line.entry.credit) is some(standing) and line.is_right_for(standing)
+    standings.get(line.entry.credit) is some(standing) and line.is_right_for(standing, entries)
   }
 
   // If too much has been recovered from me, I have a line, even with no entry.
@@ -58,6 +68,12 @@ pub fn draw_up(
   }
 
   all = entries + blank_entries(month, standings)
+  prove every earlier: YearMonth {
+    every credit: Credit {
+      parts_after(earlier, credit, all) == parts_after(earlier, credit, entries)
+    }
+  }
+
   by_credit = all.group_by(credit_of)
   prove every credit, standing in standings {
     if standing.excess() > 0 { by_credit.has(credit) }
@@ -79,6 +95,12 @@ pub fn draw_up(
       and every done, line in lines { line.entry.credit == groups[done].key }
 
     standing = standings.get(group.key) else panic("everyone's standing was loaded")
+    prove every earlier: YearMonth {
+      parts_after(earlier, group.key, group.value) == parts_after(earlier, group.key, entries)
+    } by {
+      only_own_entries_count(earlier, group.key, all)
+    }
+
     lines.push(combine(month, group.key, group.value, standing))
   }
 
@@ -108,7 +130,7 @@ fn blank_entries(month: YearMonth, standings: Map<Credit, Standing>) -> List<Mon
 
 fn combine(month: YearMonth, credit: Credit, own: [MonthEntry], standing: Standing) -> Line {
   proved require every counted in own { counted.entry.credit == credit }
-  claim result.entry.credit == credit and result.is_right_for(standing)
+  claim result.entry.credit == credit and result.is_right_for(standing, own)
   claim result.total() == own.sum(counted => counted.entry.total())
   claim every whose: Credit {
     result.settled_with(whose) == own.sum(counted => counted.entry.part_of(whose))
@@ -119,25 +141,62 @@ fn combine(month: YearMonth, credit: Credit, own: [MonthEntry], standing: Standi
     Entry.sum_of(credit, own.map(counted => counted.entry)),
     corrections.sum(counted => counted.entry.part_cents()),
     standing,
+    standing.rightly_recovered(credit, own),
   )
+}
+
+// How much of what stands recovered could have been, with the parts as `entries` leaves them. An
+// advance is repaid only by the months that are settled after it's recorded.
+fn Standing.rightly_recovered(self, credit: Credit, entries: [MonthEntry]) -> Int {
+  claim result <= min(@recovered, @advanced)
+  claim every earlier in @statements { result <= earlier.limit(credit, entries) }
+  claim result == min(@recovered, @advanced)
+    or any earlier in @statements { result == earlier.limit(credit, entries) }
+
+  var least: Int = @recovered - @excess()
+  for earlier in @statements {
+    later =
+      entries.filter(counted => credit_of(counted) == credit and counted.month > earlier.month)
+    later_parts = earlier.later_parts + later.sum(counted => counted.entry.part_cents())
+    least = min(least, earlier.advanced + later_parts)
+  }
+
+  least
 }
 
 fn credit_of(counted: MonthEntry) -> Credit { counted.entry.credit }
 
-fn line_for(entry: Entry, correction_cents: Int, standing: Standing) -> Line {
-  // Nobody is left having repaid more than their advances, or is paid while they still owe. So
-  // nothing is given back twice.
-  claim standing.recovered + result.recovered_cents <= standing.advanced
-  claim result.payout_cents <= 0 or standing.recovered + result.recovered_cents == standing.advanced
+fn line_for(
+  entry: Entry,
+  correction_cents: Int,
+  standing: Standing,
+  rightly_recovered: Int,
+) -> Line {
+  proved require rightly_recovered <= min(standing.recovered, standing.advanced)
 
-  // Nobody gives back more than they were paid, or owes an advance again before they've given that.
+  // Nobody is left having repaid more than their advances. While they still owe, they're paid at
+  // most what they had repaid in excess, so nothing is given back twice.
+  claim standing.recovered + result.recovered_cents <= standing.advanced
+  claim result.payout_cents <= max(standing.recovered - standing.advanced, 0)
+    or standing.recovered + result.recovered_cents == standing.advanced
+
+  // Nobody gives back more than they were paid, or owes again what they rightly repaid before
+  // they've given that.
   claim standing.paid + result.payout_cents >= 0
-  claim result.still_owed_cents <= max(standing.advanced - standing.recovered, 0)
+  claim standing.recovered + result.recovered_cents >= rightly_recovered
     or standing.paid + result.payout_cents == 0
 
   (due, given_back) = (entry.part_cents(), standing.excess())
-  owed = standing.advanced - (standing.recovered - given_back)
-  repaid = if due >= 0 { min(due, owed) } else { min(due + standing.paid + given_back, 0) }
+  (recovered, paid) = (standing.recovered - given_back, standing.paid + given_back)
+  owed = standing.advanced - recovered
+  repaid = if due >= 0 {
+    min(due, owed)
+  } else {
+    owed_again_first = min(-due, recovered - rightly_recovered)
+    taken_from_payouts = min(-due - owed_again_first, paid)
+    due + taken_from_payouts
+  }
+
   Line {
     entry,
     correction_cents,
@@ -153,12 +212,44 @@ spec fn Line.settled_with(self, credit: Credit) -> Int {
   if @entry.credit == credit { @payout_cents + @recovered_cents } else { 0 }
 }
 
-spec fn Line.is_right_for(self, standing: Standing) -> Bool {
+// The most that could have been recovered by that statement, and since.
+spec fn Statement.limit(self, credit: Credit, entries: [MonthEntry]) -> Int {
+  @advanced + @later_parts + parts_after(@month, credit, entries)
+}
+
+spec fn parts_after(month: YearMonth, credit: Credit, entries: [MonthEntry]) -> Int {
+  entries.sum(counted => if counted.month > month { counted.entry.part_of(credit) } else { 0 })
+}
+
+proof fn only_own_entries_count(month: YearMonth, credit: Credit, entries: [MonthEntry]) {
+  claim parts_after(month, credit, entries.filter(counted => credit_of(counted) == credit))
+    == parts_after(month, credit, entries)
+}
+
+spec fn Line.is_right_for(self, standing: Standing, entries: [MonthEntry]) -> Bool {
   due = @entry.total() - @entry.commission_cents
-  given_back = max(standing.recovered - standing.advanced, 0)
-  owed = max(standing.advanced - standing.recovered, 0)
-  rest = if due >= 0 { max(due - owed, 0) } else { -min(-due, standing.paid + given_back) }
-  @payout_cents == given_back + rest
+  is_split_right = if due >= 0 {
+    @payout_cents == max(standing.recovered + due - standing.advanced, 0)
+  } else {
+    @takes_back_in_order(standing, entries)
+  }
+
+  is_split_right
     and @recovered_cents == due - @payout_cents
     and @still_owed_cents == standing.advanced - standing.recovered - @recovered_cents
+}
+
+spec fn Line.takes_back_in_order(self, standing: Standing, entries: [MonthEntry]) -> Bool {
+  given_back = max(standing.recovered - standing.advanced, 0)
+  (taken, owed_again) = (given_back - @payout_cents, -@recovered_cents - given_back)
+  (recovered, paid) = (standing.recovered + @recovered_cents, standing.paid + @payout_cents)
+
+  // A payout that's taken back is withheld from other matches. So none is, while an advance stands
+  // repaid by money that its own match never earned.
+  spares_other_matches = taken == 0
+    or every earlier in standing.statements { recovered <= earlier.limit(@entry.credit, entries) }
+  owes_no_more_than_needed = owed_again == 0
+    or paid == 0
+    or any earlier in standing.statements { recovered >= earlier.limit(@entry.credit, entries) }
+  taken >= 0 and owed_again >= 0 and paid >= 0 and spares_other_matches and owes_no_more_than_needed
 }

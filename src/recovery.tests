@@ -183,6 +183,40 @@ test "an advance stays repaid if her own picture has earned enough since it was 
   })
 }
 
+test "an earlier statement counts the advances of its time, even one that has been removed" {
+  with_server(() => {
+    season = settle_two_months(advanced_in: "2026-09")
+    remove_advance(1)
+    _ = added(advance(1, season.ann, 9000))
+    give_to_bob(season, 2, sold_in: "2026-10")
+    expect settled("2026-11").recovered_cents == 0 and coverage() == ("repaid", 9000, 9000, 0)
+  })
+}
+
+test "an excess is paid out even if the same settlement makes the advance owed again" {
+  with_server(() => {
+    season = begin_season()
+    Season { coop, ann, post, .. } = season
+    for (picture_id, cents) in [(1, 10_000), (3, 9000)] {
+      _ = added(buy(post, picture_id, "2026-09", cents))
+    }
+
+    _ = settled("2026-09")
+    for cents in [5000, 4000] { _ = added(advance(1, ann, cents)) }
+    _ = added(buy(post, 2, "2026-10", 10_000))
+    expect settled("2026-10").recovered_cents == 9000
+
+    // At match 1, she gains 8100 for September and loses 9000 for October.
+    remove_advance(1)
+    expect coop.editor.put("/pictures/3", picture_json(1, ann.id)).status() == 204
+    expect reopen("2026-09").status() == 204
+    give_to_bob(season, 2, sold_in: "2026-10")
+    expect settled("2026-11").recovered_cents == -5900
+    line = matches(ann, "2026-11")[0]
+    expect (line.correction_cents, line.payout_cents, line.still_owed_cents) == (-900, 5000, 900)
+  })
+}
+
 // What happens at match 1 before a month is settled.
 type Amount = Int where 1 <= it <= 1000
 data Month { advance: Amount?, anns_sale: Amount?, bobs_sale: Amount? }

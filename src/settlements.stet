@@ -12,7 +12,7 @@ import server/verbs { Verbs }
 import ./access { Treasurer }
 import ./division { Allocation, Credit, Receipt, Usage }
 import ./money { BasisPoints, Cents, Payment }
-import ./paying { Line, MonthEntry, Standing, draw_up }
+import ./paying { Line, MonthEntry, Standing, Statement, draw_up }
 import ./reckoning { Reckoning, reckon }
 import ./reworking { Counted, Differences, Reallocation, differences }
 import ./sharing { Entry, Member }
@@ -221,12 +221,51 @@ fn load_over_recovered(treasurer: Treasurer, edit tx: Tx) -> List<Credit> {
     """)
 }
 
-data CreditStanding is Row { credit: Credit, standing: Standing }
+data CreditStatement is Row { credit: Credit, statement: Statement }
 
-fn load_standings(treasurer: Treasurer, edit tx: Tx, credits: [Credit]) -> Map<Credit, Standing> {
+// An advance may have been removed since, but a line shows what the advances came to: all that had
+// been recovered, and what was still owed.
+fn load_statements(
+  treasurer: Treasurer,
+  edit tx: Tx,
+  credits: [Credit],
+) -> Map<Credit, List<Statement>> {
   match_ids = credits.map(credit => credit.match_id)
   photographer_ids = credits.map(credit => credit.photographer_id)
-  found = tx.all<CreditStanding>("""
+  found = tx.all<CreditStatement>("""
+    select line.match_id, line.photographer_id, line.settled_in as month,
+      (line.still_owed_cents + sum(line.recovered_cents) over (
+        partition by line.match_id, line.photographer_id order by line.settled_in))::bigint as advanced,
+      later_parts::bigint
+    from unnest({match_ids}::bigint[], {photographer_ids}::bigint[]) credit (match_id, photographer_id)
+    join {access.all_lines(treasurer)}
+      on line.match_id = credit.match_id and line.photographer_id = credit.photographer_id,
+    lateral (
+      select coalesce(sum(entry.earned_cents - entry.commission_cents
+        - entry.to_pool_cents + entry.from_pool_cents), 0) as later_parts
+      from {access.all_entries(treasurer)}
+      where entry.match_id = line.match_id and entry.photographer_id = line.photographer_id
+        and entry.month > line.settled_in
+    ) later
+    """)
+
+  var statements = Map<Credit, List<Statement>>()
+  for row in found { statements.get_or_insert(row.credit, []).push(row.statement) }
+
+  statements
+}
+
+data Balance is Row { credit: Credit, advanced: Cents, recovered: Cents, paid: Cents }
+
+// Returns the standing of whoever has one of the entries, or is to be given something back.
+fn load_standings(treasurer: Treasurer, edit tx: Tx, entries: [Entry]) -> Map<Credit, Standing> {
+  losers = Set.of(entries.filter(entry => entry.part_cents() < 0).map(entry => entry.credit))
+  statements = load_statements(treasurer, edit tx, losers.keys())
+  credits =
+    Set.of(entries.map(entry => entry.credit) + load_over_recovered(treasurer, edit tx)).keys()
+  match_ids = credits.map(credit => credit.match_id)
+  photographer_ids = credits.map(credit => credit.photographer_id)
+  found = tx.all<Balance>("""
     select credit.match_id, credit.photographer_id, advanced::bigint, recovered::bigint, paid::bigint
     from unnest({match_ids}::bigint[], {photographer_ids}::bigint[]) credit (match_id, photographer_id),
       lateral (
@@ -240,7 +279,10 @@ fn load_standings(treasurer: Treasurer, edit tx: Tx, credits: [Credit]) -> Map<C
         where line.match_id = credit.match_id and line.photographer_id = credit.photographer_id
       ) lines
     """)
-  Map.of(found, row => (row.credit, row.standing))
+  Map.of(found, balance => {
+    Balance { credit, advanced, recovered, paid } = balance
+    (credit, Standing { advanced, recovered, paid, statements: statements.get(credit) else [] })
+  })
 }
 
 fn load_overpaid(treasurer: Treasurer, edit tx: Tx) -> Map<Int, Cents> {
@@ -278,9 +320,8 @@ fn save(
     }
   }
 
-  credits =
-    Set.of(entries.map(counted => counted.entry.credit) + load_over_recovered(treasurer, edit tx))
-  lines = draw_up(settled_in, entries, load_standings(treasurer, edit tx, credits.keys()))
+  standings = load_standings(treasurer, edit tx, entries.map(counted => counted.entry))
+  lines = draw_up(settled_in, entries, standings)
   transfers = withhold(lines, load_overpaid(treasurer, edit tx))
   settled = receipts.filter(receipt => not receipt.is_left_waiting())
   settlement = Settlement {
