@@ -1,7 +1,7 @@
 import keys
 import tasks
 import server/scenarios { anonymous, kill, start }
-import ./scene { add_person, treasurer, with_server }
+import ./scene { add_person, treasurer, with_new_key, with_server }
 
 with scenarios, Keys, keys.KeyChecks = scene.fake_keys()
 
@@ -91,11 +91,57 @@ test "a treasurer can't outlast a revocation by sending a request slowly" {
 
 test "replacing account 1's token stops ADMIN_TOKEN, and the new one is a treasurer's" {
   with_server(() => {
+    _ = add_person("tess", :treasurer)
     replaced = treasurer().post("/accounts/1/token", "")
     expect replaced.status() == 201
     admin = scene.with_token("admin", replaced.text_at("token"))
     expect admin.post("/accounts", `{"name":"Ann","role":"photographer"}`).status() == 201
     expect treasurer().get("/settlements").status() == 401
+  })
+}
+
+// The status of a request that's sent with the token in that reply.
+fn sign_in_status(handed_out: scenarios.Reply) -> Int {
+  expect handed_out.status() == 201
+  scene.with_token("holder", handed_out.text_at("token")).get("/accounts").status()
+}
+
+test "a treasurer replaces their own token only if another could make good a lost reply" {
+  with_server(() => {
+    keyed = with_new_key(treasurer())
+    expect_last_treasurer(keyed.post("/accounts/1/token", ""))
+    id = scene.added(treasurer().post("/accounts", `{"name":"Tess","role":"treasurer"}`))
+    expect_last_treasurer(keyed.post("/accounts/1/token", ""))
+
+    tess = scene.with_token("tess", treasurer().post("/accounts/{id}/token", "").text_at("token"))
+    for status in [201, 401] {
+      expect keyed.post("/accounts/1/token", "").status() == status
+    }
+
+    expect sign_in_status(tess.post("/accounts/1/token", "")) == 200
+  })
+}
+
+fn is_already_done(reply: scenarios.Reply) -> Bool {
+  reply.status() == 409 and reply.text_at("code") == "already_done"
+}
+
+test "a repeat doesn't end the token that was just handed out, but a new key does" {
+  with_server(() => {
+    (keyed, path) = (with_new_key(treasurer()), "/accounts/{add_person("post", :client).id}/token")
+    first = keyed.post(path, "")
+    expect is_already_done(keyed.post(path, "")) and sign_in_status(first) == 200
+    expect sign_in_status(with_new_key(treasurer()).post(path, "")) == 200
+    expect sign_in_status(first) == 401
+  })
+}
+
+test "of two requests at once under one key, just one hands out a token" {
+  with_server(() => {
+    (keyed, path) = (with_new_key(treasurer()), "/accounts/{add_person("post", :client).id}/token")
+    replies = simulate(only: [], () => tasks.map_index(2, _ => keyed.post(path, "")))
+    in_order = replies.sorted_by(reply => reply.status())
+    expect sign_in_status(in_order[0]) == 200 and is_already_done(in_order[1])
   })
 }
 
