@@ -8,6 +8,7 @@ import system
 import server/config
 import server/db { Db }
 import server/http
+import server/verbs
 import ./access { Role }
 import ./accounts
 import ./advances
@@ -24,6 +25,10 @@ import ./statements
 const longest_settlement = 2m
 
 fn add_routes(edit router: http.Router<Text>) {
+  // No write ignores its Idempotency-Key, so a repeat changes nothing.
+  claim before verbs.Verbs.change(_, _, _, key) { key is not :ignored }
+  claim http.Router.ignore_idempotency_keys never called
+
   accounts.add_routes(edit router)
   matches.add_routes(edit router)
   pictures.add_routes(edit router)

@@ -2,7 +2,7 @@
 // has ever been signs in, with its account's role, just if it hasn't been replaced or revoked.
 import keys
 import server/scenarios { TestClient, kill, start }
-import ./scene { add_person, treasurer, with_server, with_token }
+import ./scene { add_person, treasurer, with_new_key, with_server, with_token }
 
 with scenarios, Keys, keys.KeyChecks = scene.fake_keys()
 
@@ -12,7 +12,7 @@ const editor = 4
 
 // `by` chooses one of the treasurers who can sign in, by counting around them.
 type Pick = Int where 0 <= it < 6
-type Step = replace(Account, by: Pick) | revoke(Account, by: Pick) | restart
+type Step = replace(Account, by: Pick, is_lost: Bool) | revoke(Account, by: Pick) | restart
 
 data Token { account: Int, api: TestClient, is_live: Bool = true }
 
@@ -20,9 +20,13 @@ fn treasurers(tokens: [Token]) -> List<Token> {
   tokens.filter(token => token.is_live and token.account != editor)
 }
 
-fn sender(tokens: [Token], by: Pick) -> TestClient {
+fn is_only_treasurer(tokens: [Token], account: Account) -> Bool {
+  treasurers(tokens).all(token => token.account == account)
+}
+
+fn sender(tokens: [Token], by: Pick) -> Token {
   able = treasurers(tokens)
-  able[by % able.size].api
+  able[by % able.size]
 }
 
 fn end_tokens(edit tokens: List<Token>, account: Account) {
@@ -33,15 +37,27 @@ fn end_tokens(edit tokens: List<Token>, account: Account) {
 
 fn play(edit tokens: List<Token>, step: Step) {
   match step {
-    :replace(account, by) => {
-      reply = sender(tokens, by).post("/accounts/{account}/token", "")
+    :replace(account, by, is_lost) => {
+      own = sender(tokens, by)
+      (keyed, is_own) = (with_new_key(own.api), own.account == account)
+      reply = keyed.post("/accounts/{account}/token", "")
+      if is_only_treasurer(tokens, account) {
+        expect reply.status() == 409 and reply.text_at("code") == "last_treasurer"
+        return
+      }
+
       expect reply.status() == 201
+      expect keyed.post("/accounts/{account}/token", "").status() == if is_own { 401 } else { 409 }
       end_tokens(edit tokens, account)
-      tokens.push(Token { account, api: with_token("token {tokens.size}", reply.text_at("token")) })
+      api = with_token("token {tokens.size}", reply.text_at("token"))
+      tokens.push(Token { account, api, is_live: not is_lost })
+
+      // Nobody has a token whose reply was lost, so someone has to be able to hand out another.
+      if is_lost { play(edit tokens, :replace(account, by, false)) }
     }
     :revoke(account, by) => {
-      reply = sender(tokens, by).delete("/accounts/{account}/token")
-      if treasurers(tokens).all(token => token.account == account) {
+      reply = sender(tokens, by).api.delete("/accounts/{account}/token")
+      if is_only_treasurer(tokens, account) {
         expect reply.status() == 409 and reply.text_at("code") == "last_treasurer"
       } else {
         expect reply.status() == 204
