@@ -15,11 +15,12 @@ Each has the answer that the program gives today.
 5. No receipt is lost or paid out twice: each is either unsettled or counted whole in exactly one settlement. The amounts in a settlement's totals, payouts and statements never change.
 6. Only I and the treasurer see my money, whether I'm a photographer or a client.
 7. A token that has been replaced or revoked no longer signs anyone in, and that includes `ADMIN_TOKEN`.
-8. A revocation never leaves the cooperative with no treasurer who can sign in.
+8. I can revoke or replace my own token only if another treasurer can sign in. So neither leaves the cooperative with none, even if the reply is lost.
 9. After a rework, my payouts and recovered advances for a match come to the same sum as if that month had been right the first time. Reworking a month in which nothing changed moves no money.
 10. An overpayment is withheld once: all my `to_pay_cents`, less my latest `overpaid_cents`, equal all my `payout_cents`.
 11. A picture that I've removed never comes back, and no new use or sale of it is accepted. Its id is never given to another.
 12. Removing a picture leaves every other picture, every assignment and every pooling agreement as it was.
+13. Repeating a saved write under its key, within a day, changes nothing.
 
 ## Other rules
 - The service doesn't bill. A fee counts once the treasurer records it as received, and a client has one for each month.
