@@ -39,29 +39,43 @@ fn statement(of: Person, month: Str) -> Reply {
   of.api.get("/photographers/{of.id}/statements/{month}")
 }
 
-test "a removed duplicate is in nobody's list, and can't be shown, corrected or removed again" {
+test "a removed duplicate is in nobody's list, and can't be shown or removed again" {
   with_server(() => {
     Night { coop, ann, post, .. } = match_night()
     expect remove(coop, 2) == 204
+    if each(false, true) {
+      expect coop.editor.put("/pictures/2", picture_json(1, ann.id, "A save")).status() == 204
+    }
+
     for viewer in [coop.editor, treasurer(), ann.api, post.api] {
       expect listed(viewer) == [1, 3] and listed(viewer, "?match_id=1") == [1, 3]
       expect listed(viewer, "?photographer_id={ann.id}") == [1]
       expect viewer.get("/pictures/2").status() == 404
     }
 
-    expect coop.editor.put("/pictures/2", picture_json(1, ann.id, "A save")).status() == 404
     expect remove(coop, 2) == 404
   })
 }
 
-test "correcting a removed picture gets 404 whoever it names, like one that was never recorded" {
+test "a removed picture's credit can be corrected, and a rework moves its money" {
   with_server(() => {
-    Night { coop, bob, .. } = match_night()
-    expect remove(coop, 3) == 204
-    unassigned = picture_json(coop.final, bob.id)
-    removed = coop.editor.put("/pictures/3", unassigned)
-    expect removed.status() == 404
-    expect removed.body == coop.editor.put("/pictures/99", unassigned).body
+    scene.Season { coop, ann, bob, post } = scene.begin_season()
+    _ = added(buy(post, 1, "2026-09", 50_000))
+    expect settle("2026-09", 1000).status() == 201 and remove(coop, 1) == 204
+    refused = coop.editor.put("/pictures/1", picture_json(2, bob.id))
+    expect refused.status() == 400 and refused.text_at("code") == "not_assigned"
+    expect coop.editor.put("/pictures/1", picture_json(1, bob.id)).status() == 204
+    for match_id in [1, 2] {
+      expect coop.editor.put("/pictures/99", picture_json(match_id, bob.id)).status() == 404
+    }
+
+    expect listed(coop.editor) == [2, 3] and coop.editor.get("/pictures/1").status() == 404
+    expect is_unknown(report(post, 1, "front_page")) and is_unknown(buy(post, 1, "2026-10", 100))
+    expect coop.editor.delete(assignment(bob)).status() == 204
+
+    expect reopen("2026-09").status() == 204 and settle("2026-10", 1000).status() == 201
+    expect to_pay(bob, "2026-10") == 45_000
+    expect statement(ann, "2026-10").int_at("overpaid_cents") == 45_000
   })
 }
 
@@ -281,7 +295,7 @@ test "a correction that races a removal doesn't bring the picture back" {
       () => coop.editor.put("/pictures/2", picture_json(1, bob.id)),
       () => coop.editor.delete("/pictures/2"),
     )
-    expect (corrected.status(), removed.status()) is (204, 204) | (404, 204)
+    expect (corrected.status(), removed.status()) == (204, 204)
     expect listed(coop.editor) == [1, 3]
   })
 }
