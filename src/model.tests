@@ -467,14 +467,7 @@ fn World.act(self, edit books: Books, action: Action) {
     }
     :correct_credit(picture, seat) => {
       body = scene.picture_json(@matches[match_of(seat)], @team[seat % 3].id)
-      status = if books.is_removed[picture] {
-        404
-      } else if books.is_assigned[seat] {
-        204
-      } else {
-        400
-      }
-
+      status = if books.is_assigned[seat] { 204 } else { 400 }
       expect @coop.editor.put("/pictures/{@pictures[picture]}", body).status() == status
       if status == 204 { books.seats[picture] = seat }
     }
@@ -817,11 +810,12 @@ test "the server agrees with plain books through reworks" (
 }
 
 // A history seldom unassigns anyone by chance. Here photographers try to leave with uses still to
-// be paid for, both before a month is settled and before it's reworked.
+// be paid for, both before a month is settled and before it's reworked. In between, a removed
+// picture's credit is corrected.
 test "the server agrees with plain books when used pictures are removed" (
   opening: [Use; 8],
   advances: [(Seat, Amount); 3],
-  rounds: [([Seat; 2], [Action; 4]); 2],
+  rounds: [([Seat; 2], Seat, [Action; 4]); 2],
   fee: Amount,
   rate: Rate,
 ) {
@@ -829,7 +823,7 @@ test "the server agrees with plain books when used pictures are removed" (
   var history = reports(opening)
   for (seat, cents) in advances { history.push(:advance(seat, cents)) }
   history.push(:pool(0, [1, 2, 0]))
-  for month, (leavers, others) in rounds {
+  for month, (leavers, heir, others) in rounds {
     for client in 0..2 {
       history.push(:pay(Paid { client, month, bought: none, cents: fee }))
     }
@@ -839,6 +833,7 @@ test "the server agrees with plain books when used pictures are removed" (
     }
 
     history.extend([Action.settle(month, rate, [true, false]), Action.reopen(month)])
+    history.push(:correct_credit(leavers[0], heir))
     history.extend(others)
   }
 
