@@ -3,8 +3,6 @@
 ## Open questions
 Each has the answer that the program gives today.
 
-- **What becomes of the uses and sales that a picture had before it was removed?** They stand, and it goes on earning by them, in later settlements and reworks too. So it's still on statements, with its caption, and in the lists of uses, receipts and allocations. The ticket says "as if the picture had never been recorded", but dropping them would break rules 1 and 5, and refusing the removal would tell the editor who has earned, against rule 6. The client can withdraw such a use, and the treasurer remove such a sale, as for any picture.
-- **Can a removed picture's credit be put right?** No, since correcting it gets 404. So what it earns goes to whoever had the credit when it was removed, even if the picture is recorded again under another name. An editor should correct a wrong credit first.
 - **Can I be given an excess back while I owe for the same match?** Yes, if that settlement also makes my advance owed again. The excess comes first, so a statement can show a payout of 5000 beside 900 still owed. It takes a removed advance and a rework together. The other choice is to pay 4100, and leave nothing owed.
 
 ## Rules that must always hold
@@ -21,6 +19,7 @@ Each has the answer that the program gives today.
 11. A picture that I've removed never comes back, and no new use or sale of it is accepted. Its id is never given to another.
 12. Removing a picture leaves every other picture, every assignment and every pooling agreement as it was.
 13. Repeating a saved write under its key, within a day, changes nothing.
+14. A removed picture's earlier uses and sales go on earning, for whoever has its credit.
 
 ## Other rules
 - The service doesn't bill. A fee counts once the treasurer records it as received, and a client has one for each month.
@@ -44,7 +43,8 @@ Each has the answer that the program gives today.
 - A receipt can be removed until it's settled.
 - What's given back goes by the advances that are recorded at the next settlement. It's a payout like any other, so a negative part or an overpayment can use it up.
 - A photographer can't be unassigned from a match while they have a place in its pool, or a picture there that hasn't been removed. Their advances and earnings don't prevent it, and stay as they are. They're still paid what a removed picture earns, and what they still owe is recovered if they earn at that match again.
-- Correcting a picture that was removed or never recorded gets 404, even if the photographer that it names isn't assigned.
+- Correcting a picture that was never recorded gets 404, even if the photographer that it names isn't assigned. Correcting a removed one needs an assigned photographer, even if only its caption changes.
+- A removed picture is still in the lists of uses, receipts and allocations. Its client can withdraw a use, and the treasurer remove a sale, as for any picture.
 - My own figures can imply someone else's. A pool's member can work out the pool's total, which in a pool of two shows what the other earned, and a picture's earnings can show what it was sold for.
 - Uses, receipts and advances are each numbered in one series, so gaps in my own ids count everyone else's together. They don't show whose they are, or any amount.
 - A photographer has no statement for a month in which they earned nothing and nothing of theirs was corrected or given back, even if they're overpaid.

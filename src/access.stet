@@ -179,6 +179,9 @@ fn listed_pictures() -> sql.Writable<Pictures, sql.Everyone> { Pictures.rows().w
 pub fn pictures() -> sql.Rows<Pictures> { listed_pictures().read_only() }
 pub fn pictures_to_change(_: Editor) -> sql.Writable<Pictures, sql.Everyone> { listed_pictures() }
 
+// Even a removed picture's credit says who is paid.
+pub fn pictures_to_correct(_: Editor) -> sql.Writable<Pictures, sql.Everyone> { Pictures.rows() }
+
 // For settlements and statements alone. A removed picture still earns by its earlier uses and
 // sales.
 pub fn pictures_even_if_removed() -> sql.Rows<Pictures> { Pictures.rows().read_only() }

@@ -915,5 +915,13 @@ pub Migrations is db.Schema {
         """,
     ),
     db_rules.drop("advance_is_repaid_first_undone_last"),
+
+    // A removed picture may be corrected, but it isn't listed again, and it keeps its id.
+    db_rules.on_update(
+      "removed_picture_stays_removed",
+      "picture",
+      "old.is_listed is not null or new.is_listed is null and new.id = old.id",
+    ),
+    db_rules.drop("removed_picture_is_final"),
   ]
 }

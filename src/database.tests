@@ -141,11 +141,9 @@ test "the database refuses to bring a removed picture back, or to take a new use
     editor = add_person("ed", :editor).api
     unused = added(editor.post("/pictures", scene.picture_json(1, 3)))
     for id in [2, unused] { expect editor.delete("/pictures/{id}").status() == 204 }
-    expect_refused("removed_picture_is_final", "update picture set is_listed = true where id = 2")
-    expect_refused(
-      "removed_picture_is_final",
-      "update picture set photographer_id = 3 where id = 2",
-    )
+    rule = "removed_picture_stays_removed"
+    expect_refused(rule, "update picture set is_listed = true where id = 2")
+    expect_refused(rule, "update picture set id = 99 where id = {unused}")
     expect_refused("removed_picture_is_kept", "delete from picture where id = {unused}")
     expect_refused(
       "picture_is_listed",

@@ -92,8 +92,8 @@ fn World.record(edit self, money: Money) {
   }
 }
 
-// Ends the pools, and tries to unassign everyone and to remove the picture, to meet any refusal
-// that money would cause.
+// Ends the pools, and tries to unassign everyone and to remove and correct the picture, to meet any
+// refusal that money would cause.
 fn clearing_up() -> List<Edit> {
   var edits: List<Edit> = [:end_pool(true), :end_pool(false)]
   for is_derby in [true, false] {
@@ -102,7 +102,8 @@ fn clearing_up() -> List<Edit> {
     for is_ann in [true, false] { edits.push(:unassign(Seat { is_ann, is_derby })) }
   }
 
-  edits.extend([Edit.remove_picture, Edit.unassign(Seat { is_ann: true, is_derby: true })])
+  anns = Seat { is_ann: true, is_derby: true }
+  edits.extend([Edit.remove_picture, Edit.correct_credit(anns), Edit.unassign(anns)])
   edits
 }
 

@@ -37,10 +37,11 @@ fn add_picture(editor: Editor, edit tx: Tx, new: PictureDetails) -> Created<Adde
 }
 
 fn correct_picture(editor: Editor, edit tx: Tx, id: Int, details: PictureDetails) {
-  _ = error.found(tx.find<Picture>(access.pictures(), id))
+  pictures = access.pictures_to_correct(editor)
+  _ = error.found(tx.find<Picture>(pictures, id))
   matches.check_assigned(edit tx, details.credit())
   tx.must_change("""
-    update {access.pictures_to_change(editor)}
+    update {pictures}
     set match_id = {details.match_id}, photographer_id = {details.photographer_id},
       caption = {details.caption}
     where id = {id}
