@@ -15,7 +15,7 @@ test "a match is repaid once all of its advances are recovered" {
 
     expect settle("2026-12").status() == 201
     expect treasurer().get("/coverage?status=owing").json_at("items")
-      == `[{"match_id":1,"name":"Derby","played_on":"2027-01-09","status":"owing",`
+      == `[{"match_id":1,"name":"Derby","played_on":"2026-09-05","status":"owing",`
         + `"earned_cents":1399,"advanced_cents":800,"recovered_cents":799,"still_owed_cents":1}]`
     expect treasurer().get("/coverage?status=repaid").int_at("items.size") == 0
 

@@ -58,7 +58,7 @@ fn World.send(self, change: Edit) -> Reply {
     :remove_picture => @coop.editor.delete("/pictures/{@picture}")
     :correct_match(is_derby) => @coop.editor.put(
       "/matches/{@match_id(is_derby)}",
-      `{"name":"Replay","played_on":"2027-01-16"}`,
+      `{"name":"Replay","played_on":"2000-01-09"}`,
     )
     :pool(is_derby, anns_shares) =>
       @coop.set_pool(@match_id(is_derby), [(@coop.ann.id, anns_shares), (@coop.bo.id, 1)])
@@ -110,7 +110,7 @@ fn clearing_up() -> List<Edit> {
 fn editors_replies(history: [Step]) -> List<Text> {
   var replies = List<Text>()
   with_server(() => {
-    coop = add_coop()
+    coop = add_coop(played_on: "2000-01-08")
     picture = coop.add_picture(coop.derby, coop.ann)
     var world = World { coop, client: add_person("post", :client), picture }
     for step in history + clearing_up().map(change => Step.editor(change)) {

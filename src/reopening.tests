@@ -86,7 +86,7 @@ test "a wrong credit is put right, and the overpayment is withheld from another 
     expect settle_later("2026-10") == advance_undone()
     expect matches(ann, "2026-10") == [lost()] and paid(ann, "2026-10") == (-33_000, 0, 33_000)
     expect matches(bob, "2026-10") == [gained(1)] and paid(bob, "2026-10") == (45_000, 45_000, 0)
-    owing = `{"match_id":1,"name":"Derby","played_on":"2027-01-09","status":"owing",`
+    owing = `{"match_id":1,"name":"Derby","played_on":"2026-09-05","status":"owing",`
       + `"earned_cents":50000,"advanced_cents":12000,"recovered_cents":0,"still_owed_cents":12000}`
     expect treasurer().get("/coverage").json_at("items.0") == owing
 

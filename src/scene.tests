@@ -12,6 +12,7 @@ import ./database
 import ./main
 
 const admin_token: Str = "the admin's token for tests"
+const match_day: Str = "2026-09-05"
 
 // The test database accepts any client, so its password is empty.
 pub fn fake_keys() -> FakeKeys {
@@ -86,16 +87,16 @@ pub fn add_person(name: Str, role: Role) -> Person {
 // An editor, and two photographers who are both assigned to the derby. Only Ann covers the final.
 pub data Coop { editor: TestClient, ann: Person, bo: Person, derby: Int, final: Int }
 
-pub fn add_coop() -> Coop {
+pub fn add_coop(played_on: Str = match_day) -> Coop {
   editor = add_person("eve", :editor).api
   (ann, bo) = (add_person("ann", :photographer), add_person("bo", :photographer))
-  derby = add_match(editor, "Derby", [ann.id, bo.id])
-  final = add_match(editor, "Final", [ann.id])
+  derby = add_match(editor, "Derby", [ann.id, bo.id], played_on)
+  final = add_match(editor, "Final", [ann.id], played_on)
   Coop { editor, ann, bo, derby, final }
 }
 
-pub fn add_match(editor: TestClient, name: Str, team: [Int]) -> Int {
-  body = json.object().put("name", name).put("played_on", "2027-01-09").finish()
+pub fn add_match(editor: TestClient, name: Str, team: [Int], played_on: Str = match_day) -> Int {
+  body = json.object().put("name", name).put("played_on", played_on).finish()
   id = added(editor.post("/matches", body))
   for member in team {
     expect editor.put("/matches/{id}/photographers/{member}", "").status() == 204

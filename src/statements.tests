@@ -28,7 +28,7 @@ test "a statement shows how each match's and picture's earnings became the payou
     expect statement.int_at("recovered_cents") == 1800 and statement.int_at("payout_cents") == 90
     expect statement.int_at("to_pay_cents") == 90 and statement.int_at("overpaid_cents") == 0
     expect statement.json_at("matches.0")
-      == `{"match_id":1,"name":"Derby","played_on":"2027-01-09","earned_cents":3000,`
+      == `{"match_id":1,"name":"Derby","played_on":"2026-09-05","earned_cents":3000,`
         + `"commission_cents":300,"to_pool_cents":2700,"from_pool_cents":1800,"correction_cents":0,`
         + `"recovered_cents":1800,"payout_cents":0,"still_owed_cents":3200,`
         + `"pictures":[{"picture_id":1,"caption":"A goal","earned_cents":3000}]}`
