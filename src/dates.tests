@@ -2,6 +2,7 @@
 import json
 import keys
 import sql
+import time { Date }
 import server/scenarios { Reply, wait }
 import ./scene { Season, added, begin_season, buy, pay_fee, report, settle, with_server }
 import ./shown { paid }
@@ -71,5 +72,54 @@ test "a use and a sale that an older build took with impossible dates stand" {
     expect editor.put("/pictures/1", scene.picture_json(1, 2, "A save")).status() == 204
     expect settle("2026-09").int_at("payout_cents") == 500
     expect scene.treasurer().get("/receipts?month=2062-09").int_at("items.0.cents") == 70
+  })
+}
+
+// ## Generated dates
+
+// Some days from 1 March, when a scene begins, in a year that may be mistyped. That spans the end
+// of February, with its leap day and without.
+type Year = Int where 2024 <= it <= 2028
+type Offset = Int where -2 <= it <= 2
+data Day { year: Year, offset: Offset }
+
+fn Day.date(self) -> Date {
+  (Date.of(@year, 3, 1) else never).plus_days(@offset) else never
+}
+
+// The picture is moved to a match, whose date is corrected, and then it's used and sold.
+data Round { is_derby: Bool, played_on: Day, used_after: Offset, typed: Day }
+
+fn todays_dates() -> List<Date> {
+  List.filled_by(27, zone => time.date(Clock.now() + 1h * (zone - 12)))
+}
+
+test "a use or a sale is saved just if its date is possible" (rounds: [Round; 6]) {
+  set_time_limit(120s)
+  with_server(() => {
+    season = begin_season()
+    for round in rounds {
+      (match_id, played_on) = (if round.is_derby { 1 } else { 2 }, round.played_on.date())
+      moved = season.coop.editor.put("/pictures/1", scene.picture_json(match_id, season.ann.id))
+      expect moved.status() == 204
+      redate(season, match_id, "{played_on}")
+
+      for day in [round.typed.date(), played_on.plus_days(round.used_after) else never] {
+        has_come = todays_dates().any(today => day <= today)
+        is_early = day < played_on and day.plus_days(1) != played_on
+        expect verdict(report(season.post, 1, "front_page", "{day}"))
+          == if not has_come {
+            "future_use"
+          } else if is_early {
+            "use_before_match"
+          } else {
+            "saved"
+          }
+
+        has_begun = todays_dates().any(today => day.with_day(1) <= today)
+        expect verdict(buy(season.post, 1, "{day.year_month()}", 100))
+          == if has_begun { "saved" } else { "future_month" }
+      }
+    }
   })
 }
