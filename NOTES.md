@@ -29,6 +29,7 @@ Each has the answer that the program gives today.
 - A month that hasn't ended or is already settled gets its 409 before `unused_fees` is looked at.
 - A client can report or withdraw a month's uses until its fee for that month is settled, and again while the month that it was settled in is reopened. For a late fee, that isn't the fee's own month. Uses in a month with no fee earn nothing.
 - A use can't be dated after today, in whichever time zone is furthest ahead. Each report counts, even if it's like another.
+- A use is compared with its match's date only as it's reported. So recorded uses and sales never block an editor's correction, but a match that's dated too late refuses reports until it's corrected.
 - A front page weighs 20, a back page 12, an inside page 6, a web article 4, a social post 2 and a web thumbnail 1.
 - The treasurer states a commission with each settlement, and it may be 0. It comes off what pictures earned, so a fee still goes whole to its pictures first.
 - A cent that doesn't divide goes to whichever picture or pool member lost the most by rounding, and then to the lowest id. Commission is rounded down, for each photographer at each match.

@@ -11,6 +11,7 @@ import server/row
 import server/verbs { Verbs }
 import ./access { Client, User, Viewer }
 import ./pictures
+import ./time_zones { latest_date }
 import ./wire { Added, ClientFilter, Paging }
 
 pub fn add_routes(edit router: http.Router<Text>) {
@@ -38,14 +39,15 @@ fn list_weights(_: User) -> Map<Text, Int> {
   Map.of(Kind.all, kind => (copy kind.name, kind.weight))
 }
 
-// The date in the time zone that's furthest ahead.
-fn latest_date(now: Moment) -> Date { time.date(now + 14h) }
-
 data NewUse is Json { picture_id: Int, kind: Kind, used_on: Date }
 
 fn report_use(client: Client, edit tx: Tx, new: NewUse) -> Created<Added> {
   error.check(new.used_on <= latest_date(Clock.now()), "that day hasn't come", code: "future_use")
   pictures.check_known(edit tx, new.picture_id)
+
+  // Where the client is, it may still have been the day before.
+  days_early = pictures.match_day(edit tx, new.picture_id).day_number() - new.used_on.day_number()
+  error.check(days_early <= 1, "that day is before the picture's match", code: "use_before_match")
   Created(row.required(tx.execute_one<Added>("""
     insert into {access.own_uses(client)} (picture_id, kind, weight, used_on, month)
     values ({new.picture_id}, {new.kind}, {new.kind.weight}, {new.used_on}, {new.used_on.year_month()})

@@ -2,6 +2,7 @@
 import error
 import json { Json }
 import sql { Row }
+import time { Date }
 import server/db { Page, Tx }
 import server/http { Created }
 import server/row
@@ -57,6 +58,14 @@ pub fn check_known(edit tx: Tx, id: Int) {
   if tx.find<Picture>(access.pictures(), id) is none {
     fail error.bad_request("there's no such picture", code: "unknown_picture")
   }
+}
+
+// The picture has to be known.
+pub fn match_day(edit tx: Tx, id: Int) -> Date {
+  row.required(tx.one<Date>("""
+    select match.played_on from {access.pictures()}
+    join {access.matches()} on match.id = picture.match_id where picture.id = {id}
+    """))
 }
 
 fn list_pictures(_: User, filter: CreditFilter, paging: Paging) -> Page<Picture> {

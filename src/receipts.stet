@@ -10,6 +10,7 @@ import server/verbs { Verbs }
 import ./access { Treasurer, Viewer }
 import ./money { Payment }
 import ./pictures
+import ./time_zones { latest_date }
 import ./wire { Added, ClientFilter, Paging }
 
 pub fn add_routes(edit router: http.Router<Text>) {
@@ -56,6 +57,8 @@ fn add_fee(treasurer: Treasurer, edit tx: Tx, new: NewFee) -> Created<Added> {
 fn add_sale(treasurer: Treasurer, edit tx: Tx, new: NewSale) -> Created<Added> {
   check_client(edit tx, new.client_id)
   pictures.check_known(edit tx, new.picture_id)
+  latest_month = latest_date(Clock.now()).year_month()
+  error.check(new.month <= latest_month, "that month hasn't begun", code: "future_month")
   Created(row.required(tx.execute_one<Added>("""
     insert into {access.all_receipts(treasurer)} (client_id, month, picture_id, cents)
     values ({new.client_id}, {new.month}, {new.picture_id}, {new.cents}) returning id

@@ -16,6 +16,7 @@ import ./paying { Line, MonthEntry, Standing, Statement, draw_up }
 import ./reckoning { Reckoning, reckon }
 import ./reworking { Counted, Differences, Reallocation, differences }
 import ./sharing { Entry, Member }
+import ./time_zones { earliest_month }
 import ./wire { Paging }
 import ./withholding { Transfer, withhold }
 
@@ -49,9 +50,6 @@ data Settlement is Json, Row {
 }
 
 data ShownSettlement is Json, Row { settlement: format.Flat<Settlement>, reopened: Bool }
-
-// The month in the time zone that's furthest behind.
-fn earliest_month(now: Moment) -> YearMonth { time.date(now - 12h).year_month() }
 
 fn add_settlement(
   treasurer: Treasurer,
