@@ -1,7 +1,7 @@
 #!/usr/bin/env python3
 """Settles a large month on the built server while clients go on reporting, and checks the money.
 Then reworks it, with some of the pictures credited to someone else. One match's pictures are
-removed first, and its team unassigned.
+removed first, and its team unassigned. Last, every advance is removed and given back.
 
 The month is loaded by SQL, since that many requests would take minutes. CLIENTS sets its size,
 and MISCREDITED the percentage of pictures that are corrected.
@@ -131,8 +131,20 @@ def check_rework(treasurer):
     check_statements(treasurer, "2026-02", payouts)
 
 
+def check_giving_back(treasurer):
+    recovered = total(treasurer.every_item("/coverage"), "recovered_cents")
+    for advance in list(treasurer.every_item("/advances")):
+        treasurer.ok("DELETE", f"/advances/{advance['id']}")
+    assert recovered > 0 and total(treasurer.every_item("/coverage"), "recovered_cents") == 0
+
+    for month, due in [("2026-03", recovered), ("2026-04", 0)]:
+        settlement = settle_while_clients_report(treasurer, month)
+        assert settlement["payout_cents"] == due and settlement["recovered_cents"] == -due
+
+
 with server() as treasurer:
     load_month()
     clear_match(treasurer)
     check_money(treasurer, settle_while_clients_report(treasurer, "2026-01"))
     check_rework(treasurer)
+    check_giving_back(treasurer)
