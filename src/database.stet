@@ -886,32 +886,41 @@ pub Migrations is db.Schema {
     ),
     // A negative part leaves as much recovered as it can. That's no more than all of the parts,
     // what stood recovered, or the advances. If it takes back any payout, it's also no more than an
-    // earlier line's advances and the parts of all months since.
-    db_rules.on_insert(
+    // earlier line's advances and the parts of all months since. As a step of db_rules, this would
+    // slow every line.
+    db.step(
       "loss_is_taken_back_in_order",
-      "line",
       """
-        new.payout_cents + new.recovered_cents >= 0
-          or (select total.recovered >= 0 and total.recovered = least(total.parts, total.kept,
-              greatest(total.kept + new.payout_cents + new.recovered_cents, (
-                select min(earlier.advanced + (
-                    select coalesce(sum(entry.earned_cents - entry.commission_cents
-                      - entry.to_pool_cents + entry.from_pool_cents), 0)
-                    from entry where entry.match_id = new.match_id
-                      and entry.photographer_id = new.photographer_id
-                      and entry.month > earlier.settled_in))
-                from (
-                  select past.settled_in, past.still_owed_cents
-                    + sum(past.recovered_cents) over (order by past.settled_in) as advanced
-                  from line past where past.match_id = new.match_id
-                    and past.photographer_id = new.photographer_id
-                    and past.settled_in < new.settled_in) earlier)))
-            from (
-              select sum(own.recovered_cents) as recovered,
-                sum(own.recovered_cents + own.payout_cents) as parts,
-                sum(own.recovered_cents) + least(-new.recovered_cents, new.still_owed_cents) as kept
-              from line own
-              where own.match_id = new.match_id and own.photographer_id = new.photographer_id) total)
+        create function check_loss() returns trigger language plpgsql as $$
+        declare recovered numeric; parts numeric; kept numeric; recoverable numeric;
+        begin
+          select sum(own.recovered_cents), sum(own.recovered_cents + own.payout_cents)
+          into recovered, parts from line own
+          where own.match_id = new.match_id and own.photographer_id = new.photographer_id;
+          kept := least(recovered - new.recovered_cents, recovered + new.still_owed_cents);
+
+          select min(earlier.advanced + (
+            select coalesce(sum(entry.earned_cents - entry.commission_cents
+              - entry.to_pool_cents + entry.from_pool_cents), 0)
+            from entry where entry.match_id = new.match_id
+              and entry.photographer_id = new.photographer_id and entry.month > earlier.settled_in))
+          into recoverable from (
+            select past.settled_in, past.still_owed_cents
+              + sum(past.recovered_cents) over (order by past.settled_in) as advanced
+            from line past where past.match_id = new.match_id
+              and past.photographer_id = new.photographer_id
+              and past.settled_in < new.settled_in) earlier;
+
+          if recovered < 0 or recovered <> least(parts, kept,
+              greatest(kept + new.payout_cents + new.recovered_cents, recoverable)) then
+            raise check_violation using constraint = 'loss_is_taken_back_in_order',
+              message = 'the transaction would break the rule loss_is_taken_back_in_order';
+          end if;
+          return null;
+        end $$;
+        create constraint trigger loss_is_taken_back_in_order after insert on line
+          initially deferred for each row when (new.payout_cents + new.recovered_cents < 0)
+          execute function check_loss()
         """,
     ),
     db_rules.drop("advance_is_repaid_first_undone_last"),
