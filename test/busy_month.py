@@ -138,7 +138,7 @@ def check_giving_back(treasurer):
     assert recovered > 0 and total(treasurer.every_item("/coverage"), "recovered_cents") == 0
 
     for month, due in [("2026-03", recovered), ("2026-04", 0)]:
-        settlement = settle_while_clients_report(treasurer, month)
+        settlement = treasurer.ok("POST", "/settlements", {"month": month, "commission_basis_points": 0})
         assert settlement["payout_cents"] == due and settlement["recovered_cents"] == -due
 
 
