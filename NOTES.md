@@ -52,6 +52,7 @@ Each has the answer that the program gives today.
 - A write that signed in just before its token ended may still be saved, even after waiting for a settlement. Tokens that a treasurer handed out for other accounts outlast the treasurer's own.
 - A revocation from before `ADMIN_TOKEN` could be stopped doesn't stop it. If account 1 was handed a token back then, both work until its token is next replaced or revoked.
 - If `ADMIN_TOKEN` is set to a token that was handed out, that token still signs in its own account once the setting has been stopped, until it's replaced or revoked in turn.
+- A key is looked at before a request's dates. So repeating a saved report gets its first reply even if the match has since moved, and a different request under a used key gets 409 `key_reused`.
 - An account has one role, which never changes, and it's never deleted.
 - One payment is from 1 to 10,000,000,000 cents. A name has up to 200 characters, and a caption up to 2,000.
 - Each copy of the server lets a client send 20,000 reports and withdrawals at once, and 20,000 more for each day that passes. Others get 429. A restart begins the count again.

@@ -13,11 +13,19 @@ To put a settled month right, the treasurer **reopens** it. Clients can then rep
 
 1. The month's receipts are worked out again at its own commission rate, by the uses, credits and agreements as they now stand.
 2. The differences from what has been counted for it so far are added to the new settlement, so any figure there but `receipts_cents` and `waiting_cents` may be negative. Earlier settlements and statements stay as they were, and a receipt's allocations show its latest division.
-3. A statement's `correction_cents` is how much that changed the photographer's part of a match. If their part is negative with it, it's a negative payout, up to their earlier payouts for that match, and the rest of it makes their advance owed again.
+3. A statement's `correction_cents` is how much that changed the photographer's part of a match.
+
+If a photographer's part of a match is negative with its corrections, it's taken back in this order:
+
+1. Whatever the corrected months couldn't have recovered of their advance is owed again. Each of their earlier statements with that match sets a **limit**: their advances at that time, plus their parts from all later months as now corrected, including the new one. What stands recovered beyond the lowest limit is owed again, as far as the negative part goes.
+2. The rest is a negative payout, up to their earlier payouts for that match.
+3. Anything left makes more of their advance owed again.
+
+The treasurer can remove any advance. If more has been recovered than the photographer's remaining advances for that match, the coverage report leaves that excess out, and the next settlement first **gives it back**, as a negative `recovered_cents` and an equal payout. That needs no reopening, isn't in `correction_cents`, and gives them a statement even if they earned nothing. To mend a mistyped advance, record the right one and remove the wrong one before the next settlement.
 
 Nobody sends money back. The treasurer transfers **`to_pay_cents`**, which is a photographer's payout less what they were overpaid before. If that's negative, nothing is paid, and it's the `overpaid_cents` that's withheld from their later payouts, for any match.
 
-An editor can **remove** a picture, for good. Nobody can then look it up, correct it, report a use of it or record a sale of it, and it doesn't keep its photographer assigned. Any uses and sales that it already had still stand, so its photographer is paid for those, and sees it on their statements.
+An editor can **remove** a picture, for good. Nobody can then look it up, report a use of it or record a sale of it, and it doesn't keep its photographer assigned. Any uses and sales that it already had still stand, so its photographer is paid for those, and sees it on their statements. An editor can still correct it, and settlements and reworks then follow its new credit.
 
 NOTES.md has the open questions and the finer rules.
 
@@ -30,7 +38,9 @@ It needs Postgres 14 or later. Copies of the server can share one database.
 
 `ADMIN_TOKEN` signs in the first treasurer, account 1, until that account's token is replaced or revoked. From then on it gets 401, whatever it's set to, though the server still needs it to start. The server listens on `HOST` and `PORT`, which are 127.0.0.1 and 8080 by default, and `HOSTS` lists the names that it answers to. To try it on a development database, run `kit/bin/with-database tmp/main` as the last line.
 
-Stop any copy of an older build before you rely on a revocation, since it would go on accepting `ADMIN_TOKEN`. One from before months could be reopened can't settle any earnings on an upgraded database, and would show a reworked receipt's differences as its allocations. One from before pictures could be removed would go on listing them, and can't settle one whose photographer has been unassigned. An older build won't start on an upgraded database.
+Stop any copy of an older build before you rely on a revocation, since it would go on accepting `ADMIN_TOKEN`. One from before months could be reopened can't settle any earnings on an upgraded database, and would show a reworked receipt's differences as its allocations. One from before pictures could be removed would go on listing them, and can't settle one whose photographer has been unassigned. One from before advances could be given back can't settle while any is due back, and ignores the key when it hands out a token. An older build won't start on an upgraded database.
+
+**If the reply with a new token is lost,** that token can't be shown again. Repeat the request under the same `Idempotency-Key`. A 201 has the token. A 409 `already_done` means that the first request was saved and the old token has ended, so send it again under a new key. If the token was your own, the repeat gets 401, and another treasurer has to hand you one. That's why you can replace your own only while another treasurer can sign in.
 
 **If every treasurer's token is lost,** whoever runs the database can let `ADMIN_TOKEN` in again. First restart every copy with a new `ADMIN_TOKEN`, or whoever knows the old one gets back in too. Then run this, which also ends any token that was handed out for account 1:
 
@@ -69,7 +79,7 @@ Amounts are whole cents. A list has `items`, up to 100 at a time, and a `next` t
 | Route | Who | Body or query |
 |-|-|-|
 | `POST /accounts` | Treasurer | `name`, and a `role` of `treasurer`, `editor`, `photographer` or `client` |
-| `POST`, `DELETE /accounts/:id/token` | Treasurer | Replaces or revokes the token. A revocation that would leave no treasurer able to sign in gets 409 `last_treasurer` |
+| `POST`, `DELETE /accounts/:id/token` | Treasurer | Replaces or revokes the token. Your own gets 409 `last_treasurer`, unless another treasurer can sign in. Repeating a replacement under its key gets 409 `already_done` |
 | `GET /accounts` | Own, and editors see photographers' | |
 | `POST /matches`, `PUT /matches/:id` | Editor | `name`, `played_on` |
 | `GET /matches` | Any account | |
@@ -81,10 +91,10 @@ Amounts are whole cents. A list has `items`, up to 100 at a time, and a `next` t
 | `DELETE /pictures/:id` | Editor | Gives 204, even if it has been used or sold, or 404 if it's unknown or already removed |
 | `GET /pictures`, `GET /pictures/:id` | Any account | `?match_id`, `?photographer_id` |
 | `GET /weights` | Any account | The kinds of use, and their weights |
-| `POST /uses`*, `DELETE /uses/:id` | Client | `picture_id`, `kind`, `used_on` |
+| `POST /uses`*, `DELETE /uses/:id` | Client | `picture_id`, `kind`, `used_on`. More than a day before the picture's match gets 400 `use_before_match` |
 | `GET /uses` | Own | `?client_id`, `?month` |
 | `POST /fees` | Treasurer | `client_id`, `month`, `cents` |
-| `POST /sales`* | Treasurer | `client_id`, `month`, `picture_id`, `cents` |
+| `POST /sales`* | Treasurer | `client_id`, `month`, `picture_id`, `cents`. A month that hasn't begun in any time zone gets 400 `future_month` |
 | `DELETE /receipts/:id` | Treasurer | Removes a fee or a sale |
 | `GET /receipts` | Own | `?client_id`, `?month`, and `?waiting` of `true` for just the waiting fees or `false` for the rest |
 | `GET /receipts/:id/allocations` | Own | What each picture got of it |
@@ -96,6 +106,18 @@ Amounts are whole cents. A list has `items`, up to 100 at a time, and a `next` t
 | `GET /photographers/:id/statements`, and with `/:month` | Own | By month, and then by match and picture |
 | `GET /coverage` | Treasurer | `?status` of `repaid`, `owing` or `no_advance` |
 | `GET /healthz` | Anyone | |
+
+## Limits
+- A settlement can't be previewed, and a mistyped commission can't be put right, since a rework keeps its month's rate.
+- A fee that was settled too small can't be topped up or removed, even with its month reopened.
+- A use of a removed picture can't be reported, even if it ran before the removal. The fee goes to the client's other pictures.
+- A client can't say that its month is complete, and nothing warns the treasurer of one that's only partly reported.
+- A pooling agreement has no starting month, so a rework applies today's to the old month.
+- A month is reopened for all of its clients at once. A use that one withdraws is gone for good, and the treasurer can't withdraw one that it adds.
+- No route closes a reopened month, or reworks only some. If more are reopened than can be reworked in 10 minutes, every settlement gets 503.
+- There's no list of who is overpaid, and an overpayment comes back only if its photographer is paid again.
+- `GET /accounts` doesn't show who has a token, or who handed it out. So when a treasurer leaves, replace any token that they may have kept. A treasurer who has lost theirs still counts as able to sign in.
+- `GET /healthz` doesn't ask the database, so it says `ok` even while that's down.
 
 ## What's proved, checked and tested
 **Proved** of a settlement's sums. A photographer's **part** of a match is what's theirs after commission and pooling.
@@ -113,12 +135,15 @@ Reworking a month (`differences` in src/reworking.stet):
 
 Paying (`draw_up` in src/paying.stet, and `withhold` in src/withholding.stet):
 - A photographer has at most one **line** for each match. Its payout and recovered advance come to their own part of that match, with any corrections. No cent is made or lost.
-- If that amount is positive, it first repays what they owe for that match, and the rest is their payout.
-- If it's negative, it's taken from their earlier payouts for that match, as far as those go. The rest is owed again as an advance.
+- Whatever was recovered beyond their advances for that match is given back first, even if they earned nothing. No line leaves more recovered than they were advanced, so nothing is left to give back twice.
+- If their part is positive, it first repays what they owe for that match, and the rest is their payout.
+- If it's negative, it's taken back in the order above. No payout is taken back while more stands recovered than an earlier statement's limit, and never more than they were paid for that match.
 - A photographer is sent their payout less any earlier overpayment. If that's negative, they're sent nothing and are overpaid by that much. Nobody is sent more than their payout.
 
+It's also proved that no route is set to ignore its `Idempotency-Key` (`add_routes` in src/main.stet). What a repeat then does is only tested.
+
 The proofs leave these to the checks and tests below:
-- **Finding the records:** the receipts, uses, credits, agreements, advances, earlier payouts and overpayments. The proofs suppose that those are right, and that none is listed twice. If a picture's photographer is missing from them, the settlement fails and saves nothing.
+- **Finding the records:** the receipts, uses, credits, agreements, advances, earlier statements, payouts and overpayments, and who has repaid too much. The proofs suppose that those are right, and that none is listed twice. If a picture's photographer is missing from them, the settlement fails and saves nothing.
 - **Passing each step's answer to the next, saving it and showing it.** So no reply is proved.
 - **How a statement breaks a payout down:** by picture, and into earnings, pool figures and `correction_cents`.
 
@@ -126,22 +151,24 @@ The proofs leave these to the checks and tests below:
 - A settlement's totals add up, and match its receipts and lines. Its unused money is just fees that have no use, and that it records the treasurer as having named, less what its reworks gave to pictures.
 - A settled receipt is divided whole among exactly the pictures that its client used or bought, each within a cent of what the recorded weights give it. The uses may differ while its month is reopened, but a divided fee always keeps one.
 - A line's earnings are the allocations of its own match and photographer, its correction is what reworking added to its part, and each match's pool pays out what went into it.
-- No more is recovered than was advanced to that photographer for that match.
+- After a settlement, no more stands recovered from anyone for any match than their advances for it.
 - As a month is settled or reworked, what's counted for it has to agree with its own commission rate, and with the pictures' credits and the pooling agreements as they then stand. A settlement leaves no month reopened.
-- Nobody is paid for a match while they still owe for it. No more is taken back than was paid or recovered for it, and payouts go first.
+- Nobody is paid for a match while they still owe for it, apart from what's given back. No more is taken back than was paid or recovered for it, and it's taken in the order above.
 - What's to pay and what's overpaid follow from the photographer's payout and their previous overpayment.
 - What has been settled isn't edited, deleted or added to.
-- A removed picture isn't edited, deleted or listed again, and gets no new use or sale. Every other picture's photographer is assigned to its match.
+- A removed picture isn't deleted or listed again, and gets no new use or sale. Every other picture's photographer is assigned to its match.
 
 Months that were settled before these checks existed weren't compared with their credits, rate, agreements, advances or unused fees. They can be reopened like any other.
 
 **Only tested:**
 - Which receipts a settlement takes, which ids it accepts as unused fees, the saved `waiting_cents`, the list of waiting fees, who gets a spare cent, which months a settlement reworks, statements and the coverage report. src/model.tests plays generated histories of reports, payments, advances, pools, assignments, corrections, removals, reopenings and settlements, and compares what each person is shown with plain books.
-- That a removed picture can't be looked up, that its earlier uses and sales are still paid for, and that removing it changes no other picture, assignment or agreement. src/removal.tests has the cases, and the generated histories cover these too.
+- That a photographer who only loses someone else's sales in a rework is sent, and owes, what they would have all along. src/recovery.tests plays generated months with the mistake and without.
+- Which dates are refused. src/dates.tests draws them.
+- That a removed picture can't be looked up, that its earlier uses and sales are still paid for, by its latest credit, and that removing it changes no other picture, assignment or agreement. src/removal.tests has the cases, and the generated histories cover these too.
 - Who may see and do what. src/access.tests tries each route as each role, though it can't judge `GET /receipts` or `GET /uses`. src/privacy.tests covers those too: it changes one person's money, and expects the same replies and refusals for other clients, teammates, editors and strangers. src/editors.tests plays generated histories with their money and without, and expects an editor's writes to get the same replies. Neither compares timing, and NOTES.md lists what can still be inferred.
-- That an ended token signs nobody in, and that some treasurer always can. src/tokens.tests plays generated histories of replacements, revocations and restarts, and test/admin_token.py tries two copies, a changed setting and the recovery above.
-- Retries, races with a settlement, a rework or a removal, and crashes.
-- Size. test/busy_month.py settles and reworks 100,000 uses on the built server, and slow/limits.py, which the gate doesn't run, a pool of 1,400.
+- That an ended token signs nobody in, and that some treasurer always can. src/tokens.tests plays generated histories of replacements, lost replies, revocations and restarts, and test/admin_token.py tries two copies, a changed setting and the recovery above.
+- Retries, races with a settlement, a rework or a removal, and crashes. src/repeats.tests repeats each write under its key, and expects no row to change.
+- Size. test/busy_month.py settles and reworks 100,000 uses on the built server, and gives back 2,000 advances. slow/limits.py, which the gate doesn't run, settles a pool of 1,400.
 
 A settlement takes 10 to 15 seconds for each 100,000 pairs of a client and a picture. Other writes may wait for it meanwhile, for up to two minutes, so settle a larger month than about 600,000 pairs when nobody is writing. While others are writing it may have to start again, which can make it three times as slow, or six times straight after another settlement.
 

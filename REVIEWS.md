@@ -1,4 +1,5 @@
 # Reviews
+Each describes the build that it names. The token bug, and questions 1, 2, 11 and 12, have since been mended. The owner kept the other answers, and README.md lists them as limits.
 
 ## 2027-01-07, of 091e5c3
 **No bug found.**
