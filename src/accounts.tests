@@ -136,6 +136,16 @@ test "a repeat doesn't end the token that was just handed out, but a new key doe
   })
 }
 
+test "a key is its account's, so a repeat that's sent with the new token doesn't end it" {
+  with_server(() => {
+    _ = add_person("tess", :treasurer)
+    first = treasurer().with_header("idempotency-key", "my-own-token").post("/accounts/1/token", "")
+    admin = scene.with_token("admin", first.text_at("token"))
+    again = admin.with_header("idempotency-key", "my-own-token").post("/accounts/1/token", "")
+    expect is_already_done(again) and sign_in_status(first) == 200
+  })
+}
+
 test "of two requests at once under one key, just one hands out a token" {
   with_server(() => {
     (keyed, path) = (with_new_key(treasurer()), "/accounts/{add_person("post", :client).id}/token")
