@@ -1,10 +1,5 @@
 # Notes
 
-## Open questions
-Each has the answer that the program gives today.
-
-- **Can I be given an excess back while I owe for the same match?** Yes, if that settlement also makes my advance owed again. The excess comes first, so a statement can show a payout of 5000 beside 900 still owed. It takes a removed advance and a rework together. The other choice is to pay 4100, and leave nothing owed.
-
 ## Rules that must always hold
 1. A client's fee goes only to pictures that client used in that month, in proportion to their weighted use. It goes to the cooperative only if its client has no use in that month and the treasurer has named it as unused.
 2. In every settlement, payouts, recovered advances and the cooperative's share equal settled receipts to the cent.
@@ -22,37 +17,48 @@ Each has the answer that the program gives today.
 14. A removed picture's earlier uses and sales go on earning, for whoever has its credit.
 
 ## Other rules
-- The service doesn't bill. A fee counts once the treasurer records it as received, and a client has one for each month.
-- A month can be settled once it has ended in every time zone, and only if no later one has been. A settlement can't be undone, and nor can a reopening. Refunds stay outside the service, and nobody is asked to send money back.
-- A settlement takes every unsettled receipt for its month or an earlier one, apart from the fees that it leaves waiting. So a late fee, or one whose client reported late, is paid out in the next settlement, and is still divided by its own month's uses.
-- One use ends a fee's wait. So a client that has reported only part of a month when it's settled has its fee divided among those pictures alone.
-- A month that hasn't ended or is already settled gets its 409 before `unused_fees` is looked at.
-- A client can report or withdraw a month's uses until its fee for that month is settled, and again while the month that it was settled in is reopened. For a late fee, that isn't the fee's own month. Uses in a month with no fee earn nothing.
-- A use can't be dated after today, in whichever time zone is furthest ahead. Each report counts, even if it's like another.
+These are the ones that neither SPEC.md nor README.md gives.
+
+### Fees and sales
+- The service doesn't bill or refund. A fee counts once the treasurer records it as received, and a client has one for each month. A fee or a sale can be removed until it's settled.
+- One fee, sale or advance is from 1 to 10,000,000,000 cents.
+
+### Uses
+- A front page weighs 20, a back page 12, an inside page 6, a web article 4, a social post 2 and a web thumbnail 1. Each report counts, even if it's like another, but uses in a month with no fee earn nothing.
+- A client can report or withdraw a month's uses until its fee for that month is settled.
+- A use can't be dated after today, in whichever time zone is furthest ahead.
 - A use is compared with its match's date only as it's reported. So recorded uses and sales never block an editor's correction, but a match that's dated too late refuses reports until it's corrected.
-- A front page weighs 20, a back page 12, an inside page 6, a web article 4, a social post 2 and a web thumbnail 1.
-- The treasurer states a commission with each settlement, and it may be 0. It comes off what pictures earned, so a fee still goes whole to its pictures first.
-- A cent that doesn't divide goes to whichever picture or pool member lost the most by rounding, and then to the lowest id. Commission is rounded down, for each photographer at each match.
-- A pool has two or more of the match's photographers, with 1 to 1,000,000 shares each, and needn't have all of them.
-- An editor records a pooling agreement, and the photographers' consent is got outside the service.
-- An advance is repaid only by the photographer who got it, from that match, after commission and pooling. A teammate never repays it, and what the match never earns stays outstanding.
-- A fixture has repaid its coverage when all of its advances have been recovered. The report also shows what it earned.
-- A settlement uses the pictures' credits, the pooling agreements and the advances that are recorded when it's made. Correcting those later moves no settled money unless the month is reopened, though old statements show a corrected caption, match name or date.
-- A rework uses every credit and agreement as it now stands, even one that was changed for a later month's sake. An advance that was recorded since is recovered only from what the new settlement adds.
+- A key is looked at before a request's dates. So repeating a saved report gets its first reply even if the match has since moved, and a different request under a used key gets 409 `key_reused` ahead of `use_before_match`.
+- Each copy of the server lets a client send 20,000 reports and withdrawals at once, and 20,000 more for each day that passes. Others get 429. A restart begins the count again.
+
+### Settlements
+- A month can be settled once it has ended in every time zone, and only if neither it nor a later one has been. Otherwise it gets its 409 before `unused_fees` is looked at. A settlement can't be undone.
+- A settlement takes every unsettled receipt for its month or an earlier one, apart from the fees that it leaves waiting. So a late fee, or one whose client reported late, is paid out in the next settlement. It's still divided by its own month's uses, but to change those, the month to reopen is the one that it was settled in.
+- A settlement uses the credits, pooling agreements and advances that are recorded when it's made. Old statements keep their amounts, but show a corrected caption, match name or date.
+- The commission may be 0. It's rounded down, for each photographer at each match. Any other cent that doesn't divide goes to whichever picture or pool member lost the most by rounding, and then to the lowest id.
+
+### Advances
+- A fixture has repaid its coverage when all of its advances have been recovered. The report also shows what it earned, which may be more even while it's owing, since a teammate never repays my advance. What my part never covers stays outstanding.
+- A rework doesn't recover an advance that was recorded after its month was settled. That's recovered only from what the new settlement adds.
+- An excess is given back first, even if the same settlement makes the advance owed again. So a statement can show a payout of 5000 beside 900 still owed. What's given back is a payout like any other, so a negative part or an overpayment can use it up.
+
+### Statements
+- A photographer has no statement for a month in which they earned nothing and nothing of theirs was corrected or given back, even if they're overpaid. Only their last statement, and that month's payouts, then show the overpayment.
 - If two reworked months' differences cancel out, the match or picture is still on the statement, with 0.
-- Nothing writes off an overpayment, so a photographer who never earns again stays overpaid. Only their last statement, and that month's payouts, show it.
-- A receipt can be removed until it's settled.
-- What's given back goes by the advances that are recorded at the next settlement. It's a payout like any other, so a negative part or an overpayment can use it up.
-- A photographer can't be unassigned from a match while they have a place in its pool, or a picture there that hasn't been removed. Their advances and earnings don't prevent it, and stay as they are. They're still paid what a removed picture earns, and what they still owe is recovered if they earn at that match again.
+
+### Teams and pictures
+- A pool has two or more of the match's photographers, with 1 to 1,000,000 shares each, and needn't have all of them. Their consent is got outside the service.
+- A photographer can't be unassigned from a match while they have a place in its pool, or a picture there that hasn't been removed. Their advances and earnings don't prevent it, and what they still owe is recovered if they earn at that match again.
 - Correcting a picture that was never recorded gets 404, even if the photographer that it names isn't assigned. Correcting a removed one needs an assigned photographer, even if only its caption changes.
 - A removed picture is still in the lists of uses, receipts and allocations. Its client can withdraw a use, and the treasurer remove a sale, as for any picture.
-- My own figures can imply someone else's. A pool's member can work out the pool's total, which in a pool of two shows what the other earned, and a picture's earnings can show what it was sold for.
-- Uses, receipts and advances are each numbered in one series, so gaps in my own ids count everyone else's together. They don't show whose they are, or any amount.
-- A photographer has no statement for a month in which they earned nothing and nothing of theirs was corrected or given back, even if they're overpaid.
+- A caption has up to 2,000 characters, and the name of a match or an account up to 200. Neither can be blank.
+
+### Accounts and tokens
+- An account has one role, which never changes, and it's never deleted.
 - A write that signed in just before its token ended may still be saved, even after waiting for a settlement. Tokens that a treasurer handed out for other accounts outlast the treasurer's own.
 - A revocation from before `ADMIN_TOKEN` could be stopped doesn't stop it. If account 1 was handed a token back then, both work until its token is next replaced or revoked.
 - If `ADMIN_TOKEN` is set to a token that was handed out, that token still signs in its own account once the setting has been stopped, until it's replaced or revoked in turn.
-- A key is looked at before a request's dates. So repeating a saved report gets its first reply even if the match has since moved, and a different request under a used key gets 409 `key_reused`.
-- An account has one role, which never changes, and it's never deleted.
-- One payment is from 1 to 10,000,000,000 cents. A name has up to 200 characters, and a caption up to 2,000.
-- Each copy of the server lets a client send 20,000 reports and withdrawals at once, and 20,000 more for each day that passes. Others get 429. A restart begins the count again.
+
+### What can be inferred of other people's money
+- My own figures can imply someone else's. A pool's member can work out the pool's total, which in a pool of two shows what the other earned, and a picture's earnings can show what it was sold for.
+- Uses, receipts and advances are each numbered in one series, so gaps in my own ids count everyone else's together. They don't show whose they are, or any amount.
