@@ -1,3 +1,4 @@
+import json
 import keys
 import server/scenarios
 import ./scene { add_coop, add_person, treasurer, with_server }
@@ -23,6 +24,19 @@ test "a match may be on the first or the last date that can be written" {
     expect editor.post("/matches", `{"name":"A","played_on":"9999-12-31"}`).status() == 201
     expect editor.post("/matches", `{"name":"A","played_on":"0001-01-01"}`).status() == 201
     expect editor.post("/matches", `{"name":"A","played_on":"0000-01-01"}`).status() == 400
+  })
+}
+
+test "the name of a match or an account has up to 200 characters, however many bytes they take" {
+  with_server(() => {
+    editor = add_person("eve", :editor).api
+    for (length, status) in [(200, 201), (201, 400)] {
+      name = "é".repeat(length)
+      fixture = json.object().put("name", name).put("played_on", "2026-09-05").finish()
+      account = json.object().put("name", name).put("role", "client").finish()
+      expect editor.post("/matches", fixture).status() == status
+      expect treasurer().post("/accounts", account).status() == status
+    }
   })
 }
 

@@ -16,6 +16,20 @@ test "a picture is recorded by an editor, for a photographer who covers its matc
   })
 }
 
+test "a caption has up to 2000 characters, however many bytes they take, and isn't blank" {
+  with_server(() => {
+    coop = add_coop()
+    for (caption, status) in [
+      ("é".repeat(2000), 201),
+      ("é".repeat(2001), 400),
+      (" ".repeat(2), 400),
+    ] {
+      body = picture_json(coop.derby, coop.ann.id, caption)
+      expect coop.editor.post("/pictures", body).status() == status
+    }
+  })
+}
+
 test "a client looks pictures up by id, match or photographer" {
   with_server(() => {
     (coop, post) = (add_coop(), add_person("post", :client).api)

@@ -92,6 +92,25 @@ test "a rework's correction comes out of what's given back" {
   })
 }
 
+test "an overpayment uses up what's given back" {
+  with_server(() => {
+    season = begin_season()
+    Season { ann, post, .. } = season
+    _ = added(advance(2, ann, 5000))
+    for picture_id in [1, 3] { _ = added(buy(post, picture_id, "2026-09", 10_000)) }
+    _ = settled("2026-09")
+    expect paid(ann, "2026-09") == (13_000, 13_000, 0)
+    give_to_bob(season, 1, sold_in: "2026-09")
+    _ = settled("2026-10")
+    expect paid(ann, "2026-10") == (-9000, 0, 9000)
+
+    remove_advance(1)
+    expect settled("2026-11") == given_back(5000)
+    expect payouts("2026-11") == [(ann.id, -5000, 5000)]
+    expect paid(ann, "2026-11") == (5000, 0, 4000)
+  })
+}
+
 test "nothing is given back if a removed advance is recorded again before the next settlement" {
   with_server(() => {
     ann = recover_mistyped_advance().ann
@@ -180,6 +199,20 @@ test "an advance stays repaid if her own picture has earned enough since it was 
     expect paid(season.ann, "2026-11") == (0, 0, 0)
     expect paid(season.bob, "2026-11") == (9000, 9000, 0)
     expect coverage() == ("repaid", 9000, 9000, 0)
+  })
+}
+
+test "a rework doesn't recover an advance that was recorded after its month was settled" {
+  with_server(() => {
+    Season { ann, post, .. } = begin_season()
+    _ = added(buy(post, 1, "2026-09", 10_000))
+    _ = settled("2026-09")
+    _ = added(advance(1, ann, 4000))
+    expect reopen("2026-09").status() == 204
+    expect settled("2026-10") == Totals { reworked: ["2026-09"] }
+    expect payouts("2026-10").is_empty()
+    expect coverage() == ("owing", 4000, 0, 4000)
+    expect treasurer().get("/coverage").int_at("items.0.earned_cents") == 10_000
   })
 }
 

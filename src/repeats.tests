@@ -70,3 +70,23 @@ test "repeating a saved write under its key, within a day, changes nothing" {
     }
   })
 }
+
+test "a used key refuses a different report before its date is looked at, and a key is needed" {
+  with_server(() => {
+    post = scene.begin_season().post
+    keyed = with_new_key(post.api)
+    use = `{"picture_id":1,"kind":"front_page","used_on":"2026-09-06"}`
+    expect keyed.post("/uses", use).status() == 201
+    for other in [use.replace(`"picture_id":1`, `"picture_id":2`), use.replace("2026", "2025")] {
+      refused = keyed.post("/uses", other)
+      expect refused.status() == 409 and refused.text_at("code") == "key_reused"
+    }
+
+    sale = `{"client_id":5,"month":"2026-09","picture_id":1,"cents":700}`
+    expect post.api.post("/uses", use).status() == 400
+    expect treasurer().post("/sales", sale).status() == 400
+    expect treasurer().get("/uses").int_at("items.size") == 1
+    expect treasurer().get("/receipts").int_at("items.size") == 0
+    expect with_new_key(treasurer()).post("/sales", sale).status() == 201
+  })
+}

@@ -2,9 +2,10 @@ import keys
 import tasks
 import server/scenarios { Reply, wait }
 import ./scene {
-  add_coop, add_person, added, advance, buy, pay_fee, payouts, report, settle, treasurer,
-  with_server,
+  Season, add_coop, add_person, added, advance, begin_season, buy, pay_fee, payouts, report, settle,
+  treasurer, with_server,
 }
+import ./shown
 
 with scenarios, Keys, keys.KeyChecks = scene.fake_keys()
 
@@ -24,6 +25,26 @@ test "a fee goes to the pictures that its own client used in its own month" {
     expect settled.int_at("receipts_cents") == 9000 and settled.int_at("unused_cents") == 3000
     expect payouts("2027-01") == [(coop.ann.id, 0, 2400), (coop.bo.id, 0, 3600)]
     expect treasurer().get("/settlements").json_at("items.0") == settled.body
+  })
+}
+
+test "a fee of one cent goes to the lower id in a tie, and whoever got 0 has no statement" {
+  with_server(() => {
+    Season { coop, ann, bob, post } = begin_season()
+    expect coop.editor.put("/pictures/2", scene.picture_json(1, bob.id)).status() == 204
+    for picture_id in [2, 1] {
+      _ = added(report(post, picture_id, "front_page", "2026-09-06"))
+    }
+
+    fee = added(pay_fee(post, "2026-09", 1))
+
+    settled = settle("2026-09", 1000)
+    expect settled.int_at("receipts_cents") == 1 and settled.int_at("payout_cents") == 1
+    expect settled.int_at("commission_cents") == 0
+    expect post.api.get("/receipts/{fee}/allocations").json_at("items")
+      == `[{"picture_id":1,"weight":20,"cents":1},{"picture_id":2,"weight":20,"cents":0}]`
+    expect payouts("2026-09") == [(ann.id, 0, 1)]
+    expect shown.statement(bob, "2026-09").status() == 404
   })
 }
 

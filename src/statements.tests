@@ -1,9 +1,10 @@
 import keys
 import server/scenarios
 import ./scene {
-  Coop, add_coop, add_person, added, advance, buy, pay_fee, picture_json, report, settle, treasurer,
-  with_server,
+  Coop, Season, add_coop, add_person, added, advance, begin_season, buy, pay_fee, picture_json,
+  report, settle, treasurer, with_server,
 }
+import ./shown
 
 with scenarios, Keys, keys.KeyChecks = scene.fake_keys()
 
@@ -70,6 +71,22 @@ test "a later credit, agreement or advance leaves a statement as it was" {
     expect coop.editor.delete("/matches/{coop.derby}/pool").status() == 204
     _ = added(advance(coop.final, coop.ann, 5000))
     expect coop.ann.api.get(path).body == before
+  })
+}
+
+test "an old statement shows a corrected name, date and caption beside the same amounts" {
+  with_server(() => {
+    Season { coop, ann, post, .. } = begin_season()
+    _ = added(buy(post, 1, "2026-09", 10_000))
+    expect settle("2026-09", 1000).status() == 201
+    expect coop.editor.put("/matches/1", `{"name":"Replay","played_on":"2026-09-04"}`).status()
+      == 204
+    expect coop.editor.put("/pictures/1", picture_json(1, ann.id, "A save")).status() == 204
+    expect shown.statement(ann, "2026-09").json_at("matches")
+      == `[{"match_id":1,"name":"Replay","played_on":"2026-09-04","earned_cents":10000,`
+        + `"commission_cents":1000,"to_pool_cents":0,"from_pool_cents":0,"correction_cents":0,`
+        + `"recovered_cents":0,"payout_cents":9000,"still_owed_cents":0,`
+        + `"pictures":[{"picture_id":1,"caption":"A save","earned_cents":10000}]}]`
   })
 }
 
