@@ -39,8 +39,6 @@ fn remove_advance(treasurer: Treasurer, edit tx: Tx, id: Int) {
 }
 
 fn list_advances(viewer: Viewer, filter: CreditFilter, paging: Paging) -> Page<Advance> {
-  var rows = access.visible_advances(viewer)
-  if filter.match_id is some(id) { rows = rows.where("match_id = {id}") }
-  if filter.photographer_id is some(id) { rows = rows.where("photographer_id = {id}") }
+  rows = filter.narrow(access.visible_advances(viewer))
   db.page<Advance>(rows, "id", paging.page())
 }

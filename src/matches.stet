@@ -9,7 +9,7 @@ import server/row
 import server/verbs { Verbs }
 import ./access { Editor, User }
 import ./division { Credit }
-import ./wire { Added, Name, Paging }
+import ./wire { Added, CreditFilter, Name, Paging }
 
 pub fn add_routes(edit router: http.Router<Text>) {
   router.change("POST /matches", add_match)
@@ -72,9 +72,7 @@ fn unassign(editor: Editor, edit tx: Tx, id: Int, photographer_id: Int) {
 
 data Assignment is Json, Row { match_id: Int, photographer_id: Int }
 
-fn list_assignments(user: User, filter: wire.CreditFilter, paging: Paging) -> Page<Assignment> {
-  var rows = access.visible_assignments(user)
-  if filter.match_id is some(id) { rows = rows.where("match_id = {id}") }
-  if filter.photographer_id is some(id) { rows = rows.where("photographer_id = {id}") }
+fn list_assignments(user: User, filter: CreditFilter, paging: Paging) -> Page<Assignment> {
+  rows = filter.narrow(access.visible_assignments(user))
   db.page<Assignment>(rows, "match_id, photographer_id", paging.page())
 }

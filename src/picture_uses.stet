@@ -80,8 +80,6 @@ data Use is Json, Row {
 }
 
 fn list_uses(viewer: Viewer, filter: ClientFilter, paging: Paging) -> Page<Use> {
-  var rows = access.visible_uses(viewer)
-  if filter.client_id is some(id) { rows = rows.where("client_id = {id}") }
-  if filter.month is some(month) { rows = rows.where("month = {month}") }
+  rows = filter.narrow(access.visible_uses(viewer))
   db.page<Use>(rows, "id", paging.page())
 }

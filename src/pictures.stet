@@ -69,9 +69,7 @@ pub fn match_day(edit tx: Tx, id: Int) -> Date {
 }
 
 fn list_pictures(_: User, filter: CreditFilter, paging: Paging) -> Page<Picture> {
-  var rows = access.pictures()
-  if filter.match_id is some(id) { rows = rows.where("match_id = {id}") }
-  if filter.photographer_id is some(id) { rows = rows.where("photographer_id = {id}") }
+  rows = filter.narrow(access.pictures())
   db.page<Picture>(rows, "id", paging.page())
 }
 

@@ -78,9 +78,7 @@ fn list_receipts(
   state: WaitingFilter,
   paging: Paging,
 ) -> Page<Receipt> {
-  var rows = access.visible_receipts(viewer)
-  if filter.client_id is some(id) { rows = rows.where("client_id = {id}") }
-  if filter.month is some(month) { rows = rows.where("month = {month}") }
+  var rows = filter.narrow(access.visible_receipts(viewer))
   if state.waiting is some(is_waiting) {
     rows = rows.where("""
       (receipt.picture_id is null and receipt.settled_in is null and not exists (
