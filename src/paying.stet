@@ -1,6 +1,11 @@
-// Turns each photographer's part of a match into a payout. It repays their own advances for that
-// match first. A correction may make it negative, and then it undoes earlier recoveries and
-// payouts. Before either, they're given back whatever was recovered beyond their advances.
+// Turns each photographer's part of a match into a payout. First, whatever was recovered beyond
+// their advances for that match is given back. A positive part then repays what they owe for it,
+// and the rest is paid out. A correction may make the part a loss, which is taken back in this
+// order:
+//
+// 1. Whatever the corrected months couldn't have recovered is owed again.
+// 2. What's left is taken from their payouts for that match, including what was just given back.
+// 3. The rest is owed again too.
 import sql { Row }
 import time { YearMonth }
 import ./division { Credit }
@@ -11,17 +16,24 @@ import ./sharing { Entry }
 // it's a correction: the difference that reworking that month made.
 pub data MonthEntry is Row { month: YearMonth, entry: Entry }
 
-// A month in which a match was on a photographer's statement. It has their advances for the match
-// at that time, and their parts of it from all later months, as those have been counted so far.
-pub data Statement is Row { month: YearMonth, advanced: Cents, later_parts: Cents }
+// An advance is repaid only by the months that are settled after it's recorded. So each earlier
+// month in which a photographer had a line for a match limits what can stand recovered for it: no
+// more than their advances at that time, plus their parts from all later months.
+pub data RecoveryLimit is Row {
+  month: YearMonth,
+  advanced: Cents,
+  later_parts: Cents,  // as counted so far, so without the entries of the new settlement
+}
 
-// The sums of a photographer's advances for a match, and of their earlier lines for it. Only a
-// negative part needs `statements`.
+// Where a photographer stands for one match before a settlement: the sums of their advances, and of
+// what their earlier lines recovered and paid out.
 pub data Standing {
   advanced: Cents,
   recovered: Cents,
   paid: Cents,
-  statements: List<Statement> = [],
+  // Only a loss needs the limits, so they're loaded only for someone who has a negative entry. For
+  // anyone else this is empty, however many lines they've had.
+  limits_for_loss: List<RecoveryLimit> = [],
 }
 
 // Removing an advance may leave more recovered than was advanced.
@@ -145,20 +157,18 @@ fn combine(month: YearMonth, credit: Credit, own: [MonthEntry], standing: Standi
   )
 }
 
-// How much of what stands recovered could have been, with the parts as `entries` leaves them. An
-// advance is repaid only by the months that are settled after it's recorded.
+// How much of what stands recovered could have been, with the parts as `entries` leaves them.
 fn Standing.rightly_recovered(self, credit: Credit, entries: [MonthEntry]) -> Int {
   claim result <= min(@recovered, @advanced)
-  claim every earlier in @statements { result <= earlier.limit(credit, entries) }
+  claim every limit in @limits_for_loss { result <= limit.cents(credit, entries) }
   claim result == min(@recovered, @advanced)
-    or any earlier in @statements { result == earlier.limit(credit, entries) }
+    or any limit in @limits_for_loss { result == limit.cents(credit, entries) }
 
   var least: Int = @recovered - @excess()
-  for earlier in @statements {
-    later =
-      entries.filter(counted => credit_of(counted) == credit and counted.month > earlier.month)
-    later_parts = earlier.later_parts + later.sum(counted => counted.entry.part_cents())
-    least = min(least, earlier.advanced + later_parts)
+  for limit in @limits_for_loss {
+    later = entries.filter(counted => credit_of(counted) == credit and counted.month > limit.month)
+    later_parts = limit.later_parts + later.sum(counted => counted.entry.part_cents())
+    least = min(least, limit.advanced + later_parts)
   }
 
   least
@@ -186,23 +196,25 @@ fn line_for(
   claim standing.recovered + result.recovered_cents >= rightly_recovered
     or standing.paid + result.payout_cents == 0
 
-  (due, given_back) = (entry.part_cents(), standing.excess())
-  (recovered, paid) = (standing.recovered - given_back, standing.paid + given_back)
-  owed = standing.advanced - recovered
-  repaid = if due >= 0 {
-    min(due, owed)
-  } else {
-    owed_again_first = min(-due, recovered - rightly_recovered)
-    taken_from_payouts = min(-due - owed_again_first, paid)
-    due + taken_from_payouts
-  }
+  given_back = standing.excess()
+  left_recovered = standing.recovered - given_back
+  owed = standing.advanced - left_recovered
+
+  gain = max(entry.part_cents(), 0)
+  repaid = min(gain, owed)
+
+  loss = max(-entry.part_cents(), 0)
+  owed_again_first = min(loss, left_recovered - rightly_recovered)
+  taken_from_payouts = min(loss - owed_again_first, standing.paid + given_back)
+  owed_again_last = loss - owed_again_first - taken_from_payouts
+  owed_again = owed_again_first + owed_again_last
 
   Line {
     entry,
     correction_cents,
-    recovered_cents: repaid - given_back,
-    payout_cents: due - repaid + given_back,
-    still_owed_cents: owed - repaid,
+    recovered_cents: repaid - given_back - owed_again,
+    payout_cents: given_back + gain - repaid - taken_from_payouts,
+    still_owed_cents: owed - repaid + owed_again,
   }
 }
 
@@ -212,8 +224,8 @@ spec fn Line.settled_with(self, credit: Credit) -> Int {
   if @entry.credit == credit { @payout_cents + @recovered_cents } else { 0 }
 }
 
-// The most that could have been recovered by that statement, and since.
-spec fn Statement.limit(self, credit: Credit, entries: [MonthEntry]) -> Int {
+// The most that could have been recovered by that month and since, once `entries` are counted.
+spec fn RecoveryLimit.cents(self, credit: Credit, entries: [MonthEntry]) -> Int {
   @advanced + @later_parts + parts_after(@month, credit, entries)
 }
 
@@ -242,14 +254,24 @@ spec fn Line.is_right_for(self, standing: Standing, entries: [MonthEntry]) -> Bo
 spec fn Line.takes_back_in_order(self, standing: Standing, entries: [MonthEntry]) -> Bool {
   given_back = max(standing.recovered - standing.advanced, 0)
   (taken, owed_again) = (given_back - @payout_cents, -@recovered_cents - given_back)
-  (recovered, paid) = (standing.recovered + @recovered_cents, standing.paid + @payout_cents)
+  recovered_after = standing.recovered + @recovered_cents
+  paid_after = standing.paid + @payout_cents
 
   // A payout that's taken back is withheld from other matches. So none is, while an advance stands
   // repaid by money that its own match never earned.
-  spares_other_matches = taken == 0
-    or every earlier in standing.statements { recovered <= earlier.limit(@entry.credit, entries) }
+  spares_other_matches = taken == 0 or every limit in standing.limits_for_loss {
+    recovered_after <= limit.cents(@entry.credit, entries)
+  }
+
   owes_no_more_than_needed = owed_again == 0
-    or paid == 0
-    or any earlier in standing.statements { recovered >= earlier.limit(@entry.credit, entries) }
-  taken >= 0 and owed_again >= 0 and paid >= 0 and spares_other_matches and owes_no_more_than_needed
+    or paid_after == 0
+    or any limit in standing.limits_for_loss {
+      recovered_after >= limit.cents(@entry.credit, entries)
+    }
+
+  taken >= 0
+    and owed_again >= 0
+    and paid_after >= 0
+    and spares_other_matches
+    and owes_no_more_than_needed
 }

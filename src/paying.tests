@@ -62,7 +62,7 @@ fn corrected(
   parts: [Int],
   owed: Int,
   paid: Cents,
-  statements: [Statement] = [],
+  limits: [RecoveryLimit] = [],
 ) -> (Int, Int, Int, Int) {
   entries = List.filled_by(parts.size, at => MonthEntry {
     month: month(["2027-01", "2026-12", "2026-11"][at]),
@@ -70,7 +70,10 @@ fn corrected(
   })
 
   standings = Map.of_pairs([
-    (ann_at_derby, Standing { advanced: 1000 + owed, recovered: 1000, paid, statements }),
+    (
+      ann_at_derby,
+      Standing { advanced: 1000 + owed, recovered: 1000, paid, limits_for_loss: limits },
+    ),
   ])
   [line] = draw_up(month("2027-01"), entries, standings) else panic("she has one line")
   (line.correction_cents, line.recovered_cents, line.payout_cents, line.still_owed_cents)
@@ -97,19 +100,19 @@ test "an excess is given back first, and a negative part can then take it like a
 
 test "what the corrected months couldn't have recovered is owed again before any payout goes" {
   // November paid her 500. She was then advanced 1000, and December's 1200 repaid it.
-  statements = [
-    Statement { month: month("2026-12"), advanced: 1000, later_parts: 0 },
-    Statement { month: month("2026-11"), advanced: 0, later_parts: 1200 },
+  limits = [
+    RecoveryLimit { month: month("2026-12"), advanced: 1000, later_parts: 0 },
+    RecoveryLimit { month: month("2026-11"), advanced: 0, later_parts: 1200 },
   ]
-  expect corrected([0, -200], owed: 0, paid: 700, statements) == (-200, 0, -200, 0)
-  expect corrected([0, -201], owed: 0, paid: 700, statements) == (-201, -1, -200, 1)
-  expect corrected([0, 0, -500], owed: 0, paid: 700, statements) == (-500, 0, -500, 0)
+  expect corrected([0, -200], owed: 0, paid: 700, limits) == (-200, 0, -200, 0)
+  expect corrected([0, -201], owed: 0, paid: 700, limits) == (-201, -1, -200, 1)
+  expect corrected([0, 0, -500], owed: 0, paid: 700, limits) == (-500, 0, -500, 0)
 
   // January's own part counts as earned since. November's gain only makes the loss smaller.
-  expect corrected([300, -1200, -100], owed: 0, paid: 700, statements) == (-1300, -700, -300, 700)
-  expect corrected([0, -1200, 1100], owed: 0, paid: 700, statements) == (-100, -100, 0, 100)
-  expect corrected([0, -1200, 1200], owed: 0, paid: 700, statements) == (0, 0, 0, 0)
+  expect corrected([300, -1200, -100], owed: 0, paid: 700, limits) == (-1300, -700, -300, 700)
+  expect corrected([0, -1200, 1100], owed: 0, paid: 700, limits) == (-100, -100, 0, 100)
+  expect corrected([0, -1200, 1200], owed: 0, paid: 700, limits) == (0, 0, 0, 0)
 
   // What's given back isn't owed again as well.
-  expect corrected([0, -700], owed: -400, paid: 700, statements) == (-700, -500, -200, 100)
+  expect corrected([0, -700], owed: -400, paid: 700, limits) == (-700, -500, -200, 100)
 }

@@ -12,7 +12,7 @@ import server/verbs { Verbs }
 import ./access { Treasurer }
 import ./division { Allocation, Credit, Receipt, Usage }
 import ./money { BasisPoints, Cents, Payment }
-import ./paying { Line, MonthEntry, Standing, Statement, draw_up }
+import ./paying { Line, MonthEntry, RecoveryLimit, Standing, draw_up }
 import ./reckoning { Reckoning, reckon }
 import ./reworking { Counted, Differences, Reallocation, differences }
 import ./sharing { Entry, Member }
@@ -219,18 +219,18 @@ fn load_over_recovered(treasurer: Treasurer, edit tx: Tx) -> List<Credit> {
     """)
 }
 
-data CreditStatement is Row { credit: Credit, statement: Statement }
+data CreditLimit is Row { credit: Credit, limit: RecoveryLimit }
 
 // An advance may have been removed since, but a line shows what the advances came to: all that had
 // been recovered, and what was still owed.
-fn load_statements(
+fn load_recovery_limits(
   treasurer: Treasurer,
   edit tx: Tx,
   credits: [Credit],
-) -> Map<Credit, List<Statement>> {
+) -> Map<Credit, List<RecoveryLimit>> {
   match_ids = credits.map(credit => credit.match_id)
   photographer_ids = credits.map(credit => credit.photographer_id)
-  found = tx.all<CreditStatement>("""
+  found = tx.all<CreditLimit>("""
     select line.match_id, line.photographer_id, line.settled_in as month,
       (line.still_owed_cents + sum(line.recovered_cents) over (
         partition by line.match_id, line.photographer_id order by line.settled_in))::bigint as advanced,
@@ -247,10 +247,10 @@ fn load_statements(
     ) later
     """)
 
-  var statements = Map<Credit, List<Statement>>()
-  for row in found { statements.get_or_insert(row.credit, []).push(row.statement) }
+  var limits = Map<Credit, List<RecoveryLimit>>()
+  for row in found { limits.get_or_insert(row.credit, []).push(row.limit) }
 
-  statements
+  limits
 }
 
 data Balance is Row { credit: Credit, advanced: Cents, recovered: Cents, paid: Cents }
@@ -258,7 +258,7 @@ data Balance is Row { credit: Credit, advanced: Cents, recovered: Cents, paid: C
 // Returns the standing of whoever has one of the entries, or is to be given something back.
 fn load_standings(treasurer: Treasurer, edit tx: Tx, entries: [Entry]) -> Map<Credit, Standing> {
   losers = Set.of(entries.filter(entry => entry.part_cents() < 0).map(entry => entry.credit))
-  statements = load_statements(treasurer, edit tx, losers.keys())
+  limits = load_recovery_limits(treasurer, edit tx, losers.keys())
   credits =
     Set.of(entries.map(entry => entry.credit) + load_over_recovered(treasurer, edit tx)).keys()
   match_ids = credits.map(credit => credit.match_id)
@@ -279,7 +279,7 @@ fn load_standings(treasurer: Treasurer, edit tx: Tx, entries: [Entry]) -> Map<Cr
     """)
   Map.of(found, balance => {
     Balance { credit, advanced, recovered, paid } = balance
-    (credit, Standing { advanced, recovered, paid, statements: statements.get(credit) else [] })
+    (credit, Standing { advanced, recovered, paid, limits_for_loss: limits.get(credit) else [] })
   })
 }
 
