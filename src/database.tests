@@ -1,4 +1,5 @@
 // Each of these writes is one that no route makes, sent straight to the database.
+import error
 import keys
 import sql
 import time { YearMonth }
@@ -25,10 +26,16 @@ fn settle_a_fee() {
   expect settle("2027-01").status() == 201
 }
 
+// A step of db_rules is named only in the failure's text.
+fn broken_rule(refusal: error.Error) -> Text {
+  if refusal.cause is :constraint(name) { return name }
+  "{refusal.detail()}".trim_prefix("it broke the rule ")
+}
+
 fn expect_refused(rule: Str, write: sql.Statement) {
   with db.Pool = db.new_pool(), db.Db = test_db.of_scene() {
     _ = db.execute(write) catch e {
-      expect "{e.detail()}".contains(rule)
+      expect broken_rule(e) == rule
       return
     }
   }
@@ -69,13 +76,13 @@ test "the database refuses money that doesn't add up, or that goes to an unused 
       "insert into line values ('2027-01', 1, 4, 1, 0, 0, 0, 0, 1, 0)",
     )
     expect_refused(
-      "allocation_was_used",
+      "allocation_was_used_by_weight_if_closed",
       "insert into allocation values (1, 2, '2027-01', 1, 4, 1, 0)",
     )
 
     // This gives the cooperative a fee whose client used a picture.
     expect_refused(
-      "receipt_is_allocated",
+      "receipt_is_allocated_for_good",
       """
         with added as (
           insert into settlement values ('2027-02', 0, 1000, 0, 0, 0, 1000, now(), 0, array[2]))
@@ -126,7 +133,7 @@ test "the database refuses a settlement that doesn't give back just what was rec
     expect_refused(rule, "insert into settlement values ('2027-02', 0, 0, 0, 0, 0, 0)")
     expect_refused(rule, giving_back(199, still_owed: -1))
     for still_owed in [0, 1] {
-      expect_refused("advance_is_repaid_first", giving_back(201, still_owed))
+      expect_refused("advance_is_repaid_first_or_given_back", giving_back(201, still_owed))
     }
 
     with db.Pool = db.new_pool(), db.Db = test_db.of_scene() {
@@ -234,7 +241,7 @@ fn record_january() -> Loaded {
   }
 }
 
-// Saves January with totals that match its lines. Returns why it was refused, or "saved".
+// Saves January with totals that match its lines. Returns the rule that refused it, or "saved".
 fn save_january(sums: Sums, unused_fees: [Int] = [2]) -> Text {
   with db.Pool = db.new_pool(), db.Db = test_db.of_scene() {
     db.transaction(tx => {
@@ -275,7 +282,7 @@ fn save_january(sums: Sums, unused_fees: [Int] = [2]) -> Text {
           earned_cents, commission_cents, to_pool_cents, from_pool_cents from line
         """)
     }) catch e {
-      return "{e.detail()}"
+      return broken_rule(e)
     }
   }
 
@@ -287,7 +294,7 @@ fn expect_sums_refused(rule: Str, loaded: Loaded, spoil: fn(edit Sums)) {
   var sums = loaded.reckon()
   spoil(edit sums)
   if sums.lines != loaded.reckon().lines { sums.transfers = withhold(sums.lines, Map()) }
-  expect save_january(sums).contains(rule)
+  expect save_january(sums) == rule
 }
 
 test "the database refuses money under the wrong match or person, or moved to the cooperative" {
@@ -297,7 +304,7 @@ test "the database refuses money under the wrong match or person, or moved to th
     // Ann's earnings at the final go to Bo, who is on its team but took no picture.
     expect add_person("ed", :editor).api.put("/matches/2/photographers/4", "").status() == 204
     expect_sums_refused(
-      "line_was_earned",
+      "line_was_earned_by_month",
       january,
       sums => sums.lines[2].entry.credit.photographer_id = 4,
     )
@@ -305,7 +312,7 @@ test "the database refuses money under the wrong match or person, or moved to th
     // They're saved under a match that she took no picture at.
     friendly = scene.add_match(add_person("flo", :editor).api, "Friendly", [3])
     expect_sums_refused(
-      "line_was_earned",
+      "line_was_earned_by_month",
       january,
       sums => sums.lines[2].entry.credit.match_id = friendly,
     )
@@ -325,10 +332,14 @@ test "the database refuses money under the wrong match or person, or moved to th
     })
 
     // A line has a correction that no entry accounts for.
-    expect_sums_refused("line_is_its_entries", january, sums => sums.lines[2].correction_cents = 1)
+    expect_sums_refused(
+      "line_is_its_entries_or_gives_back",
+      january,
+      sums => sums.lines[2].correction_cents = 1,
+    )
 
     // The cooperative keeps what the final earned.
-    expect_sums_refused("unused_is_idle_fees", january, sums => {
+    expect_sums_refused("unused_is_idle_fees_less_reworked", january, sums => {
       sums.unused_cents += sums.lines.remove(2).entry.earned_cents
     })
 
@@ -339,8 +350,8 @@ test "the database refuses money under the wrong match or person, or moved to th
 test "the database refuses to give the cooperative a fee that the treasurer didn't name" {
   with_server(() => {
     sums = record_january().reckon()
-    expect save_january(sums, unused_fees: []).contains("unused_was_named")
-    expect save_january(sums, unused_fees: [1, 3]).contains("unused_was_named")
+    expect save_january(sums, unused_fees: []) == "unused_was_named"
+    expect save_january(sums, unused_fees: [1, 3]) == "unused_was_named"
     expect save_january(sums, unused_fees: [1, 2]) == "saved"
   })
 }
@@ -364,13 +375,13 @@ test "the database refuses a transfer that's missing, or that doesn't follow fro
 fn expect_load_refused(rule: Str, loaded: Loaded, spoil: fn(edit Loaded)) {
   var wrong = copy loaded
   spoil(edit wrong)
-  expect save_january(wrong.reckon()).contains(rule)
+  expect save_january(wrong.reckon()) == rule
 }
 
 test "the database refuses a fee that isn't divided by the recorded uses and credits" {
   with_server(() => {
     january = record_january()
-    weights = "allocation_was_used_by_weight"
+    weights = "allocation_was_used_by_weight_if_closed"
     expect_load_refused(weights, january, wrong => wrong.receipts[0].used[1].weight = 7)
     expect_load_refused(weights, january, wrong => wrong.receipts[0].used.truncate(2))
     expect_load_refused("allocation_follows_credit", january, wrong => {
@@ -382,7 +393,7 @@ test "the database refuses a fee that isn't divided by the recorded uses and cre
     })
 
     // A picture that one client used is listed under the other, who used nothing.
-    expect_sums_refused("receipt_is_allocated", january, sums => {
+    expect_sums_refused("receipt_is_allocated_for_good", january, sums => {
       sums.allocations.push(Allocation { ..copy sums.allocations[0], receipt_id: 2, cents: 0 })
     })
 
@@ -405,19 +416,27 @@ test "the database refuses a fee that isn't divided by the recorded uses and cre
 test "the database refuses lines that ignore the rate, the agreement or an advance" {
   with_server(() => {
     january = record_january()
-    expect_load_refused("line_follows_terms", january, wrong => wrong.rate = 1010)
-    expect_load_refused("line_follows_terms", january, wrong => wrong.members[2].pool_shares = 1)
-    expect_load_refused("pool_follows_shares", january, wrong => wrong.members[0].pool_shares = 2)
+    expect_load_refused("line_follows_terms_by_month", january, wrong => wrong.rate = 1010)
+    expect_load_refused(
+      "line_follows_terms_by_month",
+      january,
+      wrong => wrong.members[2].pool_shares = 1,
+    )
+    expect_load_refused(
+      "pool_follows_shares_by_month",
+      january,
+      wrong => wrong.members[0].pool_shares = 2,
+    )
     for owed in [0, 999, 1001] {
       expect_load_refused(
-        "advance_is_repaid_first",
+        "advance_is_repaid_first_or_given_back",
         january,
         wrong => wrong.set_owed(ann_at_derby, owed),
       )
     }
 
     // Ann is paid a cent while she still owes.
-    expect_sums_refused("advance_is_repaid_first", january, sums => {
+    expect_sums_refused("advance_is_repaid_first_or_given_back", january, sums => {
       sums.lines[0].recovered_cents -= 1
       sums.lines[0].still_owed_cents += 1
       sums.lines[0].payout_cents += 1
@@ -433,7 +452,7 @@ test "the database refuses lines that ignore the rate, the agreement or an advan
 test "the database refuses an allocation of an unsettled fee, or of a sale to another picture" {
   with_server(() => {
     settle_a_fee()
-    rule = "allocation_was_used_by_weight"
+    rule = "allocation_was_used_by_weight_if_closed"
     expect_refused(rule, "insert into allocation values (2, 2, '2027-01', 1, 4, 20, 1000)")
 
     club = add_person("club", :client)
@@ -449,11 +468,11 @@ test "the database refuses a line for a settled month, even one that changes no 
   with_server(() => {
     settle_a_fee()
     expect_refused(
-      "line_is_its_entries",
+      "line_is_its_entries_or_gives_back",
       "insert into line values ('2027-01', 2, 3, 0, 0, 0, 0, 0, 0, 0)",
     )
     expect_refused(
-      "line_is_its_entries",
+      "line_is_its_entries_or_gives_back",
       "insert into line values ('2027-01', 2, 3, 0, 0, 5, 5, 0, 0, 0)",
     )
   })
@@ -490,7 +509,7 @@ fn reopen_with_wrong_credit() -> scenarios.TestClient {
   editor
 }
 
-// Returns why it was refused, or "saved".
+// Returns the rule that refused it, or "saved".
 fn save_rework(rework: Rework) -> Text {
   Rework { anns_payout, bos_commission, .. } = rework
   (undone, bos_payout) = (-1000 - anns_payout, 1000 - bos_commission)
@@ -528,7 +547,7 @@ fn save_rework(rework: Rework) -> Text {
 
       if rework.closes_january { tx.execute("delete from reopened") }
     }) catch e {
-      return "{e.detail()}"
+      return broken_rule(e)
     }
   }
 
@@ -542,12 +561,12 @@ test "the database refuses a rework that's skipped, at the new rate, or takes ba
       ("settlement_closes_reopened", Rework { closes_january: false }),
       ("allocation_comes_with_its_settlement", Rework { reworked: [] }),
       ("rework_follows_credit", Rework { moves_picture: false }),
-      ("line_follows_terms", Rework { bos_commission: 200 }),
+      ("line_follows_terms_by_month", Rework { bos_commission: 200 }),
       ("loss_is_taken_back_in_order", Rework { anns_payout: -699, anns_overpaid: 699 }),
       ("loss_is_taken_back_in_order", Rework { anns_payout: -701, anns_overpaid: 701 }),
       ("overpayment_is_withheld_once", Rework { anns_overpaid: 0 }),
     ]
-    for (rule, rework) in wrong { expect save_rework(rework).contains(rule) }
+    for (rule, rework) in wrong { expect save_rework(rework) == rule }
     expect save_rework(Rework {}) == "saved"
   })
 }
@@ -557,7 +576,7 @@ test "the database refuses a rework that leaves out a pool or a use" {
     editor = reopen_with_wrong_credit()
     pool = `{"members":[{"photographer_id":3,"shares":1},{"photographer_id":4,"shares":1}]}`
     expect editor.put("/matches/1/pool", pool).status() == 204
-    expect save_rework(Rework {}).contains("line_follows_terms")
+    expect save_rework(Rework {}) == "line_follows_terms_by_month"
     expect editor.delete("/matches/1/pool").status() == 204
 
     with db.Pool = db.new_pool(), db.Db = test_db.of_scene() {
@@ -566,8 +585,8 @@ test "the database refuses a rework that leaves out a pool or a use" {
       )
     }
 
-    expect save_rework(Rework {}).contains("allocation_was_used_by_weight")
-    expect_refused("allocation_was_used_by_weight", "delete from reopened")
+    expect save_rework(Rework {}) == "allocation_was_used_by_weight_if_closed"
+    expect_refused("allocation_was_used_by_weight_if_closed", "delete from reopened")
   })
 }
 
@@ -576,7 +595,7 @@ test "the database refuses to add to a reopened month, or to leave a divided fee
     _ = reopen_with_wrong_credit()
     rule = "allocation_comes_with_its_settlement"
     expect_refused(rule, "insert into allocation values (1, 2, '2027-01', 1, 4, 1, 0)")
-    expect_refused("receipt_is_allocated", "delete from picture_use where id = 1")
+    expect_refused("receipt_is_allocated_for_good", "delete from picture_use where id = 1")
 
     expect save_rework(Rework {}) == "saved"
     expect scene.reopen("2027-01").status() == 204
