@@ -2,6 +2,7 @@
 import server/db
 import server/db_rules
 import server/idempotency_sql
+import ./database/dropped_rules
 
 pub type Migrations {}
 
@@ -167,37 +168,9 @@ pub Migrations is db.Schema {
       message: "That receipt has been settled.",
     ),
     db_rules.on_update("use_is_final", "picture_use", "false"),
-    db_rules.on_insert(
-      "use_comes_before_settlement",
-      "picture_use",
-      """
-        not exists (select 1 from receipt fee where fee.client_id = new.client_id
-          and fee.month = new.month and fee.picture_id is null and fee.settled_in is not null)
-        """,
-      message: "Your fee for that month has been divided.",
-    ),
-    db_rules.on_delete(
-      "settled_use_is_kept",
-      "picture_use",
-      """
-        not exists (select 1 from receipt fee where fee.client_id = old.client_id
-          and fee.month = old.month and fee.picture_id is null and fee.settled_in is not null)
-        """,
-      message: "Your fee for that month has been divided.",
-    ),
-    db_rules.always(
-      "recovered_was_advanced",
-      "assignment",
-      """
-        (select coalesce(sum(recovered_cents), 0) from line
-          where line.match_id = assignment.match_id
-            and line.photographer_id = assignment.photographer_id)
-        <= (select coalesce(sum(cents), 0) from advance
-          where advance.match_id = assignment.match_id
-            and advance.photographer_id = assignment.photographer_id)
-        """,
-      message: "More would have been recovered than was advanced.",
-    ),
+    dropped_rules.use_comes_before_settlement,
+    dropped_rules.settled_use_is_kept,
+    dropped_rules.recovered_was_advanced,
     // The sums are proved, but loading and saving them isn't. So the database checks what's saved.
     db_rules.always(
       "settlement_adds_up",
@@ -213,28 +186,8 @@ pub Migrations is db.Schema {
             where line.settled_in = settlement.month)
         """,
     ),
-    db_rules.on_insert(
-      "allocation_was_used",
-      "allocation",
-      """
-        exists (select 1 from receipt where receipt.id = new.receipt_id
-          and receipt.settled_in = new.settled_in
-          and (receipt.picture_id = new.picture_id or receipt.picture_id is null and exists (
-            select 1 from picture_use used where used.client_id = receipt.client_id
-              and used.month = receipt.month and used.picture_id = new.picture_id)))
-        """,
-    ),
-    db_rules.always(
-      "receipt_is_allocated",
-      "receipt",
-      """
-        settled_in is null
-          or cents = (select coalesce(sum(allocation.cents), 0) from allocation
-            where allocation.receipt_id = receipt.id)
-          or picture_id is null and not exists (select 1 from picture_use used
-            where used.client_id = receipt.client_id and used.month = receipt.month)
-        """,
-    ),
+    dropped_rules.allocation_was_used,
+    dropped_rules.receipt_is_allocated,
 
     // Totals alone would let money be saved under the wrong match, or moved to the cooperative.
     // These also leave no line that could be added to a settled month.
@@ -248,15 +201,7 @@ pub Migrations is db.Schema {
             and earned_cents + from_pool_cents > 0)
         """,
     ),
-    db_rules.always(
-      "line_was_earned",
-      "line",
-      """
-        earned_cents = (select coalesce(sum(allocation.cents), 0) from allocation
-          where allocation.photographer_id = line.photographer_id
-            and allocation.settled_in = line.settled_in and allocation.match_id = line.match_id)
-        """,
-    ),
+    dropped_rules.line_was_earned,
     db_rules.always(
       "pool_is_paid_out",
       "settlement",
@@ -265,42 +210,8 @@ pub Migrations is db.Schema {
           group by line.match_id having sum(line.to_pool_cents) <> sum(line.from_pool_cents))
         """,
     ),
-    // What this reads is final from then on. `always` would check it again for each receipt.
-    db_rules.on_insert(
-      "unused_is_idle_fees",
-      "settlement",
-      """
-        new.unused_cents = (select coalesce(sum(fee.cents), 0) from receipt fee
-          where fee.settled_in = new.month and fee.picture_id is null
-            and not exists (select 1 from picture_use used
-              where used.client_id = fee.client_id and used.month = fee.month))
-        """,
-    ),
-    // The proofs take what a settlement loads on trust, so these compare its results with the
-    // records. This one asks all that allocation_was_used did, with one check for each receipt.
-    db_rules.always(
-      "allocation_was_used_by_weight",
-      "receipt",
-      """
-        not exists (select 1
-          from (
-            select allocation.picture_id, allocation.settled_in, allocation.cents,
-              allocation.weight::numeric, sum(allocation.weight) over () as all_weights
-            from allocation where allocation.receipt_id = receipt.id) part
-          full join (
-            select used.picture_id, sum(used.weight) as weight from picture_use used
-            where used.client_id = receipt.client_id and used.month = receipt.month
-              and receipt.settled_in is not null and receipt.picture_id is null
-            group by used.picture_id
-            union all
-            select receipt.picture_id, 1
-            where receipt.settled_in is not null and receipt.picture_id is not null) due
-            on due.picture_id = part.picture_id
-          where (part.settled_in = receipt.settled_in and part.weight = due.weight
-            and abs(part.cents * part.all_weights - receipt.cents * part.weight) < part.all_weights)
-            is not true)
-        """,
-    ),
+    dropped_rules.unused_is_idle_fees,
+    dropped_rules.allocation_was_used_by_weight,
     db_rules.drop("allocation_was_used"),
 
     // Credits, agreements and advances may change later, so they're compared as a month is saved.
@@ -321,61 +232,10 @@ pub Migrations is db.Schema {
           referencing new table as added for each statement execute function check_credits()
         """,
     ),
-    db_rules.on_insert(
-      "line_follows_terms",
-      "line",
-      """
-        new.commission_cents = (
-            select div(new.earned_cents::numeric * commission_basis_points, 10000) from settlement
-            where settlement.month = new.settled_in)
-          and case when exists (select 1 from pool_member pooled
-              where pooled.match_id = new.match_id and pooled.photographer_id = new.photographer_id)
-            then new.to_pool_cents = new.earned_cents - new.commission_cents
-            else new.to_pool_cents = 0 and new.from_pool_cents = 0 end
-        """,
-    ),
-    db_rules.on_insert(
-      "pool_follows_shares",
-      "settlement",
-      """
-        not exists (
-          select 1 from (
-            select pooled.shares, coalesce(line.from_pool_cents, 0) as cents,
-              sum(pooled.shares) over (partition by pooled.match_id) as all_shares,
-              sum(line.to_pool_cents) over (partition by pooled.match_id) as pool
-            from pool_member pooled left join line on line.settled_in = new.month
-              and line.match_id = pooled.match_id and line.photographer_id = pooled.photographer_id
-            where pooled.match_id in (select paid.match_id from line paid
-              where paid.settled_in = new.month)) part
-          where abs(part.cents * part.all_shares - part.pool * part.shares) >= part.all_shares)
-        """,
-    ),
-    db_rules.on_insert(
-      "advance_is_repaid_first",
-      "line",
-      """
-        (new.payout_cents = 0 or new.still_owed_cents = 0)
-          and new.still_owed_cents
-            = (select coalesce(sum(cents), 0) from advance
-              where advance.match_id = new.match_id and advance.photographer_id = new.photographer_id)
-            - (select coalesce(sum(repaid.recovered_cents), 0) from line repaid
-              where repaid.match_id = new.match_id and repaid.photographer_id = new.photographer_id)
-        """,
-    ),
-
-    // Money outlasts an assignment. An editor may remove one, and mustn't learn from a refusal who
-    // has an advance or has earned.
-    db_rules.always(
-      "match_recovers_only_advances",
-      "match",
-      """
-        not exists (select 1 from line where line.match_id = match.id
-          group by line.photographer_id
-          having sum(line.recovered_cents) > (select coalesce(sum(cents), 0) from advance
-            where advance.match_id = match.id and advance.photographer_id = line.photographer_id))
-        """,
-      message: "More would have been recovered than was advanced.",
-    ).ignorable(),
+    dropped_rules.line_follows_terms,
+    dropped_rules.pool_follows_shares,
+    dropped_rules.advance_is_repaid_first,
+    dropped_rules.match_recovers_only_advances,
     db_rules.drop("recovered_was_advanced").ignorable(),
     db.step(
       "advance_outlasts_assignment",
@@ -448,21 +308,7 @@ pub Migrations is db.Schema {
     ).block_rollback(),
     db_rules.on_update("entry_is_final", "entry", "false"),
     db_rules.on_delete("entry_is_kept", "entry", "false"),
-    db_rules.on_insert(
-      "line_is_its_entries",
-      "line",
-      """
-        (select sum(entry.earned_cents) = new.earned_cents
-            and sum(entry.commission_cents) = new.commission_cents
-            and sum(entry.to_pool_cents) = new.to_pool_cents
-            and sum(entry.from_pool_cents) = new.from_pool_cents
-            and sum(case when entry.month = entry.settled_in then 0 else entry.earned_cents
-                - entry.commission_cents - entry.to_pool_cents + entry.from_pool_cents end)
-              = new.correction_cents
-          from entry where entry.settled_in = new.settled_in and entry.match_id = new.match_id
-            and entry.photographer_id = new.photographer_id)
-        """,
-    ),
+    dropped_rules.line_is_its_entries,
     db.step(
       "fill_entry",
       """
@@ -587,22 +433,7 @@ pub Migrations is db.Schema {
         """,
     ),
     db_rules.drop("pool_follows_shares"),
-    // A negative part comes out of earlier payouts, and only then out of what was recovered.
-    db_rules.on_insert(
-      "advance_is_repaid_first_undone_last",
-      "line",
-      """
-        (new.payout_cents <= 0 or new.still_owed_cents = 0)
-          and sign(new.payout_cents) * sign(new.recovered_cents) >= 0
-          and (select sum(own.payout_cents) >= 0 and sum(own.recovered_cents) >= 0
-              and (new.recovered_cents >= 0 or sum(own.payout_cents) = 0)
-              and new.still_owed_cents + sum(own.recovered_cents)
-                = (select coalesce(sum(cents), 0) from advance where advance.match_id = new.match_id
-                  and advance.photographer_id = new.photographer_id)
-            from line own
-            where own.match_id = new.match_id and own.photographer_id = new.photographer_id)
-        """,
-    ),
+    dropped_rules.advance_is_repaid_first_undone_last,
     db_rules.drop("advance_is_repaid_first"),
 
     // A month is in `reopened` until the next settlement, which reworks it. That adds allocations
@@ -798,7 +629,7 @@ pub Migrations is db.Schema {
             references assignment (match_id, photographer_id, is_current)
         """,
     ),
-    db_rules.on_update("removed_picture_is_final", "picture", "old.is_listed is not null"),
+    dropped_rules.removed_picture_is_final,
     db_rules.on_delete("removed_picture_is_kept", "picture", "old.is_listed is not null"),
     // Without the lock, a use that began first could be saved after a removal has been answered.
     // It's shared, and taken at the commit, so clients don't wait for each other.
