@@ -1,6 +1,7 @@
 import keys
 import tasks
 import server/scenarios { anonymous, kill, start }
+import ./database/table_steps
 import ./scene { add_person, treasurer, with_new_key, with_server }
 
 with scenarios, Keys, keys.KeyChecks = scene.fake_keys()
@@ -157,7 +158,7 @@ test "of two requests at once under one key, just one hands out a token" {
 
 test "on an existing database, ADMIN_TOKEN and account 1's token work until the next revocation" {
   inserts: List<Sql> = ["update account set token_hash = sha256('a token that was handed out')"]
-  scene.with_upgraded_server(migrations: 39, inserts, () => {
+  scene.with_upgraded_server(from_before: table_steps.add_waiting_cents, inserts, () => {
     both = [treasurer(), scene.with_token("admin", "a token that was handed out")]
     expect both.all(api => api.get("/settlements").status() == 200)
     expect add_person("tess", :treasurer).api.delete("/accounts/1/token").status() == 204

@@ -4,6 +4,7 @@ import keys
 import sql
 import time { Date }
 import server/scenarios { Reply, wait }
+import ./database/table_steps
 import ./scene { Season, added, begin_season, buy, pay_fee, report, settle, with_server }
 import ./shown { paid }
 
@@ -67,7 +68,7 @@ test "a use and a sale that an older build took with impossible dates stand" {
       insert into receipt values (default, 3, '2025-09', null, 500), (default, 3, '2062-09', 1, 70);
     end $$
     """
-  scene.with_upgraded_server(migrations: 43, [mistyped], () => {
+  scene.with_upgraded_server(from_before: table_steps.create_entry, [mistyped], () => {
     editor = scene.add_person("eve", :editor).api
     expect editor.put("/pictures/1", scene.picture_json(1, 2, "A save")).status() == 204
     expect settle("2026-09").int_at("payout_cents") == 500

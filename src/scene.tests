@@ -9,6 +9,7 @@ import server/scenarios { Reply, TestClient, as_user }
 import server/test_db
 import ./access { Role }
 import ./database
+import ./database/table_steps
 import ./main
 
 const admin_token: Str = "the admin's token for tests"
@@ -21,20 +22,18 @@ pub fn fake_keys() -> FakeKeys {
 
 pub fn with_server(scene: fn()) { test_db.run(main.main, database.Migrations.steps, scene) }
 
-// Starts the server on a database that has had only the first migrations, and has those rows.
-pub fn with_upgraded_server(migrations: Size, inserts: [Sql], scene: fn()) {
-  test_db.run(
-    main.main,
-    database.Migrations.steps[..migrations],
-    autostart: false,
-    inserts: inserts,
-    () => {
-      // The migrations take longer, on the simulated network, than a start waits.
-      scenarios.start([])
-      expect scenarios.becomes_true(1m, () => treasurer().get("/healthz").end is :status(200))
-      scene()
-    },
-  )
+// Starts the server on a database that has had only the migrations before that one, and has those
+// rows.
+pub fn with_upgraded_server(from_before: db.Step, inserts: [Sql], scene: fn()) {
+  steps = database.Migrations.steps
+  at = steps.find_where(step => step.statement() == from_before.statement())
+    else panic("it's one of the migrations")
+  test_db.run(main.main, steps[..at], autostart: false, inserts: inserts, () => {
+    // The migrations take longer, on the simulated network, than a start waits.
+    scenarios.start([])
+    expect scenarios.becomes_true(1m, () => treasurer().get("/healthz").end is :status(200))
+    scene()
+  })
 }
 
 // Upgrades a database in which a build that couldn't reopen a month settled 2026-09. Ann, account
@@ -57,7 +56,7 @@ pub fn with_old_september(scene: fn()) {
       insert into line values ('2026-09', 1, 2, 50000, 5000, 0, 0, 12000, 33000, 0);
     end $$
     """
-  with_upgraded_server(migrations: 43, [september], scene)
+  with_upgraded_server(from_before: table_steps.create_entry, [september], scene)
 }
 
 pub fn with_token(name: Str, token: Str) -> TestClient {

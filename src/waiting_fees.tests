@@ -3,6 +3,7 @@ import json { Json }
 import keys
 import sql
 import server/scenarios { Reply, TestClient }
+import ./database/table_steps
 import ./scene {
   Person, add_coop, add_person, added, buy, pay_fee, payouts, report, settle, treasurer,
   with_server,
@@ -155,7 +156,7 @@ test "a month that was settled before fees could wait stays as it was" {
       select id, '2026-09', 7000, '2026-09' from client
       """,
   ]
-  scene.with_upgraded_server(migrations: 39, inserts, () => {
+  scene.with_upgraded_server(from_before: table_steps.add_waiting_cents, inserts, () => {
     old_month = treasurer().get("/settlements")
     expect old_month.int_at("items.0.unused_cents") == 7000
     expect old_month.int_at("items.0.waiting_cents") == 0
