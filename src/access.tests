@@ -14,7 +14,7 @@ fn set_up(name: Str) -> Customer {
   spare = add_person("spare", :photographer)
   match_id = scene.add_match(editor, "Derby", [photographer.id, spare.id], "2026-01-03")
   picture = added(editor.post("/pictures", scene.picture_json(match_id, photographer.id)))
-  coop = scene.Coop { editor, ann: photographer, bo: spare, derby: match_id, final: match_id }
+  coop = scene.Coop { editor, ann: photographer, bob: spare, derby: match_id, final: match_id }
   expect coop.set_pool(match_id, [(photographer.id, 1), (spare.id, 1)]).status() == 204
 
   // The friendly earns nothing, so its advance is never recovered.

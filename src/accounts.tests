@@ -12,7 +12,7 @@ test "the treasurer adds an account, which needs a name and a known role" {
     expect treasurer().post("/accounts", ann).int_at("id") == 2
     expect anonymous().post("/accounts", ann).status() == 401
     expect treasurer().post("/accounts", `{"name":" ","role":"client"}`).status() == 400
-    expect treasurer().post("/accounts", `{"name":"Bo","role":"owner"}`).status() == 400
+    expect treasurer().post("/accounts", `{"name":"Bob","role":"owner"}`).status() == 400
   })
 }
 

@@ -7,14 +7,14 @@ with scenarios, Keys, keys.KeyChecks = scene.fake_keys()
 test "only the treasurer records an advance, of a real amount, for someone who covers the match" {
   with_server(() => {
     coop = add_coop()
-    body = advance_json(coop.derby, coop.bo.id, 5000)
+    body = advance_json(coop.derby, coop.bob.id, 5000)
     expect with_new_key(coop.editor).post("/advances", body).status() == 403
-    expect advance(coop.final, coop.bo, 5000).text_at("code") == "not_assigned"
+    expect advance(coop.final, coop.bob, 5000).text_at("code") == "not_assigned"
     for cents in [-1, 0, 10_000_000_001] {
-      expect advance(coop.derby, coop.bo, cents).status() == 400
+      expect advance(coop.derby, coop.bob, cents).status() == 400
     }
 
-    expect advance(coop.derby, coop.bo, 10_000_000_000).status() == 201
+    expect advance(coop.derby, coop.bob, 10_000_000_000).status() == 201
   })
 }
 
@@ -24,7 +24,7 @@ test "a photographer sees only their own advances, and can't remove one" {
     id = added(advance(coop.derby, coop.ann, 5000))
     _ = added(advance(coop.final, coop.ann, 700))
     expect coop.ann.api.get("/advances?match_id={coop.final}").int_at("items.0.cents") == 700
-    expect coop.bo.api.get("/advances?photographer_id={coop.ann.id}").int_at("items.size") == 0
+    expect coop.bob.api.get("/advances?photographer_id={coop.ann.id}").int_at("items.size") == 0
     expect coop.editor.get("/advances").int_at("items.size") == 0
     expect coop.ann.api.delete("/advances/{id}").status() == 403
     expect treasurer().delete("/advances/{id}").status() == 204
@@ -35,7 +35,7 @@ test "a photographer sees only their own advances, and can't remove one" {
 test "a retry doesn't record an advance twice, even if a reply is lost" {
   with_server(() => {
     coop = add_coop()
-    (keyed, body) = (with_new_key(treasurer()), advance_json(coop.derby, coop.bo.id, 5000))
+    (keyed, body) = (with_new_key(treasurer()), advance_json(coop.derby, coop.bob.id, 5000))
     expect treasurer().post("/advances", body).status() == 400
     _ = simulate(only: [:lost_reply], () => keyed.post("/advances", body))
     expect keyed.post("/advances", body).status() == 201
@@ -46,32 +46,32 @@ test "a retry doesn't record an advance twice, even if a reply is lost" {
 test "an unassigned photographer keeps their statement and their debt, and repays it on returning" {
   with_server(() => {
     (coop, club) = (add_coop(), scene.add_person("club", :client))
-    (bo, picture) = (coop.bo.id, coop.add_picture(coop.derby, coop.bo))
-    id = added(advance(coop.derby, coop.bo, 1000))
+    (bob, picture) = (coop.bob.id, coop.add_picture(coop.derby, coop.bob))
+    id = added(advance(coop.derby, coop.bob, 1000))
     _ = added(scene.buy(club, picture, "2026-11", 300))
     expect scene.settle("2026-11").status() == 201
-    statement = coop.bo.api.get("/photographers/{bo}/statements/2026-11").body
+    statement = coop.bob.api.get("/photographers/{bob}/statements/2026-11").body
 
-    assignment = "/matches/{coop.derby}/photographers/{bo}"
+    assignment = "/matches/{coop.derby}/photographers/{bob}"
     by_ann = scene.picture_json(coop.derby, coop.ann.id)
     expect coop.editor.put("/pictures/{picture}", by_ann).status() == 204
     expect coop.editor.delete(assignment).status() == 204
     _ = added(scene.buy(club, picture, "2026-12", 5000))
     expect scene.settle("2026-12").status() == 201
     expect scene.payouts("2026-12") == [(coop.ann.id, 0, 5000)]
-    expect coop.bo.api.get("/photographers/{bo}/statements/2026-11").body == statement
+    expect coop.bob.api.get("/photographers/{bob}/statements/2026-11").body == statement
     expect treasurer().get("/coverage").int_at("items.0.still_owed_cents") == 700
 
     expect coop.editor.put(assignment, "").status() == 204
-    _ = added(scene.buy(club, coop.add_picture(coop.derby, coop.bo), "2027-01", 900))
+    _ = added(scene.buy(club, coop.add_picture(coop.derby, coop.bob), "2027-01", 900))
     expect scene.settle("2027-01").status() == 201
-    expect scene.payouts("2027-01") == [(bo, 700, 200)]
+    expect scene.payouts("2027-01") == [(bob, 700, 200)]
 
     // He leaves again, and is still given back what a removed advance had taken.
     for path in ["/pictures/2", assignment] { expect coop.editor.delete(path).status() == 204 }
     expect treasurer().delete("/advances/{id}").status() == 204
     scenarios.wait(3h)
     expect scene.settle("2027-02").status() == 201
-    expect scene.payouts("2027-02") == [(bo, -1000, 1000)]
+    expect scene.payouts("2027-02") == [(bob, -1000, 1000)]
   })
 }

@@ -7,11 +7,11 @@ with scenarios, Keys, keys.KeyChecks = scene.fake_keys()
 test "a match is repaid once all of its advances are recovered" {
   with_server(() => {
     (coop, club) = (add_coop(), add_person("club", :client))
-    (anns, bos) = (coop.add_picture(coop.derby, coop.ann), coop.add_picture(coop.derby, coop.bo))
-    for to in [coop.ann, coop.bo] { _ = added(advance(coop.derby, to, 400)) }
+    (anns, bobs) = (coop.add_picture(coop.derby, coop.ann), coop.add_picture(coop.derby, coop.bob))
+    for to in [coop.ann, coop.bob] { _ = added(advance(coop.derby, to, 400)) }
     _ = added(buy(club, anns, "2026-12", 1000))
-    _ = added(buy(club, bos, "2026-12", 399))
-    _ = added(buy(club, bos, "2027-01", 1))
+    _ = added(buy(club, bobs, "2026-12", 399))
+    _ = added(buy(club, bobs, "2027-01", 1))
 
     expect settle("2026-12").status() == 201
     expect treasurer().get("/coverage?status=owing").json_at("items")

@@ -5,6 +5,7 @@ import sql
 import time { YearMonth }
 import server/scenarios
 import server/test_db
+import ./credits { ann_at_derby, ann_at_final, bob_at_derby, bob_at_final }
 import ./division { Allocation, Credit, Receipt, Usage }
 import ./paying { Line, MonthEntry, Standing, draw_up }
 import ./reckoning { reckon }
@@ -20,7 +21,7 @@ with scenarios, Keys, keys.KeyChecks = scene.fake_keys()
 fn settle_a_fee() {
   (coop, post) = (add_coop(), add_person("post", :client))
   _ = added(report(post, coop.add_picture(coop.derby, coop.ann), "front_page"))
-  _ = added(report(post, coop.add_picture(coop.derby, coop.bo), "front_page", "2027-02-01"))
+  _ = added(report(post, coop.add_picture(coop.derby, coop.bob), "front_page", "2027-02-01"))
   _ = added(advance(coop.derby, coop.ann, 300))
   for month in ["2027-01", "2027-02"] { _ = added(pay_fee(post, month, 1000)) }
   expect settle("2027-01").status() == 201
@@ -100,7 +101,7 @@ test "the database refuses to recover more than that photographer was advanced f
     expect_refused(rule, "update advance set photographer_id = 4")
     expect_refused(rule, "update advance set match_id = 2")
 
-    // Bo, who had no advance, repays all that he earned.
+    // Bob, who had no advance, repays all that he earned.
     expect_refused(
       "excess_is_given_back",
       """
@@ -162,10 +163,6 @@ test "the database refuses to bring a removed picture back, or to take a new use
 
 // ## Settlements that add up, and are still wrong
 
-const ann_at_derby = Credit { match_id: 1, photographer_id: 3 }
-const bo_at_derby = Credit { match_id: 1, photographer_id: 4 }
-const ann_at_final = Credit { match_id: 2, photographer_id: 3 }
-
 // What a settlement loads.
 data Loaded {
   receipts: List<Receipt>,
@@ -203,13 +200,13 @@ fn Loaded.set_owed(edit self, credit: Credit, owed: Int) {
 fn record_january() -> Loaded {
   (coop, post, idle) = (add_coop(), add_person("post", :client), add_person("idle", :client))
   _ = added(report(post, coop.add_picture(coop.derby, coop.ann), "front_page"))
-  _ = added(report(post, coop.add_picture(coop.derby, coop.bo), "inside_page"))
+  _ = added(report(post, coop.add_picture(coop.derby, coop.bob), "inside_page"))
   _ = added(report(post, coop.add_picture(coop.final, coop.ann), "web_article"))
-  expect coop.set_pool(coop.derby, [(coop.ann.id, 1), (coop.bo.id, 2)]).status() == 204
+  expect coop.set_pool(coop.derby, [(coop.ann.id, 1), (coop.bob.id, 2)]).status() == 204
   _ = added(advance(coop.derby, coop.ann, 1000))
   used: List<Usage> = [
     Usage { picture_id: 1, credit: ann_at_derby, weight: 20 },
-    Usage { picture_id: 2, credit: bo_at_derby, weight: 6 },
+    Usage { picture_id: 2, credit: bob_at_derby, weight: 6 },
     Usage { picture_id: 3, credit: ann_at_final, weight: 4 },
   ]
   Loaded {
@@ -224,7 +221,7 @@ fn record_january() -> Loaded {
     ],
     members: [
       Member { credit: ann_at_derby, pool_shares: 1 },
-      Member { credit: bo_at_derby, pool_shares: 2 },
+      Member { credit: bob_at_derby, pool_shares: 2 },
       Member { credit: ann_at_final, pool_shares: 0 },
     ],
     rate: 1000,
@@ -301,7 +298,7 @@ test "the database refuses money under the wrong match or person, or moved to th
   with_server(() => {
     january = record_january()
 
-    // Ann's earnings at the final go to Bo, who is on its team but took no picture.
+    // Ann's earnings at the final go to Bob, who is on its team but took no picture.
     expect add_person("ed", :editor).api.put("/matches/2/photographers/4", "").status() == 204
     expect_sums_refused(
       "line_was_earned_by_month",
@@ -325,9 +322,9 @@ test "the database refuses money under the wrong match or person, or moved to th
       sums.lines[2].payout_cents += 1
     })
 
-    // Bo has a line at the final, with nothing in it.
+    // Bob has a line at the final, with nothing in it.
     expect_sums_refused("entry_has_real_amounts", january, sums => {
-      entry = Entry.sum_of(Credit { match_id: 2, photographer_id: 4 }, [])
+      entry = Entry.sum_of(bob_at_final, [])
       sums.lines.push(Line { ..copy sums.lines[2], entry, payout_cents: 0 })
     })
 
@@ -397,7 +394,7 @@ test "the database refuses a fee that isn't divided by the recorded uses and cre
       sums.allocations.push(Allocation { ..copy sums.allocations[0], receipt_id: 2, cents: 0 })
     })
 
-    // A cent of Bo's picture goes to Ann's, and the lines are made to agree.
+    // A cent of Bob's picture goes to Ann's, and the lines are made to agree.
     expect_sums_refused(weights, january, sums => {
       sums.allocations[0].cents += 1
       sums.lines[0].entry.earned_cents += 1
@@ -491,14 +488,14 @@ test "the database refuses an entry for a settled month, even one that changes n
 
 // ## Reworks
 
-// February's settlement, which reworks `settle_a_fee`'s January now that picture 1 is Bo's.
+// February's settlement, which reworks `settle_a_fee`'s January now that picture 1 is Bob's.
 data Rework {
   reworked: List<Text> = ["2027-01"],
   closes_january: Bool = true,
   moves_picture: Bool = true,
   anns_payout: Int = -700,  // The rest of her 1000 is owed again.
   anns_overpaid: Int = 700,
-  bos_commission: Int = 0,
+  bobs_commission: Int = 0,
 }
 
 fn reopen_with_wrong_credit() -> scenarios.TestClient {
@@ -511,18 +508,18 @@ fn reopen_with_wrong_credit() -> scenarios.TestClient {
 
 // Returns the rule that refused it, or "saved".
 fn save_rework(rework: Rework) -> Text {
-  Rework { anns_payout, bos_commission, .. } = rework
-  (undone, bos_payout) = (-1000 - anns_payout, 1000 - bos_commission)
+  Rework { anns_payout, bobs_commission, .. } = rework
+  (undone, bobs_payout) = (-1000 - anns_payout, 1000 - bobs_commission)
   with db.Pool = db.new_pool(), db.Db = test_db.of_scene() {
     db.transaction(tx => {
       (payout, recovered) = if rework.moves_picture {
-        (anns_payout + bos_payout, undone)
+        (anns_payout + bobs_payout, undone)
       } else {
         (0, 0)
       }
 
       tx.execute("""
-        insert into settlement values ('2027-02', 2000, 0, {payout}, {recovered}, {bos_commission},
+        insert into settlement values ('2027-02', 2000, 0, {payout}, {recovered}, {bobs_commission},
           0, now(), 0, array[]::bigint[], {rework.reworked}::text[])
         """)
       if rework.moves_picture {
@@ -533,15 +530,15 @@ fn save_rework(rework: Rework) -> Text {
         tx.execute("""
           insert into line values
             ('2027-02', 1, 3, -1000, 0, 0, 0, {undone}, {anns_payout}, {-undone}, -1000),
-            ('2027-02', 1, 4, 1000, {bos_commission}, 0, 0, 0, {bos_payout}, 0, {bos_payout})
+            ('2027-02', 1, 4, 1000, {bobs_commission}, 0, 0, 0, {bobs_payout}, 0, {bobs_payout})
           """)
         tx.execute("""
           insert into entry values ('2027-02', '2027-01', 1, 3, -1000, 0, 0, 0),
-            ('2027-02', '2027-01', 1, 4, 1000, {bos_commission}, 0, 0)
+            ('2027-02', '2027-01', 1, 4, 1000, {bobs_commission}, 0, 0)
           """)
         tx.execute("""
           insert into transfer
-          values ('2027-02', 3, 0, {rework.anns_overpaid}), ('2027-02', 4, {bos_payout}, 0)
+          values ('2027-02', 3, 0, {rework.anns_overpaid}), ('2027-02', 4, {bobs_payout}, 0)
           """)
       }
 
@@ -561,7 +558,7 @@ test "the database refuses a rework that's skipped, at the new rate, or takes ba
       ("settlement_closes_reopened", Rework { closes_january: false }),
       ("allocation_comes_with_its_settlement", Rework { reworked: [] }),
       ("rework_follows_credit", Rework { moves_picture: false }),
-      ("line_follows_terms_by_month", Rework { bos_commission: 200 }),
+      ("line_follows_terms_by_month", Rework { bobs_commission: 200 }),
       ("loss_is_taken_back_in_order", Rework { anns_payout: -699, anns_overpaid: 699 }),
       ("loss_is_taken_back_in_order", Rework { anns_payout: -701, anns_overpaid: 701 }),
       ("overpayment_is_withheld_once", Rework { anns_overpaid: 0 }),
@@ -603,7 +600,7 @@ test "the database refuses to add to a reopened month, or to leave a divided fee
   })
 }
 
-// Reworks December, whose sale of picture 2 for 1000 was Bo's and not Ann's.
+// Reworks December, whose sale of picture 2 for 1000 was Bob's and not Ann's.
 fn taking_back(payout: Int) -> sql.Statement {
   owed = 1000 - payout
   """

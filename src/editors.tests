@@ -6,7 +6,7 @@ import ./scene { Coop, Person, add_coop, add_person, added, picture_json, with_s
 
 with scenarios, Keys, keys.KeyChecks = scene.fake_keys()
 
-// Ann or Bo, at the derby or the final.
+// Ann or Bob, at the derby or the final.
 data Seat { is_ann: Bool, is_derby: Bool }
 
 type Amount = Int where 1 <= it <= 1000
@@ -38,7 +38,7 @@ fn World.match_id(self, is_derby: Bool) -> Int {
 }
 
 fn World.person(self, seat: Seat) -> read Person {
-  if seat.is_ann { @coop.ann } else { @coop.bo }
+  if seat.is_ann { @coop.ann } else { @coop.bob }
 }
 
 fn World.assignment(self, seat: Seat) -> Text {
@@ -61,7 +61,7 @@ fn World.send(self, change: Edit) -> Reply {
       `{"name":"Replay","played_on":"2000-01-09"}`,
     )
     :pool(is_derby, anns_shares) =>
-      @coop.set_pool(@match_id(is_derby), [(@coop.ann.id, anns_shares), (@coop.bo.id, 1)])
+      @coop.set_pool(@match_id(is_derby), [(@coop.ann.id, anns_shares), (@coop.bob.id, 1)])
     :end_pool(is_derby) => @coop.editor.delete("/matches/{@match_id(is_derby)}/pool")
   }
 }

@@ -54,11 +54,11 @@ test "a photographer sees the teams that they're in" {
   with_server(() => {
     coop = add_coop()
     expect coop.ann.api.get("/assignments").int_at("items.size") == 3
-    expect coop.ann.api.get("/assignments?photographer_id={coop.bo.id}").int_at("items.size") == 1
-    expect coop.bo.api.get("/assignments").int_at("items.size") == 2
+    expect coop.ann.api.get("/assignments?photographer_id={coop.bob.id}").int_at("items.size") == 1
+    expect coop.bob.api.get("/assignments").int_at("items.size") == 2
     expect add_person("post", :client).api.get("/assignments").status() == 403
 
-    expect coop.editor.delete("/matches/{coop.derby}/photographers/{coop.bo.id}").status() == 204
-    expect coop.bo.api.get("/assignments").int_at("items.size") == 0
+    expect coop.editor.delete("/matches/{coop.derby}/photographers/{coop.bob.id}").status() == 204
+    expect coop.bob.api.get("/assignments").int_at("items.size") == 0
   })
 }

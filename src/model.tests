@@ -378,7 +378,7 @@ data World {
 
 fn add_world() -> World {
   coop = add_coop()
-  team = [coop.ann, coop.bo, add_person("cy", :photographer)]
+  team = [coop.ann, coop.bob, add_person("cy", :photographer)]
   matches =
     ["Cup", "League"].map(name => scene.add_match(coop.editor, name, team.map(member => member.id)))
   pictures = List.filled_by(6, at => coop.add_picture(matches[match_of(at)], team[at % 3]))

@@ -1,11 +1,8 @@
 import time
+import ./credits { ann_at_derby, ann_at_final, bob_at_derby }
 import ./division { Receipt, Usage }
 import ./reckoning { reckon }
 import ./sharing { Member }
-
-const ann_at_derby = Credit { match_id: 1, photographer_id: 1 }
-const bo_at_derby = Credit { match_id: 1, photographer_id: 2 }
-const ann_at_final = Credit { match_id: 2, photographer_id: 1 }
 
 fn month(text: Str) -> YearMonth { YearMonth.parse(text) else panic("it's a month") }
 
@@ -28,8 +25,8 @@ fn outcomes(receipts: [Receipt], team: [(Credit, Int, Int)]) -> List<(Credit, In
 }
 
 test "an advance is recovered after pooling, and not from a teammate" {
-  expect outcomes([sale(1, ann_at_derby, 1000)], [(ann_at_derby, 1, 800), (bo_at_derby, 1, 100)])
-    == [(ann_at_derby, 500, 0), (bo_at_derby, 100, 400)]
+  expect outcomes([sale(1, ann_at_derby, 1000)], [(ann_at_derby, 1, 800), (bob_at_derby, 1, 100)])
+    == [(ann_at_derby, 500, 0), (bob_at_derby, 100, 400)]
 }
 
 test "one match's earnings don't repay another's advance" {

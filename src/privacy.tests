@@ -9,12 +9,12 @@ import ./scene {
 
 with scenarios, Keys, keys.KeyChecks = scene.fake_keys()
 
-// The Echo pays for Bo's picture of the derby, so both have money of their own to be shown.
+// The Echo pays for Bob's picture of the derby, so both have money of their own to be shown.
 fn add_echo(coop: Coop) -> Person {
   echo = add_person("echo", :client)
-  _ = added(report(echo, coop.add_picture(coop.derby, coop.bo), "front_page"))
+  _ = added(report(echo, coop.add_picture(coop.derby, coop.bob), "front_page"))
   _ = added(pay_fee(echo, "2027-01", 4000))
-  _ = added(advance(coop.derby, coop.bo, 500))
+  _ = added(advance(coop.derby, coop.bob, 500))
   echo
 }
 
@@ -52,7 +52,7 @@ test "nobody else can tell that a client paid for a picture, even its photograph
       coop = add_coop()
       (echo, post) = (add_echo(coop), add_person("post", :client))
       picture = coop.add_picture(coop.derby, coop.ann)
-      outsiders = [echo.api, coop.bo.api, coop.editor, anonymous()]
+      outsiders = [echo.api, coop.bob.api, coop.editor, anonymous()]
       fee = worlds.secretly(owner: post.api, outsiders, () => {
         for day in ["2027-01-10", "2027-02-10"] {
           _ = added(report(post, picture, "front_page", day))
@@ -76,8 +76,8 @@ test "nobody else can tell that a photographer repaid an advance, even in their 
   two_worlds.run(with_server, worlds => {
     coop = add_coop()
     echo = add_echo(coop)
-    expect coop.set_pool(coop.derby, [(coop.ann.id, 1), (coop.bo.id, 1)]).status() == 204
-    outsiders = [coop.bo.api, echo.api, coop.editor, anonymous()]
+    expect coop.set_pool(coop.derby, [(coop.ann.id, 1), (coop.bob.id, 1)]).status() == 204
+    outsiders = [coop.bob.api, echo.api, coop.editor, anonymous()]
     _ = worlds.secretly(owner: coop.ann.api, outsiders, () => advance(coop.derby, coop.ann, 2500))
 
     expect settle("2027-01", 1000).status() == 201
@@ -91,11 +91,11 @@ test "nobody else can tell that a rework left a photographer overpaid, even whoe
   two_worlds.run(with_server, worlds => {
     coop = add_coop()
     echo = add_echo(coop)
-    outsiders = [coop.bo.api, echo.api, coop.editor]
+    outsiders = [coop.bob.api, echo.api, coop.editor]
     _ = worlds.secretly(owner: coop.ann.api, outsiders, () => advance(coop.derby, coop.ann, 2500))
 
-    // The Echo's picture is settled as Ann's, and then goes back to Bo.
-    for (credited, month) in [(coop.ann.id, "2027-01"), (coop.bo.id, "2027-02")] {
+    // The Echo's picture is settled as Ann's, and then goes back to Bob.
+    for (credited, month) in [(coop.ann.id, "2027-01"), (coop.bob.id, "2027-02")] {
       expect coop.editor.put("/pictures/1", scene.picture_json(coop.derby, credited)).status()
         == 204
       scenarios.wait(3h)
@@ -104,7 +104,7 @@ test "nobody else can tell that a rework left a photographer overpaid, even whoe
     }
 
     probe(coop, outsiders)
-    worlds.also_get([coop.ann, coop.bo].map(of => "/photographers/{of.id}/statements/2027-02"))
+    worlds.also_get([coop.ann, coop.bob].map(of => "/photographers/{of.id}/statements/2027-02"))
   })
 }
 
@@ -116,7 +116,7 @@ test "later ids tell nothing of whose money it is, or how much" {
     coop = add_coop()
     (echo, post, club) = (add_echo(coop), add_person("post", :client), add_person("club", :client))
     picture = coop.add_picture(coop.final, coop.ann)
-    outsiders = [echo.api, coop.bo.api, coop.editor]
+    outsiders = [echo.api, coop.bob.api, coop.editor]
     _ = worlds.secretly_either(
       owner: coop.ann.api,
       outsiders,
@@ -126,7 +126,7 @@ test "later ids tell nothing of whose money it is, or how much" {
 
     _ = added(report(echo, picture, "inside_page", "2027-02-10"))
     _ = added(pay_fee(echo, "2027-02", 4000))
-    _ = added(advance(coop.derby, coop.bo, 100))
+    _ = added(advance(coop.derby, coop.bob, 100))
     expect settle("2027-01", 1000).status() == 201
     probe(coop, outsiders)
     worlds.also_get(filters(post, coop.ann))
@@ -139,16 +139,16 @@ fn spend(coop: Coop, client: Person, picture: Int, kind: Str, cents: Int) -> Rep
   advance(coop.derby, coop.ann, cents)
 }
 
-// Bo's small share of the pool comes to a cent only if Ann's picture sells for over 50 dollars.
+// Bob's small share of the pool comes to a cent only if Ann's picture sells for over 50 dollars.
 test "unassigning doesn't tell an editor how much a picture earned" {
   with_server(() => {
     coop = add_coop()
-    expect coop.set_pool(coop.derby, [(coop.ann.id, 9999), (coop.bo.id, 1)]).status() == 204
+    expect coop.set_pool(coop.derby, [(coop.ann.id, 9999), (coop.bob.id, 1)]).status() == 204
     picture = coop.add_picture(coop.derby, coop.ann)
     _ = added(buy(add_person("club", :client), picture, "2027-01", each(4000, 6000)))
     expect settle("2027-01").status() == 201
 
     expect coop.editor.delete("/matches/{coop.derby}/pool").status() == 204
-    expect coop.editor.delete("/matches/{coop.derby}/photographers/{coop.bo.id}").status() == 204
+    expect coop.editor.delete("/matches/{coop.derby}/photographers/{coop.bob.id}").status() == 204
   })
 }

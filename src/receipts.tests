@@ -49,7 +49,7 @@ test "a client sees only its own receipts, and only the treasurer removes one" {
 test "a client sees how its fee was divided, and no other client or photographer does" {
   with_server(() => {
     (coop, post, echo) = (add_coop(), add_person("post", :client), add_person("echo", :client))
-    for by in [coop.ann, coop.bo] {
+    for by in [coop.ann, coop.bob] {
       _ = added(scene.report(post, coop.add_picture(coop.derby, by), "web_article"))
     }
 

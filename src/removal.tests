@@ -15,8 +15,8 @@ data Night { coop: Coop, ann: Person, bob: Person, post: Person }
 // Pictures 1 and 2 are Ann's and picture 3 is Bob's, all at match 1.
 fn match_night() -> Night {
   coop = scene.add_coop()
-  for by in [coop.ann, coop.ann, coop.bo] { _ = coop.add_picture(1, by) }
-  Night { ann: coop.ann, bob: coop.bo, coop, post: add_person("post", :client) }
+  for by in [coop.ann, coop.ann, coop.bob] { _ = coop.add_picture(1, by) }
+  Night { ann: coop.ann, bob: coop.bob, coop, post: add_person("post", :client) }
 }
 
 fn remove(coop: Coop, id: Int) -> Int { coop.editor.delete("/pictures/{id}").status() }

@@ -17,7 +17,7 @@ data September { coop: Coop, ann: Person, bob: Person, post: Person, echo: Perso
 // Receipt 1 is the Post's, which paid for use 1. Receipt 2 is the Echo's, which used nothing.
 fn settle_september() -> September {
   (coop, post, echo) = (add_coop(), add_person("post", :client), add_person("echo", :client))
-  for (match_id, by) in [(1, coop.ann), (1, coop.bo), (2, coop.ann)] {
+  for (match_id, by) in [(1, coop.ann), (1, coop.bob), (2, coop.ann)] {
     _ = coop.add_picture(match_id, by)
   }
 
@@ -26,7 +26,7 @@ fn settle_september() -> September {
   _ = added(pay_fee(post, "2026-09", 50_000))
   _ = added(pay_fee(echo, "2026-09", 30_000))
   expect json.decode<Totals>(settle("2026-09", 1000, [2]).body) == september_totals()
-  September { ann: coop.ann, bob: coop.bo, coop, post, echo }
+  September { ann: coop.ann, bob: coop.bob, coop, post, echo }
 }
 
 fn september_totals() -> Totals {

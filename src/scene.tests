@@ -84,14 +84,14 @@ pub fn add_person(name: Str, role: Role) -> Person {
 }
 
 // An editor, and two photographers who are both assigned to the derby. Only Ann covers the final.
-pub data Coop { editor: TestClient, ann: Person, bo: Person, derby: Int, final: Int }
+pub data Coop { editor: TestClient, ann: Person, bob: Person, derby: Int, final: Int }
 
 pub fn add_coop(played_on: Str = match_day) -> Coop {
   editor = add_person("eve", :editor).api
-  (ann, bo) = (add_person("ann", :photographer), add_person("bo", :photographer))
-  derby = add_match(editor, "Derby", [ann.id, bo.id], played_on)
+  (ann, bob) = (add_person("ann", :photographer), add_person("bob", :photographer))
+  derby = add_match(editor, "Derby", [ann.id, bob.id], played_on)
   final = add_match(editor, "Final", [ann.id], played_on)
-  Coop { editor, ann, bo, derby, final }
+  Coop { editor, ann, bob, derby, final }
 }
 
 pub fn add_match(editor: TestClient, name: Str, team: [Int], played_on: Str = match_day) -> Int {
@@ -122,7 +122,7 @@ pub data Season { coop: Coop, ann: Person, bob: Person, post: Person }
 pub fn begin_season() -> Season {
   coop = add_coop()
   for match_id in [1, 1, 2] { _ = coop.add_picture(match_id, coop.ann) }
-  Season { ann: coop.ann, bob: coop.bo, coop, post: add_person("post", :client) }
+  Season { ann: coop.ann, bob: coop.bob, coop, post: add_person("post", :client) }
 }
 
 // Each member is a photographer's id and their shares.

@@ -14,16 +14,16 @@ test "a fee goes to the pictures that its own client used in its own month" {
     coop = add_coop()
     (post, echo, idle) =
       (add_person("post", :client), add_person("echo", :client), add_person("idle", :client))
-    (anns, bos) = (coop.add_picture(coop.derby, coop.ann), coop.add_picture(coop.derby, coop.bo))
+    (anns, bobs) = (coop.add_picture(coop.derby, coop.ann), coop.add_picture(coop.derby, coop.bob))
     for kind in ["front_page", "web_article"] { _ = added(report(post, anns, kind)) }
-    _ = added(report(post, bos, "inside_page"))
-    _ = added(report(echo, bos, "web_thumbnail"))
+    _ = added(report(post, bobs, "inside_page"))
+    _ = added(report(echo, bobs, "web_thumbnail"))
     _ = added(report(idle, anns, "front_page", "2027-02-01"))
     fees = [post, echo, idle].map(client => added(pay_fee(client, "2027-01", 3000)))
 
     settled = settle("2027-01", unused_fees: [fees[2]])
     expect settled.int_at("receipts_cents") == 9000 and settled.int_at("unused_cents") == 3000
-    expect payouts("2027-01") == [(coop.ann.id, 0, 2400), (coop.bo.id, 0, 3600)]
+    expect payouts("2027-01") == [(coop.ann.id, 0, 2400), (coop.bob.id, 0, 3600)]
     expect treasurer().get("/settlements").json_at("items.0") == settled.body
   })
 }
@@ -51,20 +51,21 @@ test "a fee of one cent goes to the lower id in a tie, and whoever got 0 has no 
 test "a sale goes whole to its picture, whatever else its buyer used" {
   with_server(() => {
     (coop, club) = (add_coop(), add_person("club", :client))
-    (anns, bos) = (coop.add_picture(coop.derby, coop.ann), coop.add_picture(coop.derby, coop.bo))
+    (anns, bobs) = (coop.add_picture(coop.derby, coop.ann), coop.add_picture(coop.derby, coop.bob))
     _ = added(report(club, anns, "front_page"))
-    _ = added(buy(club, bos, "2027-01", 1000))
+    _ = added(buy(club, bobs, "2027-01", 1000))
     expect settle("2027-01", 1500).int_at("commission_cents") == 150
-    expect payouts("2027-01") == [(coop.bo.id, 0, 850)]
+    expect payouts("2027-01") == [(coop.bob.id, 0, 850)]
   })
 }
 
 test "an advance is recovered over the months, from its own match's pooled earnings" {
   with_server(() => {
     (coop, club) = (add_coop(), add_person("club", :client))
-    (ann, bo) = (coop.ann.id, coop.bo.id)
-    (derby, final) = (coop.add_picture(coop.derby, coop.bo), coop.add_picture(coop.final, coop.ann))
-    expect coop.set_pool(coop.derby, [(ann, 1), (bo, 3)]).status() == 204
+    (ann, bob) = (coop.ann.id, coop.bob.id)
+    (derby, final) =
+      (coop.add_picture(coop.derby, coop.bob), coop.add_picture(coop.final, coop.ann))
+    expect coop.set_pool(coop.derby, [(ann, 1), (bob, 3)]).status() == 204
     for cents in [300, 100] { _ = added(advance(coop.derby, coop.ann, cents)) }
     for month in ["2026-11", "2026-12", "2027-01"] {
       _ = added(buy(club, derby, month, 1000))
@@ -72,9 +73,9 @@ test "an advance is recovered over the months, from its own match's pooled earni
       expect settle(month).status() == 201
     }
 
-    expect payouts("2026-11") == [(ann, 250, 5000), (bo, 0, 750)]
-    expect payouts("2026-12") == [(ann, 150, 5100), (bo, 0, 750)]
-    expect payouts("2027-01") == [(ann, 0, 5250), (bo, 0, 750)]
+    expect payouts("2026-11") == [(ann, 250, 5000), (bob, 0, 750)]
+    expect payouts("2026-12") == [(ann, 150, 5100), (bob, 0, 750)]
+    expect payouts("2027-01") == [(ann, 0, 5250), (bob, 0, 750)]
   })
 }
 
@@ -82,14 +83,14 @@ test "a late fee is divided by its own month's uses, and an early one waits" {
   with_server(() => {
     (coop, post) = (add_coop(), add_person("post", :client))
     _ = added(report(post, coop.add_picture(coop.derby, coop.ann), "front_page", "2026-12-31"))
-    _ = added(report(post, coop.add_picture(coop.derby, coop.bo), "front_page", "2027-01-01"))
+    _ = added(report(post, coop.add_picture(coop.derby, coop.bob), "front_page", "2027-01-01"))
     _ = added(pay_fee(post, "2027-01", 700))
     _ = added(pay_fee(post, "2027-02", 10))
     expect settle("2026-12").int_at("receipts_cents") == 0
 
     _ = added(pay_fee(post, "2026-12", 500))
     expect settle("2027-01").int_at("receipts_cents") == 1200
-    expect payouts("2027-01") == [(coop.ann.id, 0, 500), (coop.bo.id, 0, 700)]
+    expect payouts("2027-01") == [(coop.ann.id, 0, 500), (coop.bob.id, 0, 700)]
     receipts = post.api.get("/receipts")
     expect receipts.json_at("items.1.settled_in") == "null"
     expect receipts.text_at("items.2.settled_in") == "2027-01"
@@ -272,18 +273,18 @@ test "a picture that's removed during a settlement is paid for, though its photo
 test "a settlement sees all or none of a correction that races it" {
   with_server(() => {
     (coop, club) = (add_coop(), add_person("club", :client))
-    (ann, bo, picture) = (coop.ann.id, coop.bo.id, coop.add_picture(coop.derby, coop.ann))
+    (ann, bob, picture) = (coop.ann.id, coop.bob.id, coop.add_picture(coop.derby, coop.ann))
     _ = added(buy(club, picture, "2027-01", 1000))
     correction = each("credit", "pool", "advance")
     (settled, corrected) = race_settlement(() => match correction {
-      "credit" => coop.editor.put("/pictures/{picture}", scene.picture_json(coop.derby, bo))
-      "pool" => coop.set_pool(coop.derby, [(ann, 1), (bo, 3)])
+      "credit" => coop.editor.put("/pictures/{picture}", scene.picture_json(coop.derby, bob))
+      "pool" => coop.set_pool(coop.derby, [(ann, 1), (bob, 3)])
       else => advance(coop.derby, coop.ann, 300)
     })
 
     with_correction: List<(Int, Int, Int)> = match correction {
-      "credit" => [(bo, 0, 1000)]
-      "pool" => [(ann, 0, 250), (bo, 0, 750)]
+      "credit" => [(bob, 0, 1000)]
+      "pool" => [(ann, 0, 250), (bob, 0, 750)]
       else => [(ann, 300, 700)]
     }
 

@@ -8,11 +8,11 @@ import ./shown
 
 with scenarios, Keys, keys.KeyChecks = scene.fake_keys()
 
-// Ann took picture 1 at the derby, which she pools with Bo, and picture 2 at the final.
+// Ann took picture 1 at the derby, which she pools with Bob, and picture 2 at the final.
 fn settle_january(coop: Coop) {
   post = add_person("post", :client)
   (derby, final) = (coop.add_picture(coop.derby, coop.ann), coop.add_picture(coop.final, coop.ann))
-  expect coop.set_pool(coop.derby, [(coop.ann.id, 2), (coop.bo.id, 1)]).status() == 204
+  expect coop.set_pool(coop.derby, [(coop.ann.id, 2), (coop.bob.id, 1)]).status() == 204
   _ = added(advance(coop.derby, coop.ann, 5000))
   _ = added(report(post, derby, "front_page"))
   _ = added(report(post, final, "web_thumbnail"))
@@ -35,7 +35,7 @@ test "a statement shows how each match's and picture's earnings became the payou
         + `"pictures":[{"picture_id":1,"caption":"A goal","earned_cents":3000}]}`
     expect statement.int_at("matches.1.pictures.0.earned_cents") == 100
 
-    teammates = coop.bo.api.get("/photographers/{coop.bo.id}/statements/2027-01")
+    teammates = coop.bob.api.get("/photographers/{coop.bob.id}/statements/2027-01")
     expect teammates.int_at("matches.0.from_pool_cents") == 900
     expect teammates.json_at("matches.0.pictures") == "[]"
   })
@@ -54,7 +54,7 @@ test "only its photographer and the treasurer see a statement" {
       expect viewer.get("{path}/2027-02").status() == 404
     }
 
-    for viewer in [coop.bo.api, coop.editor] {
+    for viewer in [coop.bob.api, coop.editor] {
       expect viewer.get(path).json_at("items") == "[]"
       expect viewer.get("{path}/2027-01").status() == 404
     }
@@ -67,7 +67,7 @@ test "a later credit, agreement or advance leaves a statement as it was" {
     settle_january(coop)
     path = "/photographers/{coop.ann.id}/statements/2027-01"
     before = coop.ann.api.get(path).body
-    expect coop.editor.put("/pictures/2", picture_json(coop.derby, coop.bo.id)).status() == 204
+    expect coop.editor.put("/pictures/2", picture_json(coop.derby, coop.bob.id)).status() == 204
     expect coop.editor.delete("/matches/{coop.derby}/pool").status() == 204
     _ = added(advance(coop.final, coop.ann, 5000))
     expect coop.ann.api.get(path).body == before
