@@ -3,21 +3,16 @@ import json { Json }
 import keys
 import tasks
 import server/scenarios { Reply, TestClient, anonymous, kill, start, wait }
+import ./credits { ann_at_derby, bob_at_derby }
 import ./scene {
-  Coop, Person, add_person, added, buy, pay_fee, payouts, picture_json, reopen, report, settle,
-  treasurer, with_server,
+  Coop, Person, Season, add_person, added, begin_season, buy, pay_fee, payouts, picture_json,
+  reopen, report, settle, treasurer, with_server,
 }
 
 with scenarios, Keys, keys.KeyChecks = scene.fake_keys()
 
-data Night { coop: Coop, ann: Person, bob: Person, post: Person }
-
 // Pictures 1 and 2 are Ann's and picture 3 is Bob's, all at match 1.
-fn match_night() -> Night {
-  coop = scene.add_coop()
-  for by in [coop.ann, coop.ann, coop.bob] { _ = coop.add_picture(1, by) }
-  Night { ann: coop.ann, bob: coop.bob, coop, post: add_person("post", :client) }
-}
+fn cover_derby() -> Season { begin_season([ann_at_derby, ann_at_derby, bob_at_derby]) }
 
 fn remove(coop: Coop, id: Int) -> Int { coop.editor.delete("/pictures/{id}").status() }
 
@@ -41,7 +36,7 @@ fn statement(of: Person, month: Str) -> Reply {
 
 test "a removed duplicate is in nobody's list, and can't be shown or removed again" {
   with_server(() => {
-    Night { coop, ann, post, .. } = match_night()
+    Season { coop, ann, post, .. } = cover_derby()
     expect remove(coop, 2) == 204
     if each(false, true) {
       expect coop.editor.put("/pictures/2", picture_json(1, ann.id, "A save")).status() == 204
@@ -59,7 +54,7 @@ test "a removed duplicate is in nobody's list, and can't be shown or removed aga
 
 test "a removed picture's credit can be corrected, and a rework moves its money" {
   with_server(() => {
-    scene.Season { coop, ann, bob, post } = scene.begin_season()
+    Season { coop, ann, bob, post, .. } = begin_season()
     _ = added(buy(post, 1, "2026-09", 50_000))
     expect settle("2026-09", 1000).status() == 201 and remove(coop, 1) == 204
     refused = coop.editor.put("/pictures/1", picture_json(2, bob.id))
@@ -81,7 +76,7 @@ test "a removed picture's credit can be corrected, and a rework moves its money"
 
 test "only an editor may remove a picture" {
   with_server(() => {
-    Night { coop, ann, post, .. } = match_night()
+    Season { coop, ann, post, .. } = cover_derby()
     for other in [treasurer(), ann.api, post.api] {
       expect other.delete("/pictures/2").status() == 403
     }
@@ -94,7 +89,7 @@ test "only an editor may remove a picture" {
 
 test "the month goes on without a removed picture" {
   with_server(() => {
-    Night { coop, ann, bob, post } = match_night()
+    Season { coop, ann, bob, post, .. } = cover_derby()
     expect remove(coop, 2) == 204
     expect is_unknown(report(post, 2, "front_page", "2026-09-06"))
     expect is_unknown(buy(post, 2, "2026-09", 10_000))
@@ -111,7 +106,7 @@ test "the month goes on without a removed picture" {
 
 test "a photographer can be unassigned once all of their pictures there are removed" {
   with_server(() => {
-    Night { coop, ann, .. } = match_night()
+    Season { coop, ann, .. } = cover_derby()
     assignments = coop.editor.get("/assignments").body
     expect remove(coop, 1) == 204
     expect coop.editor.delete(assignment(ann)).status() == 409
@@ -125,7 +120,7 @@ test "a photographer can be unassigned once all of their pictures there are remo
 
 test "a photographer whose only picture is removed stays in the pool, and gets their share" {
   with_server(() => {
-    Night { coop, ann, bob, post } = match_night()
+    Season { coop, ann, bob, post, .. } = cover_derby()
     expect coop.set_pool(1, [(ann.id, 1), (bob.id, 1)]).status() == 204
     agreement = coop.editor.get("/matches/1/pool").body
     expect remove(coop, 3) == 204
@@ -140,7 +135,7 @@ test "a photographer whose only picture is removed stays in the pool, and gets t
 
 test "a removal doesn't upset paging, outlasts a restart, and frees no id" {
   with_server(() => {
-    Night { coop, ann, .. } = match_night()
+    Season { coop, ann, .. } = cover_derby()
     expect listed(coop.editor, "?limit=2") == [1, 2]
     next = coop.editor.get("/pictures?limit=2").text_at("next")
     expect remove(coop, 2) == 204
@@ -166,7 +161,7 @@ fn pay_for_september(post: Person) {
 
 test "a removed picture is paid for the uses and sales that it already had, and gets no more" {
   with_server(() => {
-    Night { coop, ann, bob, post } = match_night()
+    Season { coop, ann, bob, post, .. } = cover_derby()
     pay_for_september(post)
     expect remove(coop, 2) == 204
     expect is_unknown(report(post, 2, "front_page", "2026-09-07"))
@@ -181,7 +176,7 @@ test "a removed picture is paid for the uses and sales that it already had, and 
 
 test "an unassigned photographer's removed picture still repays their advance, and is reworked" {
   with_server(() => {
-    Night { coop, ann, bob, post } = match_night()
+    Season { coop, ann, bob, post, .. } = cover_derby()
     pay_for_september(post)
     _ = added(scene.advance(1, ann, 2000))
     expect remove(coop, 1) == 204 and remove(coop, 2) == 204
@@ -198,7 +193,7 @@ test "an unassigned photographer's removed picture still repays their advance, a
 
 test "a removed picture is settled even if nobody is left on its match's team" {
   with_server(() => {
-    Night { coop, ann, bob, post } = match_night()
+    Season { coop, ann, bob, post, .. } = cover_derby()
     pay_for_september(post)
     for id in 1..=3 { expect remove(coop, id) == 204 }
     for member in [ann, bob] {
@@ -212,7 +207,7 @@ test "a removed picture is settled even if nobody is left on its match's team" {
 
 test "a removed picture's use can still be withdrawn, and its sale removed" {
   with_server(() => {
-    Night { coop, bob, post, .. } = match_night()
+    Season { coop, bob, post, .. } = cover_derby()
     pay_for_september(post)
     expect remove(coop, 2) == 204
     expect post.api.delete("/uses/1").status() == 204
@@ -224,7 +219,7 @@ test "a removed picture's use can still be withdrawn, and its sale removed" {
 
 test "removing a settled picture changes no statement, and reworking its month moves no money" {
   with_server(() => {
-    Night { coop, ann, post, .. } = match_night()
+    Season { coop, ann, post, .. } = cover_derby()
     pay_for_september(post)
     expect settle("2026-09", 1000).status() == 201
     before = statement(ann, "2026-09").body
@@ -265,7 +260,7 @@ fn race(one: concurrent fn() -> Reply, other: concurrent fn() -> Reply) -> (Repl
 
 test "a use or a sale that races a removal is either refused, or saved before it and paid for" {
   with_server(() => {
-    Night { coop, ann, post, .. } = match_night()
+    Season { coop, ann, post, .. } = cover_derby()
     is_sale = each(true, false)
     rows = if is_sale { "/receipts" } else { "/uses" }
     (accepted, after_removal) = race(
@@ -290,7 +285,7 @@ test "a use or a sale that races a removal is either refused, or saved before it
 
 test "a correction that races a removal doesn't bring the picture back" {
   with_server(() => {
-    Night { coop, bob, .. } = match_night()
+    Season { coop, bob, .. } = cover_derby()
     (corrected, removed) = race(
       () => coop.editor.put("/pictures/2", picture_json(1, bob.id)),
       () => coop.editor.delete("/pictures/2"),
@@ -302,7 +297,7 @@ test "a correction that races a removal doesn't bring the picture back" {
 
 test "of two removals at once, one gets 404" {
   with_server(() => {
-    coop = match_night().coop
+    coop = cover_derby().coop
     statuses = simulate(only: [], () => tasks.map_index(2, _ => remove(coop, 2)))
     expect statuses.sorted() == [204, 404]
   })
@@ -310,7 +305,7 @@ test "of two removals at once, one gets 404" {
 
 test "a removal that was answered is kept, whatever fails while it's made" {
   with_server(() => {
-    coop = match_night().coop
+    coop = cover_derby().coop
     first = simulate(() => coop.editor.delete("/pictures/2"))
     again = remove(coop, 2)
     expect again == 404 or (again == 204 and first.end is not :status(204))

@@ -3,30 +3,26 @@ import json { Json }
 import keys
 import tasks
 import server/scenarios { Reply, wait }
+import ./credits { ann_at_derby, ann_at_final, bob_at_derby }
 import ./scene {
-  Coop, Person, add_coop, add_person, added, advance, buy, pay_fee, picture_json, reopen, report,
+  Season, add_person, added, advance, begin_season, buy, pay_fee, picture_json, reopen, report,
   settle, treasurer, with_server,
 }
 import ./shown { AtMatch, Totals, earned, matches, paid, statement }
 
 with scenarios, Keys, keys.KeyChecks = scene.fake_keys()
 
-data September { coop: Coop, ann: Person, bob: Person, post: Person, echo: Person }
-
 // Picture 1 is Ann's and picture 2 is Bob's, both at match 1, and picture 3 is Ann's at match 2.
 // Receipt 1 is the Post's, which paid for use 1. Receipt 2 is the Echo's, which used nothing.
-fn settle_september() -> September {
-  (coop, post, echo) = (add_coop(), add_person("post", :client), add_person("echo", :client))
-  for (match_id, by) in [(1, coop.ann), (1, coop.bob), (2, coop.ann)] {
-    _ = coop.add_picture(match_id, by)
-  }
-
-  _ = added(advance(1, coop.ann, 12_000))
+fn settle_september() -> Season {
+  season = begin_season([ann_at_derby, bob_at_derby, ann_at_final])
+  Season { ann, post, echo, .. } = season
+  _ = added(advance(1, ann, 12_000))
   _ = added(report(post, 1, "front_page", "2026-09-06"))
   _ = added(pay_fee(post, "2026-09", 50_000))
   _ = added(pay_fee(echo, "2026-09", 30_000))
   expect json.decode<Totals>(settle("2026-09", 1000, [2]).body) == september_totals()
-  September { ann: coop.ann, bob: coop.bob, coop, post, echo }
+  season
 }
 
 fn september_totals() -> Totals {
@@ -76,7 +72,7 @@ fn advance_undone() -> Totals {
 
 test "a wrong credit is put right, and the overpayment is withheld from another match" {
   with_server(() => {
-    September { coop, ann, bob, post, .. } = settle_september()
+    Season { coop, ann, bob, post, .. } = settle_september()
     (old_list, old_statement) = (treasurer().get("/settlements"), statement(ann, "2026-09").body)
     expect coop.editor.put("/pictures/1", picture_json(1, bob.id)).status() == 204
     expect coop.editor.delete("/matches/1/photographers/{ann.id}").status() == 204
@@ -122,7 +118,7 @@ fn back_page(picture_id: Int, sign: Int) -> AtMatch {
 
 test "a forgotten use is paid for, and a month can be reworked again" {
   with_server(() => {
-    September { ann, bob, post, .. } = settle_september()
+    Season { ann, bob, post, .. } = settle_september()
     expect report(post, 2, "back_page", "2026-09-07").status() == 409
     expect reopen("2026-09").status() == 204
     forgotten = added(report(post, 2, "back_page", "2026-09-07"))
@@ -169,7 +165,7 @@ test "a forgotten use is paid for, and a month can be reworked again" {
 
 test "a fee that wasn't unused after all comes back from the cooperative, for good" {
   with_server(() => {
-    September { ann, bob, echo, .. } = settle_september()
+    Season { ann, bob, echo, .. } = settle_september()
     expect reopen("2026-09").status() == 204
     first = added(report(echo, 2, "web_article", "2026-09-07"))
     expect echo.api.delete("/uses/{first}").status() == 204
@@ -205,8 +201,7 @@ test "a reopened month's receipts stay settled" {
 
 test "a late fee's uses open with the month that it was settled in, and are paid at its rate" {
   with_server(() => {
-    September { bob, .. } = settle_september()
-    mail = add_person("mail", :client)
+    Season { bob, mail, .. } = settle_september()
     _ = added(report(mail, 3, "web_thumbnail", "2026-09-06"))
     _ = added(pay_fee(mail, "2026-09", 1000))
     expect settle_later("2026-10").receipts_cents == 1000
@@ -222,7 +217,7 @@ test "a late fee's uses open with the month that it was settled in, and are paid
 
 test "a missed pool is shared out, and no picture's earnings change" {
   with_server(() => {
-    September { coop, ann, bob, .. } = settle_september()
+    Season { coop, ann, bob, .. } = settle_september()
     expect coop.set_pool(1, [(ann.id, 1), (bob.id, 4)]).status() == 204
     expect reopen("2026-09").status() == 204
     expect settle_later("2026-10")
@@ -246,7 +241,7 @@ test "a missed pool is shared out, and no picture's earnings change" {
 
 test "a picture's money moves to the right match only once the treasurer reopens its month" {
   with_server(() => {
-    September { coop, ann, post, .. } = settle_september()
+    Season { coop, ann, post, .. } = settle_september()
     expect coop.editor.put("/pictures/1", picture_json(2, ann.id)).status() == 204
     expect reopen("2026-08").status() == 404
     for caller in [coop.editor, ann.api, post.api] {
@@ -299,7 +294,7 @@ fn race_october(other: concurrent fn() -> Reply) -> (Totals, Reply) {
 
 test "a use that's reported during a rework is either paid for or refused" {
   with_server(() => {
-    September { echo, .. } = settle_september()
+    Season { echo, .. } = settle_september()
     expect reopen("2026-09").status() == 204
     (october, reported) = race_october(() => report(echo, 2, "web_article", "2026-09-07"))
     expect (reported.status(), october.payout_cents) is (201, 27_000) | (409, 0)
@@ -308,7 +303,7 @@ test "a use that's reported during a rework is either paid for or refused" {
 
 test "a use that's withdrawn during a rework is either paid for or gone" {
   with_server(() => {
-    September { echo, .. } = settle_september()
+    Season { echo, .. } = settle_september()
     expect reopen("2026-09").status() == 204
     use = added(report(echo, 2, "web_article", "2026-09-07"))
     (october, withdrawn) = race_october(() => echo.api.delete("/uses/{use}"))
@@ -318,7 +313,7 @@ test "a use that's withdrawn during a rework is either paid for or gone" {
 
 test "a month that's reopened during a settlement is reworked once, then or next time" {
   with_server(() => {
-    September { coop, bob, .. } = settle_september()
+    Season { coop, bob, .. } = settle_september()
     expect coop.editor.put("/pictures/1", picture_json(1, bob.id)).status() == 204
     (october, reopened) = race_october(() => reopen("2026-09"))
     expect reopened.status() == 204
@@ -329,7 +324,7 @@ test "a month that's reopened during a settlement is reworked once, then or next
 
 test "two withdrawals at once leave a divided fee with one use" {
   with_server(() => {
-    September { post, .. } = settle_september()
+    Season { post, .. } = settle_september()
     expect reopen("2026-09").status() == 204
     uses = [1, added(report(post, 2, "back_page", "2026-09-07"))]
     replies = simulate(only: [], () => tasks.map(uses, id => post.api.delete("/uses/{id}")))
@@ -340,7 +335,7 @@ test "two withdrawals at once leave a divided fee with one use" {
 
 test "two settlements at once rework a month once" {
   with_server(() => {
-    September { coop, bob, .. } = settle_september()
+    Season { coop, bob, .. } = settle_september()
     expect coop.editor.put("/pictures/1", picture_json(1, bob.id)).status() == 204
     expect reopen("2026-09").status() == 204
     replies = simulate(only: [], () => tasks.map_index(2, at => settle(["2026-10", "2026-11"][at])))
@@ -353,7 +348,7 @@ test "two settlements at once rework a month once" {
 
 test "a rework is saved whole and once, whatever fails while it's made" {
   with_server(() => {
-    September { coop, ann, bob, .. } = settle_september()
+    Season { coop, ann, bob, .. } = settle_september()
     expect coop.editor.put("/pictures/1", picture_json(1, bob.id)).status() == 204
     expect reopen("2026-09").status() == 204
     first = simulate(() => settle("2026-10", 2000))

@@ -8,8 +8,10 @@ import server/db { Schema }
 import server/scenarios { Reply, TestClient, as_user }
 import server/test_db
 import ./access { Role }
+import ./credits { ann_at_derby, ann_at_final }
 import ./database
 import ./database/table_steps
+import ./division { Credit }
 import ./main
 
 const admin_token: Str = "the admin's token for tests"
@@ -116,13 +118,19 @@ pub fn Coop.add_picture(self, match_id: Int, by: Person) -> Int {
   added(@editor.post("/pictures", picture_json(match_id, by.id)))
 }
 
-pub data Season { coop: Coop, ann: Person, bob: Person, post: Person }
+// The cooperative, and three clients.
+pub data Season { coop: Coop, ann: Person, bob: Person, post: Person, echo: Person, mail: Person }
 
-// Pictures 1 and 2 are Ann's at match 1, and picture 3 is hers at match 2.
-pub fn begin_season() -> Season {
+// `pictures` has the credit of each picture, starting with picture 1.
+pub fn begin_season(pictures: [Credit] = [ann_at_derby, ann_at_derby, ann_at_final]) -> Season {
   coop = add_coop()
-  for match_id in [1, 1, 2] { _ = coop.add_picture(match_id, coop.ann) }
-  Season { ann: coop.ann, bob: coop.bob, coop, post: add_person("post", :client) }
+  for credit in pictures {
+    _ = added(coop.editor.post("/pictures", picture_json(credit.match_id, credit.photographer_id)))
+  }
+
+  (post, echo, mail) =
+    (add_person("post", :client), add_person("echo", :client), add_person("mail", :client))
+  Season { ann: coop.ann, bob: coop.bob, coop, post, echo, mail }
 }
 
 // Each member is a photographer's id and their shares.

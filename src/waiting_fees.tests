@@ -5,25 +5,21 @@ import sql
 import server/scenarios { Reply, TestClient }
 import ./database/table_steps
 import ./scene {
-  Person, add_coop, add_person, added, buy, pay_fee, payouts, report, settle, treasurer,
-  with_server,
+  Season, added, begin_season, buy, pay_fee, payouts, report, settle, treasurer, with_server,
 }
 
 with scenarios, Keys, keys.KeyChecks = scene.fake_keys()
 
-data September { ann: Person, post: Person, echo: Person, mail: Person }
-
 // Receipts 1 to 3 are the fees of the Post, the Echo and the Mail. Only the Post has reported: use
 // 1, of Ann's picture 1.
-fn record_september() -> September {
-  coop = add_coop()
-  (post, echo, mail) =
-    (add_person("post", :client), add_person("echo", :client), add_person("mail", :client))
-  _ = added(report(post, coop.add_picture(coop.derby, coop.ann), "front_page", "2026-09-06"))
+fn record_september() -> Season {
+  season = begin_season()
+  Season { post, echo, mail, .. } = season
+  _ = added(report(post, 1, "front_page", "2026-09-06"))
   _ = added(pay_fee(post, "2026-09", 50_000))
   _ = added(pay_fee(echo, "2026-09", 30_000))
   _ = added(pay_fee(mail, "2026-09", 7000))
-  September { ann: coop.ann, post, echo, mail }
+  season
 }
 
 data Totals is Json {
@@ -47,7 +43,7 @@ fn receipt_ids(viewer: TestClient, query: Str) -> List<Int> {
 
 test "the treasurer is shown every waiting fee, and a client its own" {
   with_server(() => {
-    September { ann, post, echo, mail } = record_september()
+    Season { ann, post, echo, mail, .. } = record_september()
     expect receipt_ids(treasurer(), "waiting=true") == [2, 3]
     expect receipt_ids(treasurer(), "waiting=false") == [1]
     expect receipt_ids(echo.api, "waiting=true") == [2]
@@ -66,7 +62,7 @@ test "the treasurer is shown every waiting fee, and a client its own" {
 
 test "a paper that reports after its month is settled still pays its photographer" {
   with_server(() => {
-    September { ann, echo, .. } = record_september()
+    Season { ann, echo, .. } = record_september()
     september = settle("2026-09", 1000)
     expect totals(september) == Totals {
       receipts_cents: 50_000,
@@ -96,7 +92,7 @@ test "a paper that reports after its month is settled still pays its photographe
 
 test "the treasurer gives the cooperative a waiting fee by naming it, and can name only fees that are due" {
   with_server(() => {
-    September { post, echo, mail, .. } = record_september()
+    Season { post, echo, mail, .. } = record_september()
     expect settle("2026-09", 1000).status() == 201
     _ = added(report(echo, 1, "web_article", "2026-09-07"))
     expect settle("2026-10", 1000).status() == 201
@@ -138,7 +134,7 @@ test "a fee that's named as unused goes to its pictures if it has a use" {
 
 test "a withdrawn use or another month's doesn't end the wait, and a waiting fee can be removed" {
   with_server(() => {
-    September { post, echo, .. } = record_september()
+    Season { post, echo, .. } = record_september()
     expect post.api.delete("/uses/1").status() == 204
     _ = added(report(echo, 1, "web_article", "2026-10-01"))
     expect totals(settle("2026-09", 1000)) == Totals { waiting_cents: 87_000 }
