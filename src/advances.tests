@@ -1,6 +1,7 @@
 import keys
 import server/scenarios
 import ./scene { add_coop, added, advance, advance_json, treasurer, with_new_key, with_server }
+import ./shown { payouts }
 
 with scenarios, Keys, keys.KeyChecks = scene.fake_keys()
 
@@ -50,7 +51,7 @@ test "an unassigned photographer keeps their statement and their debt, and repay
     id = added(advance(coop.derby, coop.bob, 1000))
     _ = added(scene.buy(club, picture, "2026-11", 300))
     expect scene.settle("2026-11").status() == 201
-    statement = coop.bob.api.get("/photographers/{bob}/statements/2026-11").body
+    statement = shown.statement(coop.bob, "2026-11").body
 
     assignment = "/matches/{coop.derby}/photographers/{bob}"
     by_ann = scene.picture_json(coop.derby, coop.ann.id)
@@ -58,20 +59,20 @@ test "an unassigned photographer keeps their statement and their debt, and repay
     expect coop.editor.delete(assignment).status() == 204
     _ = added(scene.buy(club, picture, "2026-12", 5000))
     expect scene.settle("2026-12").status() == 201
-    expect scene.payouts("2026-12") == [(coop.ann.id, 0, 5000)]
-    expect coop.bob.api.get("/photographers/{bob}/statements/2026-11").body == statement
+    expect payouts("2026-12") == [(coop.ann.id, 0, 5000)]
+    expect shown.statement(coop.bob, "2026-11").body == statement
     expect treasurer().get("/coverage").int_at("items.0.still_owed_cents") == 700
 
     expect coop.editor.put(assignment, "").status() == 204
     _ = added(scene.buy(club, coop.add_picture(coop.derby, coop.bob), "2027-01", 900))
     expect scene.settle("2027-01").status() == 201
-    expect scene.payouts("2027-01") == [(bob, 700, 200)]
+    expect payouts("2027-01") == [(bob, 700, 200)]
 
     // He leaves again, and is still given back what a removed advance had taken.
     for path in ["/pictures/2", assignment] { expect coop.editor.delete(path).status() == 204 }
     expect treasurer().delete("/advances/{id}").status() == 204
     scenarios.wait(3h)
     expect scene.settle("2027-02").status() == 201
-    expect scene.payouts("2027-02") == [(bob, -1000, 1000)]
+    expect payouts("2027-02") == [(bob, -1000, 1000)]
   })
 }

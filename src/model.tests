@@ -4,6 +4,7 @@ import json { Json }
 import keys
 import server/scenarios { TestClient }
 import ./scene { Coop, Person, add_coop, add_person, added, treasurer, with_server }
+import ./shown { Earned, listed, listed_ids }
 
 with scenarios, Keys, keys.KeyChecks = scene.fake_keys()
 
@@ -342,7 +343,7 @@ fn Settled.seats_of(self, photographer: Int) -> List<Int> {
   [photographer, photographer + 3].filter(seat => @seats[seat].is_listed)
 }
 
-data Totals is Json {
+data StatementSums is Json {
   recovered_cents: Int,
   payout_cents: Int,
   to_pay_cents: Int,
@@ -350,7 +351,7 @@ data Totals is Json {
 }
 
 // A photographer's totals in a month that has been settled.
-fn Books.totals_of(self, photographer: Int, month: Int) -> Totals {
+fn Books.totals_of(self, photographer: Int, month: Int) -> StatementSums {
   var overpaid_cents = 0
   for settled in @settled {
     (cup, league) = (settled.seats[photographer].sums, settled.seats[photographer + 3].sums)
@@ -359,7 +360,7 @@ fn Books.totals_of(self, photographer: Int, month: Int) -> Totals {
     overpaid_cents = max(overpaid_cents - payout_cents, 0)
     if settled.month == month {
       recovered_cents = cup.recovered_cents + league.recovered_cents
-      return Totals { recovered_cents, payout_cents, to_pay_cents, overpaid_cents }
+      return StatementSums { recovered_cents, payout_cents, to_pay_cents, overpaid_cents }
     }
   }
 
@@ -518,9 +519,8 @@ fn World.act(self, edit books: Books, action: Action) {
 
 // ## What each person is shown
 
-data ShownRow is Json { id: Int }
-data ShownSummary is Json { month: Text, totals: format.Flat<Totals> }
-data ShownPayout is Json { photographer_id: Int, totals: format.Flat<Totals> }
+data ShownSummary is Json { month: Text, totals: format.Flat<StatementSums> }
+data ShownPayout is Json { photographer_id: Int, totals: format.Flat<StatementSums> }
 
 data ShownLine is Json {
   match_id: Int,
@@ -529,7 +529,6 @@ data ShownLine is Json {
   still_owed_cents: Int,
 }
 
-data ShownPicture is Json { picture_id: Int, earned_cents: Int }
 data ShownCredit is Json { id: Int, match_id: Int, photographer_id: Int }
 data ShownMember is Json { photographer_id: Int, shares: Int = 0 }
 data ShownPart is Json { picture_id: Int, weight: Int, cents: Int }
@@ -542,14 +541,6 @@ data ShownTotals is Json {
 }
 
 data ShownReceipt is Json { id: Int, cents: Int, settled_in: Text? }
-
-fn listed<T: Json + Owned>(viewer: TestClient, path: Str) -> List<T> {
-  json.decode<List<T>>(viewer.get(path).json_at("items"))
-}
-
-fn listed_ids(viewer: TestClient, path: Str) -> List<Int> {
-  listed<ShownRow>(viewer, path).map(row => row.id)
-}
 
 fn check_settlements(books: Books) {
   expect listed<ShownTotals>(treasurer(), "/settlements") == books.settled.map(settled => {
@@ -589,12 +580,12 @@ fn World.check_photographer(self, books: Books, photographer: Int) {
 
     totals = books.totals_of(photographer, settled.month)
     summaries.push(ShownSummary { month, totals: format.Flat(totals) })
-    expect json.decode<Totals>(statement.body) == totals
+    expect json.decode<StatementSums>(statement.body) == totals
     expect statement.int_at("matches.size") == seats.size
     for at, seat in seats {
       expect statement.int_at("matches.{at}.match_id") == @matches[match_of(seat)]
       expect json.decode<Sums>(statement.json_at("matches.{at}")) == settled.seats[seat].sums
-      expect json.decode<List<ShownPicture>>(statement.json_at("matches.{at}.pictures"))
+      expect json.decode<List<Earned>>(statement.json_at("matches.{at}.pictures"))
         == @by_picture(settled.seats[seat].pictures)
     }
   }
@@ -602,12 +593,10 @@ fn World.check_photographer(self, books: Books, photographer: Int) {
   expect listed<ShownSummary>(api, "/photographers/{id}/statements") == summaries
 }
 
-fn World.by_picture(self, earned: [Int?]) -> List<ShownPicture> {
-  var shown = List<ShownPicture>()
+fn World.by_picture(self, earned: [Int?]) -> List<Earned> {
+  var shown = List<Earned>()
   for picture, picture_id in @pictures {
-    if earned[picture] is some(earned_cents) {
-      shown.push(ShownPicture { picture_id, earned_cents })
-    }
+    if earned[picture] is some(earned_cents) { shown.push(Earned { picture_id, earned_cents }) }
   }
 
   shown

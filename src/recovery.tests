@@ -1,21 +1,13 @@
 // An advance turns out to have been recovered wrongly, and the next settlement puts it right.
-import json { Json }
 import keys
 import tasks
 import server/scenarios
 import ./scene {
-  Season, added, advance, begin_season, buy, payouts, picture_json, reopen, settle, treasurer,
-  with_server,
+  Season, added, advance, begin_season, buy, picture_json, reopen, settle, treasurer, with_server,
 }
-import ./shown { AtMatch, Totals, earned, matches, paid, statement }
+import ./shown { AtMatch, Totals, earned, matches, paid, payouts, statement, totals }
 
 with scenarios, Keys, keys.KeyChecks = scene.fake_keys()
-
-fn settled(month: Str) -> Totals {
-  reply = settle(month, 1000)
-  expect reply.status() == 201
-  json.decode<Totals>(reply.body)
-}
 
 fn remove_advance(id: Int) { expect treasurer().delete("/advances/{id}").status() == 204 }
 
@@ -37,7 +29,7 @@ fn recover_mistyped_advance() -> Season {
   season = begin_season()
   _ = added(advance(1, season.ann, 120_000))
   _ = added(buy(season.post, 1, "2026-09", 50_000))
-  expect settled("2026-09").recovered_cents == 45_000
+  expect totals(settle("2026-09", 1000)).recovered_cents == 45_000
   season
 }
 
@@ -51,14 +43,14 @@ test "what a mistyped advance recovered beyond the right one is given back, once
     remove_advance(1)
     expect coverage() == ("owing", 17_000, 12_000, 5000)
 
-    expect settled("2026-10") == given_back(33_000)
+    expect totals(settle("2026-10", 1000)) == given_back(33_000)
     expect matches(ann, "2026-10") == [AtMatch { recovered_cents: -33_000, payout_cents: 33_000 }]
     expect paid(ann, "2026-10") == (33_000, 33_000, 0)
     expect coverage() == ("owing", 17_000, 12_000, 5000)
     expect matches(ann, "2026-09").map(line => (line.recovered_cents, line.still_owed_cents))
       == [(45_000, 75_000)]
 
-    expect settled("2026-11") == Totals {} and payouts("2026-11").is_empty()
+    expect totals(settle("2026-11", 1000)) == Totals {} and payouts("2026-11").is_empty()
   })
 }
 
@@ -78,13 +70,13 @@ test "a rework's correction comes out of what's given back" {
     _ = added(advance(1, ann, 120_000))
     _ = added(buy(post, 1, "2026-09", 40_000))
     _ = added(buy(post, 2, "2026-09", 10_000))
-    _ = settled("2026-09")
+    expect settle("2026-09", 1000).status() == 201
     _ = added(advance(1, ann, 12_000))
     remove_advance(1)
     expect reopen("2026-09").status() == 204
     expect coop.editor.put("/pictures/2", picture_json(1, bob.id)).status() == 204
 
-    expect settled("2026-10") == Totals { ..given_back(33_000), reworked: ["2026-09"] }
+    expect totals(settle("2026-10", 1000)) == Totals { ..given_back(33_000), reworked: ["2026-09"] }
     expect matches(ann, "2026-10")
       == [AtMatch { ..lost(2), recovered_cents: -33_000, payout_cents: 24_000 }]
     expect paid(ann, "2026-10") == (24_000, 24_000, 0) and paid(bob, "2026-10") == (9000, 9000, 0)
@@ -98,14 +90,14 @@ test "an overpayment uses up what's given back" {
     Season { ann, post, .. } = season
     _ = added(advance(2, ann, 5000))
     for picture_id in [1, 3] { _ = added(buy(post, picture_id, "2026-09", 10_000)) }
-    _ = settled("2026-09")
+    expect settle("2026-09", 1000).status() == 201
     expect paid(ann, "2026-09") == (13_000, 13_000, 0)
     give_to_bob(season, 1, sold_in: "2026-09")
-    _ = settled("2026-10")
+    expect settle("2026-10", 1000).status() == 201
     expect paid(ann, "2026-10") == (-9000, 0, 9000)
 
     remove_advance(1)
-    expect settled("2026-11") == given_back(5000)
+    expect totals(settle("2026-11", 1000)) == given_back(5000)
     expect payouts("2026-11") == [(ann.id, -5000, 5000)]
     expect paid(ann, "2026-11") == (5000, 0, 4000)
   })
@@ -117,7 +109,8 @@ test "nothing is given back if a removed advance is recorded again before the ne
     remove_advance(1)
     expect coverage() == ("no_advance", 0, 0, 0)
     _ = added(advance(1, ann, 45_000))
-    expect settled("2026-10") == Totals {} and statement(ann, "2026-10").status() == 404
+    expect totals(settle("2026-10", 1000)) == Totals {}
+      and statement(ann, "2026-10").status() == 404
     expect coverage() == ("repaid", 45_000, 45_000, 0)
   })
 }
@@ -125,7 +118,7 @@ test "nothing is given back if a removed advance is recorded again before the ne
 test "what an older build recovered is given back too" {
   scene.with_old_september(() => {
     remove_advance(1)
-    expect settled("2026-10") == given_back(12_000)
+    expect totals(settle("2026-10", 1000)) == given_back(12_000)
     expect payouts("2026-10") == [(2, -12_000, 12_000)]
   })
 }
@@ -136,9 +129,8 @@ test "two settlements at once give an excess back once" {
     remove_advance(1)
     replies = simulate(only: [], () => tasks.map_index(2, at => settle(["2026-10", "2026-11"][at])))
     expect replies.all(reply => reply.status() is 201 | 409)
-    saved =
-      replies.filter(reply => reply.status() == 201).map(reply => json.decode<Totals>(reply.body))
-    expect saved.filter(totals => totals != Totals {}) == [given_back(45_000)]
+    saved = replies.filter(reply => reply.status() == 201).map(totals)
+    expect saved.filter(month => month != Totals {}) == [given_back(45_000)]
   })
 }
 
@@ -151,7 +143,8 @@ fn settle_two_months(advanced_in: Str) -> Season {
   for at, month in ["2026-09", "2026-10"] {
     if month == advanced_in { _ = added(advance(1, season.ann, 9000)) }
     _ = added(buy(season.post, at + 1, month, 10_000))
-    expect settled(month).recovered_cents == if month == advanced_in { 9000 } else { 0 }
+    expect totals(settle(month, 1000)).recovered_cents
+      == if month == advanced_in { 9000 } else { 0 }
   }
 
   _ = added(buy(season.post, 3, "2026-11", 10_000))
@@ -168,7 +161,7 @@ test "an advance that someone else's picture repaid is owed again, and costs no 
   with_server(() => {
     season = settle_two_months(advanced_in: "2026-10")
     give_to_bob(season, 2, sold_in: "2026-10")
-    expect settled("2026-11") == Totals {
+    expect totals(settle("2026-11", 1000)) == Totals {
       receipts_cents: 10_000,
       payout_cents: 18_000,
       recovered_cents: -9000,
@@ -188,7 +181,7 @@ test "an advance stays repaid if her own picture has earned enough since it was 
     (advanced_in, picture_id, sold_in) = each(("2026-10", 1, "2026-09"), ("2026-09", 2, "2026-10"))
     season = settle_two_months(advanced_in)
     give_to_bob(season, picture_id, sold_in)
-    expect settled("2026-11") == Totals {
+    expect totals(settle("2026-11", 1000)) == Totals {
       receipts_cents: 10_000,
       payout_cents: 9000,
       commission_cents: 1000,
@@ -206,10 +199,10 @@ test "a rework doesn't recover an advance that was recorded after its month was 
   with_server(() => {
     Season { ann, post, .. } = begin_season()
     _ = added(buy(post, 1, "2026-09", 10_000))
-    _ = settled("2026-09")
+    expect settle("2026-09", 1000).status() == 201
     _ = added(advance(1, ann, 4000))
     expect reopen("2026-09").status() == 204
-    expect settled("2026-10") == Totals { reworked: ["2026-09"] }
+    expect totals(settle("2026-10", 1000)) == Totals { reworked: ["2026-09"] }
     expect payouts("2026-10").is_empty()
     expect coverage() == ("owing", 4000, 0, 4000)
     expect treasurer().get("/coverage").int_at("items.0.earned_cents") == 10_000
@@ -222,7 +215,8 @@ test "an earlier statement counts the advances of its time, even one that has be
     remove_advance(1)
     _ = added(advance(1, season.ann, 9000))
     give_to_bob(season, 2, sold_in: "2026-10")
-    expect settled("2026-11").recovered_cents == 0 and coverage() == ("repaid", 9000, 9000, 0)
+    expect totals(settle("2026-11", 1000)).recovered_cents == 0
+      and coverage() == ("repaid", 9000, 9000, 0)
   })
 }
 
@@ -234,17 +228,17 @@ test "an excess is paid out even if the same settlement makes the advance owed a
       _ = added(buy(post, picture_id, "2026-09", cents))
     }
 
-    _ = settled("2026-09")
+    expect settle("2026-09", 1000).status() == 201
     for cents in [5000, 4000] { _ = added(advance(1, ann, cents)) }
     _ = added(buy(post, 2, "2026-10", 10_000))
-    expect settled("2026-10").recovered_cents == 9000
+    expect totals(settle("2026-10", 1000)).recovered_cents == 9000
 
     // At match 1, she gains 8100 for September and loses 9000 for October.
     remove_advance(1)
     expect coop.editor.put("/pictures/3", picture_json(1, ann.id)).status() == 204
     expect reopen("2026-09").status() == 204
     give_to_bob(season, 2, sold_in: "2026-10")
-    expect settled("2026-11").recovered_cents == -5900
+    expect totals(settle("2026-11", 1000)).recovered_cents == -5900
     line = matches(ann, "2026-11")[0]
     expect (line.correction_cents, line.payout_cents, line.still_owed_cents) == (-900, 5000, 900)
   })
@@ -271,7 +265,7 @@ fn outcome(history: [Month; 3], is_late: [Bool; 3], is_right_at_first: Bool) -> 
       if month.advance is some(cents) { _ = added(advance(1, ann, cents)) }
       if month.anns_sale is some(cents) { _ = added(buy(post, 1, months[at], cents)) }
       if month.bobs_sale is some(cents) { _ = added(buy(post, 2, months[at], cents)) }
-      _ = settled(months[at])
+      expect settle(months[at], 1000).status() == 201
     }
 
     // Match 2 earns more than could ever be withheld.
@@ -281,7 +275,7 @@ fn outcome(history: [Month; 3], is_late: [Bool; 3], is_right_at_first: Bool) -> 
         if not is_right_at_first and is_late[at] == is_january { give_to_bob(season, 2, month) }
       }
 
-      _ = settled(later)
+      expect settle(later, 1000).status() == 201
     }
 
     page = ann.api.get("/photographers/{ann.id}/statements")

@@ -1,13 +1,13 @@
 // An editor removes a picture that was recorded by mistake.
-import json { Json }
 import keys
 import tasks
 import server/scenarios { Reply, TestClient, anonymous, kill, start, wait }
 import ./credits { ann_at_derby, bob_at_derby }
 import ./scene {
-  Coop, Person, Season, add_person, added, begin_season, buy, pay_fee, payouts, picture_json,
-  reopen, report, settle, treasurer, with_server,
+  Coop, Person, Season, add_person, added, begin_season, buy, pay_fee, picture_json, reopen, report,
+  settle, treasurer, with_server,
 }
+import ./shown { listed_ids, paid, payouts, statement }
 
 with scenarios, Keys, keys.KeyChecks = scene.fake_keys()
 
@@ -18,20 +18,8 @@ fn remove(coop: Coop, id: Int) -> Int { coop.editor.delete("/pictures/{id}").sta
 
 fn assignment(of: Person) -> Text { "/matches/1/photographers/{of.id}" }
 
-data Listed is Json { id: Int }
-
-fn listed(viewer: TestClient, query: Str = "") -> List<Int> {
-  json.decode<List<Listed>>(viewer.get("/pictures{query}").json_at("items")).map(item => item.id)
-}
-
 fn is_unknown(reply: Reply) -> Bool {
   reply.status() == 400 and reply.text_at("code") == "unknown_picture"
-}
-
-fn to_pay(to: Person, month: Str) -> Int { statement(to, month).int_at("to_pay_cents") }
-
-fn statement(of: Person, month: Str) -> Reply {
-  of.api.get("/photographers/{of.id}/statements/{month}")
 }
 
 test "a removed duplicate is in nobody's list, and can't be shown or removed again" {
@@ -43,8 +31,9 @@ test "a removed duplicate is in nobody's list, and can't be shown or removed aga
     }
 
     for viewer in [coop.editor, treasurer(), ann.api, post.api] {
-      expect listed(viewer) == [1, 3] and listed(viewer, "?match_id=1") == [1, 3]
-      expect listed(viewer, "?photographer_id={ann.id}") == [1]
+      expect listed_ids(viewer, "/pictures") == [1, 3]
+        and listed_ids(viewer, "/pictures?match_id=1") == [1, 3]
+      expect listed_ids(viewer, "/pictures?photographer_id={ann.id}") == [1]
       expect viewer.get("/pictures/2").status() == 404
     }
 
@@ -64,12 +53,13 @@ test "a removed picture's credit can be corrected, and a rework moves its money"
       expect coop.editor.put("/pictures/99", picture_json(match_id, bob.id)).status() == 404
     }
 
-    expect listed(coop.editor) == [2, 3] and coop.editor.get("/pictures/1").status() == 404
+    expect listed_ids(coop.editor, "/pictures") == [2, 3]
+      and coop.editor.get("/pictures/1").status() == 404
     expect is_unknown(report(post, 1, "front_page")) and is_unknown(buy(post, 1, "2026-10", 100))
     expect coop.editor.delete(assignment(bob)).status() == 204
 
     expect reopen("2026-09").status() == 204 and settle("2026-10", 1000).status() == 201
-    expect to_pay(bob, "2026-10") == 45_000
+    expect paid(bob, "2026-10") == (45_000, 45_000, 0)
     expect statement(ann, "2026-10").int_at("overpaid_cents") == 45_000
   })
 }
@@ -83,7 +73,7 @@ test "only an editor may remove a picture" {
 
     expect anonymous().delete("/pictures/2").status() == 401
     expect remove(coop, 99) == 404
-    expect listed(coop.editor) == [1, 2, 3]
+    expect listed_ids(coop.editor, "/pictures") == [1, 2, 3]
   })
 }
 
@@ -100,7 +90,8 @@ test "the month goes on without a removed picture" {
     settled = settle("2026-09", 1000)
     expect settled.int_at("receipts_cents") == 32_000 and settled.int_at("payout_cents") == 28_800
     expect settled.int_at("commission_cents") == 3200
-    expect to_pay(ann, "2026-09") == 18_000 and to_pay(bob, "2026-09") == 10_800
+    expect paid(ann, "2026-09") == (18_000, 18_000, 0)
+      and paid(bob, "2026-09") == (10_800, 10_800, 0)
   })
 }
 
@@ -114,7 +105,7 @@ test "a photographer can be unassigned once all of their pictures there are remo
     expect coop.editor.get("/assignments").body == assignments
     expect coop.editor.delete(assignment(ann)).status() == 204
     expect coop.editor.put(assignment(ann), "").status() == 204
-    expect listed(coop.editor) == [3]
+    expect listed_ids(coop.editor, "/pictures") == [3]
   })
 }
 
@@ -129,23 +120,23 @@ test "a photographer whose only picture is removed stays in the pool, and gets t
 
     _ = added(buy(post, 1, "2026-09", 10_000))
     expect settle("2026-09", 1000).status() == 201
-    expect to_pay(ann, "2026-09") == 4500 and to_pay(bob, "2026-09") == 4500
+    expect paid(ann, "2026-09") == (4500, 4500, 0) and paid(bob, "2026-09") == (4500, 4500, 0)
   })
 }
 
 test "a removal doesn't upset paging, outlasts a restart, and frees no id" {
   with_server(() => {
     Season { coop, ann, .. } = cover_derby()
-    expect listed(coop.editor, "?limit=2") == [1, 2]
+    expect listed_ids(coop.editor, "/pictures?limit=2") == [1, 2]
     next = coop.editor.get("/pictures?limit=2").text_at("next")
     expect remove(coop, 2) == 204
-    expect listed(coop.editor, "?limit=2&after={next}") == [3]
+    expect listed_ids(coop.editor, "/pictures?limit=2&after={next}") == [3]
     expect remove(coop, 3) == 204
 
     kill()
     start([])
     id = coop.add_picture(1, ann)
-    expect id > 3 and listed(coop.editor) == [1, id]
+    expect id > 3 and listed_ids(coop.editor, "/pictures") == [1, id]
   })
 }
 
@@ -236,11 +227,11 @@ test "a picture that an older build recorded can be removed" {
   scene.with_old_september(() => {
     editor = add_person("eve", :editor).api
     before = treasurer().get("/photographers/2/statements/2026-09").body
-    expect listed(editor) == [1]
+    expect listed_ids(editor, "/pictures") == [1]
     expect editor.delete("/matches/1/photographers/2").status() == 409
     expect editor.delete("/pictures/1").status() == 204
     expect editor.delete("/matches/1/photographers/2").status() == 204
-    expect listed(editor).is_empty()
+    expect listed_ids(editor, "/pictures").is_empty()
     expect treasurer().get("/photographers/2/statements/2026-09").body == before
   })
 }
@@ -291,7 +282,7 @@ test "a correction that races a removal doesn't bring the picture back" {
       () => coop.editor.delete("/pictures/2"),
     )
     expect (corrected.status(), removed.status()) == (204, 204)
-    expect listed(coop.editor) == [1, 3]
+    expect listed_ids(coop.editor, "/pictures") == [1, 3]
   })
 }
 
@@ -309,6 +300,6 @@ test "a removal that was answered is kept, whatever fails while it's made" {
     first = simulate(() => coop.editor.delete("/pictures/2"))
     again = remove(coop, 2)
     expect again == 404 or (again == 204 and first.end is not :status(204))
-    expect listed(coop.editor) == [1, 3]
+    expect listed_ids(coop.editor, "/pictures") == [1, 3]
   })
 }

@@ -8,7 +8,7 @@ import ./scene {
   Season, add_person, added, advance, begin_season, buy, pay_fee, picture_json, reopen, report,
   settle, treasurer, with_server,
 }
-import ./shown { AtMatch, Totals, earned, matches, paid, statement }
+import ./shown { AtMatch, Totals, earned, matches, paid, payouts, statement, totals }
 
 with scenarios, Keys, keys.KeyChecks = scene.fake_keys()
 
@@ -21,7 +21,7 @@ fn settle_september() -> Season {
   _ = added(report(post, 1, "front_page", "2026-09-06"))
   _ = added(pay_fee(post, "2026-09", 50_000))
   _ = added(pay_fee(echo, "2026-09", 30_000))
-  expect json.decode<Totals>(settle("2026-09", 1000, [2]).body) == september_totals()
+  expect totals(settle("2026-09", 1000, [2])) == september_totals()
   season
 }
 
@@ -33,12 +33,6 @@ fn september_totals() -> Totals {
     commission_cents: 5000,
     unused_cents: 30_000,
   }
-}
-
-fn settle_later(month: Str) -> Totals {
-  settled = settle(month, 2000)
-  expect settled.status() == 201 and settled.json_at("reopened") == "false"
-  json.decode<Totals>(settled.body)
 }
 
 // Picture 1 has become someone's, at that match.
@@ -79,7 +73,7 @@ test "a wrong credit is put right, and the overpayment is withheld from another 
     for _ in 0..2 { expect reopen("2026-09").status() == 204 }
     expect treasurer().get("/settlements").json_at("items.0.reopened") == "true"
 
-    expect settle_later("2026-10") == advance_undone()
+    expect totals(settle("2026-10", 2000)) == advance_undone()
     expect matches(ann, "2026-10") == [lost()] and paid(ann, "2026-10") == (-33_000, 0, 33_000)
     expect matches(bob, "2026-10") == [gained(1)] and paid(bob, "2026-10") == (45_000, 45_000, 0)
     owing = `{"match_id":1,"name":"Derby","played_on":"2026-09-05","status":"owing",`
@@ -94,7 +88,7 @@ test "a wrong credit is put right, and the overpayment is withheld from another 
     expect paid(ann, "2026-09") == (33_000, 33_000, 0)
 
     for month in ["2026-11", "2026-12"] { _ = added(buy(post, 3, month, 25_000)) }
-    for month in ["2026-11", "2026-12"] { expect settle_later(month).reworked.is_empty() }
+    for month in ["2026-11", "2026-12"] { expect totals(settle(month, 2000)).reworked.is_empty() }
     expect paid(ann, "2026-11") == (20_000, 0, 13_000)
     expect paid(ann, "2026-12") == (20_000, 7000, 0)
     expect treasurer().get("/coverage").json_at("items.0") == owing
@@ -123,7 +117,7 @@ test "a forgotten use is paid for, and a month can be reworked again" {
     expect reopen("2026-09").status() == 204
     forgotten = added(report(post, 2, "back_page", "2026-09-07"))
     _ = added(buy(post, 1, "2026-10", 10_000))
-    expect settle_later("2026-10") == Totals {
+    expect totals(settle("2026-10", 2000)) == Totals {
       receipts_cents: 10_000,
       payout_cents: 8000,
       commission_cents: 2000,
@@ -146,15 +140,15 @@ test "a forgotten use is paid for, and a month can be reworked again" {
     expect report(post, 2, "back_page", "2026-09-07").status() == 409
 
     for month in ["2026-10", "2026-09"] { expect reopen(month).status() == 204 }
-    expect settle_later("2026-11") == Totals { reworked: ["2026-09", "2026-10"] }
-    expect scene.payouts("2026-11").is_empty()
+    expect totals(settle("2026-11", 2000)) == Totals { reworked: ["2026-09", "2026-10"] }
+    expect payouts("2026-11").is_empty()
     for person in [ann, bob] { expect statement(person, "2026-11").status() == 404 }
 
     expect reopen("2026-09").status() == 204
     expect post.api.delete("/uses/{forgotten}").status() == 204
     refused = post.api.delete("/uses/1")
     expect refused.status() == 409 and refused.text_at("code") == "last_use"
-    expect settle_later("2026-12") == Totals { reworked: ["2026-09"] }
+    expect totals(settle("2026-12", 2000)) == Totals { reworked: ["2026-09"] }
     expect matches(ann, "2026-12") == [back_page(1, 1)]
     expect paid(ann, "2026-12") == (16_875, 8000, 0)
     expect matches(bob, "2026-12") == [back_page(2, -1)]
@@ -170,7 +164,7 @@ test "a fee that wasn't unused after all comes back from the cooperative, for go
     first = added(report(echo, 2, "web_article", "2026-09-07"))
     expect echo.api.delete("/uses/{first}").status() == 204
     again = added(report(echo, 2, "web_article", "2026-09-07"))
-    expect settle_later("2026-10") == Totals {
+    expect totals(settle("2026-10", 2000)) == Totals {
       payout_cents: 27_000,
       commission_cents: 3000,
       unused_cents: -30_000,
@@ -195,7 +189,7 @@ test "a reopened month's receipts stay settled" {
     expect treasurer().get("/receipts?waiting=true").json_at("items") == "[]"
     expect settle("2026-10", 2000, [2]).text_at("code") == "unknown_fee"
     expect settle("2026-09").text_at("code") == "already_settled"
-    expect settle_later("2026-10") == Totals { reworked: ["2026-09"] }
+    expect totals(settle("2026-10", 2000)) == Totals { reworked: ["2026-09"] }
   })
 }
 
@@ -204,7 +198,7 @@ test "a late fee's uses open with the month that it was settled in, and are paid
     Season { bob, mail, .. } = settle_september()
     _ = added(report(mail, 3, "web_thumbnail", "2026-09-06"))
     _ = added(pay_fee(mail, "2026-09", 1000))
-    expect settle_later("2026-10").receipts_cents == 1000
+    expect totals(settle("2026-10", 2000)).receipts_cents == 1000
 
     expect reopen("2026-09").status() == 204
     expect report(mail, 2, "web_thumbnail", "2026-09-07").status() == 409
@@ -220,7 +214,7 @@ test "a missed pool is shared out, and no picture's earnings change" {
     Season { coop, ann, bob, .. } = settle_september()
     expect coop.set_pool(1, [(ann.id, 1), (bob.id, 4)]).status() == 204
     expect reopen("2026-09").status() == 204
-    expect settle_later("2026-10")
+    expect totals(settle("2026-10", 2000))
       == Totals { payout_cents: 3000, recovered_cents: -3000, reworked: ["2026-09"] }
     expect matches(ann, "2026-10") == [
       AtMatch {
@@ -248,9 +242,9 @@ test "a picture's money moves to the right match only once the treasurer reopens
       expect caller.post("/settlements/2026-09/reopen", "").status() == 403
     }
 
-    expect settle_later("2026-10") == Totals {}
+    expect totals(settle("2026-10", 2000)) == Totals {}
     expect reopen("2026-09").status() == 204
-    expect settle_later("2026-11") == advance_undone()
+    expect totals(settle("2026-11", 2000)) == advance_undone()
     expect matches(ann, "2026-11") == [lost(), gained(2)]
     expect paid(ann, "2026-11") == (12_000, 12_000, 0)
   })
@@ -261,11 +255,11 @@ test "a month that an older build settled can be reworked" {
     post = scene.with_token("post", treasurer().post("/accounts/4/token", "").text_at("token"))
     expect post.delete("/uses/1").status() == 409
     expect reopen("2026-09").status() == 204
-    expect settle_later("2026-10") == Totals { reworked: ["2026-09"] }
+    expect totals(settle("2026-10", 2000)) == Totals { reworked: ["2026-09"] }
     expect add_person("eve", :editor).api.put("/pictures/1", picture_json(1, 3)).status() == 204
     expect reopen("2026-09").status() == 204
-    expect settle_later("2026-11") == advance_undone()
-    expect scene.payouts("2026-11") == [(2, -12_000, -33_000), (3, 0, 45_000)]
+    expect totals(settle("2026-11", 2000)) == advance_undone()
+    expect payouts("2026-11") == [(2, -12_000, -33_000), (3, 0, 45_000)]
   })
 }
 
@@ -288,8 +282,7 @@ fn race_october(other: concurrent fn() -> Reply) -> (Totals, Reply) {
     settled
   })
 
-  expect replies[0].status() == 201
-  (json.decode<Totals>(replies[0].body), replies[1])
+  (totals(replies[0]), replies[1])
 }
 
 test "a use that's reported during a rework is either paid for or refused" {
@@ -317,7 +310,7 @@ test "a month that's reopened during a settlement is reworked once, then or next
     expect coop.editor.put("/pictures/1", picture_json(1, bob.id)).status() == 204
     (october, reopened) = race_october(() => reopen("2026-09"))
     expect reopened.status() == 204
-    both = [october, settle_later("2026-11")]
+    both = [october, totals(settle("2026-11", 2000))]
     expect both.has(advance_undone()) and both.has(Totals {})
   })
 }
@@ -340,9 +333,8 @@ test "two settlements at once rework a month once" {
     expect reopen("2026-09").status() == 204
     replies = simulate(only: [], () => tasks.map_index(2, at => settle(["2026-10", "2026-11"][at])))
     expect replies.all(reply => reply.status() is 201 | 409)
-    saved =
-      replies.filter(reply => reply.status() == 201).map(reply => json.decode<Totals>(reply.body))
-    expect saved.filter(totals => totals != Totals {}) == [advance_undone()]
+    saved = replies.filter(reply => reply.status() == 201).map(totals)
+    expect saved.filter(month => month != Totals {}) == [advance_undone()]
   })
 }
 
@@ -355,6 +347,6 @@ test "a rework is saved whole and once, whatever fails while it's made" {
     again = settle("2026-10", 2000).status()
     expect again == 409 or (again == 201 and first.end is not :status(201))
     expect matches(ann, "2026-10") == [lost()] and paid(bob, "2026-10") == (45_000, 45_000, 0)
-    expect settle_later("2026-11") == Totals {}
+    expect totals(settle("2026-11", 2000)) == Totals {}
   })
 }

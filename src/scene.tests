@@ -183,15 +183,3 @@ pub fn settle(month: Str, commission_basis_points: Int = 0, unused_fees: [Int] =
 }
 
 pub fn reopen(month: Str) -> Reply { treasurer().post("/settlements/{month}/reopen", "") }
-
-// Each photographer's id, what was recovered from them, and their payout.
-pub fn payouts(month: Str) -> List<(Int, Int, Int)> {
-  page = treasurer().get("/settlements/{month}/payouts")
-  List.filled_by(page.int_at("items.size"), at => {
-    (
-      page.int_at("items.{at}.photographer_id"),
-      page.int_at("items.{at}.recovered_cents"),
-      page.int_at("items.{at}.payout_cents"),
-    )
-  })
-}

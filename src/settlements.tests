@@ -2,10 +2,10 @@ import keys
 import tasks
 import server/scenarios { Reply, wait }
 import ./scene {
-  Season, add_coop, add_person, added, advance, begin_season, buy, pay_fee, payouts, report, settle,
+  Season, add_coop, add_person, added, advance, begin_season, buy, pay_fee, report, settle,
   treasurer, with_server,
 }
-import ./shown
+import ./shown { payouts, statement }
 
 with scenarios, Keys, keys.KeyChecks = scene.fake_keys()
 
@@ -44,7 +44,7 @@ test "a fee of one cent goes to the lower id in a tie, and whoever got 0 has no 
     expect post.api.get("/receipts/{fee}/allocations").json_at("items")
       == `[{"picture_id":1,"weight":20,"cents":1},{"picture_id":2,"weight":20,"cents":0}]`
     expect payouts("2026-09") == [(ann.id, 0, 1)]
-    expect shown.statement(bob, "2026-09").status() == 404
+    expect statement(bob, "2026-09").status() == 404
   })
 }
 

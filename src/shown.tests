@@ -1,7 +1,18 @@
-// Helpers that read a settlement and its statements. An amount that a test leaves out is 0.
+// Helpers that read lists, settlements and statements. An amount that a test leaves out is 0.
 import json { Json }
-import server/scenarios { Reply }
+import server/scenarios { Reply, TestClient }
 import ./scene { Person, treasurer }
+
+// The items on one page of a list.
+pub fn listed<T: Json + Owned>(viewer: TestClient, path: Str) -> List<T> {
+  json.decode<List<T>>(viewer.get(path).json_at("items"))
+}
+
+data Item is Json { id: Int }
+
+pub fn listed_ids(viewer: TestClient, path: Str) -> List<Int> {
+  listed<Item>(viewer, path).map(item => item.id)
+}
 
 pub data Totals is Json {
   receipts_cents: Int = 0,
@@ -11,6 +22,24 @@ pub data Totals is Json {
   unused_cents: Int = 0,
   waiting_cents: Int = 0,
   reworked: List<Text> = [],
+}
+
+// Reads the reply to a settlement, which has to have been saved.
+pub fn totals(settled: Reply) -> Totals {
+  expect settled.status() == 201 and settled.json_at("reopened") == "false"
+  json.decode<Totals>(settled.body)
+}
+
+// Each photographer's id, what was recovered from them, and their payout.
+pub fn payouts(month: Str) -> List<(Int, Int, Int)> {
+  page = treasurer().get("/settlements/{month}/payouts")
+  List.filled_by(page.int_at("items.size"), at => {
+    (
+      page.int_at("items.{at}.photographer_id"),
+      page.int_at("items.{at}.recovered_cents"),
+      page.int_at("items.{at}.payout_cents"),
+    )
+  })
 }
 
 pub data Earned is Json { picture_id: Int, earned_cents: Int }
@@ -52,7 +81,7 @@ fn Paid.amounts(self) -> (Int, Int, Int) { (@payout_cents, @to_pay_cents, @overp
 pub fn paid(to: Person, month: Str) -> (Int, Int, Int) {
   amounts = json.decode<Paid>(statement(to, month).body).amounts()
   for path in ["/settlements/{month}/payouts", "/photographers/{to.id}/statements"] {
-    items = json.decode<List<Paid>>(treasurer().get(path).json_at("items"))
+    items = listed<Paid>(treasurer(), path)
     own = items.filter(item => item.photographer_id == to.id or item.month == month)
     expect own.map(item => item.amounts()) == [amounts]
   }

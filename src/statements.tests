@@ -25,7 +25,7 @@ test "a statement shows how each match's and picture's earnings became the payou
   with_server(() => {
     coop = add_coop()
     settle_january(coop)
-    statement = coop.ann.api.get("/photographers/{coop.ann.id}/statements/2027-01")
+    statement = shown.statement(coop.ann, "2027-01")
     expect statement.int_at("recovered_cents") == 1800 and statement.int_at("payout_cents") == 90
     expect statement.int_at("to_pay_cents") == 90 and statement.int_at("overpaid_cents") == 0
     expect statement.json_at("matches.0")
@@ -35,7 +35,7 @@ test "a statement shows how each match's and picture's earnings became the payou
         + `"pictures":[{"picture_id":1,"caption":"A goal","earned_cents":3000}]}`
     expect statement.int_at("matches.1.pictures.0.earned_cents") == 100
 
-    teammates = coop.bob.api.get("/photographers/{coop.bob.id}/statements/2027-01")
+    teammates = shown.statement(coop.bob, "2027-01")
     expect teammates.int_at("matches.0.from_pool_cents") == 900
     expect teammates.json_at("matches.0.pictures") == "[]"
   })

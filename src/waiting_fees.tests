@@ -1,12 +1,10 @@
 // A fee whose client hasn't reported waits, until it does or the treasurer names the fee as unused.
-import json { Json }
 import keys
 import sql
 import server/scenarios { Reply, TestClient }
 import ./database/table_steps
-import ./scene {
-  Season, added, begin_season, buy, pay_fee, payouts, report, settle, treasurer, with_server,
-}
+import ./scene { Season, added, begin_season, buy, pay_fee, report, settle, treasurer, with_server }
+import ./shown { Totals, listed_ids, payouts, statement, totals }
 
 with scenarios, Keys, keys.KeyChecks = scene.fake_keys()
 
@@ -22,40 +20,23 @@ fn record_september() -> Season {
   season
 }
 
-data Totals is Json {
-  receipts_cents: Int = 0,
-  payout_cents: Int = 0,
-  recovered_cents: Int = 0,
-  commission_cents: Int = 0,
-  unused_cents: Int = 0,
-  waiting_cents: Int = 0,
-}
-
-fn totals(settled: Reply) -> Totals {
-  expect settled.status() == 201
-  json.decode<Totals>(settled.body)
-}
-
-fn receipt_ids(viewer: TestClient, query: Str) -> List<Int> {
-  page = viewer.get("/receipts?{query}")
-  List.filled_by(page.int_at("items.size"), at => page.int_at("items.{at}.id"))
-}
-
 test "the treasurer is shown every waiting fee, and a client its own" {
   with_server(() => {
     Season { ann, post, echo, mail, .. } = record_september()
-    expect receipt_ids(treasurer(), "waiting=true") == [2, 3]
-    expect receipt_ids(treasurer(), "waiting=false") == [1]
-    expect receipt_ids(echo.api, "waiting=true") == [2]
-    expect receipt_ids(echo.api, "waiting=false").is_empty()
-    for viewer in [post, ann] { expect receipt_ids(viewer.api, "waiting=true").is_empty() }
+    expect listed_ids(treasurer(), "/receipts?waiting=true") == [2, 3]
+    expect listed_ids(treasurer(), "/receipts?waiting=false") == [1]
+    expect listed_ids(echo.api, "/receipts?waiting=true") == [2]
+    expect listed_ids(echo.api, "/receipts?waiting=false").is_empty()
+    for viewer in [post, ann] {
+      expect listed_ids(viewer.api, "/receipts?waiting=true").is_empty()
+    }
 
     october = added(pay_fee(mail, "2026-10", 7000))
-    expect receipt_ids(treasurer(), "waiting=true&client_id={mail.id}") == [3, october]
-    expect receipt_ids(treasurer(), "waiting=true&month=2026-09") == [2, 3]
-    expect receipt_ids(echo.api, "waiting=true&client_id={mail.id}").is_empty()
+    expect listed_ids(treasurer(), "/receipts?waiting=true&client_id={mail.id}") == [3, october]
+    expect listed_ids(treasurer(), "/receipts?waiting=true&month=2026-09") == [2, 3]
+    expect listed_ids(echo.api, "/receipts?waiting=true&client_id={mail.id}").is_empty()
     next = treasurer().get("/receipts?waiting=true&limit=1").text_at("next")
-    expect receipt_ids(treasurer(), "waiting=true&after={next}") == [3, october]
+    expect listed_ids(treasurer(), "/receipts?waiting=true&after={next}") == [3, october]
     expect treasurer().get("/receipts?waiting=maybe").status() == 400
   })
 }
@@ -84,8 +65,7 @@ test "a paper that reports after its month is settled still pays its photographe
     }
 
     expect payouts("2026-10") == [(ann.id, 0, 27_000)]
-    expect ann.api.get("/photographers/{ann.id}/statements/2026-10").int_at("payout_cents")
-      == 27_000
+    expect statement(ann, "2026-10").int_at("payout_cents") == 27_000
     expect treasurer().get("/settlements").json_at("items.0") == september.body
   })
 }
@@ -113,7 +93,7 @@ test "the treasurer gives the cooperative a waiting fee by naming it, and can na
     }
 
     expect report(mail, 1, "web_article", "2026-09-07").status() == 409
-    expect receipt_ids(treasurer(), "waiting=true") == [early]
+    expect listed_ids(treasurer(), "/receipts?waiting=true") == [early]
   })
 }
 
