@@ -3,6 +3,7 @@ import keys
 import tasks
 import server/scenarios { Reply, TestClient, anonymous, kill, start, wait }
 import ./credits { ann_at_derby, bob_at_derby }
+import ./races { race }
 import ./scene {
   Coop, Person, Season, add_person, added, begin_season, buy, pay_fee, picture_json, reopen, report,
   settle, treasurer, with_server,
@@ -238,16 +239,8 @@ test "a picture that an older build recorded can be removed" {
 
 // ## Races and crashes
 
-// Sends both at once, each first by one of many margins. Returns their replies in that order.
-fn race(one: concurrent fn() -> Reply, other: concurrent fn() -> Reply) -> (Reply, Reply) {
-  delays = [24ms, 2ms * each(0..=24)]
-  replies = tasks.map_index(2, at => {
-    wait(delays[at])
-    if at == 0 { one() } else { other() }
-  })
-
-  (replies[0], replies[1])
-}
+// The delays for a race that either request may start first, by one of many margins.
+fn either_first() -> [Duration; 2] { [24ms, 2ms * each(0..=24)] }
 
 test "a use or a sale that races a removal is either refused, or saved before it and paid for" {
   with_server(() => {
@@ -255,6 +248,7 @@ test "a use or a sale that races a removal is either refused, or saved before it
     is_sale = each(true, false)
     rows = if is_sale { "/receipts" } else { "/uses" }
     (accepted, after_removal) = race(
+      either_first(),
       () => if is_sale {
         buy(post, 2, "2026-09", 1000)
       } else {
@@ -278,6 +272,7 @@ test "a correction that races a removal doesn't bring the picture back" {
   with_server(() => {
     Season { coop, bob, .. } = cover_derby()
     (corrected, removed) = race(
+      either_first(),
       () => coop.editor.put("/pictures/2", picture_json(1, bob.id)),
       () => coop.editor.delete("/pictures/2"),
     )

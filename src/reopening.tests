@@ -4,6 +4,7 @@ import keys
 import tasks
 import server/scenarios { Reply, wait }
 import ./credits { ann_at_derby, ann_at_final, bob_at_derby }
+import ./races { race_settlement }
 import ./scene {
   Season, add_person, added, advance, begin_season, buy, pay_fee, picture_json, reopen, report,
   settle, treasurer, with_server,
@@ -265,32 +266,17 @@ test "a month that an older build settled can be reworked" {
 
 // ## Races and crashes
 
-// Sends `other` at one of many moments from the start of October's settlement to after its end, and
-// returns that settlement's totals and the other reply.
-fn race_october(other: concurrent fn() -> Reply) -> (Totals, Reply) {
-  (delay, began) = (12ms * each(0..=27), Clock.monotonic())
-  replies = tasks.map_index(2, at => {
-    if at == 1 {
-      wait(delay)
-      return other()
-    }
-
-    settled = settle("2026-10", 2000)
-
-    // Otherwise the delays would no longer reach the commit.
-    if delay == 324ms { expect Clock.monotonic() - began < delay }
-    settled
-  })
-
-  (totals(replies[0]), replies[1])
-}
-
 test "a use that's reported during a rework is either paid for or refused" {
   with_server(() => {
     Season { echo, .. } = settle_september()
     expect reopen("2026-09").status() == 204
-    (october, reported) = race_october(() => report(echo, 2, "web_article", "2026-09-07"))
-    expect (reported.status(), october.payout_cents) is (201, 27_000) | (409, 0)
+    (october, reported) = race_settlement(
+      "2026-10",
+      2000,
+      sweep: :with_rework,
+      () => report(echo, 2, "web_article", "2026-09-07"),
+    )
+    expect (reported.status(), totals(october).payout_cents) is (201, 27_000) | (409, 0)
   })
 }
 
@@ -299,8 +285,9 @@ test "a use that's withdrawn during a rework is either paid for or gone" {
     Season { echo, .. } = settle_september()
     expect reopen("2026-09").status() == 204
     use = added(report(echo, 2, "web_article", "2026-09-07"))
-    (october, withdrawn) = race_october(() => echo.api.delete("/uses/{use}"))
-    expect (withdrawn.status(), october.payout_cents) is (204, 0) | (409, 27_000)
+    (october, withdrawn) =
+      race_settlement("2026-10", 2000, sweep: :with_rework, () => echo.api.delete("/uses/{use}"))
+    expect (withdrawn.status(), totals(october).payout_cents) is (204, 0) | (409, 27_000)
   })
 }
 
@@ -308,9 +295,10 @@ test "a month that's reopened during a settlement is reworked once, then or next
   with_server(() => {
     Season { coop, bob, .. } = settle_september()
     expect coop.editor.put("/pictures/1", picture_json(1, bob.id)).status() == 204
-    (october, reopened) = race_october(() => reopen("2026-09"))
+    (october, reopened) =
+      race_settlement("2026-10", 2000, sweep: :with_rework, () => reopen("2026-09"))
     expect reopened.status() == 204
-    both = [october, totals(settle("2026-11", 2000))]
+    both = [totals(october), totals(settle("2026-11", 2000))]
     expect both.has(advance_undone()) and both.has(Totals {})
   })
 }

@@ -1,6 +1,7 @@
 import keys
 import tasks
 import server/scenarios { Reply, wait }
+import ./races { race, race_settlement }
 import ./scene {
   Season, add_coop, add_person, added, advance, begin_season, buy, pay_fee, report, settle,
   treasurer, with_server,
@@ -164,35 +165,13 @@ test "a use that races a settlement is either paid for or refused" {
     (coop, post) = (add_coop(), add_person("post", :client))
     picture = coop.add_picture(coop.derby, coop.ann)
     fee = added(pay_fee(post, "2027-01", 1000))
-    delay = Duration.from_ms(each(0..8))
-    replies = tasks.map_index(2, at => {
-      if at == 0 { return settle("2027-01", unused_fees: [fee]) }
-      wait(delay)
-      report(post, picture, "front_page")
-    })
-
-    expect (replies[1].status(), replies[0].int_at("payout_cents")) is (201, 1000) | (409, 0)
+    (settled, reported) = race(
+      [0ms, 1ms * each(0..8)],
+      () => settle("2027-01", unused_fees: [fee]),
+      () => report(post, picture, "front_page"),
+    )
+    expect (reported.status(), settled.int_at("payout_cents")) is (201, 1000) | (409, 0)
   })
-}
-
-// Sends `other` at one of many moments from the start of January's settlement to after its end, and
-// returns both replies.
-fn race_settlement(unused_fees: [Int] = [], other: concurrent fn() -> Reply) -> (Reply, Reply) {
-  (delay, began) = (8ms * each(0..=28), Clock.monotonic())
-  replies = tasks.map_index(2, at => {
-    if at == 1 {
-      wait(delay)
-      return other()
-    }
-
-    settled = settle("2027-01", unused_fees: unused_fees)
-
-    // Otherwise the delays would no longer reach the commit.
-    if delay == 224ms { expect Clock.monotonic() - began < delay }
-    settled
-  })
-
-  (replies[0], replies[1])
 }
 
 test "a use that's reported during a settlement is either paid for or refused" {
@@ -200,7 +179,8 @@ test "a use that's reported during a settlement is either paid for or refused" {
     (coop, post) = (add_coop(), add_person("post", :client))
     picture = coop.add_picture(coop.derby, coop.ann)
     fee = added(pay_fee(post, "2027-01", 1000))
-    (settled, reported) = race_settlement([fee], () => report(post, picture, "front_page"))
+    (settled, reported) =
+      race_settlement("2027-01", unused_fees: [fee], () => report(post, picture, "front_page"))
     expect (reported.status(), settled.int_at("payout_cents")) is (201, 1000) | (409, 0)
   })
 }
@@ -210,7 +190,7 @@ test "a waiting fee whose use is reported during a settlement is paid once, then
     (coop, post) = (add_coop(), add_person("post", :client))
     picture = coop.add_picture(coop.derby, coop.ann)
     _ = added(pay_fee(post, "2027-01", 1000))
-    (settled, reported) = race_settlement(() => report(post, picture, "front_page"))
+    (settled, reported) = race_settlement("2027-01", () => report(post, picture, "front_page"))
     expect reported.status() == 201
     wait(3h)
     paid_next = settle("2027-02").int_at("payout_cents")
@@ -227,7 +207,7 @@ test "a use that's withdrawn during a settlement is either paid for or gone" {
     (coop, post) = (add_coop(), add_person("post", :client))
     use = added(report(post, coop.add_picture(coop.derby, coop.ann), "front_page"))
     _ = added(pay_fee(post, "2027-01", 1000))
-    (settled, withdrawn) = race_settlement(() => post.api.delete("/uses/{use}"))
+    (settled, withdrawn) = race_settlement("2027-01", () => post.api.delete("/uses/{use}"))
     expect (withdrawn.status(), settled.int_at("payout_cents")) is (204, 0) | (409, 1000)
   })
 }
@@ -236,7 +216,7 @@ test "a receipt that's removed during a settlement is either paid out or gone" {
   with_server(() => {
     (coop, club) = (add_coop(), add_person("club", :client))
     sale = added(buy(club, coop.add_picture(coop.derby, coop.ann), "2027-01", 1000))
-    (settled, removed) = race_settlement(() => treasurer().delete("/receipts/{sale}"))
+    (settled, removed) = race_settlement("2027-01", () => treasurer().delete("/receipts/{sale}"))
     expect (removed.status(), settled.int_at("payout_cents")) is (204, 0) | (409, 1000)
   })
 }
@@ -246,7 +226,7 @@ test "an advance that's removed during a settlement is either gone or given back
     (coop, club) = (add_coop(), add_person("club", :client))
     id = added(advance(coop.derby, coop.ann, 300))
     _ = added(buy(club, coop.add_picture(coop.derby, coop.ann), "2027-01", 1000))
-    (settled, removed) = race_settlement(() => treasurer().delete("/advances/{id}"))
+    (settled, removed) = race_settlement("2027-01", () => treasurer().delete("/advances/{id}"))
     expect removed.status() == 204
     wait(3h)
     next = settle("2027-02")
@@ -260,7 +240,7 @@ test "a picture that's removed during a settlement is paid for, though its photo
     (coop, club) = (add_coop(), add_person("club", :client))
     picture = coop.add_picture(coop.derby, coop.ann)
     _ = added(buy(club, picture, "2027-01", 1000))
-    (settled, unassigned) = race_settlement(() => {
+    (settled, unassigned) = race_settlement("2027-01", () => {
       expect coop.editor.delete("/pictures/{picture}").status() == 204
       coop.editor.delete("/matches/{coop.derby}/photographers/{coop.ann.id}")
     })
@@ -276,7 +256,7 @@ test "a settlement sees all or none of a correction that races it" {
     (ann, bob, picture) = (coop.ann.id, coop.bob.id, coop.add_picture(coop.derby, coop.ann))
     _ = added(buy(club, picture, "2027-01", 1000))
     correction = each("credit", "pool", "advance")
-    (settled, corrected) = race_settlement(() => match correction {
+    (settled, corrected) = race_settlement("2027-01", () => match correction {
       "credit" => coop.editor.put("/pictures/{picture}", scene.picture_json(coop.derby, bob))
       "pool" => coop.set_pool(coop.derby, [(ann, 1), (bob, 3)])
       else => advance(coop.derby, coop.ann, 300)
