@@ -22,7 +22,17 @@ const months: List<Text> = ["2026-10", "2026-11", "2026-12", "2027-01"]
 const kinds: List<Text> = ["front_page", "inside_page", "web_thumbnail"]
 const weights = [20, 6, 1]
 
+fn seat_for(fixture: Int, photographer: Int) -> Int { fixture * 3 + photographer }
 fn match_of(seat: Int) -> Int { seat / 3 }
+fn photographer_of(seat: Int) -> Int { seat % 3 }
+
+fn seats_at(fixture: Int) -> List<Int> {
+  [0, 1, 2].map(photographer => seat_for(fixture, photographer))
+}
+
+fn seats_of(photographer: Int) -> List<Int> {
+  [0, 1].map(fixture => seat_for(fixture, photographer))
+}
 
 data Use { client: Two, month: Three, picture: Picture, kind: Three }
 data Paid { client: Two, month: Three, bought: Picture?, cents: Amount }
@@ -140,6 +150,8 @@ fn Books.listed_pictures(self) -> List<Int> {
   [0, 1, 2, 3, 4, 5].filter(picture => not @is_removed[picture])
 }
 
+fn Books.shares_at(self, fixture: Int) -> List<Int> { seats_at(fixture).map(seat => @shares[seat]) }
+
 fn Books.is_last_use(self, use: Use) -> Bool {
   fee = @fee(use.client, use.month) else return false
   not fee.parts.is_empty()
@@ -221,8 +233,8 @@ fn Books.work_out(edit self, month: Int, rate: Int) -> List<Figures> {
   to_pool = List.filled_by(6, at => if @shares[at] > 0 { earned[at] - commission[at] } else { 0 })
 
   var from_pool = List<Int>()
-  for first in [0, 3] {
-    (pool, shares) = (to_pool[first..first + 3].sum(), @shares[first..first + 3])
+  for fixture in 0..2 {
+    (pool, shares) = (seats_at(fixture).sum(seat => to_pool[seat]), @shares_at(fixture))
     if shares.sum() == 0 {
       from_pool.extend([0, 0, 0])
     } else {
@@ -339,8 +351,8 @@ fn Books.settle(edit self, month: Int, rate: Int, unused_fees: [Int]) {
 }
 
 // The seats that are on a photographer's statement.
-fn Settled.seats_of(self, photographer: Int) -> List<Int> {
-  [photographer, photographer + 3].filter(seat => @seats[seat].is_listed)
+fn Settled.listed_seats(self, photographer: Int) -> List<Int> {
+  seats_of(photographer).filter(seat => @seats[seat].is_listed)
 }
 
 data StatementSums is Json {
@@ -354,12 +366,12 @@ data StatementSums is Json {
 fn Books.totals_of(self, photographer: Int, month: Int) -> StatementSums {
   var overpaid_cents = 0
   for settled in @settled {
-    (cup, league) = (settled.seats[photographer].sums, settled.seats[photographer + 3].sums)
-    payout_cents = cup.payout_cents + league.payout_cents
+    own = seats_of(photographer).map(seat => settled.seats[seat].sums)
+    payout_cents = own.sum(sums => sums.payout_cents)
     to_pay_cents = max(payout_cents - overpaid_cents, 0)
     overpaid_cents = max(overpaid_cents - payout_cents, 0)
     if settled.month == month {
-      recovered_cents = cup.recovered_cents + league.recovered_cents
+      recovered_cents = own.sum(sums => sums.recovered_cents)
       return StatementSums { recovered_cents, payout_cents, to_pay_cents, overpaid_cents }
     }
   }
@@ -382,13 +394,19 @@ fn add_world() -> World {
   team = [coop.ann, coop.bob, add_person("cy", :photographer)]
   matches =
     ["Cup", "League"].map(name => scene.add_match(coop.editor, name, team.map(member => member.id)))
-  pictures = List.filled_by(6, at => coop.add_picture(matches[match_of(at)], team[at % 3]))
+  pictures = List.filled_by(
+    6,
+    seat => coop.add_picture(matches[match_of(seat)], team[photographer_of(seat)]),
+  )
   clients = ["post", "echo"].map(name => add_person(name, :client))
   World { coop, clients, team: copy team[..], matches, pictures }
 }
 
+fn World.match_id(self, seat: Int) -> Int { @matches[match_of(seat)] }
+fn World.photographer(self, seat: Int) -> read Person { @team[photographer_of(seat)] }
+
 fn World.assignment(self, seat: Int) -> Text {
-  "/matches/{@matches[match_of(seat)]}/photographers/{@team[seat % 3].id}"
+  "/matches/{@match_id(seat)}/photographers/{@photographer(seat).id}"
 }
 
 fn World.settle_both(self, edit books: Books, month: Int, rate: Int, unused_fees: [Int]) {
@@ -456,7 +474,7 @@ fn World.act(self, edit books: Books, action: Action) {
       if is_open { books.received.remove(at) }
     }
     :advance(seat, cents) => {
-      reply = scene.advance(@matches[match_of(seat)], @team[seat % 3], cents)
+      reply = scene.advance(@match_id(seat), @photographer(seat), cents)
       expect reply.status() == if books.is_assigned[seat] { 201 } else { 400 }
       if books.is_assigned[seat] {
         books.advanced.push(Advanced { id: added(reply), seat, cents })
@@ -467,7 +485,7 @@ fn World.act(self, edit books: Books, action: Action) {
       expect treasurer().delete("/advances/{removed.id}").status() == 204
     }
     :correct_credit(picture, seat) => {
-      body = scene.picture_json(@matches[match_of(seat)], @team[seat % 3].id)
+      body = scene.picture_json(@match_id(seat), @photographer(seat).id)
       status = if books.is_assigned[seat] { 204 } else { 400 }
       expect @coop.editor.put("/pictures/{@pictures[picture]}", body).status() == status
       if status == 204 { books.seats[picture] = seat }
@@ -492,17 +510,17 @@ fn World.act(self, edit books: Books, action: Action) {
       members =
         List.filled_by(3, at => (@team[at].id, Int(shares[at]))).filter(member => member.1 > 0)
       is_valid = members.size >= 2
-        and [0, 1, 2].all(at => shares[at] == 0 or books.is_assigned[fixture * 3 + at])
+        and [0, 1, 2].all(at => shares[at] == 0 or books.is_assigned[seat_for(fixture, at)])
       expect @coop.set_pool(@matches[fixture], members).status() == if is_valid { 204 } else { 400 }
       if is_valid {
-        for at in 0..3 { books.shares[fixture * 3 + at] = shares[at] }
+        for at in 0..3 { books.shares[seat_for(fixture, at)] = shares[at] }
       }
     }
     :end_pool(fixture) => {
-      has_pool = books.shares[fixture * 3..fixture * 3 + 3].sum() > 0
+      has_pool = books.shares_at(fixture).sum() > 0
       expect @coop.editor.delete("/matches/{@matches[fixture]}/pool").status()
         == if has_pool { 204 } else { 404 }
-      for at in 0..3 { books.shares[fixture * 3 + at] = 0 }
+      for seat in seats_at(fixture) { books.shares[seat] = 0 }
     }
     :settle(month, rate, idle) => @settle_both(edit books, month, rate, books.fees_of(idle, month))
     :settle_naming(month, pick) => if not books.received.is_empty() {
@@ -560,7 +578,7 @@ fn check_waiting(books: Books, viewer: TestClient, visible: [Received]) {
 
 fn World.check_payouts(self, books: Books, settled: Settled) {
   expect listed<ShownPayout>(treasurer(), "/settlements/{months[settled.month]}/payouts")
-    == [0, 1, 2].filter(at => not settled.seats_of(at).is_empty()).map(at => ShownPayout {
+    == [0, 1, 2].filter(at => not settled.listed_seats(at).is_empty()).map(at => ShownPayout {
       photographer_id: @team[at].id,
       totals: format.Flat(books.totals_of(at, settled.month)),
     })
@@ -569,11 +587,13 @@ fn World.check_payouts(self, books: Books, settled: Settled) {
 fn World.check_photographer(self, books: Books, photographer: Int) {
   Person { id, api } = @team[photographer]
   expect listed_ids(api, "/advances")
-    == books.advanced.filter(advance => advance.seat % 3 == photographer).map(advance => advance.id)
+    == books.advanced
+      .filter(advance => photographer_of(advance.seat) == photographer)
+      .map(advance => advance.id)
 
   var summaries = List<ShownSummary>()
   for settled in books.settled {
-    (month, seats) = (months[settled.month], settled.seats_of(photographer))
+    (month, seats) = (months[settled.month], settled.listed_seats(photographer))
     statement = api.get("/photographers/{id}/statements/{month}")
     expect statement.status() == if seats.is_empty() { 404 } else { 200 }
     if seats.is_empty() { continue }
@@ -583,7 +603,7 @@ fn World.check_photographer(self, books: Books, photographer: Int) {
     expect json.decode<StatementSums>(statement.body) == totals
     expect statement.int_at("matches.size") == seats.size
     for at, seat in seats {
-      expect statement.int_at("matches.{at}.match_id") == @matches[match_of(seat)]
+      expect statement.int_at("matches.{at}.match_id") == @match_id(seat)
       expect json.decode<Sums>(statement.json_at("matches.{at}")) == settled.seats[seat].sums
       expect json.decode<List<Earned>>(statement.json_at("matches.{at}.pictures"))
         == @by_picture(settled.seats[seat].pictures)
@@ -629,21 +649,21 @@ fn World.check_pictures(self, books: Books) {
       seat = books.seats[picture]
       ShownCredit {
         id: @pictures[picture],
-        match_id: @matches[match_of(seat)],
-        photographer_id: @team[seat % 3].id,
+        match_id: @match_id(seat),
+        photographer_id: @photographer(seat).id,
       }
     })
 }
 
 fn World.check_team(self, books: Books, fixture: Int) {
-  seats = [0, 1, 2].map(at => fixture * 3 + at)
+  seats = seats_at(fixture)
   expect listed<ShownMember>(@coop.editor, "/assignments?match_id={@matches[fixture]}")
     == seats
       .filter(seat => books.is_assigned[seat])
-      .map(seat => ShownMember { photographer_id: @team[seat % 3].id })
+      .map(seat => ShownMember { photographer_id: @photographer(seat).id })
 
   agreed = seats.filter(seat => books.shares[seat] > 0).map(seat => {
-    ShownMember { photographer_id: @team[seat % 3].id, shares: books.shares[seat] }
+    ShownMember { photographer_id: @photographer(seat).id, shares: books.shares[seat] }
   })
 
   pool = @coop.editor.get("/matches/{@matches[fixture]}/pool")
@@ -654,7 +674,7 @@ fn World.check_team(self, books: Books, fixture: Int) {
 }
 
 fn World.check_coverage(self, books: Books, fixture: Int) {
-  seats = [0, 1, 2].map(at => fixture * 3 + at)
+  seats = seats_at(fixture)
   (advanced, owed) =
     (seats.sum(seat => books.advanced_to(seat)), seats.sum(seat => books.owed(seat)))
   earned = books.settled.sum(settled => seats.sum(seat => settled.seats[seat].sums.earned_cents))
@@ -685,8 +705,8 @@ fn World.check_balances(self, books: Books, photographer: Int) {
   })
 
   expect lines.all(line => line.still_owed_cents >= 0)
-  for seat in [photographer, photographer + 3] {
-    own = lines.filter(line => line.match_id == @matches[match_of(seat)])
+  for seat in seats_of(photographer) {
+    own = lines.filter(line => line.match_id == @match_id(seat))
     expect own.sum(line => line.payout_cents + line.recovered_cents)
       == books.settled.sum(settled => settled.counted[seat].part())
     expect 0 <= own.sum(line => line.recovered_cents) <= books.advanced_to(seat)
@@ -726,33 +746,46 @@ fn play(history: [Action], fee: Amount, rate: Rate) {
 
 fn reports(uses: [Use]) -> List<Action> { uses.map(use => Action.report(use)) }
 
+// Reports the uses, records the advances, and pools two photographers at the first match.
+fn opening(uses: [Use], advances: [(Seat, Amount)]) -> List<Action> {
+  var history = reports(uses)
+  for (seat, cents) in advances { history.push(:advance(seat, cents)) }
+  history.push(:pool(0, [1, 2, 0]))
+  history
+}
+
+fn fees(month: Three, cents: Amount) -> List<Action> {
+  List.filled_by(2, client => Action.pay(Paid { client, month, bought: none, cents }))
+}
+
+fn reopenings(up_to: Three, left_closed: Three?) -> List<Action> {
+  [0, 1, 2]
+    .filter(month => month <= up_to and left_closed != month)
+    .map(month => Action.reopen(month))
+}
+
 test "the server agrees with plain books" (
-  opening: [Use; 8],
+  uses: [Use; 8],
   history: History,
   fee: Amount,
   rate: Rate,
 ) {
   set_time_limit(120s)
-  play(reports(opening) + history, fee, rate)
+  play(reports(uses) + history, fee, rate)
 }
 
 // Most generated lists are short, and seldom change something that a settlement has relied on. So
 // this begins with a settled month that had a pool and advances.
 test "the server agrees with plain books after a settlement" (
-  opening: [Use; 8],
+  uses: [Use; 8],
   advances: [(Seat, Amount); 3],
   later: [Action; 16],
   fee: Amount,
   rate: Rate,
 ) {
   set_time_limit(120s)
-  var history = reports(opening)
-  for (seat, cents) in advances { history.push(:advance(seat, cents)) }
-  history.push(:pool(0, [1, 2, 0]))
-  for client in 0..2 {
-    history.push(:pay(Paid { client, month: 0, bought: none, cents: fee }))
-  }
-
+  var history = opening(uses, advances)
+  history += fees(0, fee)
   history.push(:settle(0, rate, [false, false]))
   history.extend(later)
   play(history, fee, rate)
@@ -770,26 +803,18 @@ data Round {
 // may be reopened while the records change. So a month can be reworked three times, beside two
 // others.
 test "the server agrees with plain books through reworks" (
-  opening: [Use; 6],
+  uses: [Use; 6],
   advances: [(Seat, Amount); 3],
   rounds: [Round; 3],
   fee: Amount,
   rate: Rate,
 ) {
   set_time_limit(120s)
-  var history = reports(opening)
-  for (seat, cents) in advances { history.push(:advance(seat, cents)) }
-  history.push(:pool(0, [1, 2, 0]))
+  var history = opening(uses, advances)
   for month, round in rounds {
-    for client in 0..2 {
-      history.push(:pay(Paid { client, month, bought: none, cents: fee }))
-    }
-
+    history += fees(month, fee)
     history.push(:settle(month, round.rate, [true, false]))
-    for earlier in 0..=month {
-      if round.left_closed != earlier { history.push(:reopen(earlier)) }
-    }
-
+    history += reopenings(month, round.left_closed)
     history.push(:correct_credit(round.credit.0, round.credit.1))
     history.push(:report(round.forgotten))
     history.extend(round.others)
@@ -802,21 +827,16 @@ test "the server agrees with plain books through reworks" (
 // be paid for, both before a month is settled and before it's reworked. In between, a removed
 // picture's credit is corrected.
 test "the server agrees with plain books when used pictures are removed" (
-  opening: [Use; 8],
+  uses: [Use; 8],
   advances: [(Seat, Amount); 3],
   rounds: [([Seat; 2], Seat, [Action; 4]); 2],
   fee: Amount,
   rate: Rate,
 ) {
   set_time_limit(120s)
-  var history = reports(opening)
-  for (seat, cents) in advances { history.push(:advance(seat, cents)) }
-  history.push(:pool(0, [1, 2, 0]))
+  var history = opening(uses, advances)
   for month, (leavers, heir, others) in rounds {
-    for client in 0..2 {
-      history.push(:pay(Paid { client, month, bought: none, cents: fee }))
-    }
-
+    history += fees(month, fee)
     for seat in leavers {
       history.extend([Action.remove_picture(seat), Action.unassign(seat)])
     }
@@ -852,9 +872,7 @@ test "the server agrees with plain books when advances come and go" (turns: [Tur
     history.push(:settle(month, rate, [false, false]))
     if turn.removed is some(pick) { history.push(:remove_advance(pick)) }
     history.push(:correct_credit(turn.credit.0, turn.credit.1))
-    for earlier in 0..=month {
-      if turn.left_closed != earlier { history.push(:reopen(earlier)) }
-    }
+    history += reopenings(month, turn.left_closed)
   }
 
   play(history, 1, rate)
