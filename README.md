@@ -2,7 +2,7 @@
 
 This is an HTTP service, on Postgres, that works out what a cooperative of stadium photographers owes each of its members. Newspapers pay the cooperative a flat monthly fee, and other clients buy single pictures. The service divides each fee among the pictures that its client used, shares out what a team earned, and recovers travel advances. It keeps the books, and moves no money itself.
 
-The sums that divide the money are proved, and the database checks what's saved. Everything else is only tested, including who may see what. [A later section](#whats-proved-checked-and-tested) says just which is which.
+The sums that divide the money are proved, and the database checks what's saved. Nearly everything else is only tested, including who may see what. [A later section](#whats-proved-checked-and-tested) says just which is which.
 
 ## Running a month
 1. An **editor** records the matches, who covers them, and their pictures.
@@ -210,7 +210,7 @@ update account set accepts_admin_token = true, token_hash = null where id = 1;
 ### Large months
 A settlement takes 10 to 15 seconds for each 100,000 pairs of a client and a picture. Other writes may wait for it meanwhile, for up to two minutes, so settle a larger month than about 600,000 pairs when nobody is writing. While others are writing it may have to start again, which can make it three times as slow, or six times straight after another settlement.
 
-Reworking an unchanged month adds 2 to 5 seconds for each 100,000 of its pairs, and one of 1,000,000 pairs took 47 seconds. If every picture's credit has changed, allow 25 seconds for each 100,000. A reopening can't be undone, and a settlement has 10 minutes in all, so spread very large reworks over several settlements.
+Reworking an unchanged month adds 2 to 5 seconds for each 100,000 of its pairs, and one of 1,000,000 pairs took 47 seconds. If every picture's credit has changed, allow 25 seconds for each 100,000, or three times that while clients are reporting. A reopening can't be undone, and a settlement has 10 minutes in all, so spread very large reworks over several settlements.
 
 ## Where to start in the code
 - src/settlements/settling.stet has the steps of a settlement, in order.
