@@ -619,7 +619,7 @@ fn taking_back(payout: Int) -> sql.Statement {
 
 test "the database refuses to leave an advance repaid by what was earned before it" {
   with_server(() => {
-    scene.Season { coop, ann, bob, post, .. } = scene.begin_season()
+    scene.Season { coop, ann, bob, post } = scene.begin_season()
     for at, month in ["2026-11", "2026-12"] {
       _ = added(advance(1, ann, [100, 300][at]))
       _ = added(scene.buy(post, at + 1, month, 1000))

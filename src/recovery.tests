@@ -66,7 +66,7 @@ fn lost(picture_id: Int) -> AtMatch {
 
 test "a rework's correction comes out of what's given back" {
   with_server(() => {
-    Season { coop, ann, bob, post, .. } = begin_season()
+    Season { coop, ann, bob, post } = begin_season()
     _ = added(advance(1, ann, 120_000))
     _ = added(buy(post, 1, "2026-09", 40_000))
     _ = added(buy(post, 2, "2026-09", 10_000))
@@ -256,7 +256,7 @@ fn outcome(history: [Month; 3], is_late: [Bool; 3], is_right_at_first: Bool) -> 
   var sent = 0, owed = 0
   with_server(() => {
     season = begin_season()
-    Season { coop, ann, bob, post, .. } = season
+    Season { coop, ann, bob, post } = season
     if is_right_at_first {
       expect coop.editor.put("/pictures/2", picture_json(1, bob.id)).status() == 204
     }

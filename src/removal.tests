@@ -44,7 +44,7 @@ test "a removed duplicate is in nobody's list, and can't be shown or removed aga
 
 test "a removed picture's credit can be corrected, and a rework moves its money" {
   with_server(() => {
-    Season { coop, ann, bob, post, .. } = begin_season()
+    Season { coop, ann, bob, post } = begin_season()
     _ = added(buy(post, 1, "2026-09", 50_000))
     expect settle("2026-09", 1000).status() == 201 and remove(coop, 1) == 204
     refused = coop.editor.put("/pictures/1", picture_json(2, bob.id))
@@ -80,7 +80,7 @@ test "only an editor may remove a picture" {
 
 test "the month goes on without a removed picture" {
   with_server(() => {
-    Season { coop, ann, bob, post, .. } = cover_derby()
+    Season { coop, ann, bob, post } = cover_derby()
     expect remove(coop, 2) == 204
     expect is_unknown(report(post, 2, "front_page", "2026-09-06"))
     expect is_unknown(buy(post, 2, "2026-09", 10_000))
@@ -112,7 +112,7 @@ test "a photographer can be unassigned once all of their pictures there are remo
 
 test "a photographer whose only picture is removed stays in the pool, and gets their share" {
   with_server(() => {
-    Season { coop, ann, bob, post, .. } = cover_derby()
+    Season { coop, ann, bob, post } = cover_derby()
     expect coop.set_pool(1, [(ann.id, 1), (bob.id, 1)]).status() == 204
     agreement = coop.editor.get("/matches/1/pool").body
     expect remove(coop, 3) == 204
@@ -153,7 +153,7 @@ fn pay_for_september(post: Person) {
 
 test "a removed picture is paid for the uses and sales that it already had, and gets no more" {
   with_server(() => {
-    Season { coop, ann, bob, post, .. } = cover_derby()
+    Season { coop, ann, bob, post } = cover_derby()
     pay_for_september(post)
     expect remove(coop, 2) == 204
     expect is_unknown(report(post, 2, "front_page", "2026-09-07"))
@@ -168,7 +168,7 @@ test "a removed picture is paid for the uses and sales that it already had, and 
 
 test "an unassigned photographer's removed picture still repays their advance, and is reworked" {
   with_server(() => {
-    Season { coop, ann, bob, post, .. } = cover_derby()
+    Season { coop, ann, bob, post } = cover_derby()
     pay_for_september(post)
     _ = added(scene.advance(1, ann, 2000))
     expect remove(coop, 1) == 204 and remove(coop, 2) == 204
@@ -185,7 +185,7 @@ test "an unassigned photographer's removed picture still repays their advance, a
 
 test "a removed picture is settled even if nobody is left on its match's team" {
   with_server(() => {
-    Season { coop, ann, bob, post, .. } = cover_derby()
+    Season { coop, ann, bob, post } = cover_derby()
     pay_for_september(post)
     for id in 1..=3 { expect remove(coop, id) == 204 }
     for member in [ann, bob] {

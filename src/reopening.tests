@@ -6,8 +6,8 @@ import server/scenarios { Reply, wait }
 import ./credits { ann_at_derby, ann_at_final, bob_at_derby }
 import ./races { race_settlement }
 import ./scene {
-  Season, add_person, added, advance, begin_season, buy, pay_fee, picture_json, reopen, report,
-  settle, treasurer, with_server,
+  Person, Season, add_person, added, advance, begin_season, buy, pay_fee, picture_json, reopen,
+  report, settle, treasurer, with_server,
 }
 import ./shown { AtMatch, Totals, earned, matches, paid, payouts, statement, totals }
 
@@ -15,15 +15,16 @@ with scenarios, Keys, keys.KeyChecks = scene.fake_keys()
 
 // Picture 1 is Ann's and picture 2 is Bob's, both at match 1, and picture 3 is Ann's at match 2.
 // Receipt 1 is the Post's, which paid for use 1. Receipt 2 is the Echo's, which used nothing.
-fn settle_september() -> Season {
+// Returns the season and the Echo.
+fn settle_september() -> (Season, Person) {
   season = begin_season([ann_at_derby, bob_at_derby, ann_at_final])
-  Season { ann, post, echo, .. } = season
+  (ann, post, echo) = (season.ann, season.post, add_person("echo", :client))
   _ = added(advance(1, ann, 12_000))
   _ = added(report(post, 1, "front_page", "2026-09-06"))
   _ = added(pay_fee(post, "2026-09", 50_000))
   _ = added(pay_fee(echo, "2026-09", 30_000))
   expect totals(settle("2026-09", 1000, [2])) == september_totals()
-  season
+  (season, echo)
 }
 
 fn september_totals() -> Totals {
@@ -67,7 +68,7 @@ fn advance_undone() -> Totals {
 
 test "a wrong credit is put right, and the overpayment is withheld from another match" {
   with_server(() => {
-    Season { coop, ann, bob, post, .. } = settle_september()
+    (Season { coop, ann, bob, post }, _) = settle_september()
     (old_list, old_statement) = (treasurer().get("/settlements"), statement(ann, "2026-09").body)
     expect coop.editor.put("/pictures/1", picture_json(1, bob.id)).status() == 204
     expect coop.editor.delete("/matches/1/photographers/{ann.id}").status() == 204
@@ -113,7 +114,7 @@ fn back_page(picture_id: Int, sign: Int) -> AtMatch {
 
 test "a forgotten use is paid for, and a month can be reworked again" {
   with_server(() => {
-    Season { ann, bob, post, .. } = settle_september()
+    (Season { ann, bob, post, .. }, _) = settle_september()
     expect report(post, 2, "back_page", "2026-09-07").status() == 409
     expect reopen("2026-09").status() == 204
     forgotten = added(report(post, 2, "back_page", "2026-09-07"))
@@ -160,7 +161,7 @@ test "a forgotten use is paid for, and a month can be reworked again" {
 
 test "a fee that wasn't unused after all comes back from the cooperative, for good" {
   with_server(() => {
-    Season { ann, bob, echo, .. } = settle_september()
+    (Season { ann, bob, .. }, echo) = settle_september()
     expect reopen("2026-09").status() == 204
     first = added(report(echo, 2, "web_article", "2026-09-07"))
     expect echo.api.delete("/uses/{first}").status() == 204
@@ -196,7 +197,8 @@ test "a reopened month's receipts stay settled" {
 
 test "a late fee's uses open with the month that it was settled in, and are paid at its rate" {
   with_server(() => {
-    Season { bob, mail, .. } = settle_september()
+    (Season { bob, .. }, _) = settle_september()
+    mail = add_person("mail", :client)
     _ = added(report(mail, 3, "web_thumbnail", "2026-09-06"))
     _ = added(pay_fee(mail, "2026-09", 1000))
     expect totals(settle("2026-10", 2000)).receipts_cents == 1000
@@ -212,7 +214,7 @@ test "a late fee's uses open with the month that it was settled in, and are paid
 
 test "a missed pool is shared out, and no picture's earnings change" {
   with_server(() => {
-    Season { coop, ann, bob, .. } = settle_september()
+    (Season { coop, ann, bob, .. }, _) = settle_september()
     expect coop.set_pool(1, [(ann.id, 1), (bob.id, 4)]).status() == 204
     expect reopen("2026-09").status() == 204
     expect totals(settle("2026-10", 2000))
@@ -236,7 +238,7 @@ test "a missed pool is shared out, and no picture's earnings change" {
 
 test "a picture's money moves to the right match only once the treasurer reopens its month" {
   with_server(() => {
-    Season { coop, ann, post, .. } = settle_september()
+    (Season { coop, ann, post, .. }, _) = settle_september()
     expect coop.editor.put("/pictures/1", picture_json(2, ann.id)).status() == 204
     expect reopen("2026-08").status() == 404
     for caller in [coop.editor, ann.api, post.api] {
@@ -268,7 +270,7 @@ test "a month that an older build settled can be reworked" {
 
 test "a use that's reported during a rework is either paid for or refused" {
   with_server(() => {
-    Season { echo, .. } = settle_september()
+    (_, echo) = settle_september()
     expect reopen("2026-09").status() == 204
     (october, reported) = race_settlement(
       "2026-10",
@@ -282,7 +284,7 @@ test "a use that's reported during a rework is either paid for or refused" {
 
 test "a use that's withdrawn during a rework is either paid for or gone" {
   with_server(() => {
-    Season { echo, .. } = settle_september()
+    (_, echo) = settle_september()
     expect reopen("2026-09").status() == 204
     use = added(report(echo, 2, "web_article", "2026-09-07"))
     (october, withdrawn) =
@@ -293,7 +295,7 @@ test "a use that's withdrawn during a rework is either paid for or gone" {
 
 test "a month that's reopened during a settlement is reworked once, then or next time" {
   with_server(() => {
-    Season { coop, bob, .. } = settle_september()
+    (Season { coop, bob, .. }, _) = settle_september()
     expect coop.editor.put("/pictures/1", picture_json(1, bob.id)).status() == 204
     (october, reopened) =
       race_settlement("2026-10", 2000, sweep: :with_rework, () => reopen("2026-09"))
@@ -305,7 +307,7 @@ test "a month that's reopened during a settlement is reworked once, then or next
 
 test "two withdrawals at once leave a divided fee with one use" {
   with_server(() => {
-    Season { post, .. } = settle_september()
+    (Season { post, .. }, _) = settle_september()
     expect reopen("2026-09").status() == 204
     uses = [1, added(report(post, 2, "back_page", "2026-09-07"))]
     replies = simulate(only: [], () => tasks.map(uses, id => post.api.delete("/uses/{id}")))
@@ -316,7 +318,7 @@ test "two withdrawals at once leave a divided fee with one use" {
 
 test "two settlements at once rework a month once" {
   with_server(() => {
-    Season { coop, bob, .. } = settle_september()
+    (Season { coop, bob, .. }, _) = settle_september()
     expect coop.editor.put("/pictures/1", picture_json(1, bob.id)).status() == 204
     expect reopen("2026-09").status() == 204
     replies = simulate(only: [], () => tasks.map_index(2, at => settle(["2026-10", "2026-11"][at])))
@@ -328,7 +330,7 @@ test "two settlements at once rework a month once" {
 
 test "a rework is saved whole and once, whatever fails while it's made" {
   with_server(() => {
-    Season { coop, ann, bob, .. } = settle_september()
+    (Season { coop, ann, bob, .. }, _) = settle_september()
     expect coop.editor.put("/pictures/1", picture_json(1, bob.id)).status() == 204
     expect reopen("2026-09").status() == 204
     first = simulate(() => settle("2026-10", 2000))

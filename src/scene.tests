@@ -118,8 +118,9 @@ pub fn Coop.add_picture(self, match_id: Int, by: Person) -> Int {
   added(@editor.post("/pictures", picture_json(match_id, by.id)))
 }
 
-// The cooperative, and three clients.
-pub data Season { coop: Coop, ann: Person, bob: Person, post: Person, echo: Person, mail: Person }
+// The cooperative, and one client. A scene adds any others itself, since a race is tried in fewer
+// orders if its scene is longer.
+pub data Season { coop: Coop, ann: Person, bob: Person, post: Person }
 
 // `pictures` has the credit of each picture, starting with picture 1.
 pub fn begin_season(pictures: [Credit] = [ann_at_derby, ann_at_derby, ann_at_final]) -> Season {
@@ -128,9 +129,7 @@ pub fn begin_season(pictures: [Credit] = [ann_at_derby, ann_at_derby, ann_at_fin
     _ = added(coop.editor.post("/pictures", picture_json(credit.match_id, credit.photographer_id)))
   }
 
-  (post, echo, mail) =
-    (add_person("post", :client), add_person("echo", :client), add_person("mail", :client))
-  Season { ann: coop.ann, bob: coop.bob, coop, post, echo, mail }
+  Season { ann: coop.ann, bob: coop.bob, coop, post: add_person("post", :client) }
 }
 
 // Each member is a photographer's id and their shares.

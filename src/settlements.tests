@@ -31,7 +31,7 @@ test "a fee goes to the pictures that its own client used in its own month" {
 
 test "a fee of one cent goes to the lower id in a tie, and whoever got 0 has no statement" {
   with_server(() => {
-    Season { coop, ann, bob, post, .. } = begin_season()
+    Season { coop, ann, bob, post } = begin_season()
     expect coop.editor.put("/pictures/2", scene.picture_json(1, bob.id)).status() == 204
     for picture_id in [2, 1] {
       _ = added(report(post, picture_id, "front_page", "2026-09-06"))

@@ -3,26 +3,30 @@ import keys
 import sql
 import server/scenarios { Reply, TestClient }
 import ./database/table_steps
-import ./scene { Season, added, begin_season, buy, pay_fee, report, settle, treasurer, with_server }
+import ./scene {
+  Person, Season, add_person, added, begin_season, buy, pay_fee, report, settle, treasurer,
+  with_server,
+}
 import ./shown { Totals, listed_ids, payouts, statement, totals }
 
 with scenarios, Keys, keys.KeyChecks = scene.fake_keys()
 
 // Receipts 1 to 3 are the fees of the Post, the Echo and the Mail. Only the Post has reported: use
 // 1, of Ann's picture 1.
-fn record_september() -> Season {
+// Returns the season, the Echo and the Mail.
+fn record_september() -> (Season, Person, Person) {
   season = begin_season()
-  Season { post, echo, mail, .. } = season
+  (post, echo, mail) = (season.post, add_person("echo", :client), add_person("mail", :client))
   _ = added(report(post, 1, "front_page", "2026-09-06"))
   _ = added(pay_fee(post, "2026-09", 50_000))
   _ = added(pay_fee(echo, "2026-09", 30_000))
   _ = added(pay_fee(mail, "2026-09", 7000))
-  season
+  (season, echo, mail)
 }
 
 test "the treasurer is shown every waiting fee, and a client its own" {
   with_server(() => {
-    Season { ann, post, echo, mail, .. } = record_september()
+    (Season { ann, post, .. }, echo, mail) = record_september()
     expect listed_ids(treasurer(), "/receipts?waiting=true") == [2, 3]
     expect listed_ids(treasurer(), "/receipts?waiting=false") == [1]
     expect listed_ids(echo.api, "/receipts?waiting=true") == [2]
@@ -43,7 +47,7 @@ test "the treasurer is shown every waiting fee, and a client its own" {
 
 test "a paper that reports after its month is settled still pays its photographer" {
   with_server(() => {
-    Season { ann, echo, .. } = record_september()
+    (Season { ann, .. }, echo, _) = record_september()
     september = settle("2026-09", 1000)
     expect totals(september) == Totals {
       receipts_cents: 50_000,
@@ -72,7 +76,7 @@ test "a paper that reports after its month is settled still pays its photographe
 
 test "the treasurer gives the cooperative a waiting fee by naming it, and can name only fees that are due" {
   with_server(() => {
-    Season { post, echo, mail, .. } = record_september()
+    (Season { post, .. }, echo, mail) = record_september()
     expect settle("2026-09", 1000).status() == 201
     _ = added(report(echo, 1, "web_article", "2026-09-07"))
     expect settle("2026-10", 1000).status() == 201
@@ -99,7 +103,8 @@ test "the treasurer gives the cooperative a waiting fee by naming it, and can na
 
 test "a fee that's named as unused goes to its pictures if it has a use" {
   with_server(() => {
-    _ = added(report(record_september().echo, 1, "web_article", "2026-09-07"))
+    (_, echo, _) = record_september()
+    _ = added(report(echo, 1, "web_article", "2026-09-07"))
     expect totals(settle("2026-09", 1000, [2, 3])) == Totals {
       receipts_cents: 87_000,
       payout_cents: 72_000,
@@ -114,7 +119,7 @@ test "a fee that's named as unused goes to its pictures if it has a use" {
 
 test "a withdrawn use or another month's doesn't end the wait, and a waiting fee can be removed" {
   with_server(() => {
-    Season { post, echo, .. } = record_september()
+    (Season { post, .. }, echo, _) = record_september()
     expect post.api.delete("/uses/1").status() == 204
     _ = added(report(echo, 1, "web_article", "2026-10-01"))
     expect totals(settle("2026-09", 1000)) == Totals { waiting_cents: 87_000 }
